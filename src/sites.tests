@@ -1,0 +1,22 @@
+import keys
+import server/scenarios
+import ./helpers { new_account, new_site, admin, is_refused, with_server }
+
+with scenarios
+with Keys, keys.KeyChecks = helpers.test_keys()
+
+test "a site can't be added twice under two spellings" {
+  with_server(() => {
+    _ = new_site("Main Vault")
+    expect is_refused(admin().post("/sites", `{"name":" main  vault"}`), "name_taken")
+    expect admin().post("/sites", `{"name":" "}`).status() == 400
+    expect admin().get("/sites").json_at("items") == `[{"id":1,"name":"Main Vault"}]`
+  })
+}
+
+test "it takes a curator to add a site" {
+  with_server(() => {
+    expect new_account("tess", "technician").post("/sites", `{"name":"Lima"}`).status() == 403
+    expect new_account("cy", "curator").post("/sites", `{"name":"Lima"}`).status() == 201
+  })
+}
