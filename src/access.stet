@@ -9,7 +9,7 @@ import server/tables
 import server/verbs
 
 // ## Callers
-// A handler's first parameter is a SignedIn for any role, a Curator, or a Staff for
+// A handler's first parameter is a SignedIn for any role, a Technician, a Curator, or a Staff for
 // an admin.
 
 // In order of rank, since the library knows a role by its number. Each may do all that those before
@@ -18,8 +18,9 @@ pub type Role = breeder | technician | curator | admin
 pub Role is Json
 pub Role is Row
 
+pub type Technician = verbs.HasRole<Text, 1>
 pub type Curator = verbs.HasRole<Text, 2>
-expect Int(Role.curator) == 2
+expect Int(Role.technician) == 1 and Int(Role.curator) == 2
 
 // The first migration adds this account, which is an admin.
 const admin_id: Str = "1"
@@ -46,7 +47,7 @@ pub fn sign_in(request: http.SignInRequest, admin_token: keys.Key) -> auth.SignI
 
 // The collection has no owner, so any statement may name these. A route's caller says who may
 // change them.
-pub const collection_tables = tables.plain(["site"])
+pub const collection_tables = tables.plain(["site", "sample"])
 
 pub type Accounts {}
 

@@ -1,5 +1,6 @@
 // The tables. `stet test` checks every statement in the program against them.
 import server/db
+import server/db_rules
 import server/idempotency_sql
 import ./access
 
@@ -34,6 +35,20 @@ pub Migrations is db.Schema {
           name_key text not null unique)
         """,
     ),
+    db.step(
+      "create_sample",
+      """
+        create table sample (
+          id bigserial primary key,
+          number text not null,
+          number_key text not null unique,
+          crop text not null,
+          names text[] not null,
+          donor_numbers jsonb not null,
+          collection_site text)
+        """,
+    ),
+    db_rules.on_update("sample_keeps_its_number", "sample", "new.number = old.number"),
   ]
 
   plain = access.collection_tables

@@ -2,7 +2,8 @@
 // clock. The clock starts on 2027-03-01.
 import json
 import keys { FakeKeys }
-import server/db { Schema }
+import sql
+import server/db { Db, Schema }
 import server/scenarios { Reply, TestClient, as_user }
 import server/test_db
 import ./database
@@ -40,4 +41,21 @@ pub fn is_refused(reply: Reply, code: Str) -> Bool {
 
 pub fn new_site(name: Str) -> Int {
   added(admin().post("/sites", json.object().put("name", name).finish()))
+}
+
+// Records a sample of wheat. `more` has any other members of its JSON.
+pub fn new_sample(number: Str, more: Str = "") -> Int {
+  members = `"crop":"wheat","number":` + json.quote(number)
+  added(admin().post("/samples", "\{{members}{if more.is_empty() { "" } else { "," }}{more}}"))
+}
+
+// Sends a write that no route would, and returns whether the database's own rule stopped it.
+pub fn breaks_rule(rule: Str, statement: sql.Statement) -> Bool {
+  with db.Pool = db.new_pool(), Db = test_db.of_scene() {
+    db.transaction(tx => tx.execute(statement)) catch e {
+      return e.operator_message().contains(rule)
+    }
+  }
+
+  false
 }

@@ -11,11 +11,15 @@ import server/http
 import ./access { Role }
 import ./accounts
 import ./database
+import ./samples
 import ./sites
+import ./views
 
 fn add_routes(edit router: http.Router<Text>) {
   accounts.add_routes(edit router)
   sites.add_routes(edit router)
+  samples.add_routes(edit router)
+  views.add_routes(edit router)
   router.health("/healthz", () => true)
 }
 

@@ -1,0 +1,103 @@
+// Samples, and what's known of where each came from.
+import error
+import format
+import json { Json }
+import sql { Row }
+import server/db { Page, Tx }
+import server/http { Created, SignedIn }
+import server/owned
+import server/verbs { Verbs }
+import ./access { Technician }
+import ./replies { Added }
+import ./words { Name }
+
+pub fn add_routes(edit router: http.Router<Text>) {
+  router.read("GET /samples", list_samples)
+  router.change("POST /samples", add_sample)
+  router.change("PATCH /samples/:id", correct_sample)
+}
+
+// The number that another institute has for a sample.
+pub data DonorNumber { institute: Name, number: Name }
+pub DonorNumber is Json
+
+pub data Sample {
+  id: Int,
+  number: Text,
+  crop: Text,
+  names: List<Text>,
+  donor_numbers: json.AsText<List<DonorNumber>>,
+  collection_site: Text?,
+}
+
+pub Sample is Json { writes_null = true }
+pub Sample is Row
+
+// Fails with 404 if there's no such sample.
+pub fn find(edit tx: Tx, id: Int) -> Sample {
+  error.found(tx.one<Sample>("select * from sample where id = {id}"))
+}
+
+data Filter is http.Query { number: Name? = none }
+
+fn list_samples(_: SignedIn<Text>, filter: Filter, paging: owned.Wanted<100>) -> Page<Sample> {
+  var rows: sql.Rows<Sample> = "select * from sample"
+  if filter.number is some(number) {
+    rows = "select * from sample where number_key = {words.key(number)}"
+  }
+
+  db.page<Sample>(rows, "id", paging.page())
+}
+
+type Names = List<Name> where it.size <= 20
+type DonorNumbers = List<DonorNumber> where it.size <= 20
+
+// What a technician may correct. A sample's number isn't here, since trials and labels cite it.
+data Passport is Json {
+  crop: Name,
+  names: Names = [],
+  donor_numbers: DonorNumbers = [],
+  collection_site: Name? = none,
+}
+
+data NewSample is Json { number: Name, passport: format.Flat<Passport> }
+
+fn add_sample(_: Technician, edit tx: Tx, new: NewSample) -> Created<Added> {
+  passport = new.passport.value
+  added = tx.execute_one<Added>("""
+    insert into sample (number, number_key, crop, names, donor_numbers, collection_site)
+    values (
+      {new.number}, {words.key(new.number)}, {passport.crop}, {passport.names}::text[],
+      {json.AsText(passport.donor_numbers)}, {passport.collection_site})
+    on conflict (number_key) do nothing returning id
+    """)
+    else fail error.conflict("Another sample has that number.", code: "number_taken")
+
+  Created(added)
+}
+
+data SavedPassport is Row {
+  crop: Name,
+  names: Names,
+  donor_numbers: json.AsText<DonorNumbers>,
+  collection_site: Name?,
+}
+
+fn correct_sample(_: Technician, edit tx: Tx, id: Int, changes: http.Patch<Passport>) {
+  saved = error.found(tx.one<SavedPassport>("select * from sample where id = {id}"))
+  passport = changes.applied_to(Passport {
+    crop: saved.crop,
+    names: saved.names,
+    donor_numbers: saved.donor_numbers.value,
+    collection_site: saved.collection_site,
+  })
+
+  tx.execute("""
+    update sample set
+      crop = {passport.crop},
+      names = {passport.names}::text[],
+      donor_numbers = {json.AsText(passport.donor_numbers)},
+      collection_site = {passport.collection_site}
+    where id = {id}
+    """)
+}
