@@ -49,6 +49,33 @@ pub Migrations is db.Schema {
         """,
     ),
     db_rules.on_update("sample_keeps_its_number", "sample", "new.number = old.number"),
+    db.step(
+      "create_trait",
+      """
+        create table trait (
+          sample_id bigint not null references sample,
+          name text not null,
+          name_key text not null,
+          value text not null,
+          value_key text not null,
+          primary key (sample_id, name_key))
+        """,
+    ),
+    db.step(
+      "create_trial",
+      """
+        create table trial (
+          id bigserial primary key,
+          sample_id bigint not null references sample,
+          sample_number text not null,
+          name text not null,
+          year bigint not null,
+          result text not null);
+        create index trial_by_sample on trial (sample_id)
+        """,
+    ),
+    db_rules.on_update("trial_is_final", "trial", "false"),
+    db_rules.on_delete("trial_is_kept", "trial", "false"),
   ]
 
   plain = access.collection_tables

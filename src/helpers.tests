@@ -59,3 +59,13 @@ pub fn breaks_rule(rule: Str, statement: sql.Statement) -> Bool {
 
   false
 }
+
+pub fn set_trait(sample: Int, name: Str, value: Str) {
+  body = json.object().put("name", name).put("value", value).finish()
+  expect admin().post("/samples/{sample}/traits", body).status() == 204
+}
+
+pub fn new_trial(sample: Int, name: Str) -> Int {
+  body = json.object().put("name", name).put("year", 1998).put("result", "No rust.").finish()
+  added(admin().post("/samples/{sample}/trials", body))
+}

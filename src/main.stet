@@ -13,6 +13,8 @@ import ./accounts
 import ./database
 import ./samples
 import ./sites
+import ./traits
+import ./trials
 import ./views
 
 fn add_routes(edit router: http.Router<Text>) {
@@ -20,6 +22,8 @@ fn add_routes(edit router: http.Router<Text>) {
   sites.add_routes(edit router)
   samples.add_routes(edit router)
   views.add_routes(edit router)
+  traits.add_routes(edit router)
+  trials.add_routes(edit router)
   router.health("/healthz", () => true)
 }
 
