@@ -76,6 +76,32 @@ pub Migrations is db.Schema {
     ),
     db_rules.on_update("trial_is_final", "trial", "false"),
     db_rules.on_delete("trial_is_kept", "trial", "false"),
+    db.step(
+      "create_packet",
+      """
+        create table packet (
+          id bigserial primary key,
+          sample_id bigint not null references sample,
+          site_id bigint not null references site,
+          origin text not null,
+          conditions text[] not null,
+          condition_keys text[] not null,
+          seeds bigint not null check (seeds >= 0),
+          germination bigint check (germination between 0 and 100),
+          tested_on date,
+          check ((germination is null) = (tested_on is null)));
+        create index packet_by_sample on packet (sample_id)
+        """,
+    ),
+    db_rules.on_update(
+      "packet_keeps_its_terms",
+      "packet",
+      """
+        new.sample_id = old.sample_id and new.origin = old.origin
+        and new.conditions = old.conditions and new.condition_keys = old.condition_keys
+        """,
+    ),
+    db_rules.on_delete("packet_is_kept", "packet", "false"),
   ]
 
   plain = access.collection_tables

@@ -69,3 +69,29 @@ pub fn new_trial(sample: Int, name: Str) -> Int {
   body = json.object().put("name", name).put("year", 1998).put("result", "No rust.").finish()
   added(admin().post("/samples/{sample}/trials", body))
 }
+
+pub fn new_packet(
+  sample: Int,
+  site: Int,
+  seeds: Int,
+  germination: Int = 90,
+  conditions: [Str] = [],
+  tested_on: Str = "2027-01-01",
+) -> Int {
+  body = json.object()
+    .put("site_id", site)
+    .put("seeds", seeds)
+    .put("origin", "Donor of sample {sample}")
+    .put("conditions", conditions)
+    .object("germination", json.object().put("percent", germination).put("tested_on", tested_on))
+  added(admin().post("/samples/{sample}/packets", body.finish()))
+}
+
+pub fn retest(packet: Int, percent: Int, tested_on: Str = "2027-03-01") -> Reply {
+  body = json.object().put("percent", percent).put("tested_on", tested_on).finish()
+  admin().put("/packets/{packet}/germination", body)
+}
+
+pub fn recount(packet: Int, seeds: Int) -> Reply {
+  admin().put("/packets/{packet}/seeds", json.object().put("seeds", seeds).finish())
+}

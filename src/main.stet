@@ -11,6 +11,7 @@ import server/http
 import ./access { Role }
 import ./accounts
 import ./database
+import ./packets
 import ./samples
 import ./sites
 import ./traits
@@ -24,6 +25,7 @@ fn add_routes(edit router: http.Router<Text>) {
   views.add_routes(edit router)
   traits.add_routes(edit router)
   trials.add_routes(edit router)
+  packets.add_routes(edit router)
   router.health("/healthz", () => true)
 }
 
