@@ -1,4 +1,4 @@
-// What counts as viable seed. This module only decides, and reads nothing.
+// What counts as viable seed, and which sample is healthiest. This module reads and saves nothing.
 import sql { Row }
 import time { Date }
 
@@ -24,4 +24,42 @@ pub fn Stock.is_viable(self) -> Bool {
 
   percent = @germination else return false
   @seeds > 0 and percent >= least_germination
+}
+
+// In hundredths of a seed, so that nothing is rounded.
+fn Stock.expected_sprouts(self) -> Int { @seeds * (@germination else 0) }
+
+// The sprouts to expect from a sample's viable packets, and then from all of its packets.
+pub fn score(stock: [Stock], sample_id: Int) -> (Int, Int) {
+  own = stock.filter(packet => packet.sample_id == sample_id)
+  (
+    own.sum(packet => if packet.is_viable() { packet.expected_sprouts() } else { 0 }),
+    own.sum(packet => packet.expected_sprouts()),
+  )
+}
+
+// Returns the healthiest of the samples. Of those that are tied, it's the one recorded first.
+pub fn choose_primary(sample_ids: [Int], stock: [Stock]) -> Int? {
+  claim (result is none) == sample_ids.is_empty()
+  claim if result is some(chosen) { sample_ids.has(chosen) }
+  claim if result is some(chosen) {
+    every id in sample_ids {
+      score(stock, id) < score(stock, chosen)
+        or (score(stock, id) == score(stock, chosen) and chosen <= id)
+    }
+  }
+
+  // Breeders are never sent to a sample with no viable seed while another has some.
+  claim if result is some(chosen)
+      and any packet in stock { packet.is_viable() and sample_ids.has(packet.sample_id) } {
+    any packet in stock { packet.is_viable() and packet.sample_id == chosen }
+  }
+
+  var best = try sample_ids.first()
+  for id in sample_ids {
+    (its, to_beat) = (score(stock, id), score(stock, best))
+    if its > to_beat or (its == to_beat and id < best) { best = id }
+  }
+
+  best
 }
