@@ -4,7 +4,9 @@ import json { Json }
 import keys
 import sql { Row }
 import server/auth
-import server/http { Staff }
+import server/db { Tx }
+import server/http { SignedIn, Staff }
+import server/row
 import server/tables
 import server/verbs
 
@@ -21,6 +23,10 @@ pub Role is Row
 pub type Technician = verbs.HasRole<Text, 1>
 pub type Curator = verbs.HasRole<Text, 2>
 expect Int(Role.technician) == 1 and Int(Role.curator) == 2
+
+pub fn as_curator(technician: Technician) -> SignedIn<Text>? {
+  if technician.caller.role >= Int(Role.curator) { technician.caller } else { none }
+}
 
 // The first migration adds this account, which is an admin.
 const admin_id: Str = "1"
@@ -47,7 +53,8 @@ pub fn sign_in(request: http.SignInRequest, admin_token: keys.Key) -> auth.SignI
 
 // The collection has no owner, so any statement may name these. A route's caller says who may
 // change them.
-pub const collection_tables = tables.plain(["site", "sample", "trait", "trial", "packet"])
+pub const collection_tables =
+  tables.plain(["site", "sample", "trait", "trial", "packet", "sample_group", "decision"])
 
 pub type Accounts {}
 
@@ -58,4 +65,11 @@ Accounts is tables.OfMember {
 
 pub fn accounts_for_admin(admin: Staff<Text>) -> sql.Writable<Accounts, sql.Everyone> {
   Accounts.whole().for_staff(admin)
+}
+
+pub data Account { id: Int, name: Text }
+pub Account is Row
+
+pub fn own_account(edit tx: Tx, caller: SignedIn<Text>) -> Account {
+  row.required(tx.one<Account>("select id, name from {Accounts.readable(caller.owner())}"))
 }

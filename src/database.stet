@@ -102,6 +102,45 @@ pub Migrations is db.Schema {
         """,
     ),
     db_rules.on_delete("packet_is_kept", "packet", "false"),
+    db.step(
+      "create_sample_group",
+      """
+        create table sample_group (
+          id bigserial primary key,
+          primary_id bigint not null references sample);
+        create index sample_group_by_primary on sample_group (primary_id);
+        alter table sample add group_id bigint references sample_group;
+        create index sample_by_group on sample (group_id);
+        create table decision (
+          id bigserial primary key,
+          group_id bigint references sample_group on delete set null,
+          curator_id bigint not null references account,
+          curator_name text not null,
+          sample_ids bigint[] not null,
+          traits text[] not null,
+          reason text,
+          decided_at timestamptz not null default now(),
+          check (reason is not null or cardinality(traits) = 0));
+        create index decision_by_group on decision (group_id, id);
+        alter table trait add decision_id bigint references decision;
+        create index trait_by_decision on trait (decision_id)
+        """,
+    ),
+    // If a trait has several values in a group, one written reason has to cover them all.
+    db_rules.always(
+      "conflicts_have_a_reason",
+      "sample_group",
+      """
+        not exists (
+          select 1 from sample
+          join trait on trait.sample_id = sample.id
+          left join decision on decision.id = trait.decision_id
+          where sample.group_id = sample_group.id
+          group by trait.name_key
+          having count(distinct trait.value_key) > 1
+            and (count(decision.reason) < count(*) or count(distinct decision.id) > 1))
+        """,
+    ),
   ]
 
   plain = access.collection_tables

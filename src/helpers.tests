@@ -95,3 +95,9 @@ pub fn retest(packet: Int, percent: Int, tested_on: Str = "2027-03-01") -> Reply
 pub fn recount(packet: Int, seeds: Int) -> Reply {
   admin().put("/packets/{packet}/seeds", json.object().put("seeds", seeds).finish())
 }
+
+pub fn confirm(samples: [Int], reason: Str? = none) -> Reply {
+  var body = json.object().put("sample_ids", samples)
+  if reason is some(text) { body = body.put("reason", text) }
+  admin().post("/groups", body.finish())
+}

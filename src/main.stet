@@ -11,7 +11,9 @@ import server/http
 import ./access { Role }
 import ./accounts
 import ./database
+import ./groups
 import ./packets
+import ./replies
 import ./samples
 import ./sites
 import ./traits
@@ -26,6 +28,7 @@ fn add_routes(edit router: http.Router<Text>) {
   traits.add_routes(edit router)
   trials.add_routes(edit router)
   packets.add_routes(edit router)
+  groups.add_routes(edit router)
   router.health("/healthz", () => true)
 }
 
@@ -59,7 +62,7 @@ pub fn main() {
         port,
         http_config,
         request => access.sign_in(request, admin_token),
-        http.json_errors,
+        replies.errors,
         add_routes,
       )
     }

@@ -28,10 +28,21 @@ pub data Sample {
   names: List<Text>,
   donor_numbers: json.AsText<List<DonorNumber>>,
   collection_site: Text?,
+  group_id: Int?,
 }
 
 pub Sample is Json { writes_null = true }
 pub Sample is Row
+
+pub fn Sample.is_crop(self, crop: Str) -> Bool { words.key(@crop) == words.key(crop) }
+
+pub fn different_crops() -> error.Error {
+  error.conflict("A group's samples are all of one crop.", code: "different_crops")
+}
+
+pub fn not_grouped() -> error.Error {
+  error.conflict("That sample isn't in a group.", code: "not_grouped")
+}
 
 // Fails with 404 if there's no such sample.
 pub fn find(edit tx: Tx, id: Int) -> Sample {
@@ -91,6 +102,9 @@ fn correct_sample(_: Technician, edit tx: Tx, id: Int, changes: http.Patch<Passp
     donor_numbers: saved.donor_numbers.value,
     collection_site: saved.collection_site,
   })
+
+  sample = find(edit tx, id)
+  if sample.group_id is not none and not sample.is_crop(passport.crop) { fail different_crops() }
 
   tx.execute("""
     update sample set

@@ -1,0 +1,107 @@
+import keys
+import tasks
+import server/scenarios
+import ./helpers {
+  added, admin, breaks_rule, confirm, is_refused, new_account, new_packet, new_sample, new_site,
+  recount, retest, set_trait, with_server,
+}
+
+with scenarios
+with Keys, keys.KeyChecks = helpers.test_keys()
+
+fn colored(number: Str, color: Str) -> Int {
+  id = new_sample(number)
+  set_trait(id, "Color", color)
+  id
+}
+
+fn group_of(sample: Int) -> Text { admin().get("/samples/{sample}").json_at("group_id") }
+fn primary() -> Int { admin().get("/groups").int_at("items.0.primary_id") }
+
+test "a curator groups two or more samples of one crop" {
+  with_server(() => {
+    (a, b) = (colored("W-1", "Red"), colored("W-2", "red"))
+    rye = added(admin().post("/samples", `{"number":"R-1","crop":"rye"}`))
+    expect confirm([a]).status() == 400 and confirm([a, a]).status() == 400
+    expect confirm([a, 99]).status() == 404
+    expect is_refused(confirm([a, rye], "They look alike."), "different_crops")
+
+    body = `{"sample_ids":[1,2]}`
+    expect new_account("tess", "technician").post("/groups", body).status() == 403
+    group = added(new_account("cy", "curator").post("/groups", body))
+    expect group_of(a) == "{group}" and group_of(b) == "{group}"
+    expect is_refused(admin().patch("/samples/{a}", `{"crop":"rye"}`), "different_crops")
+  })
+}
+
+test "conflicting traits take a written reason" {
+  with_server(() => {
+    (a, b) = (colored("W-1", "red"), colored("W-2", "white"))
+    refusal = confirm([a, b])
+    expect is_refused(refusal, "reason_needed") and refusal.json_at("traits") == `["color"]`
+    expect confirm([a, b], " ").status() == 400 and group_of(a) == "null"
+    expect confirm([a, b], "The white seed was bleached.").status() == 201
+
+    // That reason covers these two, and not a third.
+    expect confirm([a, new_sample("W-3")]).status() == 201
+    expect is_refused(confirm([a, colored("W-4", "red")]), "reason_needed")
+    expect breaks_rule(
+      "conflicts_have_a_reason",
+      "update sample set group_id = (select id from sample_group)",
+    )
+  })
+}
+
+test "groups merge whole, so a conflict can't come in through a third sample" {
+  with_server(() => {
+    (a, b) = (colored("W-1", "red"), new_sample("W-2"))
+    (c, d) = (new_sample("W-3"), colored("W-4", "white"))
+    (first, _) = (added(confirm([a, b])), added(confirm([c, d])))
+    expect is_refused(confirm([b, c]), "reason_needed")
+    expect added(confirm([b, c], "Their DNA matches.")) == first
+    expect group_of(d) == "{first}" and admin().get("/groups").int_at("items.size") == 1
+  })
+}
+
+test "a trait that conflicts after grouping takes a curator's reason too" {
+  with_server(() => {
+    (a, b) = (colored("W-1", "red"), new_sample("W-2"))
+    (tess, path) = (new_account("tess", "technician"), "/samples/{b}/traits")
+    with_reason = `{"name":"color","value":"white","reason":"Bleached."}`
+    expect is_refused(admin().post(path, with_reason), "not_grouped")
+
+    _ = added(confirm([a, b]))
+    expect is_refused(tess.post(path, `{"name":"color","value":"white"}`), "reason_needed")
+    expect tess.post(path, with_reason).status() == 403
+    expect new_account("cy", "curator").post(path, with_reason).status() == 204
+    expect tess.post(path, `{"name":"color","value":"White"}`).status() == 204
+    expect is_refused(tess.post(path, `{"name":"color","value":"blue"}`), "reason_needed")
+    expect tess.post(path, `{"name":"color","value":"red"}`).status() == 204
+  })
+}
+
+test "a trait and a confirmation that race never make an unexplained conflict" {
+  with_server(() => {
+    (a, b) = (colored("W-1", "red"), new_sample("W-2"))
+    answers = simulate(only: [], () => tasks.map_index(2, i => {
+      if i == 0 { return confirm([a, b]) }
+      admin().post("/samples/{b}/traits", `{"name":"color","value":"white"}`)
+    }))
+
+    expect answers.count(reply => reply.status() < 300) == 1
+    expect answers.count(reply => is_refused(reply, "reason_needed")) == 1
+  })
+}
+
+test "the primary follows the health of the packets" {
+  with_server(() => {
+    (a, b, site) = (new_sample("W-1"), new_sample("W-2"), new_site("Lima"))
+    (of_a, of_b) = (new_packet(a, site, 100), new_packet(b, site, 200))
+    _ = added(confirm([a, b]))
+    expect primary() == b
+    expect retest(of_b, 40).status() == 204 and primary() == a
+    expect recount(of_a, 0).status() == 204 and primary() == b
+    _ = new_packet(a, site, 10)
+    expect primary() == a
+  })
+}
