@@ -54,7 +54,7 @@ pub fn sign_in(request: http.SignInRequest, admin_token: keys.Key) -> auth.SignI
 // The collection has no owner, so any statement may name these. A route's caller says who may
 // change them.
 pub const collection_tables =
-  tables.plain(["site", "sample", "trait", "trial", "packet", "sample_group", "decision"])
+  tables.plain(["site", "sample", "trait", "trial", "packet", "sample_group", "decision", "origin"])
 
 pub type Accounts {}
 

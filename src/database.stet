@@ -141,6 +141,19 @@ pub Migrations is db.Schema {
             and (count(decision.reason) < count(*) or count(distinct decision.id) > 1))
         """,
     ),
+    // An index of the samples' donor numbers and collection sites, which origins.stet keeps.
+    db.step(
+      "create_origin",
+      """
+        create table origin (
+          sample_id bigint not null references sample,
+          kind text not null,
+          key bytea not null,
+          text text not null,
+          primary key (sample_id, kind, key));
+        create index origin_by_key on origin (key, kind, sample_id)
+        """,
+    ),
   ]
 
   plain = access.collection_tables

@@ -4,37 +4,35 @@ import server/http { SignedIn }
 import server/row
 import ./access
 import ./conflicts { Reading }
+import ./groups
 import ./replies
 import ./words { Paragraph }
 
-// Returns the keys of the traits on which the group's samples conflict with no reason written.
-pub fn unexplained_traits(edit tx: Tx, group_id: Int) -> List<Text> {
-  readings = tx.all<Reading>("""
-    select name_key, value_key, decision_id from trait
-    where sample_id in (select id from sample where group_id = {group_id})
-    """)
+// Returns the keys of the traits on which these samples conflict with no reason written.
+pub fn unexplained_traits(edit tx: Tx, sample_ids: [Int]) -> List<Text> {
+  readings = tx.all<Reading>(
+    "select name_key, value_key, decision_id from trait where sample_id = any({sample_ids})"
+  )
   conflicts.unexplained(readings).keys().sorted()
 }
 
 // Records that a curator accepts the group as it now is. Their reason covers each conflict that had
 // none, and this fails if there's such a conflict and no reason.
 pub fn record(edit tx: Tx, curator: SignedIn<Text>, group_id: Int, reason: Paragraph?) {
-  traits = unexplained_traits(edit tx, group_id)
+  members = groups.member_ids(edit tx, group_id)
+  traits = unexplained_traits(edit tx, members)
   if reason is none and not traits.is_empty() { fail replies.reason_needed(traits) }
 
   account = access.own_account(edit tx, curator)
   id = row.required(tx.execute_one<Int>("""
     insert into decision (group_id, curator_id, curator_name, sample_ids, traits, reason)
     values (
-      {group_id}, {account.id}, {account.name},
-      array(select id from sample where group_id = {group_id} order by id),
-      {traits}::text[], {reason})
+      {group_id}, {account.id}, {account.name}, {members}::bigint[], {traits}::text[], {reason})
     returning id
     """))
 
   tx.execute("""
     update trait set decision_id = {id}
-    where name_key = any({traits})
-      and sample_id in (select id from sample where group_id = {group_id})
+    where name_key = any({traits}) and sample_id = any({members})
     """)
 }

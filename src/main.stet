@@ -12,6 +12,7 @@ import ./access { Role }
 import ./accounts
 import ./database
 import ./groups
+import ./origins
 import ./packets
 import ./replies
 import ./samples
@@ -29,6 +30,7 @@ fn add_routes(edit router: http.Router<Text>) {
   trials.add_routes(edit router)
   packets.add_routes(edit router)
   groups.add_routes(edit router)
+  origins.add_routes(edit router)
   router.health("/healthz", () => true)
 }
 

@@ -8,6 +8,7 @@ import server/http { Created, SignedIn }
 import server/owned
 import server/verbs { Verbs }
 import ./access { Technician }
+import ./origins
 import ./replies { Added }
 import ./words { Name }
 
@@ -84,6 +85,7 @@ fn add_sample(_: Technician, edit tx: Tx, new: NewSample) -> Created<Added> {
     """)
     else fail error.conflict("Another sample has that number.", code: "number_taken")
 
+  origins.update(edit tx, added.id)
   Created(added)
 }
 
@@ -114,4 +116,5 @@ fn correct_sample(_: Technician, edit tx: Tx, id: Int, changes: http.Patch<Passp
       collection_site = {passport.collection_site}
     where id = {id}
     """)
+  origins.update(edit tx, id)
 }

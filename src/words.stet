@@ -29,3 +29,17 @@ pub fn key(text: Str) -> Text { unicode.name_key(unicode.words(text).join(" ")) 
 
 expect key(" Seed  Color ") == key("seed color")
 expect key("1.5") != key("15")
+
+// Like `key`, but with no spaces or punctuation at all. It's for suggestions, which a person
+// checks.
+pub fn loose_key(text: Str) -> Text {
+  var kept = ""
+  for c in unicode.name_key(text).chars {
+    if not c.is_space() and not unicode.is_punctuation_or_symbol(c) { kept.push_char(c) }
+  }
+
+  kept
+}
+
+expect loose_key("PI-123 456") == loose_key("pi 123456")
+expect loose_key(" ? ") == ""
