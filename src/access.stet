@@ -73,3 +73,9 @@ pub Account is Row
 pub fn own_account(edit tx: Tx, caller: SignedIn<Text>) -> Account {
   row.required(tx.one<Account>("select id, name from {Accounts.readable(caller.owner())}"))
 }
+
+// A decision names its curator, but everyone may read it.
+pub type Decisions {}
+Decisions is tables.Shared { name = "decision" }
+
+pub fn decisions() -> sql.Rows<Decisions> { Decisions.rows().read_only() }

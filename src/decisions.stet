@@ -1,4 +1,6 @@
 // Curators' decisions that a group's samples belong together, and the reasons that they wrote.
+import json { Json }
+import sql { Row }
 import server/db { Tx }
 import server/http { SignedIn }
 import server/row
@@ -7,6 +9,23 @@ import ./conflicts { Reading }
 import ./groups
 import ./replies
 import ./words { Paragraph }
+
+// `traits` are the conflicts that the reason was written for, among those samples.
+pub data Decision {
+  curator_id: Int,
+  curator_name: Text,
+  decided_at: Moment,
+  sample_ids: List<Int>,
+  traits: List<Text>,
+  reason: Text?,
+}
+
+pub Decision is Json { writes_null = true }
+pub Decision is Row
+
+pub fn of_group(edit tx: Tx, group_id: Int) -> List<Decision> {
+  tx.all<Decision>("select * from {access.decisions()} where group_id = {group_id} order by id")
+}
 
 // Returns the keys of the traits on which these samples conflict with no reason written.
 pub fn unexplained_traits(edit tx: Tx, sample_ids: [Int]) -> List<Text> {

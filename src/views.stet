@@ -1,16 +1,23 @@
-// The replies that gather all that's recorded about a sample.
+// The replies that gather all that's recorded about a sample or a group.
 import format
 import json { Json }
 import time { Date }
 import server/db { Tx }
 import server/http { SignedIn }
 import server/verbs { Verbs }
+import ./decisions { Decision }
+import ./groups { Group }
 import ./packets { Packet }
 import ./samples { Sample }
+import ./sites { Site }
 import ./traits { Trait }
 import ./trials { Trial }
+import ./words
 
-pub fn add_routes(edit router: http.Router<Text>) { router.query("GET /samples/:id", show_sample) }
+pub fn add_routes(edit router: http.Router<Text>) {
+  router.query("GET /samples/:id", show_sample)
+  router.query("GET /groups/:id", show_group)
+}
 
 data PacketView {
   id: Int,
@@ -54,5 +61,68 @@ fn show_sample(_: SignedIn<Text>, edit tx: Tx, id: Int) -> SampleView {
     traits: traits.of_sample(edit tx, id),
     packets: packets.of_samples(edit tx, [id]).map(view_packet),
     trials: trials.of_samples(edit tx, [id]),
+  }
+}
+
+data MemberView is Json { sample: format.Flat<Sample>, traits: List<Trait> }
+data SiteView is Json { id: Int, name: Text, seeds: Int, has_viable_seed: Bool }
+
+// A name or a sharing condition, and the samples whose own it is.
+data Mention is Json { text: Text, sample_ids: List<Int> }
+
+data GroupView is Json {
+  group: format.Flat<Group>,
+  names: List<Mention>,
+  conditions: List<Mention>,
+  sites: List<SiteView>,
+  trials: List<Trial>,
+  samples: List<MemberView>,
+  packets: List<PacketView>,
+  decisions: List<Decision>,
+}
+
+// Takes samples' ids with their texts, and lists each text once, as it was first spelled.
+fn mentions(sources: [(Int, List<Text>)]) -> List<Mention> {
+  var found = Map<Text, Mention>()
+  for (sample_id, texts) in sources {
+    for text in texts {
+      edit mention = found.get_or_insert(words.key(text), Mention { text, sample_ids: [] })
+      mention.sample_ids.push_unique(sample_id)
+    }
+  }
+
+  found.values()
+}
+
+fn view_sites(edit tx: Tx, held: [Packet]) -> List<SiteView> {
+  site_ids = held.map(packet => packet.stock.site_id)
+  tx.all<Site>("select id, name from site where id = any({site_ids}) order by id").map(site => {
+    here = held.filter(packet => packet.stock.site_id == site.id)
+    SiteView {
+      id: site.id,
+      name: site.name,
+      seeds: here.sum(packet => packet.stock.seeds),
+      has_viable_seed: here.any(packet => packet.stock.is_viable()),
+    }
+  })
+}
+
+fn show_group(_: SignedIn<Text>, edit tx: Tx, id: Int) -> GroupView {
+  group = groups.find(edit tx, id)
+  members = groups.members(edit tx, id)
+  ids = members.map(sample => sample.id)
+  held = packets.of_samples(edit tx, ids)
+  GroupView {
+    group: format.Flat(group),
+    names: mentions(members.map(sample => (sample.id, sample.names))),
+    conditions: mentions(held.map(packet => (packet.stock.sample_id, packet.conditions))),
+    sites: view_sites(edit tx, held),
+    trials: trials.of_samples(edit tx, ids),
+    samples: members.map(sample => MemberView {
+      sample: format.Flat(sample),
+      traits: traits.of_sample(edit tx, sample.id),
+    }),
+    packets: held.map(view_packet),
+    decisions: decisions.of_group(edit tx, id),
   }
 }
