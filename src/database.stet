@@ -154,6 +154,38 @@ pub Migrations is db.Schema {
         create index origin_by_key on origin (key, kind, sample_id)
         """,
     ),
+    db.step(
+      "add_retirement",
+      "alter table sample add retired_at timestamptz, add check (retired_at is null or group_id is not null)",
+    ),
+    db_rules.on_update(
+      "retirement_is_final",
+      "sample",
+      "old.retired_at is null or new.retired_at = old.retired_at",
+    ),
+    // This is a second check of what safeguards.stet decides, with the same figures.
+    db_rules.on_update(
+      "retirement_leaves_two_sites",
+      "sample",
+      """
+        old.retired_at is not null or new.retired_at is null or 2 <= (
+          select count(distinct packet.site_id) from sample
+          join packet on packet.sample_id = sample.id
+          where sample.group_id = new.group_id and sample.retired_at is null
+            and packet.seeds > 0 and packet.germination >= 85
+            and (new.retired_at at time zone 'UTC')::date - packet.tested_on <= 3653)
+        """,
+    ),
+    db_rules.always(
+      "primary_is_an_active_member",
+      "sample_group",
+      """
+        exists (
+          select 1 from sample
+          where sample.id = sample_group.primary_id and sample.group_id = sample_group.id
+            and sample.retired_at is null)
+        """,
+    ),
   ]
 
   plain = access.collection_tables

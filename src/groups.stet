@@ -38,6 +38,13 @@ pub fn member_ids(edit tx: Tx, group_id: Int) -> List<Int> {
   tx.all<Int>("select id from sample where group_id = {group_id} order by id")
 }
 
+// The members that aren't retired.
+pub fn active_ids(edit tx: Tx, group_id: Int) -> List<Int> {
+  tx.all<Int>(
+    "select id from sample where group_id = {group_id} and retired_at is null order by id"
+  )
+}
+
 pub fn stock_of(edit tx: Tx, sample_ids: [Int]) -> List<Stock> {
   tx.all<Stock>("""
     select sample_id, site_id, seeds, germination, tested_on, condition_keys
@@ -47,8 +54,9 @@ pub fn stock_of(edit tx: Tx, sample_ids: [Int]) -> List<Stock> {
 
 // Call this after any change to a group's members or their packets.
 pub fn update_primary(edit tx: Tx, group_id: Int) {
-  ids = member_ids(edit tx, group_id)
-  chosen = health.choose_primary(ids, stock_of(edit tx, ids)) else panic("a group is never empty")
+  ids = active_ids(edit tx, group_id)
+  chosen =
+    health.choose_primary(ids, stock_of(edit tx, ids)) else panic("a primary is never retired")
   tx.execute(
     "update sample_group set primary_id = {chosen} where id = {group_id} and primary_id <> {chosen}"
   )

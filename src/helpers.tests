@@ -101,3 +101,5 @@ pub fn confirm(samples: [Int], reason: Str? = none) -> Reply {
   if reason is some(text) { body = body.put("reason", text) }
   admin().post("/groups", body.finish())
 }
+
+pub fn try_to_retire(sample: Int) -> Reply { admin().post("/samples/{sample}/retirement", "") }

@@ -15,6 +15,7 @@ import ./groups
 import ./origins
 import ./packets
 import ./replies
+import ./retirement
 import ./samples
 import ./sites
 import ./traits
@@ -31,6 +32,7 @@ fn add_routes(edit router: http.Router<Text>) {
   packets.add_routes(edit router)
   groups.add_routes(edit router)
   origins.add_routes(edit router)
+  retirement.add_routes(edit router)
   router.health("/healthz", () => true)
 }
 

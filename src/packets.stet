@@ -25,9 +25,11 @@ const max_packets = 100  // for each sample
 pub data Packet { id: Int, origin: Text, conditions: List<Text>, stock: Stock }
 pub Packet is Row
 
-// Fails with 404 if there's no such packet.
-pub fn find(edit tx: Tx, id: Int) -> Packet {
-  error.found(tx.one<Packet>("select * from packet where id = {id}"))
+// Fails if there's no such packet, or its sample is retired.
+pub fn find_active(edit tx: Tx, id: Int) -> Packet {
+  packet = error.found(tx.one<Packet>("select * from packet where id = {id}"))
+  _ = samples.find_active(edit tx, packet.stock.sample_id)
+  packet
 }
 
 pub fn of_samples(edit tx: Tx, ids: [Int]) -> List<Packet> {
@@ -55,7 +57,7 @@ data NewPacket is Json {
 }
 
 fn add_packet(_: Technician, edit tx: Tx, id: Int, new: NewPacket) -> Created<Added> {
-  sample = samples.find(edit tx, id)
+  sample = samples.find_active(edit tx, id)
   site_id = tx.one<Int>("select id from site where id = {new.site_id}")
     else fail error.not_found("There's no such site.")
   if new.germination is some(test) { test.check() }
@@ -80,7 +82,7 @@ fn add_packet(_: Technician, edit tx: Tx, id: Int, new: NewPacket) -> Created<Ad
 
 // A second test on the same day replaces the first, which is how a slip is corrected.
 fn record_test(_: Technician, edit tx: Tx, id: Int, test: GerminationTest) {
-  packet = find(edit tx, id)
+  packet = find_active(edit tx, id)
   test.check()
   if packet.stock.tested_on is some(latest) and test.tested_on < latest {
     fail error.conflict("That packet has a later test.", code: "older_test")
@@ -95,7 +97,7 @@ fn record_test(_: Technician, edit tx: Tx, id: Int, test: GerminationTest) {
 data Count is Json { seeds: Seeds }
 
 fn record_count(_: Technician, edit tx: Tx, id: Int, count: Count) {
-  packet = find(edit tx, id)
+  packet = find_active(edit tx, id)
   set_seeds(edit tx, packet, count.seeds)
 }
 

@@ -30,6 +30,7 @@ pub data Sample {
   donor_numbers: json.AsText<List<DonorNumber>>,
   collection_site: Text?,
   group_id: Int?,
+  retired_at: Moment?,
 }
 
 pub Sample is Json { writes_null = true }
@@ -48,6 +49,16 @@ pub fn not_grouped() -> error.Error {
 // Fails with 404 if there's no such sample.
 pub fn find(edit tx: Tx, id: Int) -> Sample {
   error.found(tx.one<Sample>("select * from sample where id = {id}"))
+}
+
+// Like `find`, but also fails if the sample is retired.
+pub fn find_active(edit tx: Tx, id: Int) -> Sample {
+  sample = find(edit tx, id)
+  if sample.retired_at is not none {
+    fail error.conflict("That sample is retired.", code: "retired")
+  }
+
+  sample
 }
 
 data Filter is http.Query { number: Name? = none }

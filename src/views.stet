@@ -94,10 +94,13 @@ fn mentions(sources: [(Int, List<Text>)]) -> List<Mention> {
   found.values()
 }
 
-fn view_sites(edit tx: Tx, held: [Packet]) -> List<SiteView> {
+// A retired sample's sites are listed, but its seed isn't counted.
+fn view_sites(edit tx: Tx, members: [Sample], held: [Packet]) -> List<SiteView> {
+  active = members.filter(sample => sample.retired_at is none).map(sample => sample.id)
   site_ids = held.map(packet => packet.stock.site_id)
   tx.all<Site>("select id, name from site where id = any({site_ids}) order by id").map(site => {
-    here = held.filter(packet => packet.stock.site_id == site.id)
+    here =
+      held.filter(packet => packet.stock.site_id == site.id and active.has(packet.stock.sample_id))
     SiteView {
       id: site.id,
       name: site.name,
@@ -116,7 +119,7 @@ fn show_group(_: SignedIn<Text>, edit tx: Tx, id: Int) -> GroupView {
     group: format.Flat(group),
     names: mentions(members.map(sample => (sample.id, sample.names))),
     conditions: mentions(held.map(packet => (packet.stock.sample_id, packet.conditions))),
-    sites: view_sites(edit tx, held),
+    sites: view_sites(edit tx, members, held),
     trials: trials.of_samples(edit tx, ids),
     samples: members.map(sample => MemberView {
       sample: format.Flat(sample),

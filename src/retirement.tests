@@ -1,0 +1,94 @@
+import keys
+import tasks
+import server/scenarios
+import ./helpers {
+  added, admin, breaks_rule, confirm, is_refused, new_account, new_packet, new_sample, new_site,
+  new_trial, recount, retest, try_to_retire, with_server,
+}
+
+with scenarios
+with Keys, keys.KeyChecks = helpers.test_keys()
+
+// Sample 1 is the primary, at one site. Samples 2 and 3 are both at another, and 3 is the weaker.
+// Each has one packet, with the same id as its own. Returns the group's id.
+fn group_of_three() -> Int {
+  (lima, svalbard) = (new_site("Lima"), new_site("Svalbard"))
+  _ = new_packet(new_sample("W-1"), lima, 900)
+  _ = new_packet(new_sample("W-2"), svalbard, 200)
+  _ = new_packet(new_sample("W-3"), svalbard, 100)
+  added(confirm([1, 2, 3]))
+}
+
+test "a curator retires duplicates until only two sites are left" {
+  with_server(() => {
+    group = group_of_three()
+    plan = admin().get("/groups/{group}/retirement-plan")
+    expect plan.json_at("retire") == "[3]"
+    expect plan.json_at("keep.0") == `{"sample_id":2,"because":"too_few_sites"}`
+
+    expect new_account("tess", "technician").post("/samples/3/retirement", "").status() == 403
+    expect is_refused(try_to_retire(1), "is_primary")
+    expect is_refused(try_to_retire(new_sample("W-4")), "not_grouped")
+    expect new_account("cy", "curator").post("/samples/3/retirement", "").status() == 204
+    expect is_refused(try_to_retire(3), "retired") and is_refused(try_to_retire(2), "too_few_sites")
+    expect admin().get("/groups/{group}/retirement-plan").json_at("retire") == "[]"
+
+    expect breaks_rule(
+      "retirement_leaves_two_sites",
+      "update sample set retired_at = now() where id = 2",
+    )
+    expect breaks_rule("retirement_is_final", "update sample set retired_at = null")
+    expect breaks_rule("primary_is_an_active_member", "update sample_group set primary_id = 3")
+  })
+}
+
+test "two curators can't each retire the other's backup" {
+  with_server(() => {
+    _ = group_of_three()
+    curators = [new_account("cy", "curator"), new_account("di", "curator")]
+    answers = simulate(
+      only: [],
+      () => tasks.map_index(2, i => curators[i].post("/samples/{2 + i}/retirement", "")),
+    )
+    expect answers.count(reply => reply.status() == 204) == 1
+    expect answers.count(reply => is_refused(reply, "too_few_sites")) == 1
+  })
+}
+
+test "a restriction keeps its sample until another backup has it" {
+  with_server(() => {
+    group = group_of_three()
+    _ = new_packet(3, 2, 10, conditions: ["Research only"])
+    expect is_refused(try_to_retire(3), "loses_restriction")
+    _ = new_packet(2, 2, 10, conditions: ["research  ONLY"])
+    expect try_to_retire(3).status() == 204
+    expect admin().get("/groups/{group}").json_at("conditions.0.sample_ids") == "[3,2]"
+  })
+}
+
+test "a backup whose test has grown old needs a new one" {
+  with_server(() => {
+    _ = group_of_three()
+    scenarios.kill()
+    scenarios.wait(scenarios.day * 3653)
+    scenarios.start([])
+    expect is_refused(try_to_retire(3), "too_few_sites")
+    _ = (retest(1, 90, "2037-02-01"), retest(2, 90, "2037-02-01"))
+    expect try_to_retire(3).status() == 204
+  })
+}
+
+test "a retired sample keeps its records, but its seed no longer counts" {
+  with_server(() => {
+    group = group_of_three()
+    _ = new_trial(3, "Rust nursery")
+    expect try_to_retire(3).status() == 204
+    expect is_refused(recount(3, 5000), "retired") and is_refused(retest(3, 99), "retired")
+    _ = (recount(1, 0), recount(2, 0))
+
+    view = admin().get("/groups/{group}")
+    expect view.int_at("primary_id") == 1 and view.text_at("trials.0.sample_number") == "W-3"
+    expect view.text_at("packets.2.origin") == "Donor of sample 3"
+    expect view.json_at("sites.1") == `{"id":2,"name":"Svalbard","seeds":0,"has_viable_seed":false}`
+  })
+}
