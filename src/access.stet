@@ -79,3 +79,17 @@ pub type Decisions {}
 Decisions is tables.Shared { name = "decision" }
 
 pub fn decisions() -> sql.Rows<Decisions> { Decisions.rows().read_only() }
+
+pub type Requests {}
+
+Requests is tables.Shared {
+  name = "request"
+  fixed = ["breeder_id", "requested_id"]
+}
+
+// A breeder reaches only their own requests, and the other roles reach everyone's.
+pub fn requests_of(caller: SignedIn<Text>) -> sql.Writable<Requests, sql.Everyone> {
+  if caller.role >= Int(Role.technician) { return Requests.rows() }
+  id = caller.id.to_int() else panic("sign_in gives an account's id")
+  Requests.rows().restrict_to("breeder_id = {id}")
+}

@@ -186,6 +186,21 @@ pub Migrations is db.Schema {
             and sample.retired_at is null)
         """,
     ),
+    db.step(
+      "create_request",
+      """
+        create table request (
+          id bigserial primary key,
+          breeder_id bigint not null references account,
+          requested_id bigint not null references sample,
+          seeds bigint not null check (seeds > 0),
+          status text not null default 'open' check (status in ('open', 'filled', 'canceled')),
+          packet_id bigint references packet,
+          check ((status = 'filled') = (packet_id is not null)));
+        create index request_by_breeder on request (breeder_id, status, id);
+        create index request_by_status on request (status, id)
+        """,
+    ),
   ]
 
   plain = access.collection_tables

@@ -103,3 +103,11 @@ pub fn confirm(samples: [Int], reason: Str? = none) -> Reply {
 }
 
 pub fn try_to_retire(sample: Int) -> Reply { admin().post("/samples/{sample}/retirement", "") }
+
+pub fn ask_for(breeder: TestClient, sample: Int, seeds: Int = 10) -> Reply {
+  breeder.post("/requests", json.object().put("sample_id", sample).put("seeds", seeds).finish())
+}
+
+pub fn ship(request: Int, packet: Int) -> Reply {
+  admin().post("/requests/{request}/shipment", json.object().put("packet_id", packet).finish())
+}

@@ -15,6 +15,7 @@ import ./groups
 import ./origins
 import ./packets
 import ./replies
+import ./requests
 import ./retirement
 import ./samples
 import ./sites
@@ -33,6 +34,7 @@ fn add_routes(edit router: http.Router<Text>) {
   groups.add_routes(edit router)
   origins.add_routes(edit router)
   retirement.add_routes(edit router)
+  requests.add_routes(edit router)
   router.health("/healthz", () => true)
 }
 

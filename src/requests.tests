@@ -1,0 +1,83 @@
+import keys
+import tasks
+import server/scenarios
+import ./helpers {
+  added, admin, ask_for, confirm, is_refused, new_account, new_packet, new_sample, new_site, retest,
+  ship, try_to_retire, with_server,
+}
+
+with scenarios
+with Keys, keys.KeyChecks = helpers.test_keys()
+
+fn served_by(request: Int) -> Int { admin().get("/requests/{request}").int_at("sample_id") }
+fn seeds_left(sample: Int) -> Int { admin().get("/samples/{sample}").int_at("packets.0.seeds") }
+
+test "open requests follow the primary, and closed ones stay where they were" {
+  with_server(() => {
+    (bo, site) = (new_account("bo", "breeder"), new_site("Lima"))
+    (a, b) = (new_sample("W-1"), new_sample("W-2"))
+    (of_a, of_b) = (new_packet(a, site, 100), new_packet(b, site, 200))
+    (open, filled, canceled) = (added(ask_for(bo, a)), added(ask_for(bo, a)), added(ask_for(bo, a)))
+    expect ship(filled, of_a).status() == 204
+    expect bo.post("/requests/{canceled}/cancellation", "").status() == 204
+
+    _ = added(confirm([a, b]))
+    expect served_by(open) == b and served_by(filled) == a and served_by(canceled) == a
+    shown = bo.get("/requests?status=open")
+    expect shown.int_at("items.size") == 1 and shown.text_at("items.0.requested_number") == "W-1"
+    expect shown.text_at("items.0.sample_number") == "W-2"
+    expect is_refused(ship(open, of_a), "wrong_sample")
+      and is_refused(ship(canceled, of_a), "not_open")
+    expect retest(of_b, 30).status() == 204 and served_by(open) == a
+  })
+}
+
+test "a request for a retired sample is filled from the primary, on that packet's conditions" {
+  with_server(() => {
+    (bo, a, b) = (new_account("bo", "breeder"), new_sample("W-1"), new_sample("W-2"))
+    packet = new_packet(a, new_site("Lima"), 100, conditions: ["SMTA"])
+    weak = new_packet(a, 1, 100, 50)
+    _ = (new_packet(a, new_site("Svalbard"), 100), added(confirm([a, b])))
+    expect try_to_retire(b).status() == 204
+
+    request = added(ask_for(bo, b, 30))
+    expect bo.post("/requests/{request}/shipment", `{"packet_id":1}`).status() == 403
+    expect is_refused(ship(request, weak), "not_viable")
+    expect ship(request, packet).status() == 204 and is_refused(ship(request, packet), "not_open")
+    shown = bo.get("/requests/{request}")
+    expect shown.json_at("conditions") == `["SMTA"]`
+      and shown.text_at("origin") == "Donor of sample {a}"
+    expect seeds_left(a) == 70 and ask_for(bo, a, 0).status() == 400
+  })
+}
+
+test "a breeder sees and cancels only their own requests" {
+  with_server(() => {
+    (bo, eve) = (new_account("bo", "breeder"), new_account("eve", "breeder"))
+    request = added(ask_for(bo, new_sample("W-1")))
+    expect eve.get("/requests").int_at("items.size") == 0
+    expect eve.get("/requests/{request}").status() == 404
+    expect eve.post("/requests/{request}/cancellation", "").status() == 404
+    expect new_account("tess", "technician").get("/requests").text_at("items.0.status") == "open"
+  })
+}
+
+test "two shipments at once never take more than a packet has" {
+  with_server(() => {
+    sample = new_sample("W-1")
+    packet = new_packet(sample, new_site("Lima"), 100)
+    ids = [added(ask_for(admin(), sample, 60)), added(ask_for(admin(), sample, 60))]
+    answers = simulate(only: [], () => tasks.map_index(2, i => ship(ids[i], packet)))
+    expect answers.count(reply => is_refused(reply, "too_few_seeds")) == 1
+    expect seeds_left(sample) == 40
+  })
+}
+
+test "a retry doesn't ask twice, even if a reply is lost" {
+  with_server(() => {
+    bo = new_account("bo", "breeder").with_header("idempotency-key", "k")
+    sample = new_sample("W-1")
+    _ = simulate(only: [:lost_reply], () => ask_for(bo, sample))
+    expect ask_for(bo, sample).status() == 201 and bo.get("/requests").int_at("items.size") == 1
+  })
+}
