@@ -17,6 +17,7 @@ import ./words { Paragraph }
 pub fn add_routes(edit router: http.Router<Text>) {
   router.read("GET /groups", list_groups)
   router.change("POST /groups", confirm_group)
+  router.change("DELETE /groups/:id", dissolve_group)
 }
 
 const max_samples = 50  // in each group
@@ -95,4 +96,17 @@ fn confirm_group(curator: Curator, edit tx: Tx, confirmation: Confirmation) -> C
   decisions.record(edit tx, curator.caller, group_id, confirmation.reason)
   update_primary(edit tx, group_id)
   Created(Added { id: group_id })
+}
+
+// This undoes a mistake. It's too late once a sample is retired, since the rest are its backup.
+fn dissolve_group(_: Curator, edit tx: Tx, id: Int) {
+  group = find(edit tx, id)
+  if members(edit tx, group.id).any(sample => sample.retired_at is not none) {
+    fail error.conflict("One of that group's samples is retired.", code: "retired")
+  }
+
+  // To group these samples again takes a new reason.
+  tx.execute("update trait set decision_id = null where sample_id = any({member_ids(edit tx, id)})")
+  tx.execute("update sample set group_id = null where group_id = {id}")
+  tx.execute("delete from sample_group where id = {id}")
 }

@@ -2,8 +2,8 @@ import keys
 import tasks
 import server/scenarios
 import ./helpers {
-  added, admin, breaks_rule, confirm, is_refused, new_account, new_packet, new_sample, new_site,
-  recount, retest, set_trait, with_server,
+  added, admin, ask_for, breaks_rule, confirm, is_refused, new_account, new_packet, new_sample,
+  new_site, recount, retest, set_trait, with_server,
 }
 
 with scenarios
@@ -103,5 +103,17 @@ test "the primary follows the health of the packets" {
     expect recount(of_a, 0).status() == 204 and primary() == b
     _ = new_packet(a, site, 10)
     expect primary() == a
+  })
+}
+
+test "a curator can dissolve a group, which ends its redirects and its reasons" {
+  with_server(() => {
+    (a, b) = (colored("W-1", "red"), colored("W-2", "white"))
+    (group, request) = (added(confirm([a, b], "Bleached.")), added(ask_for(admin(), b)))
+    expect new_account("tess", "technician").delete("/groups/{group}").status() == 403
+    expect admin().delete("/groups/{group}").status() == 204
+    expect group_of(a) == "null" and admin().get("/groups/{group}").status() == 404
+    expect admin().get("/requests/{request}").int_at("sample_id") == b
+    expect is_refused(confirm([a, b]), "reason_needed")
   })
 }

@@ -84,6 +84,7 @@ test "a retired sample keeps its records, but its seed no longer counts" {
     _ = new_trial(3, "Rust nursery")
     expect try_to_retire(3).status() == 204
     expect is_refused(recount(3, 5000), "retired") and is_refused(retest(3, 99), "retired")
+    expect is_refused(admin().delete("/groups/{group}"), "retired")
     _ = (recount(1, 0), recount(2, 0))
 
     view = admin().get("/groups/{group}")
