@@ -4,6 +4,19 @@ import server/db_rules
 import server/idempotency_sql
 import ./access
 
+// One written reason covers this value and each other that its group has for the trait.
+const trait_is_explained: Literal = """
+  not exists (
+    select 1 from sample
+    join trait own on own.sample_id = sample.id
+    join sample fellow on fellow.group_id = sample.group_id
+    join trait other on other.sample_id = fellow.id and other.name_key = own.name_key
+    left join decision on decision.id = own.decision_id
+    where sample.id = new.sample_id and own.name_key = new.name_key
+      and other.value_key <> own.value_key
+      and (other.decision_id = own.decision_id and decision.reason is not null) is not true)
+  """
+
 pub type Migrations {}
 
 // At startup the server runs any of these that it hasn't run before. To change a table, add a step
@@ -126,19 +139,22 @@ pub Migrations is db.Schema {
         create index trait_by_decision on trait (decision_id)
         """,
     ),
-    // If a trait has several values in a group, one written reason has to cover them all.
-    db_rules.always(
-      "conflicts_have_a_reason",
-      "sample_group",
+    // One `always` on the group would say this more briefly, but would check the whole group again
+    // for each trait that a reason covers.
+    db_rules.on_insert("conflicts_have_a_reason_when_added", "trait", trait_is_explained),
+    db_rules.on_update("conflicts_have_a_reason_when_changed", "trait", trait_is_explained),
+    db_rules.on_update(
+      "conflicts_have_a_reason_when_grouped",
+      "sample",
       """
-        not exists (
+        new.group_id is not distinct from old.group_id or not exists (
           select 1 from sample
-          join trait on trait.sample_id = sample.id
-          left join decision on decision.id = trait.decision_id
-          where sample.group_id = sample_group.id
-          group by trait.name_key
-          having count(distinct trait.value_key) > 1
-            and (count(decision.reason) < count(*) or count(distinct decision.id) > 1))
+          join trait own on own.sample_id = sample.id
+          join sample fellow on fellow.group_id = sample.group_id
+          join trait other on other.sample_id = fellow.id and other.name_key = own.name_key
+          left join decision on decision.id = own.decision_id
+          where sample.id = new.id and other.value_key <> own.value_key
+            and (other.decision_id = own.decision_id and decision.reason is not null) is not true)
         """,
     ),
     // An index of the samples' donor numbers and collection sites, which origins.stet keeps.

@@ -72,10 +72,15 @@ test "a trait that conflicts after grouping takes a curator's reason too" {
 
     _ = added(confirm([a, b]))
     expect is_refused(tess.post(path, `{"name":"color","value":"white"}`), "reason_needed")
+    expect breaks_rule(
+      "conflicts_have_a_reason",
+      "insert into trait values (2, 'color', 'color', 'white', 'white')",
+    )
     expect tess.post(path, with_reason).status() == 403
     expect new_account("cy", "curator").post(path, with_reason).status() == 204
     expect tess.post(path, `{"name":"color","value":"White"}`).status() == 204
     expect is_refused(tess.post(path, `{"name":"color","value":"blue"}`), "reason_needed")
+    expect breaks_rule("conflicts_have_a_reason", "update trait set decision_id = null")
     expect tess.post(path, `{"name":"color","value":"red"}`).status() == 204
   })
 }

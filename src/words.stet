@@ -4,11 +4,9 @@ import unicode
 pub type Name = Text
   where it.char_count() <= 100 and is_written(it), "must have 1 to 100 characters"
 
-pub type Phrase = Text
-  where it.char_count() <= 200 and is_written(it), "must have 1 to 200 characters"
-
-pub type Paragraph = Text
-  where it.char_count() <= 1000 and is_written(it), "must have 1 to 1000 characters"
+// A group's view may have thousands of these, so they're limited in bytes.
+pub type Phrase = Text where it.size <= 300 and is_written(it), "must have 1 to 300 bytes"
+pub type Paragraph = Text where it.size <= 1000 and is_written(it), "must have 1 to 1000 bytes"
 
 // Returns false if a reader would see nothing there.
 pub fn is_written(text: Str) -> Bool {

@@ -1,0 +1,138 @@
+#!/usr/bin/env python3
+"""Builds the largest group that the limits allow, and sends it through each route.
+
+Two copies of the built program share the database, and race to retire the group's samples.
+"""
+import http.client
+import json
+import os
+import subprocess
+import time
+from concurrent.futures import ThreadPoolExecutor
+
+TOKEN = "the-admin-token-for-this-script"
+PORTS = [int(os.environ["PORT"]), int(os.environ["PORT"]) + 1]
+SAMPLES, TRAITS, PACKETS, TRIALS = 50, 50, 100, 200
+
+
+def call(method, path, body=None, expect=(200, 201, 204), port=PORTS[0]):
+    started = time.monotonic()
+    connection = http.client.HTTPConnection("127.0.0.1", port, timeout=60)
+    headers = {"authorization": f"Bearer {TOKEN}", "content-type": "application/json"}
+    sent = None if body is None else json.dumps(body, ensure_ascii=False).encode()
+    connection.request(method, path, sent, headers)
+    reply = connection.getresponse()
+    text = reply.read()
+    connection.close()
+    assert reply.status in expect, (method, path, reply.status, text[:300])
+    if (took := time.monotonic() - started) > 0.2:
+        print(f"{method} {path}: {took:.1f} s, {len(text)} bytes", flush=True)
+    return json.loads(text) if text else None
+
+
+def refusal(method, path, body=None):
+    return call(method, path, body, expect=[409])["code"]
+
+
+def longest(size, ending):
+    """A text of `size` characters, nearly all of four bytes, that differs only at its end."""
+    return str(ending).rjust(size, "\U00020000")
+
+
+def longest_in_bytes(size, ending):
+    return "é" * ((size - 20) // 2) + str(ending).rjust(20, "0")
+
+
+def wait_until_up(port):
+    for _ in range(300):
+        try:
+            return call("GET", "/sites", port=port)
+        except ConnectionError:
+            time.sleep(0.1)
+    raise TimeoutError("the server didn't start")
+
+
+def packet(sample, n):
+    # Samples come in twins that share their conditions, so just one of each can be retired.
+    conditions = [longest_in_bytes(300, f"{(sample - 1) // 2}.{n}.{i}") for i in range(10)]
+    return {
+        "site_id": 1 + n % 2,
+        "seeds": 10**9,
+        "origin": longest_in_bytes(300, sample),
+        "conditions": conditions,
+        "germination": {"percent": 100, "tested_on": time.strftime("%Y-%m-%d", time.gmtime())},
+    }
+
+
+TRIAL = {"name": longest(100, ""), "year": 1998, "result": longest_in_bytes(1000, "")}
+
+
+def add_full_sample(n):
+    sample = call("POST", "/samples", {
+        "number": longest(100, n),
+        "crop": longest(100, ""),
+        "names": [longest(100, f"{n}.{i}") for i in range(20)],
+        "donor_numbers": [{"institute": longest(100, ""), "number": longest(100, i)} for i in range(20)],
+        "collection_site": longest(100, ""),
+    })["id"]
+    for i in range(TRAITS):
+        trait = {"name": longest(100, i), "value": longest(100, n)}
+        call("POST", f"/samples/{sample}/traits", trait)
+    for i in range(PACKETS):
+        call("POST", f"/samples/{sample}/packets", packet(sample, i))
+    for _ in range(TRIALS):
+        call("POST", f"/samples/{sample}/trials", TRIAL)
+    return sample
+
+
+def check():
+    for name in ["Lima", "Svalbard"]:
+        call("POST", "/sites", {"name": name})
+    ids = [add_full_sample(n) for n in range(SAMPLES)]
+    assert refusal("POST", "/samples/1/traits", {"name": "more", "value": "x"}) == "too_many"
+    assert refusal("POST", "/samples/1/packets", packet(1, 0)) == "too_many"
+    assert refusal("POST", "/samples/1/trials", TRIAL) == "too_many"
+    assert len(call("GET", "/samples")["items"]) == SAMPLES
+    assert len(call("GET", "/samples/1")["packets"]) == PACKETS
+    assert len(call("GET", "/suggestions")["items"]) == 100
+    assert len(call("GET", "/samples/1/suggestions")["items"]) == SAMPLES - 1
+
+    assert refusal("POST", "/groups", {"sample_ids": ids}) == "reason_needed"
+    group = call("POST", "/groups", {"sample_ids": ids, "reason": longest_in_bytes(1000, "")})["id"]
+    extra = call("POST", "/samples", {"number": "extra", "crop": longest(100, "")})["id"]
+    assert refusal("POST", "/groups", {"sample_ids": [1, extra]}) == "too_many"
+    call("POST", "/samples/1/traits", {"name": longest(100, 0), "value": "new", "reason": "Retested."})
+    call("PATCH", "/samples/1", {"collection_site": "Crimea"})
+
+    view = call("GET", f"/groups/{group}")
+    assert len(view["packets"]) == SAMPLES * PACKETS and len(view["trials"]) == SAMPLES * TRIALS
+    assert len(call("GET", f"/groups/{group}/retirement-plan")["retire"]) == SAMPLES // 2
+
+    request = call("POST", "/requests", {"sample_id": ids[-1], "seeds": 10**9})["id"]
+    call("POST", f"/requests/{request}/shipment", {"packet_id": 1})
+    assert call("GET", "/groups")["items"][0]["primary_id"] == 2
+    call("PUT", "/packets/1/seeds", {"seeds": 10**9})
+
+    def retire(sample, port):
+        return call("POST", f"/samples/{sample}/retirement", expect=[204, 409], port=port)
+
+    with ThreadPoolExecutor(2) as pool:
+        for twins in [(3, 4), (5, 6), (7, 8)]:
+            codes = [reply["code"] for reply in pool.map(retire, twins, PORTS) if reply]
+            assert codes == ["loses_restriction"], codes
+
+
+servers = [
+    subprocess.Popen(
+        [os.environ["PROGRAM"]], env={**os.environ, "PORT": str(port), "ADMIN_TOKEN": TOKEN}
+    )
+    for port in PORTS
+]
+try:
+    for port in PORTS:
+        wait_until_up(port)
+    check()
+finally:
+    for server in servers:
+        server.terminate()
+        server.wait()
