@@ -2,10 +2,11 @@
 import json
 import keys
 import server/access_test { Customer }
+import server/request_search
 import server/scenarios
 import ./helpers {
-  added, admin, ask_for, confirm, new_account, new_packet, new_sample, new_site, recount, retest,
-  ship, try_to_retire, with_server,
+  added, admin, ask_for, confirm, new_account, new_packet, new_sample, new_site, new_trial,
+  set_trait, recount, retest, ship, try_to_retire, with_server,
 }
 
 with scenarios
@@ -185,4 +186,23 @@ test "each route keeps breeders apart" {
     :shared("/groups/*"),
     :shared_input("POST /requests", "sample_id"),
   ])
+}
+
+// Passes through a reason, a shipment and a retirement, so that the search starts near each.
+fn set_up_curator(name: Str) -> Customer {
+  (a, b) = (new_sample(name), new_sample("{name} again"))
+  packet = new_packet(a, new_site(name), 2)
+  _ = (new_packet(a, new_site("{name} backup"), 2), new_trial(b, name), retest(packet, 95))
+  set_trait(a, "color", "red")
+  set_trait(b, "color", "white")
+  _ = admin().delete("/groups/{added(confirm([a, b], "A mistake."))}")
+  _ = added(confirm([a, b], "Bleached."))
+  _ = (ship(added(ask_for(admin(), b, 1)), packet), try_to_retire(b))
+  Customer { people: [admin()] }
+}
+
+// A 500 would also mean that a route had tried to break one of the database's rules.
+test "no request gets a 500" (seed: request_search.Seed) {
+  set_time_limit(5m)
+  request_search.run(with_server, seed, set_up_curator, requests: 300)
 }

@@ -8,6 +8,7 @@ import server/http { Created }
 import server/row
 import server/verbs { Verbs }
 import ./access { Technician }
+import ./calendar
 import ./groups
 import ./health { Percent, Seeds, Stock }
 import ./replies { Added }
@@ -38,10 +39,9 @@ pub fn of_samples(edit tx: Tx, ids: [Int]) -> List<Packet> {
 
 data GerminationTest is Json { percent: Percent, tested_on: Date }
 
-// A date is in the future only if it's so in every time zone.
 fn GerminationTest.check(self) {
-  if @tested_on > time.date(Clock.now() + 14h) {
-    fail error.bad_request("A test can't be dated in the future.", code: "future_test")
+  if @tested_on > calendar.latest_today() {
+    fail error.bad_request("A test can't be dated in the future.", code: "future_date")
   }
 }
 

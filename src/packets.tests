@@ -33,6 +33,14 @@ test "an older or a future test doesn't replace the latest" {
   })
 }
 
+test "a date that the database can't hold is refused" {
+  with_server(() => {
+    _ = (new_sample("W-1"), new_site("Lima"))
+    _ = admin().post("/samples/1/packets", `{"site_id":1,"seeds":5,"origin":"CIP","conditions":[]}`)
+    expect retest(1, 90, "0000-01-01").status() == 400
+  })
+}
+
 test "a packet needs a known site and a list of conditions, but no test" {
   with_server(() => {
     (sample, _) = (new_sample("W-1"), new_site("Lima"))

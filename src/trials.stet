@@ -7,6 +7,7 @@ import server/http { Created }
 import server/row
 import server/verbs { Verbs }
 import ./access { Technician }
+import ./calendar
 import ./replies { Added }
 import ./samples
 import ./words { Name, Paragraph }
@@ -30,6 +31,10 @@ data NewTrial is Json { name: Name, year: Year, result: Paragraph }
 
 fn add_trial(_: Technician, edit tx: Tx, id: Int, new: NewTrial) -> Created<Added> {
   sample = samples.find(edit tx, id)
+  if new.year > calendar.latest_today().year {
+    fail error.bad_request("A trial can't be dated in the future.", code: "future_date")
+  }
+
   if row.required(tx.one<Int>("select count(*) from trial where sample_id = {id}")) >= max_trials {
     fail error.conflict("A sample has at most {max_trials} trials.", code: "too_many")
   }

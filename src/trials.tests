@@ -15,3 +15,11 @@ test "a trial keeps the number of its sample" {
     expect admin().get("/samples/{other}").int_at("trials.size") == 0
   })
 }
+
+test "a trial can't be in a year that's still to come" {
+  with_server(() => {
+    path = "/samples/{new_sample("W-1")}/trials"
+    expect admin().post(path, `{"name":"Rust","year":2028,"result":"None."}`).status() == 400
+    expect admin().post(path, `{"name":"Rust","year":2027,"result":"None."}`).status() == 201
+  })
+}
