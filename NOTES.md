@@ -16,3 +16,18 @@ SPEC.md leaves these open. Each has the answer that the service goes by for now.
 5. Past trials keep their original sample numbers.
 6. A group's primary is its healthiest sample that isn't retired, and breeders' open requests go to it.
 7. A breeder never sees or cancels another breeder's request.
+
+## Other rules
+- Names, numbers, traits and conditions are compared without regard to case or spacing. Nothing else is taken as the same, so a height of 100 conflicts with one of 101.
+- Two samples are suggested if they're of one crop and share a collection site, or a donor's institute and number. Those matches ignore punctuation too. A suggestion stays until its samples are grouped.
+- A curator may group samples that weren't suggested, but not samples of different crops. A grouped sample's crop can't be changed.
+- When groups merge, the oldest keeps its id and the others' ids get 404.
+- A trait that only one sample has recorded is no conflict. A reason covers just the values that it was written for, so a further sample or a changed value that conflicts takes a new one. So does grouping again after a group is dissolved.
+- The primary is chosen again whenever the group or its packets change. The age of a test plays no part in that.
+- Retirement is final. A retired sample's packets are frozen, but it can still be given traits and trials, and requests for it go to the primary.
+- Only retirement is held to the two sites. A shipment, a recount or a poor test may leave a group with fewer.
+- A request reserves no seed. It's filled whole, from one viable packet of the sample that serves it. A filled or canceled request is never redirected.
+- A germination test can't be in the future, or older than the packet's latest. One on the same day replaces it. A trial can't be in a future year.
+- Trials, and a packet's site, origin and conditions, can't be corrected. To move a packet or mend a slip, count it as empty and record a new one. An empty packet's conditions still count against retiring its sample.
+- A group has at most 50 samples. A sample has at most 20 names, 20 donor numbers, 50 traits, 100 packets and 200 trials, and a packet 10 conditions and a billion seeds. An account has at most 1,000 open requests.
+- An origin or a condition has at most 300 bytes, a reason or a trial's result 1,000 bytes, and any other text 100 characters.
