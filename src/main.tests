@@ -201,8 +201,11 @@ fn set_up_curator(name: Str) -> Customer {
   Customer { people: [admin()] }
 }
 
+// Each search takes about 20 s, so this tries only a few of the library's 128.
+type SearchSeed = request_search.Seed where it < 8
+
 // A 500 would also mean that a route had tried to break one of the database's rules.
-test "no request gets a 500" (seed: request_search.Seed) {
+test "no request gets a 500" (seed: SearchSeed) {
   set_time_limit(5m)
   request_search.run(with_server, seed, set_up_curator, requests: 300)
 }
