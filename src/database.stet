@@ -217,6 +217,21 @@ pub Migrations is db.Schema {
         create index request_by_status on request (status, id)
         """,
     ),
+    // Like the two sites, this is a second check of what safeguards.stet decides.
+    db_rules.on_update(
+      "retirement_keeps_restrictions",
+      "sample",
+      """
+        old.retired_at is not null or new.retired_at is null or not exists (
+          select unnest(packet.condition_keys) from packet where packet.sample_id = new.id
+          except
+          select unnest(packet.condition_keys) from sample
+          join packet on packet.sample_id = sample.id
+          where sample.group_id = new.group_id and sample.retired_at is null
+            and packet.seeds > 0 and packet.germination >= 85
+            and (new.retired_at at time zone 'UTC')::date - packet.tested_on <= 3653)
+        """,
+    ),
   ]
 
   plain = access.collection_tables

@@ -66,6 +66,57 @@ test "a restriction keeps its sample until another backup has it" {
   })
 }
 
+fn database_keeps_sample_3() -> Bool {
+  breaks_rule("retirement_keeps_restrictions", "update sample set retired_at = now() where id = 3")
+}
+
+test "the database refuses a retirement that loses a restriction" {
+  with_server(() => {
+    _ = group_of_three()
+    _ = new_packet(3, 2, 0, conditions: ["SMTA", "Research only"])
+    _ = new_packet(1, 1, 10, conditions: ["SMTA"])
+    expect database_keeps_sample_3()
+
+    // None of these is a backup: one is empty, one weak, one too old and one in another group.
+    research: List<Str> = ["Research only"]
+    _ = (new_packet(2, 2, 0, 90, research), new_packet(2, 2, 10, 84, research))
+    _ = new_packet(2, 2, 10, 90, research, "2017-02-27")
+    _ = new_packet(new_sample("W-4"), 2, 10, 90, research)
+    _ = added(confirm([4, new_sample("W-5")]))
+    expect database_keeps_sample_3() and is_refused(try_to_retire(3), "loses_restriction")
+
+    // This one only just is, for the database as for the route.
+    _ = new_packet(2, 2, 1, 85, research, "2017-02-28")
+    expect try_to_retire(3).status() == 204
+  })
+}
+
+// Samples 2 and 3 are as in `group_of_three`, but only their restriction keeps either of them.
+fn twins_with_a_restriction() {
+  _ = (group_of_three(), new_packet(1, 2, 900))
+  for twin in [2, 3] { _ = new_packet(twin, 2, 10, conditions: ["Research only"]) }
+}
+
+test "the database doesn't count a retired sample's restriction as kept" {
+  with_server(() => {
+    twins_with_a_restriction()
+    expect breaks_rule(
+      "retirement_keeps_restrictions",
+      "update sample set retired_at = now() where id in (2, 3)",
+    )
+    expect try_to_retire(2).status() == 204 and database_keeps_sample_3()
+  })
+}
+
+test "two curators can't each retire the other's copy of a restriction" {
+  with_server(() => {
+    twins_with_a_restriction()
+    answers = simulate(only: [], () => tasks.map_index(2, i => try_to_retire(2 + i)))
+    expect answers.count(reply => reply.status() == 204) == 1
+    expect answers.count(reply => is_refused(reply, "loses_restriction")) == 1
+  })
+}
+
 test "a backup whose test has grown old needs a new one" {
   with_server(() => {
     _ = group_of_three()
