@@ -232,6 +232,24 @@ pub Migrations is db.Schema {
             and (new.retired_at at time zone 'UTC')::date - packet.tested_on <= 3653)
         """,
     ),
+    // A second check of what health.stet decides. A route that changes a group's seed or members
+    // can't commit unless it has chosen the primary again.
+    db_rules.always(
+      "primary_is_the_healthiest",
+      "sample_group",
+      """
+        sample_group.primary_id = (
+          select sample.id from sample
+          left join packet on packet.sample_id = sample.id
+          where sample.group_id = sample_group.id and sample.retired_at is null
+          group by sample.id
+          order by
+            sum(case when packet.germination >= 85 then packet.seeds * packet.germination else 0 end) desc,
+            sum(coalesce(packet.seeds * packet.germination, 0)) desc,
+            sample.id
+          limit 1)
+        """,
+    ),
   ]
 
   plain = access.collection_tables

@@ -53,7 +53,8 @@ pub fn stock_of(edit tx: Tx, sample_ids: [Int]) -> List<Stock> {
     """)
 }
 
-// Call this after any change to a group's members or their packets.
+// Call this after any change to a group's members or their packets. The database refuses a commit
+// that leaves the primary out of date.
 pub fn update_primary(edit tx: Tx, group_id: Int) {
   ids = active_ids(edit tx, group_id)
   chosen =

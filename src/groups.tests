@@ -111,6 +111,41 @@ test "the primary follows the health of the packets" {
   })
 }
 
+test "the database refuses a change that leaves the primary out of date" {
+  with_server(() => {
+    (ids, site) = ([1, 2, 3].map(n => new_sample("W-{n}")), new_site("Lima"))
+    _ = (new_packet(1, site, 100), new_packet(2, site, 101), new_packet(3, site, 102))
+    _ = added(confirm(ids[..2]))
+
+    rule = "primary_is_the_healthiest"
+    expect breaks_rule(rule, "update sample_group set primary_id = 1")
+    expect breaks_rule(rule, "update sample set group_id = 1 where id = 3")
+    expect breaks_rule(rule, "update packet set seeds = 100 where id = 2")  // A tie goes to 1.
+    expect breaks_rule(rule, "update packet set seeds = 9000, germination = 84 where id = 2")
+    expect breaks_rule(rule, """
+      insert into packet (
+        sample_id, site_id, origin, conditions, condition_keys, seeds, germination, tested_on)
+      values (1, 1, 'CIP', array[]::text[], array[]::text[], 2, 85, '2001-01-01')
+      """)
+    expect primary() == 2
+  })
+}
+
+test "a recount, a test and a confirmation at once leave the healthiest as the primary" {
+  with_server(() => {
+    (ids, site) = ([1, 2, 3, 4].map(n => new_sample("W-{n}")), new_site("Lima"))
+    for id in ids { _ = new_packet(id, site, 500 - 100 * id) }
+    _ = added(confirm([1, 2, 4]))
+    answers = simulate(only: [], () => tasks.map_index(3, i => match i {
+      0 => recount(1, 0)
+      1 => retest(2, 40)
+      else => confirm([3, 4])
+    }))
+
+    expect answers.map(reply => reply.status()) == [204, 204, 201] and primary() == 3
+  })
+}
+
 test "a curator can dissolve a group, which ends its redirects and its reasons" {
   with_server(() => {
     (a, b) = (colored("W-1", "red"), colored("W-2", "white"))
