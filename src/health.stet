@@ -29,8 +29,36 @@ pub fn Stock.is_viable(self) -> Bool {
 // In hundredths of a seed, so that nothing is rounded.
 fn Stock.expected_sprouts(self) -> Int { @seeds * (@germination else 0) }
 
+// The claims' own wording of health, apart from the code's: the sprouts to expect from those of a
+// sample's packets whose test gave at least `least_percent`.
+spec fn sprouts(stock: [Stock], sample_id: Int, least_percent: Int) -> Int {
+  stock.sum(packet => match packet.germination {
+    some(percent) if packet.sample_id == sample_id and percent >= least_percent =>
+      packet.seeds * percent
+    else => 0
+  })
+}
+
+// Viable seed decides. If that's tied, all tested seed does, and then which was recorded first.
+spec fn is_healthier(stock: [Stock], a: Int, b: Int) -> Bool {
+  if sprouts(stock, a, 85) != sprouts(stock, b, 85) {
+    sprouts(stock, a, 85) > sprouts(stock, b, 85)
+  } else if sprouts(stock, a, 0) != sprouts(stock, b, 0) {
+    sprouts(stock, a, 0) > sprouts(stock, b, 0)
+  } else {
+    a < b
+  }
+}
+
+spec fn is_alive(packet: Stock) -> Bool {
+  packet.seeds > 0 and packet.germination is some(percent) and percent > 0
+}
+
 // The sprouts to expect from a sample's viable packets, and then from all of its packets.
 pub fn score(stock: [Stock], sample_id: Int) -> (Int, Int) {
+  claim result.0 == sprouts(stock, sample_id, 85)
+  claim result.1 == sprouts(stock, sample_id, 0)
+
   own = stock.filter(packet => packet.sample_id == sample_id)
   (
     own.sum(packet => if packet.is_viable() { packet.expected_sprouts() } else { 0 }),
@@ -43,16 +71,19 @@ pub fn choose_primary(sample_ids: [Int], stock: [Stock]) -> Int? {
   claim (result is none) == sample_ids.is_empty()
   claim if result is some(chosen) { sample_ids.has(chosen) }
   claim if result is some(chosen) {
-    every id in sample_ids {
-      score(stock, id) < score(stock, chosen)
-        or (score(stock, id) == score(stock, chosen) and chosen <= id)
-    }
+    every id in sample_ids { id == chosen or is_healthier(stock, chosen, id) }
   }
 
   // Breeders are never sent to a sample with no viable seed while another has some.
   claim if result is some(chosen)
       and any packet in stock { packet.is_viable() and sample_ids.has(packet.sample_id) } {
     any packet in stock { packet.is_viable() and packet.sample_id == chosen }
+  }
+
+  // Nor, when none is viable, to one where nothing will sprout while another has living seed.
+  claim if result is some(chosen)
+      and any packet in stock { is_alive(packet) and sample_ids.has(packet.sample_id) } {
+    any packet in stock { is_alive(packet) and packet.sample_id == chosen }
   }
 
   var best = try sample_ids.first()
