@@ -45,6 +45,25 @@ spec fn keeps_restrictions(stock: [Stock], going: [Int], today: Date) -> Bool {
   }
 }
 
+spec fn can_go(holdings: Holdings, going: [Int], today: Date) -> Bool {
+  not going.has(holdings.primary_id)
+    and keeps_two_sites(holdings.stock, going, today)
+    and keeps_restrictions(holdings.stock, going, today)
+}
+
+spec fn stands_in_the_way(
+  obstacle: Obstacle,
+  holdings: Holdings,
+  going: [Int],
+  today: Date,
+) -> Bool {
+  match obstacle {
+    :is_primary => going.has(holdings.primary_id)
+    :too_few_sites => not keeps_two_sites(holdings.stock, going, today)
+    :loses_restriction => not keeps_restrictions(holdings.stock, going, today)
+  }
+}
+
 // Returns why the samples in `going` can't all be retired, or none if they can.
 pub fn Holdings.obstacle(self, going: [Int], today: Date) -> Obstacle? {
   claim if result is none { not going.has(@primary_id) }
@@ -93,15 +112,73 @@ pub fn Holdings.plan(self, sample_ids: [Int], today: Date) -> Plan {
   claim result.retire.is_empty() or keeps_two_sites(@stock, result.retire, today)
   claim keeps_restrictions(@stock, result.retire, today)
 
+  // Each sample is listed as often as it was given, either to retire or to keep, and no other is.
+  claim every id: Int {
+    result.retire.count_of(id) + result.keep.count(kept => kept.sample_id == id)
+      == sample_ids.count_of(id)
+  }
+
+  // The reason for keeping a sample is true of retiring it along with the plan's.
+  claim every kept in result.keep {
+    stands_in_the_way(kept.because, self, result.retire + [kept.sample_id], today)
+  }
+
+  // No spare sample is left out.
+  claim every id in sample_ids {
+    result.retire.has(id) or not can_go(self, result.retire + [id], today)
+  }
+
   var plan = Plan {}
-  for (_, id) in sample_ids.map(id => (health.score(@stock, id), id)).sorted() {
+  weakest_first = sample_ids.map(id => (health.score(@stock, id), id)).sorted().map(((_, id)) => id)
+  prove is_permutation(weakest_first, sample_ids)
+  for at, id in weakest_first {
+    invariant every other: Int {
+      plan.retire.count_of(other) + plan.keep.count(kept => kept.sample_id == other)
+        == weakest_first[..at].count_of(other)
+    }
+
+    invariant every other in weakest_first[..at] {
+      plan.retire.has(other) or any kept in plan.keep { kept.sample_id == other }
+    }
+
+    invariant every kept in plan.keep {
+      stands_in_the_way(kept.because, self, plan.retire + [kept.sample_id], today)
+    }
+
     going = plan.retire + [id]
     if @obstacle(going, today) is some(because) {
       plan.keep.push(Kept { sample_id: id, because })
     } else {
+      prove every kept in plan.keep {
+        stands_in_the_way(kept.because, self, going + [kept.sample_id], today)
+      } by {
+        obstacle_remains(
+          kept.because,
+          self,
+          plan.retire + [kept.sample_id],
+          going + [kept.sample_id],
+          today,
+        )
+      }
+
       plan.retire = going
     }
   }
 
+  prove every kept in plan.keep { not can_go(self, plan.retire + [kept.sample_id], today) }
   plan
+}
+
+// Retiring more samples never clears an obstacle, so the plan needn't go back to one that it kept.
+proof fn obstacle_remains(
+  obstacle: Obstacle,
+  holdings: Holdings,
+  fewer: [Int],
+  more: [Int],
+  today: Date,
+) {
+  require every id in fewer { more.has(id) }
+  require stands_in_the_way(obstacle, holdings, fewer, today)
+
+  claim stands_in_the_way(obstacle, holdings, more, today)
 }
