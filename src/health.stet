@@ -94,3 +94,31 @@ pub fn choose_primary(sample_ids: [Int], stock: [Stock]) -> Int? {
 
   best
 }
+
+// This is why a retirement needn't choose the primary again.
+pub proof fn primary_outlasts_a_retirement(sample_ids: [Int], stock: [Stock], retired: Int) {
+  claim if choose_primary(sample_ids, stock) is some(chosen) and chosen != retired {
+    choose_primary(
+      sample_ids.filter(id => id != retired),
+      stock.filter(packet => packet.sample_id != retired),
+    ) == some(chosen)
+  }
+
+  spec left = stock.filter(packet => packet.sample_id != retired)
+  prove every id in sample_ids {
+    if id != retired {
+      sprouts(left, id, 85) == sprouts(stock, id, 85)
+        and sprouts(left, id, 0) == sprouts(stock, id, 0)
+    }
+  } by {
+    others_are_ignored(stock, id, retired, 85)
+    others_are_ignored(stock, id, retired, 0)
+  }
+}
+
+proof fn others_are_ignored(stock: [Stock], id: Int, other: Int, least_percent: Int) {
+  require id != other
+
+  claim sprouts(stock.filter(packet => packet.sample_id != other), id, least_percent)
+    == sprouts(stock, id, least_percent)
+}

@@ -182,3 +182,73 @@ proof fn obstacle_remains(
 
   claim stands_in_the_way(obstacle, holdings, more, today)
 }
+
+// ## One retirement after another
+// A curator retires one sample at a time, and each is judged by what the earlier ones left.
+
+spec fn is_what_remains(later: Holdings, earlier: Holdings, gone: [Int]) -> Bool {
+  later.primary_id == earlier.primary_id
+    and every packet in later.stock { earlier.stock.has(packet) and not gone.has(packet.sample_id) }
+    and every packet in earlier.stock { gone.has(packet.sample_id) or later.stock.has(packet) }
+}
+
+// A curator who follows a plan, in any order, is never refused partway.
+pub proof fn plan_can_be_followed(
+  earlier: Holdings,
+  later: Holdings,
+  sample_ids: [Int],
+  planned: [Int],
+  gone: [Int],
+  next: Int,
+  today: Date,
+) {
+  require is_what_remains(later, earlier, gone)
+  require planned.has(next) and every id in gone { planned.has(id) }
+
+  claim if earlier.plan(sample_ids, today).retire == planned {
+    later.obstacle([next], today) is none
+  }
+
+  if can_go(earlier, planned, today) {
+    prove every packet in earlier.stock {
+      if stays(packet, planned, today) { later.stock.has(packet) and stays(packet, [next], today) }
+    }
+
+    prove can_go(later, [next], today)
+  }
+}
+
+// A retirement is only judged by its own sample's restrictions. Still, it never loses one that an
+// earlier retirement left in that sample's care.
+pub proof fn earlier_restrictions_stay(
+  earlier: Holdings,
+  later: Holdings,
+  gone: [Int],
+  next: Int,
+  today: Date,
+) {
+  require is_what_remains(later, earlier, gone)
+  require keeps_restrictions(earlier.stock, gone, today)
+
+  claim if later.obstacle([next], today) is none {
+    keeps_restrictions(earlier.stock, gone + [next], today)
+  }
+
+  if later.obstacle([next], today) is none {
+    prove every packet in later.stock {
+      if stays(packet, [next], today) {
+        earlier.stock.has(packet) and stays(packet, gone + [next], today)
+      }
+    }
+
+    prove every packet in earlier.stock {
+      if stays(packet, gone, today) or (packet.sample_id == next and not gone.has(next)) {
+        every key in packet.condition_keys {
+          any other in earlier.stock {
+            stays(other, gone + [next], today) and other.condition_keys.has(key)
+          }
+        }
+      }
+    }
+  }
+}
