@@ -1,0 +1,138 @@
+// Takes the same steps on the server and in the plain model, and compares them after each one.
+import json { Json }
+import keys
+import server/scenarios { Reply }
+import ./helpers {
+  added, admin, ask_for, confirm, is_refused, new_sample, new_site, recount, retest, try_to_retire,
+  with_server,
+}
+import ./model { Model, Packet, Refusal, Seed, SiteId, Step, Terms, sample_ids }
+
+with scenarios
+with Keys, keys.KeyChecks = helpers.test_keys()
+
+// ## Taking a step
+
+data ShownSample is Json { group_id: Int?, retired_at: Moment?, packets: List<Packet> }
+
+fn show_sample(id: Int) -> ShownSample {
+  json.decode<ShownSample>(admin().get("/samples/{id}").body)
+}
+
+// For a sample that's in no group, this names a group that doesn't exist.
+fn group_path(sample: Int) -> Text { "/groups/{show_sample(sample).group_id else 0}" }
+
+fn packet_body(before: Model, site: SiteId, seeds: Int, terms: Terms) -> json.Writer {
+  json.object()
+    .put("site_id", site)
+    .put("seeds", seeds)
+    .put("origin", "Donor {before.packets.size + 1}")
+    .put("conditions", terms.conditions)
+}
+
+// Returns none for a step that needs no request.
+fn send(step: Step, before: Model) -> Reply? {
+  match step {
+    :group(a, b, has_reason) => confirm([a, b], if has_reason { "Checked." } else { none })
+    :paint(sample, name, shade, has_reason) => {
+      var body = json.object().put("name", name.name).put("value", shade.name)
+      if has_reason { body = body.put("reason", "Checked.") }
+      admin().post("/samples/{sample}/traits", body.finish())
+    }
+    :dissolve(sample) => admin().delete(group_path(sample))
+    :store(sample, seed) => {
+      result = json.object()
+        .put("percent", seed.vigor.percent)
+        .put("tested_on", "{before.date_of(seed.age)}")
+      body =
+        packet_body(before, seed.site, seed.amount.seeds, seed.terms).object("germination", result)
+      admin().post("/samples/{sample}/packets", body.finish())
+    }
+    :store_untested(sample, site, terms) =>
+      admin().post("/samples/{sample}/packets", packet_body(before, site, 100, terms).finish())
+    :recount(pick, amount) => recount(before.packet_id(pick), amount.seeds)
+    :retest(pick, vigor, age) =>
+      retest(before.packet_id(pick), vigor.percent, "{before.date_of(age)}")
+    :retire(sample) => try_to_retire(sample)
+    :next_day => {
+      scenarios.move_clock(24h)
+      none
+    }
+  }
+}
+
+// Takes the step in both, which have to agree on whether it's refused, and why.
+fn take_in_both(edit model: Model, step: Step) -> Refusal? {
+  if step is :group(a, b, _) and a == b { return none }
+
+  reply = send(step, model)
+  model.take_step(step) catch Refusal(why) {
+    refused = reply else panic("only a request can be refused")
+    expect if why is :not_found { refused.status() == 404 } else { is_refused(refused, why.name) }
+    return why
+  }
+
+  if reply is some(accepted) {
+    is_new = step is :group(..) | :store(..) | :store_untested(..)
+    expect accepted.status() == if is_new { 201 } else { 204 }
+  }
+
+  none
+}
+
+// ## Comparing
+
+fn compare(model: Model) {
+  shown = sample_ids.map(show_sample)
+  requests = admin().get("/requests")
+  for id in sample_ids {
+    sample = shown[id - 1]
+    expect sample.packets == model.packets_of([id])
+    expect (sample.retired_at is not none) == model.retired.has(id)
+    expect (sample.group_id is not none) == model.is_grouped(id)
+    if model.is_grouped(id) {
+      expect sample_ids.filter(other => shown[other - 1].group_id == sample.group_id)
+        == model.group_of(id)
+    }
+
+    expect requests.int_at("items.{id - 1}.sample_id") == model.primary_of(id)
+  }
+}
+
+// ## The tests
+
+// Each sample starts with an open request and one good packet, and samples 1 and 4 share a site.
+fn set_up() -> Model {
+  var model = Model {}
+  for site in 1..=3 { _ = new_site("Site {site}") }
+  for sample in 1..=4 {
+    _ = added(ask_for(admin(), new_sample("W-{sample}")))
+    _ = take_in_both(edit model, :store(sample, Seed { site: 1 + sample % 3 }))
+  }
+
+  model
+}
+
+type Steps = List<Step> where it.size <= 20
+
+test "the server agrees with a plain model" (steps: Steps) {
+  set_time_limit(5m)
+  with_server(() => {
+    var model = set_up()
+
+    // Every run ends by grouping and retiring all that it can, which random steps seldom reach.
+    ending: List<Step> = [
+      :group(1, 2, true),
+      :group(3, 4, true),
+      :group(2, 3, false),
+      :retire(4),
+      :retire(3),
+      :retire(2),
+      :retire(1),
+    ]
+    for step in steps + ending {
+      _ = take_in_both(edit model, step)
+      compare(model)
+    }
+  })
+}

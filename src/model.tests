@@ -1,0 +1,253 @@
+// A plain model of the rules in SPEC.md and NOTES.md, which agreement.tests compares with the
+// server. It imports none of the server's code, so that one slip can't change both.
+import json { Json }
+import time { Date }
+
+// ## Steps
+// The world is small, so that steps often meet. Its values lie on both sides of each limit.
+
+pub type SampleId = Int where 1 <= it <= 4
+pub type SiteId = Int where 1 <= it <= 3
+pub const sample_ids: List<Int> = [1, 2, 3, 4]
+
+pub type TraitName = awns | color
+pub type Shade = dark | pale | striped
+
+pub table Amount | seeds: Int {
+  plenty         | 100
+  fewer          | 85
+  few            | 15
+  nothing        | 0
+}
+
+pub table Vigor | percent: Int {
+  perfect       | 100
+  good          | 90
+  viable        | 85
+  weak          | 84
+  dead          | 0
+}
+
+pub table Age | days: Int {
+  recent      | 60
+  today       | 0
+  ten_years   | 3653
+  older       | 3654
+}
+
+pub table Terms | conditions: List<Text> {
+  free          | []
+  smta          | ["SMTA"]
+  research      | ["Research only"]
+  both          | ["research  ONLY", "smta"]
+}
+
+pub data Seed {
+  site: SiteId,
+  amount: Amount = :plenty,
+  vigor: Vigor = :good,
+  age: Age = :recent,
+  terms: Terms = :free,
+}
+
+// One of the packets that there are so far, counting from 0 and going round.
+pub type Pick = Int where 0 <= it < 12
+
+pub type Step =
+  | group(SampleId, SampleId, Bool)  // The Bool says whether a reason is written.
+  | paint(SampleId, TraitName, Shade, Bool)
+  | dissolve(SampleId)
+  | store(SampleId, Seed)
+  | store_untested(SampleId, SiteId, Terms)
+  | recount(Pick, Amount)
+  | retest(Pick, Vigor, Age)
+  | retire(SampleId)
+  | next_day
+
+// The first is a 404. Each of the others is a 409, with its name as the `code`.
+pub type Refusal =
+  | not_found
+  | not_grouped
+  | reason_needed
+  | retired
+  | older_test
+  | is_primary
+  | too_few_sites
+  | loses_restriction
+
+// ## Records
+// These have the fields of the server's replies, so that a reply can be read as one and compared.
+
+pub data Packet {
+  id: Int,
+  sample_id: Int,
+  site_id: Int,
+  origin: Text,
+  conditions: List<Text>,
+  seeds: Int,
+  germination: Int? = none,
+  tested_on: Date? = none,
+}
+
+pub Packet is Json
+
+fn Packet.is_viable(self) -> Bool { @seeds > 0 and (@germination else 0) >= 85 }
+fn Packet.sprouts(self) -> Int { @seeds * (@germination else 0) }
+
+fn spelling(text: Str) -> Text { text.lower_ascii().replace(" ", "") }
+
+fn Packet.has_condition(self, text: Str) -> Bool {
+  @conditions.any(own => spelling(own) == spelling(text))
+}
+
+// `explained` has the pairs of samples whose present values for a trait a curator has accepted.
+pub data Model {
+  today: Date = Date { year: 2027, month: 3, day: 1 },
+  groups: List<List<Int>> = [],
+  shades: Map<(Int, TraitName), Shade> = Map(),
+  explained: Set<(TraitName, Int, Int)> = Set(),
+  retired: Set<Int> = Set(),
+  packets: List<Packet> = [],
+}
+
+// ## Questions
+
+// A sample that's in no group is by itself.
+pub fn Model.group_of(self, sample: Int) -> List<Int> {
+  copy @groups.first_where(group => group.has(sample)) else [sample]
+}
+
+pub fn Model.is_grouped(self, sample: Int) -> Bool { @group_of(sample).size > 1 }
+
+fn Model.active_with(self, sample: Int) -> List<Int> {
+  @group_of(sample).filter(id => not @retired.has(id))
+}
+
+pub fn Model.packets_of(self, samples: [Int]) -> List<Packet> {
+  @packets.filter(packet => samples.has(packet.sample_id))
+}
+
+fn Model.health(self, sample: Int) -> (Int, Int) {
+  own = @packets_of([sample])
+  (
+    own.filter(packet => packet.is_viable()).sum(packet => packet.sprouts()),
+    own.sum(packet => packet.sprouts()),
+  )
+}
+
+pub fn Model.primary_of(self, sample: Int) -> Int {
+  @active_with(sample).max_by(id => (@health(id), -id)) else panic("a whole group is retired")
+}
+
+fn days_after(day: Date, days: Int) -> Date { Date.from_day_number(day.day_number() + days) }
+
+pub fn Model.packet_id(self, pick: Pick) -> Int { 1 + pick % @packets.size }
+pub fn Model.date_of(self, age: Age) -> Date { days_after(@today, -age.days) }
+
+// ## Changes
+
+// Fails with the server's refusal, and then changes nothing.
+pub fn Model.take_step(edit self, step: Step) {
+  var next = copy self
+  next.apply(step)
+  self = next
+}
+
+fn Model.apply(edit self, step: Step) {
+  match step {
+    :group(a, b, has_reason) => {
+      members = Set.of(@group_of(a) + @group_of(b)).keys().sorted()
+      @groups.retain(group => not members.has(group[0]))
+      @groups.push(members)
+      @accept(a, has_reason)
+    }
+    :paint(sample, name, shade, has_reason) => {
+      if has_reason and not @is_grouped(sample) { fail Refusal.not_grouped }
+      if @shades.get((sample, name)) != some(shade) {
+        @explained.retain(((about, a, b)) => about != name or (a != sample and b != sample))
+      }
+
+      @shades[(sample, name)] = shade
+      @accept(sample, has_reason)
+    }
+    :dissolve(sample) => {
+      members = @group_of(sample)
+      if not @is_grouped(sample) { fail Refusal.not_found }
+      if members.any(id => @retired.has(id)) { fail Refusal.retired }
+      @groups.retain(group => group != members)
+      @explained.retain(((_, a, _)) => not members.has(a))
+    }
+    :store(sample, seed) => {
+      @store(sample, seed.site, seed.amount, seed.terms)
+      @retest(@packets.size, seed.vigor, seed.age)
+    }
+    :store_untested(sample, site, terms) => @store(sample, site, :plenty, terms)
+    :recount(pick, amount) => {
+      id = @packet_id(pick)
+      @check_active(@packets[id - 1].sample_id)
+      @packets[id - 1].seeds = amount.seeds
+    }
+    :retest(pick, vigor, age) => @retest(@packet_id(pick), vigor, age)
+    :retire(sample) => @retire(sample)
+    :next_day => @today = days_after(@today, 1)
+  }
+}
+
+fn Model.check_active(self, sample: Int) {
+  if @retired.has(sample) { fail Refusal.retired }
+}
+
+// Fails if the sample's group has a new conflict, and there's no reason.
+fn Model.accept(edit self, sample: Int, has_reason: Bool) {
+  members = @group_of(sample)
+  for name in TraitName.all {
+    recorded = members.filter(id => @shades.has((id, name)))
+    for a in recorded {
+      for b in recorded {
+        if @shades.get((a, name)) != @shades.get((b, name)) and not @explained.has((name, a, b)) {
+          if not has_reason { fail Refusal.reason_needed }
+          @explained.add((name, a, b))
+        }
+      }
+    }
+  }
+}
+
+fn Model.store(edit self, sample_id: Int, site_id: Int, amount: Amount, terms: Terms) {
+  @check_active(sample_id)
+  id = @packets.size + 1
+  @packets.push(Packet {
+    id,
+    sample_id,
+    site_id,
+    origin: "Donor {id}",
+    conditions: terms.conditions,
+    seeds: amount.seeds,
+  })
+}
+
+fn Model.retest(edit self, id: Int, vigor: Vigor, age: Age) {
+  @check_active(@packets[id - 1].sample_id)
+  day = @date_of(age)
+  edit packet = @packets[id - 1]
+  if packet.tested_on is some(latest) and day < latest { fail Refusal.older_test }
+  packet.germination = vigor.percent
+  packet.tested_on = day
+}
+
+fn Model.retire(edit self, sample: Int) {
+  @check_active(sample)
+  if not @is_grouped(sample) { fail Refusal.not_grouped }
+  if @primary_of(sample) == sample { fail Refusal.is_primary }
+
+  backups = @packets_of(@active_with(sample).filter(id => id != sample)).filter(packet => {
+    packet.is_viable() and packet.tested_on is some(day) and day >= @date_of(:ten_years)
+  })
+
+  if Set.of(backups.map(packet => packet.site_id)).size < 2 { fail Refusal.too_few_sites }
+  for condition in @packets_of([sample]).flat_map(packet => packet.conditions) {
+    if not backups.any(packet => packet.has_condition(condition)) { fail Refusal.loses_restriction }
+  }
+
+  @retired.add(sample)
+}
