@@ -1,15 +1,18 @@
 // Takes the same steps on the server and in the plain model, and compares them after each one.
 import json { Json }
 import keys
-import server/scenarios { Reply }
+import server/scenarios { Reply, TestClient }
 import ./helpers {
-  added, admin, ask_for, confirm, is_refused, new_sample, new_site, recount, retest, try_to_retire,
-  with_server,
+  admin, ask_for, confirm, is_refused, new_account, new_sample, new_site, recount, retest, ship,
+  try_to_retire, with_server,
 }
-import ./model { Model, Packet, Refusal, Seed, SiteId, Step, Terms, sample_ids }
+import ./model { Breeder, Model, Packet, Refusal, Request, Seed, SiteId, Step, Terms, sample_ids }
 
 with scenarios
 with Keys, keys.KeyChecks = helpers.test_keys()
+
+// The model, and a client for each of its breeders.
+data Run { model: Model, breeders: List<TestClient> }
 
 // ## Taking a step
 
@@ -31,7 +34,8 @@ fn packet_body(before: Model, site: SiteId, seeds: Int, terms: Terms) -> json.Wr
 }
 
 // Returns none for a step that needs no request.
-fn send(step: Step, before: Model) -> Reply? {
+fn Run.send(self, step: Step) -> Reply? {
+  before = @model
   match step {
     :group(a, b, has_reason) => confirm([a, b], if has_reason { "Checked." } else { none })
     :paint(sample, name, shade, has_reason) => {
@@ -58,22 +62,26 @@ fn send(step: Step, before: Model) -> Reply? {
       scenarios.move_clock(24h)
       none
     }
+    :ask(breeder, sample, wanted) => ask_for(@breeders[Int(breeder)], sample, wanted.seeds)
+    :ship(request, packet) => ship(before.request_id(request), before.packet_for(request, packet))
+    :cancel(breeder, pick) =>
+      @breeders[Int(breeder)].post("/requests/{before.request_id(pick)}/cancellation", "")
   }
 }
 
 // Takes the step in both, which have to agree on whether it's refused, and why.
-fn take_in_both(edit model: Model, step: Step) -> Refusal? {
+fn Run.take_step(edit self, step: Step) -> Refusal? {
   if step is :group(a, b, _) and a == b { return none }
 
-  reply = send(step, model)
-  model.take_step(step) catch Refusal(why) {
+  reply = @send(step)
+  @model.take_step(step) catch Refusal(why) {
     refused = reply else panic("only a request can be refused")
     expect if why is :not_found { refused.status() == 404 } else { is_refused(refused, why.name) }
     return why
   }
 
   if reply is some(accepted) {
-    is_new = step is :group(..) | :store(..) | :store_untested(..)
+    is_new = step is :group(..) | :store(..) | :store_untested(..) | :ask(..)
     expect accepted.status() == if is_new { 201 } else { 204 }
   }
 
@@ -82,9 +90,21 @@ fn take_in_both(edit model: Model, step: Step) -> Refusal? {
 
 // ## Comparing
 
-fn compare(model: Model) {
+fn Run.compare(self) {
+  compare_samples(@model)
+  expect requests_seen_by(admin()) == @model.requests
+  for breeder in Breeder.all {
+    expect requests_seen_by(@breeders[Int(breeder)])
+      == @model.requests.filter(request => @model.askers.get(request.id) == some(breeder))
+  }
+}
+
+fn requests_seen_by(client: TestClient) -> List<Request> {
+  json.decode<List<Request>>(client.get("/requests").json_at("items"))
+}
+
+fn compare_samples(model: Model) {
   shown = sample_ids.map(show_sample)
-  requests = admin().get("/requests")
   for id in sample_ids {
     sample = shown[id - 1]
     expect sample.packets == model.packets_of([id])
@@ -94,23 +114,26 @@ fn compare(model: Model) {
       expect sample_ids.filter(other => shown[other - 1].group_id == sample.group_id)
         == model.group_of(id)
     }
-
-    expect requests.int_at("items.{id - 1}.sample_id") == model.primary_of(id)
   }
 }
 
 // ## The tests
 
 // Each sample starts with an open request and one good packet, and samples 1 and 4 share a site.
-fn set_up() -> Model {
-  var model = Model {}
-  for site in 1..=3 { _ = new_site("Site {site}") }
-  for sample in 1..=4 {
-    _ = added(ask_for(admin(), new_sample("W-{sample}")))
-    _ = take_in_both(edit model, :store(sample, Seed { site: 1 + sample % 3 }))
+fn set_up() -> Run {
+  var run = Run {
+    model: Model {},
+    breeders: Breeder.all.map(breeder => new_account(breeder.name, "breeder")),
   }
 
-  model
+  for site in 1..=3 { _ = new_site("Site {site}") }
+  for sample in 1..=4 {
+    _ = new_sample("W-{sample}")
+    _ = run.take_step(:store(sample, Seed { site: 1 + sample % 3 }))
+    _ = run.take_step(:ask(Breeder.all[sample % 2], sample, :handful))
+  }
+
+  run
 }
 
 type Steps = List<Step> where it.size <= 20
@@ -118,7 +141,7 @@ type Steps = List<Step> where it.size <= 20
 test "the server agrees with a plain model" (steps: Steps) {
   set_time_limit(5m)
   with_server(() => {
-    var model = set_up()
+    var run = set_up()
 
     // Every run ends by grouping and retiring all that it can, which random steps seldom reach.
     ending: List<Step> = [
@@ -131,8 +154,8 @@ test "the server agrees with a plain model" (steps: Steps) {
       :retire(1),
     ]
     for step in steps + ending {
-      _ = take_in_both(edit model, step)
-      compare(model)
+      _ = run.take_step(step)
+      run.compare()
     }
   })
 }

@@ -11,6 +11,7 @@ pub type SiteId = Int where 1 <= it <= 3
 pub const sample_ids: List<Int> = [1, 2, 3, 4]
 
 pub type TraitName = awns | color
+pub type Breeder = bo | eve
 pub type Shade = dark | pale | striped
 
 pub table Amount | seeds: Int {
@@ -20,6 +21,7 @@ pub table Amount | seeds: Int {
   nothing        | 0
 }
 
+pub table Wanted | seeds: Int { handful | 15; packetful | 100; too_much | 101 }
 pub table Vigor | percent: Int {
   perfect       | 100
   good          | 90
@@ -50,7 +52,7 @@ pub data Seed {
   terms: Terms = :free,
 }
 
-// One of the packets that there are so far, counting from 0 and going round.
+// One of the packets or requests that there are so far, counting from 0 and going round.
 pub type Pick = Int where 0 <= it < 12
 
 pub type Step =
@@ -63,6 +65,9 @@ pub type Step =
   | retest(Pick, Vigor, Age)
   | retire(SampleId)
   | next_day
+  | ask(Breeder, SampleId, Wanted)
+  | ship(Pick, Pick)  // a request, and a packet
+  | cancel(Breeder, Pick)
 
 // The first is a 404. Each of the others is a 409, with its name as the `code`.
 pub type Refusal =
@@ -74,6 +79,10 @@ pub type Refusal =
   | is_primary
   | too_few_sites
   | loses_restriction
+  | not_open
+  | wrong_sample
+  | not_viable
+  | too_few_seeds
 
 // ## Records
 // These have the fields of the server's replies, so that a reply can be read as one and compared.
@@ -100,6 +109,23 @@ fn Packet.has_condition(self, text: Str) -> Bool {
   @conditions.any(own => spelling(own) == spelling(text))
 }
 
+pub type Status = open | filled | canceled
+pub Status is Json
+
+// The last three fields are those of the packet that filled it.
+pub data Request {
+  id: Int,
+  seeds: Int,
+  requested_id: Int,
+  sample_id: Int,
+  status: Status = :open,
+  packet_id: Int? = none,
+  origin: Text? = none,
+  conditions: List<Text>? = none,
+}
+
+pub Request is Json
+
 // `explained` has the pairs of samples whose present values for a trait a curator has accepted.
 pub data Model {
   today: Date = Date { year: 2027, month: 3, day: 1 },
@@ -108,6 +134,8 @@ pub data Model {
   explained: Set<(TraitName, Int, Int)> = Set(),
   retired: Set<Int> = Set(),
   packets: List<Packet> = [],
+  requests: List<Request> = [],
+  askers: Map<Int, Breeder> = Map(),  // by the request's id
 }
 
 // ## Questions
@@ -144,12 +172,21 @@ fn days_after(day: Date, days: Int) -> Date { Date.from_day_number(day.day_numbe
 pub fn Model.packet_id(self, pick: Pick) -> Int { 1 + pick % @packets.size }
 pub fn Model.date_of(self, age: Age) -> Date { days_after(@today, -age.days) }
 
+pub fn Model.request_id(self, pick: Pick) -> Int { 1 + pick % @requests.size }
+
+// The packets of the sample that serves the request come first, so that many shipments succeed.
+pub fn Model.packet_for(self, request: Pick, pick: Pick) -> Int {
+  choices = @packets_of([@requests[@request_id(request) - 1].sample_id]) + @packets
+  choices[pick % choices.size].id
+}
+
 // ## Changes
 
 // Fails with the server's refusal, and then changes nothing.
 pub fn Model.take_step(edit self, step: Step) {
   var next = copy self
   next.apply(step)
+  next.redirect()
   self = next
 }
 
@@ -190,6 +227,27 @@ fn Model.apply(edit self, step: Step) {
     :retest(pick, vigor, age) => @retest(@packet_id(pick), vigor, age)
     :retire(sample) => @retire(sample)
     :next_day => @today = days_after(@today, 1)
+    :ask(breeder, sample_id, wanted) => {
+      id = @requests.size + 1
+      @requests.push(Request { id, seeds: wanted.seeds, requested_id: sample_id, sample_id })
+      @askers[id] = breeder
+    }
+    :ship(request, packet) => @ship(@request_id(request), @packet_for(request, packet))
+    :cancel(breeder, pick) => {
+      id = @request_id(pick)
+      if @askers.get(id) != some(breeder) { fail Refusal.not_found }
+      edit request = @requests[id - 1]
+      if request.status != :open { fail Refusal.not_open }
+      request.status = :canceled
+      request.sample_id = request.requested_id
+    }
+  }
+}
+
+fn Model.redirect(edit self) {
+  primaries = sample_ids.map(id => @primary_of(id))
+  for edit request in @requests {
+    if request.status == :open { request.sample_id = primaries[request.requested_id - 1] }
   }
 }
 
@@ -250,4 +308,20 @@ fn Model.retire(edit self, sample: Int) {
   }
 
   @retired.add(sample)
+}
+
+fn Model.ship(edit self, request_id: Int, packet_id: Int) {
+  if @requests[request_id - 1].status != :open { fail Refusal.not_open }
+  @check_active(@packets[packet_id - 1].sample_id)
+  edit request = @requests[request_id - 1]
+  edit packet = @packets[packet_id - 1]
+  if packet.sample_id != request.sample_id { fail Refusal.wrong_sample }
+  if not packet.is_viable() { fail Refusal.not_viable }
+  if packet.seeds < request.seeds { fail Refusal.too_few_seeds }
+
+  packet.seeds -= request.seeds
+  request.status = :filled
+  request.packet_id = packet_id
+  request.origin = packet.origin
+  request.conditions = packet.conditions
 }
