@@ -6,7 +6,10 @@ import ./helpers {
   admin, ask_for, confirm, is_refused, new_account, new_sample, new_site, recount, retest, ship,
   try_to_retire, with_server,
 }
-import ./model { Breeder, Model, Packet, Refusal, Request, Seed, SiteId, Step, Terms, sample_ids }
+import ./model {
+  Breeder, Model, Packet, Plan, Refusal, Request, Seed, SiteId, Step, Terms, View, names_of,
+  sample_ids,
+}
 
 with scenarios
 with Keys, keys.KeyChecks = helpers.test_keys()
@@ -62,6 +65,8 @@ fn Run.send(self, step: Step) -> Reply? {
       scenarios.move_clock(24h)
       none
     }
+    :grow(sample) =>
+      admin().post("/samples/{sample}/trials", `{"name":"Rust","year":1998,"result":"None."}`)
     :ask(breeder, sample, wanted) => ask_for(@breeders[Int(breeder)], sample, wanted.seeds)
     :ship(request, packet) => ship(before.request_id(request), before.packet_for(request, packet))
     :cancel(breeder, pick) =>
@@ -81,7 +86,7 @@ fn Run.take_step(edit self, step: Step) -> Refusal? {
   }
 
   if reply is some(accepted) {
-    is_new = step is :group(..) | :store(..) | :store_untested(..) | :ask(..)
+    is_new = step is :group(..) | :store(..) | :store_untested(..) | :grow(..) | :ask(..)
     expect accepted.status() == if is_new { 201 } else { 204 }
   }
 
@@ -92,6 +97,14 @@ fn Run.take_step(edit self, step: Step) -> Refusal? {
 
 fn Run.compare(self) {
   compare_samples(@model)
+  expect admin().get("/groups").int_at("items.size") == @model.groups.size
+  for group in @model.groups {
+    path = group_path(group[0])
+    expect json.decode<View>(admin().get(path).body) == @model.view_of(group[0])
+    expect json.decode<Plan>(admin().get("{path}/retirement-plan").body)
+      == @model.plan_for(group[0])
+  }
+
   expect requests_seen_by(admin()) == @model.requests
   for breeder in Breeder.all {
     expect requests_seen_by(@breeders[Int(breeder)])
@@ -128,7 +141,7 @@ fn set_up() -> Run {
 
   for site in 1..=3 { _ = new_site("Site {site}") }
   for sample in 1..=4 {
-    _ = new_sample("W-{sample}")
+    _ = new_sample("W-{sample}", `"names":` + json.encode(names_of(sample)))
     _ = run.take_step(:store(sample, Seed { site: 1 + sample % 3 }))
     _ = run.take_step(:ask(Breeder.all[sample % 2], sample, :handful))
   }
@@ -155,6 +168,64 @@ test "the server agrees with a plain model" (steps: Steps) {
     ]
     for step in steps + ending {
       _ = run.take_step(step)
+      run.compare()
+    }
+  })
+}
+
+// Random steps reach some refusals only now and then, so these reach each of them every time.
+test "the server and the model agree on a tour of every refusal" {
+  tour: List<(Step, Refusal?)> = [
+    (:dissolve(1), :not_found),
+    (:retire(1), :not_grouped),
+    (:paint(1, :color, :dark, false), none),
+    (:paint(2, :color, :pale, false), none),
+    (:group(1, 2, false), :reason_needed),
+    (:group(1, 2, true), none),
+    (:paint(1, :awns, :dark, false), none),
+    (:paint(2, :awns, :pale, false), :reason_needed),  // The reason was for another trait.
+    (:dissolve(1), none),
+    (:group(2, 1, false), :reason_needed),
+    (:group(2, 1, true), none),
+    (:retire(1), :is_primary),
+    (:retire(2), :too_few_sites),
+
+    // Requests 1 and 2 are for samples 1 and 2. Sample 1 serves both, until it has shipped one.
+    (:ship(1, 2), :wrong_sample),
+    (:ship(1, 0), none),
+    (:ship(1, 0), :not_open),
+    (:cancel(:bo, 0), :not_found),
+    (:cancel(:eve, 0), none),
+    (:ask(:bo, 1, :too_much), none),
+    (:ship(4, 0), :too_few_seeds),
+    (:retest(2, :weak, :ten_years), :older_test),
+    (:retest(2, :weak, :today), none),
+    (:ship(2, 0), :not_viable),
+
+    // Sample 3 can go while sample 1 has a backup of its restriction, which expires overnight.
+    (:grow(3), none),
+    (:store_untested(3, 1, :research), none),
+    (:group(3, 4, false), none),
+    (:group(3, 1, false), none),
+    (:retire(3), :loses_restriction),
+    (
+      :store(1, Seed { site: 2, amount: :few, vigor: :viable, age: :ten_years, terms: :both }),
+      none,
+    ),
+    (:next_day, none),
+    (:retire(3), :loses_restriction),
+    (:retest(5, :viable, :ten_years), none),
+    (:retire(3), none),
+    (:recount(2, :plenty), :retired),
+    (:dissolve(1), :retired),
+    (:recount(0, :nothing), none),
+  ]
+
+  expect Refusal.all.all(why => tour.any(((_, expected)) => expected == some(why)))
+  with_server(() => {
+    var run = set_up()
+    for (step, expected) in tour {
+      expect run.take_step(step) == expected
       run.compare()
     }
   })

@@ -65,6 +65,7 @@ pub type Step =
   | retest(Pick, Vigor, Age)
   | retire(SampleId)
   | next_day
+  | grow(SampleId)  // records a trial
   | ask(Breeder, SampleId, Wanted)
   | ship(Pick, Pick)  // a request, and a packet
   | cancel(Breeder, Pick)
@@ -126,6 +127,30 @@ pub data Request {
 
 pub Request is Json
 
+pub data Trial { id: Int, sample_id: Int, sample_number: Text }
+pub data Decision { sample_ids: List<Int>, traits: List<Text>, reason: Text? }
+pub data Mention { text: Text, sample_ids: List<Int> }
+pub data Site { id: Int, seeds: Int, has_viable_seed: Bool }
+pub data Trait { name: Text, value: Text }
+pub data Member { id: Int, traits: List<Trait> }
+
+pub data View {
+  primary_id: Int,
+  names: List<Mention>,
+  conditions: List<Mention>,
+  sites: List<Site>,
+  trials: List<Trial>,
+  samples: List<Member>,
+  packets: List<Packet>,
+  decisions: List<Decision>,
+}
+
+pub View is Json
+
+pub data Kept { sample_id: Int, because: Refusal }
+pub data Plan { retire: List<Int> = [], keep: List<Kept> = [] }
+pub Plan is Json
+
 // `explained` has the pairs of samples whose present values for a trait a curator has accepted.
 pub data Model {
   today: Date = Date { year: 2027, month: 3, day: 1 },
@@ -134,6 +159,8 @@ pub data Model {
   explained: Set<(TraitName, Int, Int)> = Set(),
   retired: Set<Int> = Set(),
   packets: List<Packet> = [],
+  trials: List<Trial> = [],
+  decisions: List<Decision> = [],
   requests: List<Request> = [],
   askers: Map<Int, Breeder> = Map(),  // by the request's id
 }
@@ -180,6 +207,53 @@ pub fn Model.packet_for(self, request: Pick, pick: Pick) -> Int {
   choices[pick % choices.size].id
 }
 
+// Samples 1 and 3 share a name, and so do 2 and 4.
+pub fn names_of(sample: Int) -> List<Text> { ["Landrace {sample}", "Variety {sample % 2}"] }
+
+// Takes each use of a text by a sample.
+fn mentions(used: [(Int, Text)]) -> List<Mention> {
+  used.group_by(((_, text)) => spelling(text)).values().map(same => Mention {
+    text: same[0].1,
+    sample_ids: Set.of(same.map(((sample, _)) => sample)).keys(),
+  })
+}
+
+pub fn Model.view_of(self, sample: Int) -> View {
+  members = @group_of(sample)
+  packets = @packets_of(members)
+  View {
+    primary_id: @primary_of(sample),
+    names: mentions(members.flat_map(id => names_of(id).map(name => (id, copy name)))),
+    conditions: mentions(packets.flat_map(packet => packet.conditions.map(text => (packet.sample_id, copy text)))),
+    sites: Set.of(packets.map(packet => packet.site_id)).keys().sorted().map(id => {
+      here = @packets_of(@active_with(sample)).filter(packet => packet.site_id == id)
+      Site { id, seeds: here.sum(packet => packet.seeds), has_viable_seed: here.any(packet => packet.is_viable()) }
+    }),
+    trials: @trials.filter(trial => members.has(trial.sample_id)),
+    samples: members.map(id => Member {
+      id,
+      traits: TraitName.all.filter_map(name => @shades.get((id, name)).map(shade => Trait { name: name.name, value: shade.name })),
+    }),
+    packets,
+    decisions: @decisions.filter(decision => members.has(decision.sample_ids[0])),
+  }
+}
+
+// What would happen if a curator tried to retire each sample in turn, weakest first.
+pub fn Model.plan_for(self, sample: Int) -> Plan {
+  var trial_run = copy self, plan = Plan {}
+  for id in @active_with(sample).sorted_by(id => (@health(id), id)) {
+    trial_run.retire(id) catch Refusal(because) {
+      plan.keep.push(Kept { sample_id: id, because })
+      continue
+    }
+
+    plan.retire.push(id)
+  }
+
+  plan
+}
+
 // ## Changes
 
 // Fails with the server's refusal, and then changes nothing.
@@ -196,7 +270,7 @@ fn Model.apply(edit self, step: Step) {
       members = Set.of(@group_of(a) + @group_of(b)).keys().sorted()
       @groups.retain(group => not members.has(group[0]))
       @groups.push(members)
-      @accept(a, has_reason)
+      @decide(a, has_reason)
     }
     :paint(sample, name, shade, has_reason) => {
       if has_reason and not @is_grouped(sample) { fail Refusal.not_grouped }
@@ -205,7 +279,7 @@ fn Model.apply(edit self, step: Step) {
       }
 
       @shades[(sample, name)] = shade
-      @accept(sample, has_reason)
+      if has_reason { @decide(sample, true) } else { _ = @accept(sample, false) }
     }
     :dissolve(sample) => {
       members = @group_of(sample)
@@ -213,6 +287,7 @@ fn Model.apply(edit self, step: Step) {
       if members.any(id => @retired.has(id)) { fail Refusal.retired }
       @groups.retain(group => group != members)
       @explained.retain(((_, a, _)) => not members.has(a))
+      @decisions.retain(decision => not members.has(decision.sample_ids[0]))
     }
     :store(sample, seed) => {
       @store(sample, seed.site, seed.amount, seed.terms)
@@ -227,6 +302,7 @@ fn Model.apply(edit self, step: Step) {
     :retest(pick, vigor, age) => @retest(@packet_id(pick), vigor, age)
     :retire(sample) => @retire(sample)
     :next_day => @today = days_after(@today, 1)
+    :grow(sample_id) => @trials.push(Trial { id: @trials.size + 1, sample_id, sample_number: "W-{sample_id}" })
     :ask(breeder, sample_id, wanted) => {
       id = @requests.size + 1
       @requests.push(Request { id, seeds: wanted.seeds, requested_id: sample_id, sample_id })
@@ -255,8 +331,16 @@ fn Model.check_active(self, sample: Int) {
   if @retired.has(sample) { fail Refusal.retired }
 }
 
-// Fails if the sample's group has a new conflict, and there's no reason.
-fn Model.accept(edit self, sample: Int, has_reason: Bool) {
+fn Model.decide(edit self, sample: Int, has_reason: Bool) {
+  traits = @accept(sample, has_reason)
+  reason: Text? = if has_reason { "Checked." } else { none }
+  @decisions.push(Decision { sample_ids: @group_of(sample), traits, reason })
+}
+
+// Returns the traits on which the sample's group has a new conflict. With no reason, it fails if
+// there's one.
+fn Model.accept(edit self, sample: Int, has_reason: Bool) -> List<Text> {
+  var traits = List<Text>()
   members = @group_of(sample)
   for name in TraitName.all {
     recorded = members.filter(id => @shades.has((id, name)))
@@ -265,10 +349,13 @@ fn Model.accept(edit self, sample: Int, has_reason: Bool) {
         if @shades.get((a, name)) != @shades.get((b, name)) and not @explained.has((name, a, b)) {
           if not has_reason { fail Refusal.reason_needed }
           @explained.add((name, a, b))
+          traits.push_unique(name.name)
         }
       }
     }
   }
+
+  traits
 }
 
 fn Model.store(edit self, sample_id: Int, site_id: Int, amount: Amount, terms: Terms) {
