@@ -21,7 +21,12 @@ pub table Amount | seeds: Int {
   nothing        | 0
 }
 
-pub table Wanted | seeds: Int { handful | 15; packetful | 100; too_much | 101 }
+pub table Wanted | seeds: Int {
+  handful        | 15
+  packetful      | 100
+  too_much       | 101
+}
+
 pub table Vigor | percent: Int {
   perfect       | 100
   good          | 90
@@ -224,15 +229,22 @@ pub fn Model.view_of(self, sample: Int) -> View {
   View {
     primary_id: @primary_of(sample),
     names: mentions(members.flat_map(id => names_of(id).map(name => (id, copy name)))),
-    conditions: mentions(packets.flat_map(packet => packet.conditions.map(text => (packet.sample_id, copy text)))),
+    conditions: mentions(
+      packets.flat_map(packet => packet.conditions.map(text => (packet.sample_id, copy text)))
+    ),
     sites: Set.of(packets.map(packet => packet.site_id)).keys().sorted().map(id => {
       here = @packets_of(@active_with(sample)).filter(packet => packet.site_id == id)
-      Site { id, seeds: here.sum(packet => packet.seeds), has_viable_seed: here.any(packet => packet.is_viable()) }
+      Site {
+        id,
+        seeds: here.sum(packet => packet.seeds),
+        has_viable_seed: here.any(packet => packet.is_viable()),
+      }
     }),
     trials: @trials.filter(trial => members.has(trial.sample_id)),
     samples: members.map(id => Member {
       id,
-      traits: TraitName.all.filter_map(name => @shades.get((id, name)).map(shade => Trait { name: name.name, value: shade.name })),
+      traits: TraitName.all.filter_map(name => @shades.get((id, name))
+        .map(shade => Trait { name: name.name, value: shade.name })),
     }),
     packets,
     decisions: @decisions.filter(decision => members.has(decision.sample_ids[0])),
@@ -302,7 +314,8 @@ fn Model.apply(edit self, step: Step) {
     :retest(pick, vigor, age) => @retest(@packet_id(pick), vigor, age)
     :retire(sample) => @retire(sample)
     :next_day => @today = days_after(@today, 1)
-    :grow(sample_id) => @trials.push(Trial { id: @trials.size + 1, sample_id, sample_number: "W-{sample_id}" })
+    :grow(sample_id) =>
+      @trials.push(Trial { id: @trials.size + 1, sample_id, sample_number: "W-{sample_id}" })
     :ask(breeder, sample_id, wanted) => {
       id = @requests.size + 1
       @requests.push(Request { id, seeds: wanted.seeds, requested_id: sample_id, sample_id })
