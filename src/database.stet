@@ -250,6 +250,31 @@ pub Migrations is db.Schema {
           limit 1)
         """,
     ),
+    // The rules on traits only look for a decision with a reason. These say that it's a curator's,
+    // and that it stays as it was written. Only its group changes, when groups merge or dissolve.
+    db_rules.on_insert(
+      "decision_is_by_a_curator",
+      "decision",
+      """
+        exists (
+          select 1 from account
+          where account.id = new.curator_id and account.role in ('curator', 'admin'))
+        """,
+    ),
+    db_rules.on_update(
+      "decision_is_final",
+      "decision",
+      """
+        new.reason is not distinct from old.reason and new.traits = old.traits
+        and new.sample_ids = old.sample_ids and new.decided_at = old.decided_at
+        and new.curator_id = old.curator_id and new.curator_name = old.curator_name
+        """,
+    ),
+    db_rules.on_insert(
+      "trial_has_its_samples_number",
+      "trial",
+      "new.sample_number = (select sample.number from sample where sample.id = new.sample_id)",
+    ),
   ]
 
   plain = access.collection_tables

@@ -52,6 +52,27 @@ test "conflicting traits take a written reason" {
   })
 }
 
+test "the database only takes a curator's reason, and keeps it as it was written" {
+  with_server(() => {
+    _ = added(confirm([colored("W-1", "red"), colored("W-2", "white")], "Bleached."))
+    expect breaks_rule(
+      "decision_is_final",
+      "update decision set reason = null, traits = array[]::text[]",
+    )
+    expect breaks_rule("decision_is_final", "update decision set reason = 'Faded.'")
+    expect breaks_rule("decision_is_final", "update decision set curator_name = 'cy'")
+
+    _ = new_account("tess", "technician")
+    expect breaks_rule(
+      "decision_is_by_a_curator",
+      """
+        insert into decision (group_id, curator_id, curator_name, sample_ids, traits, reason)
+        values (1, 2, 'tess', array[1, 2], array['color'], 'Faded.')
+        """,
+    )
+  })
+}
+
 test "groups merge whole, so a conflict can't come in through a third sample" {
   with_server(() => {
     (a, b) = (colored("W-1", "red"), new_sample("W-2"))

@@ -11,6 +11,13 @@ test "a trial keeps the number of its sample" {
     _ = new_trial(id, "Rust nursery")
     expect breaks_rule("trial_is_final", "update trial set sample_number = 'W-2'")
     expect breaks_rule("trial_is_kept", "delete from trial")
+    expect breaks_rule(
+      "trial_has_its_samples_number",
+      """
+        insert into trial (sample_id, sample_number, name, year, result)
+        values (1, 'W-2', 'Drought', 1998, 'Wilted.')
+        """,
+    )
     expect admin().get("/samples/{id}").text_at("trials.0.sample_number") == "W-1"
     expect admin().get("/samples/{other}").int_at("trials.size") == 0
   })
