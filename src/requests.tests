@@ -1,6 +1,7 @@
 import keys
 import tasks
-import server/scenarios
+import server/scenarios { TestClient }
+import server/two_worlds
 import ./helpers {
   added, admin, ask_for, confirm, is_refused, new_account, new_packet, new_sample, new_site, retest,
   ship, try_to_retire, with_server,
@@ -60,6 +61,47 @@ test "a breeder sees and cancels only their own requests" {
     expect eve.post("/requests/{request}/cancellation", "").status() == 404
     expect new_account("tess", "technician").get("/requests").text_at("items.0.status") == "open"
   })
+}
+
+// Eve has a request of her own, so that her lists and writes have something to work on.
+fn bo_and_eve() -> (TestClient, TestClient) {
+  (bo, eve) = (new_account("bo", "breeder"), new_account("eve", "breeder"))
+  _ = new_packet(new_sample("W-1"), new_site("Lima"), 100)
+  _ = added(confirm([1, new_sample("W-2")]))
+  _ = added(ask_for(eve, 1))
+  (bo, eve)
+}
+
+const request_lists: List<Text> = [
+  "/requests?limit=1", "/requests?status=open", "/requests?status=canceled",
+]
+
+test "a breeder can't tell what another asked for, or whether they canceled" {
+  set_time_limit(5m)
+  two_worlds.run(with_server, worlds => {
+    (bo, eve) = bo_and_eve()
+    _ = worlds.secretly_either(
+      owner: bo,
+      outsiders: [eve],
+      () => ask_for(bo, 1, 10),
+      () => bo.post("/requests/{added(ask_for(bo, 2, 70))}/cancellation", ""),
+    )
+    worlds.also_get(request_lists)
+  })
+}
+
+// Requests are numbered in one sequence, so the id of a new one tells how many there are.
+test "a breeder can't tell that another has a request, except by a new one's id" {
+  set_time_limit(5m)
+  two_worlds.run(
+    with_server,
+    worlds => {
+      (bo, eve) = bo_and_eve()
+      _ = worlds.secretly(owner: bo, outsiders: [eve], () => ask_for(bo, 1))
+      worlds.also_get(request_lists)
+    },
+    except: ["POST /requests"],
+  )
 }
 
 test "two shipments at once never take more than a packet has" {
