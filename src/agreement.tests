@@ -7,8 +7,8 @@ import ./helpers {
   try_to_retire, with_server,
 }
 import ./model {
-  Breeder, Model, Packet, Plan, Refusal, Request, Seed, SiteId, Step, Terms, View, names_of,
-  sample_ids,
+  Breeder, Model, Packet, Plan, Refusal, Request, SampleId, Seed, Shade, SiteId, Step, TraitName,
+  Terms, View, names_of, sample_ids,
 }
 
 with scenarios
@@ -170,6 +170,36 @@ test "the server agrees with a plain model" (steps: Steps) {
       _ = run.take_step(step)
       run.compare()
     }
+  })
+}
+
+// Among all the steps, few runs would change a conflict that has a reason. These start with one.
+type TraitStep =
+  | paint(SampleId, TraitName, Shade, Bool)
+  | group(SampleId, SampleId, Bool)
+  | dissolve(SampleId)
+
+type TraitSteps = List<TraitStep> where it.size <= 12
+
+test "the server and the model agree on which conflicts a reason covers" (steps: TraitSteps) {
+  set_time_limit(5m)
+  opening: List<Step> = [
+    :paint(1, :awns, :dark, false),
+    :paint(2, :awns, :pale, false),
+    :group(1, 2, true),
+  ]
+  middle: List<Step> = steps.map(step => match step {
+    :paint(sample, name, shade, has_reason) => Step.paint(sample, name, shade, has_reason)
+    :group(a, b, has_reason) => Step.group(a, b, has_reason)
+    :dissolve(sample) => Step.dissolve(sample)
+  })
+
+  ending: List<Step> = [:group(1, 2, false), :group(3, 4, false), :group(2, 3, false)]
+
+  with_server(() => {
+    var run = set_up()
+    for step in opening + middle + ending { _ = run.take_step(step) }
+    run.compare()
   })
 }
 
