@@ -42,6 +42,26 @@ test "a curator retires duplicates until only two sites are left" {
   })
 }
 
+test "the database only counts a second site that has a backup" {
+  with_server(() => {
+    _ = (group_of_three(), recount(2, 0))
+    _ = (
+      new_packet(1, 1, 10),
+      new_packet(2, 2, 10, 84),
+      new_packet(2, 2, 10, tested_on: "2017-02-27"),
+    )
+    _ = new_packet(new_sample("W-4"), 2, 10)
+    _ = added(confirm([4, new_sample("W-5")]))
+    expect breaks_rule(
+      "retirement_leaves_two_sites",
+      "update sample set retired_at = now() where id = 3",
+    )
+
+    _ = new_packet(2, 2, 1, 85, tested_on: "2017-02-28")
+    expect try_to_retire(3).status() == 204
+  })
+}
+
 test "two curators can't each retire the other's backup" {
   with_server(() => {
     _ = group_of_three()
