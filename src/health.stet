@@ -110,15 +110,5 @@ pub proof fn primary_outlasts_a_retirement(sample_ids: [Int], stock: [Stock], re
       sprouts(left, id, 85) == sprouts(stock, id, 85)
         and sprouts(left, id, 0) == sprouts(stock, id, 0)
     }
-  } by {
-    others_are_ignored(stock, id, retired, 85)
-    others_are_ignored(stock, id, retired, 0)
   }
-}
-
-proof fn others_are_ignored(stock: [Stock], id: Int, other: Int, least_percent: Int) {
-  require id != other
-
-  claim sprouts(stock.filter(packet => packet.sample_id != other), id, least_percent)
-    == sprouts(stock, id, least_percent)
 }
