@@ -217,7 +217,8 @@ pub Migrations is db.Schema {
         create index request_by_status on request (status, id)
         """,
     ),
-    // Like the two sites, this is a second check of what safeguards.stet decides.
+    // The first release already keeps the next five rules, so it's safe to go back to it. Like the
+    // two sites, this one is a second check of what safeguards.stet decides.
     db_rules.on_update(
       "retirement_keeps_restrictions",
       "sample",
@@ -231,7 +232,7 @@ pub Migrations is db.Schema {
             and packet.seeds > 0 and packet.germination >= 85
             and (new.retired_at at time zone 'UTC')::date - packet.tested_on <= 3653)
         """,
-    ),
+    ).ignorable(),
     // A second check of what health.stet decides. A route that changes a group's seed or members
     // can't commit unless it has chosen the primary again.
     db_rules.always(
@@ -249,7 +250,7 @@ pub Migrations is db.Schema {
             sample.id
           limit 1)
         """,
-    ),
+    ).ignorable(),
     // The rules on traits only look for a decision with a reason. These say that it's a curator's,
     // and that it stays as it was written. Only its group changes, when groups merge or dissolve.
     db_rules.on_insert(
@@ -260,7 +261,7 @@ pub Migrations is db.Schema {
           select 1 from account
           where account.id = new.curator_id and account.role in ('curator', 'admin'))
         """,
-    ),
+    ).ignorable(),
     db_rules.on_update(
       "decision_is_final",
       "decision",
@@ -269,12 +270,12 @@ pub Migrations is db.Schema {
         and new.sample_ids = old.sample_ids and new.decided_at = old.decided_at
         and new.curator_id = old.curator_id and new.curator_name = old.curator_name
         """,
-    ),
+    ).ignorable(),
     db_rules.on_insert(
       "trial_has_its_samples_number",
       "trial",
       "new.sample_number = (select sample.number from sample where sample.id = new.sample_id)",
-    ),
+    ).ignorable(),
   ]
 
   plain = access.collection_tables
