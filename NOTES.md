@@ -7,6 +7,7 @@ SPEC.md leaves these open. Each has the answer that the service goes by for now.
 - **When would retiring lose a restriction?** When one of the sample's packets has a sharing condition that no backup packet left in the group has. That retirement is refused. Conditions are never copied to other packets, so a sample with a condition of its own stays in the collection.
 - **Which sample is healthiest?** The one with the most seeds expected to germinate in its viable packets. A tie goes by that count over all packets, and then to the sample that was recorded first.
 - **Should a breeder agree to a redirect?** They aren't asked. The primary's packets may have other conditions than those of the sample that they asked for, and a filled request shows the ones that came with its seed.
+- **May a breeder know that others are asking for seed?** They can tell two things. Requests are numbered in one sequence, so a new one's id shows how many there have been. And a packet's count, which everyone sees, falls when a request is filled from it. Neither shows who asked.
 
 ## Rules that must always hold
 1. Samples with conflicting recorded traits are never in one group without a curator's written reason.
@@ -24,6 +25,7 @@ SPEC.md leaves these open. Each has the answer that the service goes by for now.
 - When groups merge, the oldest keeps its id and the others' ids get 404.
 - A trait that only one sample has recorded is no conflict. A reason covers just the values that it was written for, so a further sample or a changed value that conflicts takes a new one. So does grouping again after a group is dissolved.
 - The primary is chosen again whenever the group or its packets change. The age of a test plays no part in that.
+- A plan tries the weakest sample first, and the earlier of two that are tied. It keeps a sample only if that can't go along with the plan's others, but it doesn't search for the largest set that could go.
 - Retirement is final. A retired sample's packets are frozen, but it can still be given traits and trials, and requests for it go to the primary.
 - Only retirement is held to the two sites. A shipment, a recount or a poor test may leave a group with fewer.
 - A request reserves no seed. It's filled whole, from one viable packet of the sample that serves it. A filled or canceled request is never redirected.

@@ -60,11 +60,23 @@ The roles are `breeder`, `technician`, `curator` and `admin`, and each may do al
 A list has up to 100 `items`, and its `next` goes in `?after=`. A refusal by a rule is a 409 with an `error` and a `code`, and `reason_needed` also lists the `traits`. A write that's repeated with the same `idempotency-key` header is done once, apart from making a token. `GET /healthz` needs no token.
 
 ## What's proved, and what's tested
-These decisions are proved for any records that they're given. Loading the records, matching spellings and saving the result are only tested.
-- **Retirement** (src/safeguards.stet). A retirement is allowed exactly when the sample isn't the primary, viable seed with a test from the last ten years stays at two sites, and each of its sharing conditions stays on such seed. A plan's samples can all go together. That a plan leaves no spare sample out is only tested.
-- **Conflicts** (src/conflicts.stet). A reason is asked for on just those traits where two values differ and no one decision covers both.
-- **The primary** (src/health.stet). It has the best health score, the earliest sample wins a tie, and it has viable seed if any candidate does. The score's arithmetic is only tested.
+### Proved
+These decisions are proved for any records that they're given, whenever the call returns. The proofs stop there: loading the records, matching spellings, reading today's date, saving the result and writing the reply aren't proved.
+- **A retirement** (src/safeguards.stet) is allowed exactly when the sample isn't the primary, viable seed with a test from the last ten years stays at two sites, and each of its sharing conditions stays on such seed. A refusal's reason is true. Nor does it lose a condition of a sample that was retired earlier, if that was still on such seed.
+- **A plan** (src/safeguards.stet) lists each sample that it's given once, to retire or to keep. Those to retire can all go together, or one at a time in any order, as long as the date and the rest of the group stay the same. No other sample could go with them, and the reason for keeping each is true. Another choice might retire more. That it tries the weakest first is only tested.
+- **Conflicts** (src/conflicts.stet). A reason is asked for on just those traits where two values differ and no one decision covers both. Which values a decision covers is only tested.
+- **The primary** (src/health.stet) has the most seeds expected to germinate in packets that tested at 85% or more. A tie goes by all tested packets, and then to the earliest sample. It has viable seed if any candidate does, and some seed expected to germinate if any candidate does. Retiring another sample doesn't change it.
 
-The database checks these at every commit, whichever route wrote: conflicting traits in a group have a written reason, a retirement leaves two sites, the primary is a member that isn't retired, and packets' origins and conditions, trials and sample numbers never change.
+### Checked at each commit
+The database refuses a commit that breaks one of these, whichever route wrote it (src/database.stet). They're checked at run time, and aren't proved. They trust the service to say which spellings are the same.
+- Conflicting traits in a group have a written reason. It's a curator's or an admin's, and is never altered.
+- When a sample is retired, its group keeps viable, recently tested seed at two sites, and each of the sample's conditions on such seed. A retirement is never undone.
+- A group's primary is its healthiest member that isn't retired.
+- A trial is recorded under its sample's number. Trials, sample numbers, and packets' origins and conditions never change, and no trial or packet is deleted.
 
-The rest is only tested: suggestions, views, redirects, shipments, roles and keeping breeders apart. The tests include races, a plain model of the rules, and test/largest.py, which runs the largest allowed group through two copies of the built program.
+### Only tested
+That covers suggestions, views, redirects, shipments, roles, keeping breeders apart, and that the routes accept what they should.
+- **A plain model** (src/model.tests) shares no code with the service. Generated steps group, dissolve, record traits, trials and packets, recount, retest, retire, ask, ship, cancel and let days pass. The server has to agree with it on each refusal, packet, request, group's view and plan. It has four samples, so it reaches none of the size limits, and it leaves out suggestions and corrections to a sample.
+- **Breeders' privacy.** An access test tries each route as another breeder. Two more run a scene with and without a breeder's request, or with two different ones, and compare all that another breeder is sent. Those leave out the two things that NOTES.md says a breeder can tell, and timing.
+- **Races** between retirements, shipments, and changes to a group's traits, members and seed.
+- **test/largest.py** runs the largest allowed group through two copies of the built program.
