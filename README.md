@@ -62,7 +62,7 @@ A list has up to 100 `items`, and its `next` goes in `?after=`. A refusal by a r
 ## What's proved, and what's tested
 ### Proved
 These decisions are proved for any records that they're given, whenever the call returns. The proofs stop there: loading the records, matching spellings, reading today's date, saving the result and writing the reply aren't proved.
-- **A retirement** (src/safeguards.stet) is allowed exactly when the sample isn't the primary, viable seed with a test from the last ten years stays at two sites, and each of its sharing conditions stays on such seed. A refusal's reason is true. Nor does it lose a condition of a sample that was retired earlier, if that was still on such seed.
+- **A retirement** (src/safeguards.stet) is allowed exactly when the sample isn't the primary, viable seed with a test from the last ten years stays at two sites, and each of its sharing conditions stays on such seed. A refusal's reason is true. If the conditions of the samples that were retired earlier are all still on such seed, they stay there too.
 - **A plan** (src/safeguards.stet) lists each sample that it's given once, to retire or to keep. Those to retire can all go together, or one at a time in any order, as long as the date and the rest of the group stay the same. No other sample could go with them, and the reason for keeping each is true. Another choice might retire more. That it tries the weakest first is only tested.
 - **Conflicts** (src/conflicts.stet). A reason is asked for on just those traits where two values differ and no one decision covers both. Which values a decision covers is only tested.
 - **The primary** (src/health.stet) has the most seeds expected to germinate in packets that tested at 85% or more. A tie goes by all tested packets, and then to the earliest sample. It has viable seed if any candidate does, and some seed expected to germinate if any candidate does. Retiring another sample doesn't change it.
