@@ -3,31 +3,12 @@
 
 Two copies of the built program share the database, and race to retire the group's samples.
 """
-import http.client
-import json
-import os
-import subprocess
 import time
 from concurrent.futures import ThreadPoolExecutor
 
-TOKEN = "the-admin-token-for-this-script"
-PORTS = [int(os.environ["PORT"]), int(os.environ["PORT"]) + 1]
+from service import PORTS, call, running
+
 SAMPLES, TRAITS, PACKETS, TRIALS = 50, 50, 100, 200
-
-
-def call(method, path, body=None, expect=(200, 201, 204), port=PORTS[0]):
-    started = time.monotonic()
-    connection = http.client.HTTPConnection("127.0.0.1", port, timeout=60)
-    headers = {"authorization": f"Bearer {TOKEN}", "content-type": "application/json"}
-    sent = None if body is None else json.dumps(body, ensure_ascii=False).encode()
-    connection.request(method, path, sent, headers)
-    reply = connection.getresponse()
-    text = reply.read()
-    connection.close()
-    assert reply.status in expect, (method, path, reply.status, text[:300])
-    if (took := time.monotonic() - started) > 0.2:
-        print(f"{method} {path}: {took:.1f} s, {len(text)} bytes", flush=True)
-    return json.loads(text) if text else None
 
 
 def refusal(method, path, body=None):
@@ -41,15 +22,6 @@ def longest(size, ending):
 
 def longest_in_bytes(size, ending):
     return "é" * ((size - 20) // 2) + str(ending).rjust(20, "0")
-
-
-def wait_until_up(port):
-    for _ in range(300):
-        try:
-            return call("GET", "/sites", port=port)
-        except ConnectionError:
-            time.sleep(0.1)
-    raise TimeoutError("the server didn't start")
 
 
 def packet(sample, n):
@@ -122,17 +94,5 @@ def check():
             assert codes == ["loses_restriction"], codes
 
 
-servers = [
-    subprocess.Popen(
-        [os.environ["PROGRAM"]], env={**os.environ, "PORT": str(port), "ADMIN_TOKEN": TOKEN}
-    )
-    for port in PORTS
-]
-try:
-    for port in PORTS:
-        wait_until_up(port)
+with running(PORTS):
     check()
-finally:
-    for server in servers:
-        server.terminate()
-        server.wait()
