@@ -63,3 +63,59 @@ test "each pair is suggested once, until it's grouped" {
     expect pairs(admin().get("/suggestions")) == [(a, c), (b, c)]
   })
 }
+
+// ## Against a plain list of the pairs
+
+type Place = crimea | cusco
+type Donor = usda | vir
+
+data Drawn { site: Place?, donor: Donor?, is_grouped: Bool }
+type Collection = List<Drawn> where it.size <= 7
+type PageSize = Int where 1 <= it <= 4
+
+fn Drawn.record(self, number: Str) -> Int {
+  var members = List<Text>()
+  if @site is some(site) { members.push(`"collection_site":` + json.quote(site.name)) }
+  if @donor is some(donor) {
+    members.push(`"donor_numbers":[{"number":"7","institute":` + json.quote(donor.name) + "}]")
+  }
+
+  new_sample(number, members.join(","))
+}
+
+fn Drawn.is_suggested_with(self, other: Drawn) -> Bool {
+  shares_site = @site is not none and @site == other.site
+  shares_donor = @donor is not none and @donor == other.donor
+  (shares_site or shares_donor) and not (@is_grouped and other.is_grouped)
+}
+
+// Each page but the last has to be full, and only the last has no `next`.
+fn expect_pages(path: Str, size: PageSize, expected: [(Int, Int)]) {
+  var after = ""
+  for start in 0..max(expected.size, 1) by size {
+    page = admin().get("{path}?limit={size}&after={after}")
+    expect pairs(page)[..] == expected[start..].first_items(size)
+    after = json.parse(page.body).at("next").opt_text() else ""
+    expect after.is_empty() == (start + size >= expected.size)
+  }
+}
+
+test "the pages have just the pairs that share an origin" (drawn: Collection, size: PageSize) {
+  set_time_limit(5m)
+  with_server(() => {
+    ids = List.filled_by(drawn.size, at => drawn[at].record("W-{at}"))
+    grouped = ids.filter(id => drawn[id - 1].is_grouped)
+    if grouped.size >= 2 { _ = added(confirm(grouped)) }
+
+    var each_once = List<(Int, Int)>()
+    for id in ids {
+      own = ids
+        .filter(other => other != id and drawn[id - 1].is_suggested_with(drawn[other - 1]))
+        .map(other => (id, other))
+      expect_pages("/samples/{id}/suggestions", size, own)
+      each_once += own.filter(((_, other)) => id < other)
+    }
+
+    expect_pages("/suggestions", size, each_once)
+  })
+}
