@@ -77,6 +77,8 @@ The database refuses a commit that breaks one of these, whichever route wrote it
 ### Only tested
 That covers suggestions, views, redirects, shipments, roles, keeping breeders apart, and that the routes accept what they should.
 - **A plain model** (src/model.tests) shares no code with the service. Generated steps group, dissolve, record traits, trials and packets, recount, retest, retire, ask, ship, cancel and let days pass. The server has to agree with it on each refusal, packet, request, group's view and plan. It has four samples, so it reaches none of the size limits, and it leaves out suggestions and corrections to a sample.
+- **Suggestions.** Every page of a generated collection is compared with a plain list of its pairs.
 - **Breeders' privacy.** An access test tries each route as another breeder. Two more run a scene with and without a breeder's request, or with two different ones, and compare all that another breeder is sent. Those leave out the two things that NOTES.md says a breeder can tell, and timing.
 - **Races** between retirements, shipments, and changes to a group's traits, members and seed.
 - **test/largest.py** runs the largest allowed group through two copies of the built program.
+- **test/crowded.py** times each list's pages when 4,000 samples share an origin.

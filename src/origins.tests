@@ -58,6 +58,7 @@ test "each pair is suggested once, until it's grouped" {
     first = admin().get("/suggestions?limit=2")
     expect pairs(first) == [(a, b), (a, c)] and first.int_at("items.0.shared.size") == 2
     expect pairs(admin().get("/suggestions?after={first.text_at("next")}")) == [(b, c)]
+    expect admin().get("/suggestions?after=1").status() == 400
 
     _ = added(confirm([a, b]))
     expect pairs(admin().get("/suggestions")) == [(a, c), (b, c)]
