@@ -178,3 +178,14 @@ test "a curator can dissolve a group, which ends its redirects and its reasons" 
     expect is_refused(confirm([a, b]), "reason_needed")
   })
 }
+
+test "a conflict isn't hidden by the spacing of a trait's name, or by an invisible character" {
+  name = each("Height(cm)", "\u{FEFF}Height (cm)")
+  with_server(() => {
+    (a, b) = (new_sample("W-1"), new_sample("W-2"))
+    set_trait(a, "Height (cm)", "60")
+    set_trait(b, name, "140")
+    refusal = confirm([a, b])
+    expect is_refused(refusal, "reason_needed") and refusal.json_at("traits") == `["height (cm)"]`
+  })
+}

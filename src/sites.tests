@@ -1,3 +1,4 @@
+import json
 import keys
 import server/scenarios
 import ./helpers { new_account, new_site, admin, is_refused, with_server }
@@ -18,5 +19,16 @@ test "it takes a curator to add a site" {
   with_server(() => {
     expect new_account("tess", "technician").post("/sites", `{"name":"Lima"}`).status() == 403
     expect new_account("cy", "curator").post("/sites", `{"name":"Lima"}`).status() == 201
+  })
+}
+
+test "one site can't pass for two by its spacing, or by an invisible character" {
+  name = each("Coldroom 1", "Cold room 1\u{200B}")
+  with_server(() => {
+    _ = new_site("Cold room 1")
+    expect is_refused(
+      admin().post("/sites", json.object().put("name", name).finish()),
+      "name_taken",
+    )
   })
 }
