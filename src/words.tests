@@ -1,0 +1,105 @@
+// The proofs and the database's rules trust the keys. So these send a text in two spellings to each
+// route that compares one.
+import json
+import keys
+import server/scenarios
+import ./helpers {
+  added, admin, confirm, is_refused, new_packet, new_sample, new_site, set_trait, try_to_retire,
+  with_server,
+}
+
+with scenarios
+with Keys, keys.KeyChecks = helpers.test_keys()
+
+table Unseen    | text: Str {
+  byte_order    | "\u{FEFF}"
+  soft_hyphen   | "\u{AD}"
+  zero_width    | "\u{200B}"
+  left_to_right | "\u{200E}"
+  variation     | "\u{FE0F}"
+  end_of_file   | "\u{1A}"
+}
+
+table Gap  | text: Str {
+  nothing  | ""
+  space    | " "
+  wide     | " \t"
+  no_break | "\u{A0}"
+}
+
+type Position = Int where 0 <= it <= 12
+
+fn insert(text: Str, at: Position, extra: Str) -> Text {
+  before = text.first_bytes(at)
+  "{before}{extra}{text[before.size..]}"
+}
+
+// Changes that leave a text with the same words.
+data Respelling { unseen: Unseen, at: Position, margin: Gap, is_upper: Bool, splits_accents: Bool }
+
+fn Respelling.of(self, text: Str) -> Text {
+  var typed = "{text}"
+  if @is_upper { typed = unicode.upper(typed) }
+  if @splits_accents { typed = unicode.nfd(typed) }
+  insert("{@margin.text}{typed}{@margin.text}", @at, @unseen.text)
+}
+
+test "a trait or a site is the same one, however it's spelled and spaced" (
+  other: Respelling,
+  gap: Gap,
+  at: Position,
+) {
+  name = "Sección 2"
+  respelled = other.of(insert(name.replace(" ", ""), at, gap.text))
+  with_server(() => {
+    _ = new_site(name)
+    body = json.object().put("name", respelled).finish()
+    expect is_refused(admin().post("/sites", body), "name_taken")
+
+    (a, b) = (new_sample("W-1"), new_sample("W-2"))
+    set_trait(a, name, "red")
+    set_trait(b, respelled, "white")
+    expect is_refused(confirm([a, b]), "reason_needed")
+
+    set_trait(a, respelled, "white")
+    expect admin().get("/samples/{a}").int_at("traits.size") == 1
+    expect confirm([a, b]).status() == 201
+  })
+}
+
+fn maize(number: Str, spell: fn(Str) -> Text) -> Text {
+  json.object()
+    .put("number", spell(number))
+    .put("crop", spell("Maíz"))
+    .put("names", [spell("Cónico")])
+    .put("collection_site", spell("San José"))
+    .finish()
+}
+
+// Records a sample with a trait, and restricted seed at two sites.
+fn stock_maize(number: Str, spell: fn(Str) -> Text) -> Int {
+  id = added(admin().post("/samples", maize(number, spell)))
+  set_trait(id, "color", spell("Café claro"))
+  for site in [1, 2] {
+    _ = new_packet(id, site, 100, conditions: [spell("Sólo ensayos")])
+  }
+
+  id
+}
+
+test "any other text is the same one, however its words are spelled" (other: Respelling) {
+  with_server(() => {
+    _ = (new_site("Lima"), new_site("Svalbard"))
+    (a, b) = (stock_maize("M-1", text => "{text}"), stock_maize("M-2", text => other.of(text)))
+    expect is_refused(
+      admin().post("/samples", maize("M-1", text => other.of(text))),
+      "number_taken",
+    )
+    expect admin().get("/samples?number=M-2").int_at("items.0.id") == b
+    expect admin().get("/suggestions").int_at("items.size") == 1
+
+    view = admin().get("/groups/{added(confirm([a, b]))}")
+    expect view.int_at("names.size") == 1 and view.int_at("conditions.size") == 1
+    expect try_to_retire(b).status() == 204
+  })
+}
