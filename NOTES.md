@@ -19,8 +19,8 @@ SPEC.md leaves these open. Each has the answer that the service goes by for now.
 7. A breeder never sees or cancels another breeder's request.
 
 ## Other rules
-- Names, numbers, traits and conditions are compared without regard to case or spacing. Nothing else is taken as the same, so a height of 100 conflicts with one of 101.
-- Two samples are suggested if they're of one crop and share a collection site, or a donor's institute and number. Those matches ignore punctuation too. A suggestion stays until its samples are grouped.
+- Text is compared without regard to case, invisible characters or extra spaces. The name of a trait or a site ignores spaces altogether, so "Height(cm)" is "Height (cm)". In other text a space counts, since 1 1/2 isn't 11/2. Nothing else is taken as the same, so a height of 100 conflicts with one of 101.
+- Two samples are suggested if they're of one crop and share a collection site, or a donor's institute and number. Those matches ignore spaces and punctuation. A suggestion stays until its samples are grouped.
 - A curator may group samples that weren't suggested, but not samples of different crops. A grouped sample's crop can't be changed.
 - When groups merge, the oldest keeps its id and the others' ids get 404.
 - A trait that only one sample has recorded is no conflict. A reason covers just the values that it was written for, so a further sample or a changed value that conflicts takes a new one. So does grouping again after a group is dissolved.

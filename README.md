@@ -30,6 +30,9 @@ api /samples/2/retirement '{}'        # retired
 api /groups/1
 ```
 
+### Upgrading
+The migration `respell_keys` rewrites the keys that text is compared by, which takes about 6 s for half a million traits. Stop older copies first, since they can't record most traits after it, or start again. If one site, sample number or sample's trait was recorded in two spellings, both stay, so look in `GET /sites` for a place that's listed twice. A group that turns out to have a conflict is asked for a reason at its next trait or confirmation. A sample whose crop or origins have an invisible character needs a `PATCH` of `{}` to be suggested with new ones.
+
 ## Routes
 The roles are `breeder`, `technician`, `curator` and `admin`, and each may do all that those before it may. A field with `?` is optional.
 
@@ -78,6 +81,7 @@ The database refuses a commit that breaks one of these, whichever route wrote it
 That covers suggestions, views, redirects, shipments, roles, keeping breeders apart, and that the routes accept what they should.
 - **A plain model** (src/model.tests) shares no code with the service. Generated steps group, dissolve, record traits, trials and packets, recount, retest, retire, ask, ship, cancel and let days pass. The server has to agree with it on each refusal, packet, request, group's view and plan. It has four samples, so it reaches none of the size limits, and it leaves out suggestions and corrections to a sample.
 - **Suggestions.** Every page of a generated collection is compared with a plain list of its pairs.
+- **Spellings.** Generated respellings go to each route that compares text.
 - **Breeders' privacy.** An access test tries each route as another breeder. Two more run a scene with and without a breeder's request, or with two different ones, and compare all that another breeder is sent. Those leave out the two things that NOTES.md says a breeder can tell, and timing.
 - **Races** between retirements, shipments, and changes to a group's traits, members and seed.
 - **test/largest.py** runs the largest allowed group through two copies of the built program.

@@ -1,4 +1,5 @@
 // The tables. `stet test` checks every statement in the program against them.
+import sql
 import server/db
 import server/db_rules
 import server/idempotency_sql
@@ -16,6 +17,8 @@ const trait_is_explained: Literal = """
       and other.value_key <> own.value_key
       and (other.decision_id = own.decision_id and decision.reason is not null) is not true)
   """
+
+const respell_keys: Sql = embed "respell_keys.sql"
 
 pub type Migrations {}
 
@@ -276,6 +279,10 @@ pub Migrations is db.Schema {
       "trial",
       "new.sample_number = (select sample.number from sample where sample.id = new.sample_id)",
     ).ignorable(),
+    // An older build that's still serving would save keys that match no others.
+    db_rules.on_insert("site_key_is_unspaced", "site", "new.name_key not like '% %'"),
+    db_rules.on_insert("trait_key_is_unspaced", "trait", "new.name_key not like '% %'"),
+    db.step("respell_keys", respell_keys).block_rollback(),
   ]
 
   plain = access.collection_tables

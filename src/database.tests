@@ -2,7 +2,7 @@ import keys
 import sql
 import server/scenarios
 import server/test_db
-import ./helpers { admin, breaks_rule, recount }
+import ./helpers { admin, breaks_rule, confirm, is_refused, new_packet, recount, try_to_retire }
 import ./main
 
 with scenarios
@@ -34,4 +34,56 @@ test "the later rules can be added to a database that's in use" {
     expect breaks_rule("primary_is_the_healthiest", "update packet set seeds = 0 where id = 2")
     expect recount(2, 0).status() == 204 and admin().get("/groups/1").int_at("primary_id") == 1
   })
+}
+
+// Sites 1 and 2 are one place, samples 2 and 3 have one number, and sample 3 has one trait twice.
+// Samples 1 and 2 were grouped with no reason, though their seed colors conflict.
+const old_spellings: Sql = """
+  do $$ declare unseen text = chr(173); begin
+  insert into site (name, name_key)
+  select name, name from unnest(array['cold room', 'coldroom', 'main vault']) name;
+  insert into sample (number, number_key, crop, names, donor_numbers)
+  select number, number, 'wheat', array[]::text[], '[]'
+  from unnest(array[unseen || ' w-1', 'w-2' || unseen, 'w-2']) number;
+  insert into trait (sample_id, name, name_key, value, value_key)
+  select id, name, name, value, value from (values
+    (1, 'seed color', 'red'), (2, 'seedcolor', 'white'),
+    (1, 'awn type', 'long'), (3, 'awn type', 'long' || unseen), (3, 'awn ty pe', 'long')
+  ) old (id, name, value);
+  insert into sample_group (primary_id) values (2);
+  update sample set group_id = 1 where id < 3;
+  insert into packet (
+    sample_id, site_id, origin, conditions, condition_keys, seeds, germination, tested_on)
+  values (2, 1, 'CIP', array['SMTA' || unseen], array['smta' || unseen], 1, 90, '2027-01-01');
+  end $$
+  """
+
+test "what was recorded under the earlier keys is matched by the present ones" {
+  test_db.run(
+    main.main,
+    Migrations.steps[..steps_of_first_release],
+    inserts: [old_spellings],
+    () => {
+      expect is_refused(admin().post("/sites", `{"name":"Main vault"}`), "name_taken")
+      expect admin().get("/samples?number=W-1").int_at("items.0.id") == 1
+
+      // Where two spellings were both recorded, neither is lost.
+      expect admin().get("/sites").int_at("items.size") == 3
+      expect admin().get("/samples?number=W-2").int_at("items.0.id") == 3
+      expect admin().get("/samples/3").int_at("traits.size") == 2
+
+      expect confirm([1, 3]).json_at("traits") == `["seed color"]`
+      expect confirm([1, 3], "Bleached.").status() == 201
+      for site in [1, 3] { _ = new_packet(1, site, 100, conditions: ["SMTA"]) }
+      expect try_to_retire(2).status() == 204
+
+      expect breaks_rule("packet_keeps_its_terms", "update packet set origin = 'Elsewhere'")
+      expect breaks_rule("conflicts_have_a_reason", "update trait set decision_id = null")
+      expect breaks_rule("site_key_is_unspaced", "insert into site values (9, 'a b', 'a b')")
+      expect breaks_rule(
+        "trait_key_is_unspaced",
+        "insert into trait values (1, 'a b', 'a b', 'c', 'c')",
+      )
+    },
+  )
 }

@@ -27,19 +27,37 @@ pub fn of_group(edit tx: Tx, group_id: Int) -> List<Decision> {
   tx.all<Decision>("select * from {access.decisions()} where group_id = {group_id} order by id")
 }
 
-// Returns the keys of the traits on which these samples conflict with no reason written.
+data NamedReading is Row { name: Text, reading: Reading }
+
+// Returns the traits on which these samples conflict with no reason written. Each one's key gives
+// its name, as the earliest sample spaces it.
+fn unexplained(edit tx: Tx, sample_ids: [Int]) -> Map<Text, Text> {
+  rows = tx.all<NamedReading>("""
+    select name, name_key, value_key, decision_id from trait
+    where sample_id = any({sample_ids}) order by sample_id
+    """)
+  keys = conflicts.unexplained(rows.map(named => named.reading))
+
+  var names = Map<Text, Text>()
+  for named in rows {
+    key = named.reading.name_key
+    if keys.has(key) and not names.has(key) { names[key] = words.key(named.name) }
+  }
+
+  names
+}
+
+// Returns just their names.
 pub fn unexplained_traits(edit tx: Tx, sample_ids: [Int]) -> List<Text> {
-  readings = tx.all<Reading>(
-    "select name_key, value_key, decision_id from trait where sample_id = any({sample_ids})"
-  )
-  conflicts.unexplained(readings).keys().sorted()
+  unexplained(edit tx, sample_ids).values().sorted()
 }
 
 // Records that a curator accepts the group as it now is. Their reason covers each conflict that had
 // none, and this fails if there's such a conflict and no reason.
 pub fn record(edit tx: Tx, curator: SignedIn<Text>, group_id: Int, reason: Paragraph?) {
   members = groups.member_ids(edit tx, group_id)
-  traits = unexplained_traits(edit tx, members)
+  names = unexplained(edit tx, members)
+  traits = names.values().sorted()
   if reason is none and not traits.is_empty() { fail replies.reason_needed(traits) }
 
   account = access.own_account(edit tx, curator)
@@ -52,6 +70,6 @@ pub fn record(edit tx: Tx, curator: SignedIn<Text>, group_id: Int, reason: Parag
 
   tx.execute("""
     update trait set decision_id = {id}
-    where name_key = any({traits}) and sample_id = any({members})
+    where name_key = any({names.keys()}) and sample_id = any({members})
     """)
 }

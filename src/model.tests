@@ -109,7 +109,7 @@ pub Packet is Json
 fn Packet.is_viable(self) -> Bool { @seeds > 0 and (@germination else 0) >= 85 }
 fn Packet.sprouts(self) -> Int { @seeds * (@germination else 0) }
 
-fn spelling(text: Str) -> Text { text.lower_ascii().replace(" ", "") }
+fn spelling(text: Str) -> Text { text.lower_ascii().words().list().join(" ") }
 
 fn Packet.has_condition(self, text: Str) -> Bool {
   @conditions.any(own => spelling(own) == spelling(text))

@@ -27,7 +27,7 @@ data NewSite is Json { name: Name }
 fn add_site(_: Curator, edit tx: Tx, new: NewSite) -> Created<Added> {
   Created(
     tx.execute_one<Added>("""
-      insert into site (name, name_key) values ({new.name}, {words.key(new.name)})
+      insert into site (name, name_key) values ({new.name}, {words.unspaced_key(new.name)})
       on conflict (name_key) do nothing returning id
       """)
       else fail error.conflict("Another site has that name.", code: "name_taken")

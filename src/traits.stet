@@ -35,7 +35,8 @@ fn record_trait(technician: Technician, edit tx: Tx, id: Int, new: NewTrait) {
   sample = samples.find(edit tx, id)
   tx.execute("""
     insert into trait (sample_id, name, name_key, value, value_key)
-    values ({sample.id}, {new.name}, {words.key(new.name)}, {new.value}, {words.key(new.value)})
+    values (
+      {sample.id}, {new.name}, {words.unspaced_key(new.name)}, {new.value}, {words.key(new.value)})
     on conflict (sample_id, name_key) do update
     set name = excluded.name, value = excluded.value, value_key = excluded.value_key,
       decision_id = case when trait.value_key = excluded.value_key then trait.decision_id end

@@ -22,18 +22,36 @@ test is_written {
   "\u{200B}" => false
 }
 
-// Two texts say the same if they differ only in case, spacing or the encoding of accents.
-pub fn key(text: Str) -> Text { unicode.name_key(unicode.words(text).join(" ")) }
+// ## Keys
+// The database stores these, so a change to one takes a migration.
+
+// Pasted text often has one of these, such as a soft hyphen or a byte order mark.
+fn is_invisible(c: Char) -> Bool {
+  unicode.is_default_ignorable(c) or (unicode.category(c) is :control and not c.is_space())
+}
+
+// Two texts say the same if they have the same words, apart from case, the encoding of accents and
+// invisible characters.
+pub fn key(text: Str) -> Text {
+  visible = unicode.split_where(text, is_invisible).join("")
+  unicode.name_key(unicode.words(visible).join(" "))
+}
 
 expect key(" Seed  Color ") == key("seed color")
 expect key("1.5") != key("15")
+expect key("1 1/2") != key("11/2")
 
-// Like `key`, but with no spaces or punctuation at all. It's for suggestions, which a person
-// checks.
+// Like `key`, but with no spaces. It's for the name of a trait or a site, where a second spelling
+// would hide a conflict or pass for a backup.
+pub fn unspaced_key(text: Str) -> Text { key(text).replace(" ", "") }
+
+expect unspaced_key("Vault 1.2") != unspaced_key("Vault 12")
+
+// Like `unspaced_key`, but with no punctuation either. It's for suggestions, which a person checks.
 pub fn loose_key(text: Str) -> Text {
   var kept = ""
-  for c in unicode.name_key(text).chars {
-    if not c.is_space() and not unicode.is_punctuation_or_symbol(c) { kept.push_char(c) }
+  for c in unspaced_key(text).chars {
+    if not unicode.is_punctuation_or_symbol(c) { kept.push_char(c) }
   }
 
   kept
