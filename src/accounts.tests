@@ -1,6 +1,6 @@
 import keys
 import server/scenarios
-import ./helpers { new_account, admin, with_server }
+import ./helpers { new_account, admin, is_refused, with_server }
 
 with scenarios
 with Keys, keys.KeyChecks = helpers.test_keys()
@@ -12,5 +12,13 @@ test "only an admin hands out tokens, and a new token ends the last one" {
     expect cy.post("/accounts/2/token", "").status() == 403
     expect admin().post("/accounts/2/token", "").status() == 201
     expect cy.get("/sites").status() == 401
+  })
+}
+
+test "replacing the first admin's token isn't reported as done while the old one works" {
+  with_server(() => {
+    reply = admin().post("/accounts/1/token", "")
+    expect admin().get("/sites").status() == 200
+    expect is_refused(reply, "token_is_a_setting")
   })
 }
