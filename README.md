@@ -39,7 +39,7 @@ The roles are `breeder`, `technician`, `curator` and `admin`, and each may do al
 | Route | From | Body, or what it does |
 |-|-|-|
 | `POST /accounts` | admin | `name`, `role` |
-| `POST /accounts/:id/token` | admin | Returns a new bearer token, and ends the last |
+| `POST /accounts/:id/token` | admin | Returns a new bearer token, and ends the last. It refuses account 1, whose only token is ADMIN_TOKEN |
 | `POST /sites` | curator | `name` |
 | `POST /samples` | technician | `number`, `crop`, `names?`, `donor_numbers?` (each an `institute` and a `number`), `collection_site?` |
 | `PATCH /samples/:id` | technician | Any of those but `number` |

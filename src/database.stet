@@ -283,6 +283,14 @@ pub Migrations is db.Schema {
     db_rules.on_insert("site_key_is_unspaced", "site", "new.name_key not like '% %'"),
     db_rules.on_insert("trait_key_is_unspaced", "trait", "new.name_key not like '% %'"),
     db.step("respell_keys", respell_keys).block_rollback(),
+    // A stored one would outlast a change of ADMIN_TOKEN.
+    db.step(
+      "first_admin_has_no_stored_token",
+      """
+        update account set token_hash = null where id = 1;
+        alter table account add check (id <> 1 or token_hash is null)
+        """,
+    ).ignorable(),
   ]
 
   plain = access.collection_tables

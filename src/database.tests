@@ -87,3 +87,14 @@ test "what was recorded under the earlier keys is matched by the present ones" {
     },
   )
 }
+
+const old_tokens: Sql = """
+  insert into account (id, name, role, token_hash) values (1, 'admin', 'admin', 'a'), (2, 'al', 'admin', 'b')
+  on conflict (id) do update set token_hash = excluded.token_hash
+  """
+
+test "an upgrade ends a stored token of the first admin's, and no other" {
+  test_db.run(main.main, Migrations.steps[..steps_of_first_release], inserts: [old_tokens], () => {
+    expect test_db.rows("select name from account where token_hash is not null") == [["al"]]
+  })
+}
