@@ -16,6 +16,7 @@ fn set_up_breeder(name: Str) -> Customer {
   packet = new_packet(sample, new_site(name), 100)
   requests = [1, 2, 3].map(seeds => added(ask_for(breeder, sample, seeds)))
   _ = breeder.get("/requests?after={breeder.get("/requests?limit=1").text_at("next")}")
+  _ = admin().get("/suggestions?after=1-2")
   _ = added(confirm([sample, new_sample("{name} again")]))
   _ = (retest(packet, 95), recount(packet, 90), ship(requests[0], packet))
   Customer {
@@ -51,7 +52,9 @@ fn set_up_curator(name: Str) -> Customer {
   _ = (new_packet(a, new_site("{name} backup"), 2), new_trial(b, name), retest(packet, 95))
   set_trait(a, "color", "red")
   set_trait(b, "color", "white")
-  _ = admin().delete("/groups/{added(confirm([a, b], "A mistake."))}")
+  mistaken = ["other", "stray"].map(word => new_sample("{name} {word}"))
+  _ = admin().delete("/groups/{added(confirm(mistaken))}")
+  _ = added(confirm(mistaken))  // This group can still be dissolved.
   _ = added(confirm([a, b], "Bleached."))
   _ = (ship(added(ask_for(admin(), b, 1)), packet), try_to_retire(b))
   Customer { people: [admin()] }
