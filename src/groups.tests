@@ -187,5 +187,6 @@ test "a conflict isn't hidden by the spacing of a trait's name, or by an invisib
     set_trait(b, name, "140")
     refusal = confirm([a, b])
     expect is_refused(refusal, "reason_needed") and refusal.json_at("traits") == `["height (cm)"]`
+    expect confirm([a, b], "One lodged.").status() == 201 and confirm([a, b]).status() == 201
   })
 }

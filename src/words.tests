@@ -103,3 +103,18 @@ test "any other text is the same one, however its words are spelled" (other: Res
     expect try_to_retire(b).status() == 204
   })
 }
+
+test "values and conditions that differ by a point, a space or an accent stay different" {
+  (first, second) = each(("1.5", "15"), ("1 1/2", "11/2"), ("papa", "papá"))
+  with_server(() => {
+    (a, b, _, _) = (new_sample("W-1"), new_sample("W-2"), new_site("Lima"), new_site("Svalbard"))
+    for (sample, text) in [(a, first), (b, second)] {
+      set_trait(sample, "kind", text)
+      for site in [1, 2] { _ = new_packet(sample, site, 100, conditions: [text]) }
+    }
+
+    expect is_refused(confirm([a, b]), "reason_needed")
+    _ = added(confirm([a, b], "Their DNA matches."))
+    expect is_refused(try_to_retire(b), "loses_restriction")
+  })
+}
