@@ -60,7 +60,7 @@ The roles are `breeder`, `technician`, `curator` and `admin`, and each may do al
 | `POST /requests/:id/cancellation` | breeder | Cancels an open request |
 | `POST /requests/:id/shipment` | technician | `packet_id`. Fills the request, and takes its seeds from that packet |
 
-A list has up to 100 `items`, and its `next` goes in `?after=`. A refusal by a rule is a 409 with an `error` and a `code`, and `reason_needed` also lists the `traits`. A write that's repeated with the same `idempotency-key` header is done once, apart from making a token. `GET /healthz` needs no token.
+A list has up to 100 `items`, and its `next` goes in `?after=`. A refusal by a rule is a 409 with an `error` and a `code`, and `reason_needed` also lists the `traits`. A write that's repeated with the same `idempotency-key` header is done once, apart from making a token. `GET /healthz` needs no token, and doesn't check the database.
 
 ## What's proved, and what's tested
 ### Proved
@@ -68,12 +68,12 @@ These decisions are proved for any records that they're given, whenever the call
 - **A retirement** (src/safeguards.stet) is allowed exactly when the sample isn't the primary, viable seed with a test from the last ten years stays at two sites, and each of its sharing conditions stays on such seed. A refusal's reason is true. If the conditions of the samples that were retired earlier are all still on such seed, they stay there too.
 - **A plan** (src/safeguards.stet) lists each sample that it's given once, to retire or to keep. Those to retire can all go together, or one at a time in any order, as long as the date and the rest of the group stay the same. No other sample could go with them, and the reason for keeping each is true. Another choice might retire more. That it tries the weakest first is only tested.
 - **Conflicts** (src/conflicts.stet). A reason is asked for on just those traits where two values differ and no one decision covers both. Which values a decision covers is only tested.
-- **The primary** (src/health.stet) has the most seeds expected to germinate in packets that tested at 85% or more. A tie goes by all tested packets, and then to the earliest sample. It has viable seed if any candidate does, and some seed expected to germinate if any candidate does. Retiring another sample doesn't change it.
+- **The primary** (src/health.stet) has the most seeds expected to germinate in packets that tested at 85% or more, however long ago. A tie goes by all tested packets, and then to the earliest sample. It has viable seed if any candidate does, and some seed expected to germinate if any candidate does. Retiring another sample doesn't change it.
 
 ### Checked at each commit
 The database refuses a commit that breaks one of these, whichever route wrote it (src/database.stet). They're checked at run time, and aren't proved. They trust the service to say which spellings are the same.
 - Conflicting traits in a group have a written reason. It's a curator's or an admin's, and is never altered.
-- When a sample is retired, its group keeps viable, recently tested seed at two sites, and each of the sample's conditions on such seed. A retirement is never undone.
+- When a sample is retired, its group keeps viable, recently tested seed at two sites, and each of the sample's conditions on such seed. A retirement is never undone. A row that's inserted as retired isn't checked, though no route inserts one.
 - A group's primary is its healthiest member that isn't retired.
 - A trial is recorded under its sample's number. Trials, sample numbers, and packets' origins and conditions never change, and no trial or packet is deleted.
 
