@@ -3,7 +3,7 @@ import tasks
 import server/scenarios
 import ./helpers {
   added, admin, ask_for, breaks_rule, confirm, is_refused, new_account, new_packet, new_sample,
-  new_site, recount, retest, set_trait, with_server,
+  new_site, recount, retest, set_trait, ship, try_to_retire, with_server,
 }
 
 with scenarios
@@ -129,6 +129,49 @@ test "the primary follows the health of the packets" {
     expect recount(of_a, 0).status() == 204 and primary() == b
     _ = new_packet(a, site, 10)
     expect primary() == a
+  })
+}
+
+test "fresh seed is the primary over more that was last tested in 1975" {
+  with_server(() => {
+    (a, b, vault) = (new_sample("A"), new_sample("B"), new_site("Vault"))
+    (of_a, of_b) =
+      (new_packet(a, vault, 1000, tested_on: "1975-05-01"), new_packet(b, vault, 800, 99))
+    _ = added(confirm([a, b]))
+    request = added(ask_for(admin(), a, 50))
+    expect primary() == b and admin().get("/requests/{request}").int_at("sample_id") == b
+    expect is_refused(ship(request, of_a), "wrong_sample")
+    expect ship(request, of_b).status() == 204
+    expect admin().get("/samples/{b}").int_at("packets.0.seeds") == 750
+
+    expect retest(of_a, 90).status() == 204 and primary() == a
+    expect admin().get("/requests/{request}").int_at("sample_id") == b
+  })
+}
+
+// Group 1's primary, as its view, its open request 1 and the lists of both show it.
+fn shown_primaries() -> List<Int> {
+  [
+    admin().get("/groups/1").int_at("primary_id"),
+    primary(),
+    admin().get("/requests/1").int_at("sample_id"),
+    admin().get("/requests").int_at("items.0.sample_id"),
+  ]
+}
+
+test "the primary changes overnight when its test grows old, with nothing written" {
+  with_server(() => {
+    (a, b, vault) = (new_sample("A"), new_sample("B"), new_site("Vault"))
+    _ = new_packet(a, vault, 1000, tested_on: "2017-02-28")  // 3,653 days ago
+    _ = (new_packet(b, vault, 300), new_packet(b, new_site("Svalbard"), 300))
+    _ = (added(confirm([a, b])), added(ask_for(admin(), b, 50)))
+    expect shown_primaries() == [a, a, a, a] and is_refused(try_to_retire(a), "is_primary")
+
+    scenarios.move_clock(24h)
+    expect shown_primaries() == [b, b, b, b]
+    expect admin().get("/groups/1/retirement-plan").body
+      == `{"retire":[1],"keep":[{"sample_id":2,"because":"is_primary"}]}`
+    expect try_to_retire(a).status() == 204
   })
 }
 
