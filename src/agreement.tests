@@ -95,11 +95,16 @@ fn Run.take_step(edit self, step: Step) -> Refusal? {
 
 // ## Comparing
 
+data ListedGroup is Json { id: Int, primary_id: Int }
+
 fn Run.compare(self) {
   compare_samples(@model)
-  expect admin().get("/groups").int_at("items.size") == @model.groups.size
+  listed = json.decode<List<ListedGroup>>(admin().get("/groups").json_at("items"))
+  expect listed.size == @model.groups.size
   for group in @model.groups {
     path = group_path(group[0])
+    expect listed.first_where(item => "/groups/{item.id}" == path)?.primary_id
+      == @model.primary_of(group[0])
     expect json.decode<View>(admin().get(path).body) == @model.view_of(group[0])
     expect json.decode<Plan>(admin().get("{path}/retirement-plan").body)
       == @model.plan_for(group[0])
@@ -200,6 +205,27 @@ test "the server and the model agree on which conflicts a reason covers" (steps:
     var run = set_up()
     for step in opening + middle + ending { _ = run.take_step(step) }
     run.compare()
+  })
+}
+
+// Among all the steps, few runs would fill a group with unlike packets. These start with them.
+type Packets = List<(SampleId, Seed)> where 4 <= it.size <= 16
+
+fn set_up_group(packets: Packets) -> Run {
+  var run = set_up()
+  for (sample, seed) in packets { _ = run.take_step(:store(sample, seed)) }
+  for other in 2..=3 { _ = run.take_step(:group(1, other, false)) }
+  run
+}
+
+test "the server and the model agree on a group as its tests grow old" (packets: Packets) {
+  set_time_limit(5m)
+  with_server(() => {
+    var run = set_up_group(packets)
+    run.compare()
+    for step in [Step.next_day, :retire(1), :retire(2), :retire(3)] {
+      if run.take_step(step) is none { run.compare() }
+    }
   })
 }
 

@@ -187,9 +187,16 @@ pub fn Model.packets_of(self, samples: [Int]) -> List<Packet> {
   @packets.filter(packet => samples.has(packet.sample_id))
 }
 
-fn Model.health(self, sample: Int) -> (Int, Int) {
+fn Model.fresh_packets_of(self, samples: [Int]) -> List<Packet> {
+  @packets_of(samples).filter(packet => {
+    packet.is_viable() and packet.tested_on is some(day) and day >= @date_of(:ten_years)
+  })
+}
+
+fn Model.health(self, sample: Int) -> (Int, Int, Int) {
   own = @packets_of([sample])
   (
+    @fresh_packets_of([sample]).sum(packet => packet.sprouts()),
     own.filter(packet => packet.is_viable()).sum(packet => packet.sprouts()),
     own.sum(packet => packet.sprouts()),
   )
@@ -398,10 +405,7 @@ fn Model.retire(edit self, sample: Int) {
   if not @is_grouped(sample) { fail Refusal.not_grouped }
   if @primary_of(sample) == sample { fail Refusal.is_primary }
 
-  backups = @packets_of(@active_with(sample).filter(id => id != sample)).filter(packet => {
-    packet.is_viable() and packet.tested_on is some(day) and day >= @date_of(:ten_years)
-  })
-
+  backups = @fresh_packets_of(@active_with(sample).filter(id => id != sample))
   if Set.of(backups.map(packet => packet.site_id)).size < 2 { fail Refusal.too_few_sites }
   for condition in @packets_of([sample]).flat_map(packet => packet.conditions) {
     if not backups.any(packet => packet.has_condition(condition)) { fail Refusal.loses_restriction }
