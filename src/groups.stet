@@ -48,7 +48,7 @@ pub fn active_ids(edit tx: Tx, group_id: Int) -> List<Int> {
 
 pub fn stock_of(edit tx: Tx, sample_ids: [Int]) -> List<Stock> {
   tx.all<Stock>("""
-    select sample_id, site_id, seeds, germination, tested_on, condition_keys
+    select sample_id, site_id, seeds, germination, tested_on
     from packet where sample_id = any({sample_ids}) order by id
     """)
 }

@@ -5,14 +5,13 @@ import time { Date }
 pub type Seeds = Int where 0 <= it <= 1_000_000_000
 pub type Percent = Int where 0 <= it <= 100
 
-// What the rules need to know of a packet. `germination` and `tested_on` are from its latest test.
+// A packet's seed. `germination` and `tested_on` are from its latest test.
 pub data Stock {
   sample_id: Int,
   site_id: Int,
   seeds: Seeds,
   germination: Percent?,
   tested_on: Date?,
-  condition_keys: List<Text>,
 }
 
 pub Stock is Row

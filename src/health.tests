@@ -1,5 +1,5 @@
 fn packet(sample_id: Int, seeds: Seeds, germination: Percent?) -> Stock {
-  Stock { sample_id, site_id: 1, seeds, germination, tested_on: none, condition_keys: [] }
+  Stock { sample_id, site_id: 1, seeds, germination, tested_on: none }
 }
 
 test "the primary has the most seeds that will germinate" {

@@ -6,7 +6,7 @@ import server/http
 import server/verbs { Verbs }
 import ./access { Curator, Technician }
 import ./groups
-import ./safeguards { Holdings, Obstacle, Plan }
+import ./safeguards { Held, Holdings, Obstacle, Plan }
 import ./samples
 
 pub fn add_routes(edit router: http.Router<Text>) {
@@ -17,7 +17,11 @@ pub fn add_routes(edit router: http.Router<Text>) {
 fn holdings_of(edit tx: Tx, group_id: Int) -> Holdings {
   primary_id = groups.find(edit tx, group_id).primary_id
   ids = groups.active_ids(edit tx, group_id)
-  Holdings { primary_id, stock: groups.stock_of(edit tx, ids) }
+  packets = tx.all<Held>("""
+    select sample_id, site_id, seeds, germination, tested_on, condition_keys
+    from packet where sample_id = any({ids}) order by id
+    """)
+  Holdings { primary_id, packets }
 }
 
 fn show_plan(_: Technician, edit tx: Tx, id: Int) -> Plan {

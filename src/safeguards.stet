@@ -1,10 +1,15 @@
 // Which of a group's duplicates can be retired. This module reads and saves nothing.
 import json { Json }
+import sql { Row }
 import time { Date }
 import ./health { Stock }
 
-// What a group has left. `stock` has the packets of the samples that aren't retired.
-pub data Holdings { primary_id: Int, stock: List<Stock> }
+// A packet's seed, and the keys of its sharing conditions.
+pub data Held { stock: Stock, condition_keys: List<Text> }
+pub Held is Row
+
+// What a group has left. `packets` are those of the samples that aren't retired.
+pub data Holdings { primary_id: Int, packets: List<Held> }
 
 pub type Obstacle = is_primary | too_few_sites | loses_restriction
 pub Obstacle is Json
@@ -18,28 +23,28 @@ fn is_backup(packet: Stock, today: Date) -> Bool {
 }
 
 // The claims' own wording of "a backup that stays", apart from the code's.
-spec fn stays(packet: Stock, going: [Int], today: Date) -> Bool {
-  not going.has(packet.sample_id)
-    and packet.seeds > 0
-    and packet.germination is some(percent)
+spec fn stays(packet: Held, going: [Int], today: Date) -> Bool {
+  not going.has(packet.stock.sample_id)
+    and packet.stock.seeds > 0
+    and packet.stock.germination is some(percent)
     and percent >= 85
-    and packet.tested_on is some(day)
+    and packet.stock.tested_on is some(day)
     and today.day_number() - day.day_number() <= 3653
 }
 
-spec fn keeps_two_sites(stock: [Stock], going: [Int], today: Date) -> Bool {
-  any a in stock {
-    any b in stock {
-      stays(a, going, today) and stays(b, going, today) and a.site_id != b.site_id
+spec fn keeps_two_sites(packets: [Held], going: [Int], today: Date) -> Bool {
+  any a in packets {
+    any b in packets {
+      stays(a, going, today) and stays(b, going, today) and a.stock.site_id != b.stock.site_id
     }
   }
 }
 
-spec fn keeps_restrictions(stock: [Stock], going: [Int], today: Date) -> Bool {
-  every packet in stock {
-    if going.has(packet.sample_id) {
+spec fn keeps_restrictions(packets: [Held], going: [Int], today: Date) -> Bool {
+  every packet in packets {
+    if going.has(packet.stock.sample_id) {
       every key in packet.condition_keys {
-        any other in stock { stays(other, going, today) and other.condition_keys.has(key) }
+        any other in packets { stays(other, going, today) and other.condition_keys.has(key) }
       }
     }
   }
@@ -47,8 +52,8 @@ spec fn keeps_restrictions(stock: [Stock], going: [Int], today: Date) -> Bool {
 
 spec fn can_go(holdings: Holdings, going: [Int], today: Date) -> Bool {
   not going.has(holdings.primary_id)
-    and keeps_two_sites(holdings.stock, going, today)
-    and keeps_restrictions(holdings.stock, going, today)
+    and keeps_two_sites(holdings.packets, going, today)
+    and keeps_restrictions(holdings.packets, going, today)
 }
 
 spec fn stands_in_the_way(
@@ -59,31 +64,33 @@ spec fn stands_in_the_way(
 ) -> Bool {
   match obstacle {
     :is_primary => going.has(holdings.primary_id)
-    :too_few_sites => not keeps_two_sites(holdings.stock, going, today)
-    :loses_restriction => not keeps_restrictions(holdings.stock, going, today)
+    :too_few_sites => not keeps_two_sites(holdings.packets, going, today)
+    :loses_restriction => not keeps_restrictions(holdings.packets, going, today)
   }
 }
 
 // Returns why the samples in `going` can't all be retired, or none if they can.
 pub fn Holdings.obstacle(self, going: [Int], today: Date) -> Obstacle? {
   claim if result is none { not going.has(@primary_id) }
-  claim if result is none { keeps_two_sites(@stock, going, today) }
-  claim if result is none { keeps_restrictions(@stock, going, today) }
+  claim if result is none { keeps_two_sites(@packets, going, today) }
+  claim if result is none { keeps_restrictions(@packets, going, today) }
 
   // A refusal is always for a true reason.
   claim if result is some(:is_primary) { going.has(@primary_id) }
-  claim if result is some(:too_few_sites) { not keeps_two_sites(@stock, going, today) }
-  claim if result is some(:loses_restriction) { not keeps_restrictions(@stock, going, today) }
+  claim if result is some(:too_few_sites) { not keeps_two_sites(@packets, going, today) }
+  claim if result is some(:loses_restriction) { not keeps_restrictions(@packets, going, today) }
 
   if going.has(@primary_id) { return :is_primary }
 
-  backups = @stock.filter(packet => not going.has(packet.sample_id) and is_backup(packet, today))
+  backups = @packets.filter(
+    packet => not going.has(packet.stock.sample_id) and is_backup(packet.stock, today)
+  )
   first = backups.first() else return :too_few_sites
-  if backups.all(packet => packet.site_id == first.site_id) { return :too_few_sites }
+  if backups.all(packet => packet.stock.site_id == first.stock.site_id) { return :too_few_sites }
 
   kept = conditions_on(backups)
-  for packet in @stock {
-    if going.has(packet.sample_id) and not packet.condition_keys.all(key => kept.has(key)) {
+  for packet in @packets {
+    if going.has(packet.stock.sample_id) and not packet.condition_keys.all(key => kept.has(key)) {
       return :loses_restriction
     }
   }
@@ -91,13 +98,13 @@ pub fn Holdings.obstacle(self, going: [Int], today: Date) -> Obstacle? {
   none
 }
 
-fn conditions_on(stock: [Stock]) -> Set<Text> {
+fn conditions_on(packets: [Held]) -> Set<Text> {
   claim every key: Text {
-    result.has(key) == any packet in stock { packet.condition_keys.has(key) }
+    result.has(key) == any packet in packets { packet.condition_keys.has(key) }
   }
 
   var keys = Set<Text>()
-  for packet in stock { keys.extend(packet.condition_keys) }
+  for packet in packets { keys.extend(packet.condition_keys) }
   keys
 }
 
@@ -109,8 +116,8 @@ pub Plan is Json
 // only while the other stays, so each is judged as if the earlier picks had gone.
 pub fn Holdings.plan(self, sample_ids: [Int], today: Date) -> Plan {
   claim not result.retire.has(@primary_id)
-  claim result.retire.is_empty() or keeps_two_sites(@stock, result.retire, today)
-  claim keeps_restrictions(@stock, result.retire, today)
+  claim result.retire.is_empty() or keeps_two_sites(@packets, result.retire, today)
+  claim keeps_restrictions(@packets, result.retire, today)
 
   // Each sample is listed as often as it was given, either to retire or to keep, and no other is.
   claim every id: Int {
@@ -129,7 +136,8 @@ pub fn Holdings.plan(self, sample_ids: [Int], today: Date) -> Plan {
   }
 
   var plan = Plan {}
-  weakest_first = sample_ids.map(id => (health.score(@stock, id), id)).sorted().map(((_, id)) => id)
+  stock = @packets.map(packet => packet.stock)
+  weakest_first = sample_ids.map(id => (health.score(stock, id), id)).sorted().map(((_, id)) => id)
   prove is_permutation(weakest_first, sample_ids)
   for at, id in weakest_first {
     invariant every other: Int {
@@ -188,8 +196,12 @@ proof fn obstacle_remains(
 
 spec fn is_what_remains(later: Holdings, earlier: Holdings, gone: [Int]) -> Bool {
   later.primary_id == earlier.primary_id
-    and every packet in later.stock { earlier.stock.has(packet) and not gone.has(packet.sample_id) }
-    and every packet in earlier.stock { gone.has(packet.sample_id) or later.stock.has(packet) }
+    and every packet in later.packets {
+      earlier.packets.has(packet) and not gone.has(packet.stock.sample_id)
+    }
+    and every packet in earlier.packets {
+      gone.has(packet.stock.sample_id) or later.packets.has(packet)
+    }
 }
 
 // A curator who follows a plan, in any order, is never refused partway.
@@ -210,8 +222,10 @@ pub proof fn plan_can_be_followed(
   }
 
   if can_go(earlier, planned, today) {
-    prove every packet in earlier.stock {
-      if stays(packet, planned, today) { later.stock.has(packet) and stays(packet, [next], today) }
+    prove every packet in earlier.packets {
+      if stays(packet, planned, today) {
+        later.packets.has(packet) and stays(packet, [next], today)
+      }
     }
 
     prove can_go(later, [next], today)
@@ -228,23 +242,23 @@ pub proof fn earlier_restrictions_stay(
   today: Date,
 ) {
   require is_what_remains(later, earlier, gone)
-  require keeps_restrictions(earlier.stock, gone, today)
+  require keeps_restrictions(earlier.packets, gone, today)
 
   claim if later.obstacle([next], today) is none {
-    keeps_restrictions(earlier.stock, gone + [next], today)
+    keeps_restrictions(earlier.packets, gone + [next], today)
   }
 
   if later.obstacle([next], today) is none {
-    prove every packet in later.stock {
+    prove every packet in later.packets {
       if stays(packet, [next], today) {
-        earlier.stock.has(packet) and stays(packet, gone + [next], today)
+        earlier.packets.has(packet) and stays(packet, gone + [next], today)
       }
     }
 
-    prove every packet in earlier.stock {
-      if stays(packet, gone, today) or (packet.sample_id == next and not gone.has(next)) {
+    prove every packet in earlier.packets {
+      if stays(packet, gone, today) or (packet.stock.sample_id == next and not gone.has(next)) {
         every key in packet.condition_keys {
-          any other in earlier.stock {
+          any other in earlier.packets {
             stays(other, gone + [next], today) and other.condition_keys.has(key)
           }
         }

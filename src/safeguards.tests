@@ -1,15 +1,22 @@
-import ./health { Seeds }
+import ./health { Percent, Seeds }
 
 const today = Date { year: 2027, month: 3, day: 1 }
 
-fn packet(sample_id: Int, site_id: Int, conditions: List<Text> = [], seeds: Seeds = 100) -> Stock {
-  Stock { sample_id, site_id, seeds, germination: 90, tested_on: today, condition_keys: conditions }
+fn packet(
+  sample_id: Int,
+  site_id: Int,
+  condition_keys: List<Text> = [],
+  seeds: Seeds = 100,
+  germination: Percent? = 90,
+  tested_on: Date? = today,
+) -> Held {
+  Held { stock: Stock { sample_id, site_id, seeds, germination, tested_on }, condition_keys }
 }
 
 // Sample 1 is the primary.
-fn group(stock: [Stock]) -> Holdings { Holdings { primary_id: 1, stock: copy stock } }
+fn group(packets: [Held]) -> Holdings { Holdings { primary_id: 1, packets: copy packets } }
 
-fn to_retire_2(stock: [Stock]) -> Obstacle? { group(stock).obstacle([2], today) }
+fn to_retire_2(packets: [Held]) -> Obstacle? { group(packets).obstacle([2], today) }
 
 test "a duplicate can go if viable seed stays at two sites" {
   expect to_retire_2([packet(1, 1), packet(1, 2), packet(2, 3)]) is none
@@ -22,16 +29,15 @@ test "a duplicate can go if viable seed stays at two sites" {
 test "an empty, weak, untested or long untested packet is no backup" {
   second = each(
     packet(1, 2, seeds: 0),
-    Stock { ..packet(1, 2), germination: 84 },
-    Stock { ..packet(1, 2), germination: none, tested_on: none },
-    Stock { ..packet(1, 2), tested_on: Date.of(2017, 2, 27) },
+    packet(1, 2, germination: 84),
+    packet(1, 2, germination: none, tested_on: none),
+    packet(1, 2, tested_on: Date.of(2017, 2, 27)),
   )
   expect to_retire_2([packet(1, 1), second, packet(2, 2)]) == :too_few_sites
 }
 
 test "a test counts for ten years" {
-  expect to_retire_2([packet(1, 1), Stock { ..packet(1, 2), tested_on: Date.of(2017, 2, 28) }])
-    is none
+  expect to_retire_2([packet(1, 1), packet(1, 2, tested_on: Date.of(2017, 2, 28))]) is none
 }
 
 test "each restriction has to stay on a backup" {
