@@ -4,8 +4,6 @@
 SPEC.md leaves these open. Each has the answer that the service goes by for now.
 
 - **Should a backup have a least number of seeds?** It has none, so a site's 5,000 can be retired while one seed stays there.
-- **Which sample is healthiest?** The one with the most seeds expected to germinate in its viable packets. A tie goes by that count over all packets, and then to the sample that was recorded first.
-- **Should an old test count toward health?** It does. 1,000 seeds that gave 90% in 1975 beat 800 that gave 99% last year, so breeders are sent seed that's too long untested to be a backup, and the fresh seed can't be shipped until the old is retested. The alternative is to rank recently tested seed first, and the primary would then change as days pass.
 - **What if the primary can't fill a request?** It stays open. A request for 100 seeds of a sample with a packet of 150 can't be filled once it's redirected to one with three packets of 60. The alternative is to ship from several packets, or from another of the group's samples.
 
 ## Rules that must always hold
@@ -14,11 +12,12 @@ SPEC.md leaves these open. Each has the answer that the service goes by for now.
 3. Retiring a duplicate never loses a restriction.
 4. Every packet keeps its own origin and sharing conditions.
 5. Past trials keep their original sample numbers.
-6. A group's primary is its healthiest sample that isn't retired, and breeders' open requests go to it.
+6. On any day, a group's primary is its healthiest sample that isn't retired, and every reply agrees on which that is. Breeders' open requests go to it.
 7. A breeder never sees or cancels another breeder's request.
 
 ## Other rules
 - A packet is *viable* if it isn't empty and its latest germination test gave at least 85%, so an untested one isn't. It's *fresh* if it's viable and that test is at most 3,653 days old today, by the date in UTC. The figures are the same for every crop.
+- The healthiest sample has the most seeds expected to germinate in its fresh packets. A tie goes by viable packets, then by all tested packets, and then to the sample that was recorded first. So the primary can change just because a day has passed.
 - A retirement counts only the fresh packets of the group's samples that would stay. Conditions are never copied to other packets, so a sample with a condition of its own stays in the collection.
 - A plan tries the weakest sample first, by the order of health, and the earlier of two whose seed is tied. It keeps one only if that can't go along with the plan's others, so it needn't be the largest plan.
 - Text is compared without regard to case, invisible characters or extra spaces. The name of a trait or a site ignores spaces altogether, so "Height(cm)" is "Height (cm)". In other text a space counts, since 1 1/2 isn't 11/2. Nothing else is taken as the same, so a height of 100 conflicts with one of 101.
@@ -27,7 +26,6 @@ SPEC.md leaves these open. Each has the answer that the service goes by for now.
 - A curator may group samples that weren't suggested, but not samples of different crops. A grouped sample's crop can't be changed.
 - When groups merge, the oldest keeps its id and the others' ids get 404.
 - A trait that only one sample has recorded is no conflict. A reason covers just the values that it was written for, so a further sample or a changed value that conflicts takes a new one. So does grouping again after a group is dissolved.
-- The primary is chosen again whenever the group or its packets change.
 - Retirement is final. A retired sample's packets are frozen, but it can still be given traits and trials, and requests for it go to the primary.
 - Only retirement is held to the two sites. A shipment, a recount or a poor test may leave a group with fewer.
 - A request reserves no seed. It's filled whole, from one viable packet of the sample that serves it. A filled or canceled request is never redirected.

@@ -31,6 +31,8 @@ api /groups/1
 ```
 
 ### Upgrading
+A group's primary is worked out at each request, and the migration `drop_stored_primary` removes the column that older builds kept it in. Stop older copies first, since they can't serve groups or requests after it, or start again. A saved group whose primary was tested long ago may show another at once.
+
 The migration `respell_keys` rewrites the keys that text is compared by, which takes about 6 s for half a million traits. Stop older copies first, since they can't record most traits after it, or start again. If one site, sample number or sample's trait was recorded in two spellings, both stay, so look in `GET /sites` for a place that's listed twice. A group that turns out to have a conflict is asked for a reason at its next trait or confirmation. A sample whose crop or origins have an invisible character needs a `PATCH` of `{}` to be suggested with new ones.
 
 ## Routes
@@ -74,7 +76,7 @@ These decisions are proved for any records that they're given, whenever the call
 The database refuses a commit that breaks one of these, whichever route wrote it (src/database.stet). They're checked at run time, and aren't proved. They trust the service to say which spellings are the same.
 - Conflicting traits in a group have a written reason. It's a curator's or an admin's, and is never altered.
 - When a sample is retired, its group keeps viable, recently tested seed at two sites, and each of the sample's conditions on such seed. A retirement is never undone. A row that's inserted as retired isn't checked, though no route inserts one.
-- A group's primary is its healthiest member that isn't retired.
+- A group always has a sample that isn't retired, and its healthiest on that day is never the one that's retired.
 - A trial is recorded under its sample's number. Trials, sample numbers, and packets' origins and conditions never change, and no trial or packet is deleted.
 
 ### Only tested
@@ -86,3 +88,4 @@ That covers suggestions, views, redirects, shipments, roles, keeping breeders ap
 - **Races** between retirements, shipments, and changes to a group's traits, members and seed.
 - **test/largest.py** runs the largest allowed group through two copies of the built program.
 - **test/crowded.py** times each list's pages when 4,000 samples share an origin.
+- **test/full_pages.py** checks and times a page of groups and one of requests, for 100 groups of the largest size. It needs psql.

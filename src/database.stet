@@ -291,6 +291,39 @@ pub Migrations is db.Schema {
         alter table account add check (id <> 1 or token_hash is null)
         """,
     ).ignorable(),
+    // The primary depends on the date, so it's no longer stored. An older build needs the column.
+    db_rules.drop("primary_is_the_healthiest").block_rollback(),
+    db_rules.drop("primary_is_an_active_member"),
+    db.step("drop_stored_primary", "alter table sample_group drop column primary_id"),
+    db_rules.always(
+      "group_has_an_active_member",
+      "sample_group",
+      """
+        exists (
+          select 1 from sample where sample.group_id = sample_group.id and sample.retired_at is null)
+        """,
+    ),
+    // A second check of what health.stet decides, on the day of the retirement.
+    db_rules.on_update(
+      "retirement_spares_the_primary",
+      "sample",
+      """
+        old.retired_at is not null or new.retired_at is null or new.id <> (
+          select sample.id from sample
+          left join packet on packet.sample_id = sample.id
+          where sample.group_id = new.group_id and (sample.retired_at is null or sample.id = new.id)
+          group by sample.id
+          order by
+            sum(case
+              when packet.germination >= 85
+                and (new.retired_at at time zone 'UTC')::date - packet.tested_on <= 3653
+              then packet.seeds * packet.germination else 0 end) desc,
+            sum(case when packet.germination >= 85 then packet.seeds * packet.germination else 0 end) desc,
+            sum(coalesce(packet.seeds * packet.germination, 0)) desc,
+            sample.id
+          limit 1)
+        """,
+    ),
   ]
 
   plain = access.collection_tables

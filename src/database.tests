@@ -31,8 +31,18 @@ const old_rows: Sql = """
 test "the later rules can be added to a database that's in use" {
   test_db.run(main.main, Migrations.steps[..steps_of_first_release], inserts: [old_rows], () => {
     expect admin().get("/groups/1").int_at("primary_id") == 2
-    expect breaks_rule("primary_is_the_healthiest", "update packet set seeds = 0 where id = 2")
     expect recount(2, 0).status() == 204 and admin().get("/groups/1").int_at("primary_id") == 1
+  })
+}
+
+const old_test: Sql = "update packet set tested_on = '1975-05-01' where id = 2"
+
+test "a group that was saved with a primary tested long ago goes by its fresh seed" {
+  first_steps = Migrations.steps[..steps_of_first_release]
+  test_db.run(main.main, first_steps, inserts: [old_rows, old_test], () => {
+    expect admin().get("/groups/1").int_at("primary_id") == 1
+    expect admin().get("/groups").int_at("items.0.primary_id") == 1
+    expect is_refused(try_to_retire(1), "is_primary") and is_refused(try_to_retire(3), "retired")
   })
 }
 

@@ -2,12 +2,14 @@
 import error
 import json { Json }
 import sql { Row }
+import time { Date }
 import server/db { Page, Tx }
 import server/http { Created, SignedIn }
 import server/owned
 import server/row
 import server/verbs { Verbs }
 import ./access { Curator }
+import ./calendar
 import ./decisions
 import ./health { Stock }
 import ./replies { Added }
@@ -15,7 +17,7 @@ import ./samples { Sample }
 import ./words { Paragraph }
 
 pub fn add_routes(edit router: http.Router<Text>) {
-  router.read("GET /groups", list_groups)
+  router.query("GET /groups", list_groups)
   router.change("POST /groups", confirm_group)
   router.change("DELETE /groups/:id", dissolve_group)
 }
@@ -24,11 +26,10 @@ const max_samples = 50  // in each group
 
 pub data Group { id: Int, primary_id: Int }
 pub Group is Json
-pub Group is Row
 
 // Fails with 404 if there's no such group.
-pub fn find(edit tx: Tx, id: Int) -> Group {
-  error.found(tx.one<Group>("select * from sample_group where id = {id}"))
+pub fn check_exists(edit tx: Tx, id: Int) {
+  _ = error.found(tx.one<Int>("select id from sample_group where id = {id}"))
 }
 
 pub fn members(edit tx: Tx, group_id: Int) -> List<Sample> {
@@ -53,20 +54,43 @@ pub fn stock_of(edit tx: Tx, sample_ids: [Int]) -> List<Stock> {
     """)
 }
 
-// Call this after any change to a group's members or their packets. The database refuses a commit
-// that leaves the primary out of date.
-pub fn update_primary(edit tx: Tx, group_id: Int) {
-  ids = active_ids(edit tx, group_id)
-  chosen =
-    health.choose_primary(ids, stock_of(edit tx, ids)) else panic("a primary is never retired")
-  tx.execute(
-    "update sample_group set primary_id = {chosen} where id = {group_id} and primary_id <> {chosen}"
-  )
+// Takes a group's members that aren't retired, and their seed. The primary isn't stored, since it
+// can change just because a day has passed.
+pub fn primary_among(active_ids: [Int], stock: [Stock], today: Date) -> Int {
+  health.choose_primary(active_ids, stock, today) else panic("a primary is never retired")
 }
 
-fn list_groups(_: SignedIn<Text>, paging: owned.Wanted<100>) -> Page<Group> {
-  rows: sql.Rows<Group> = "select * from sample_group"
-  db.page<Group>(rows, "id", paging.page())
+data Member is Row { id: Int, group_id: Int }
+
+// Returns each group's primary, by the group's id.
+pub fn primaries(edit tx: Tx, group_ids: [Int], today: Date) -> Map<Int, Int> {
+  active = tx.all<Member>(
+    "select id, group_id from sample where group_id = any({group_ids}) and retired_at is null"
+  )
+
+  // A few groups at a time, since a page of the largest has half a million packets.
+  var found = Map<Int, Int>()
+  for batch in active.group_by(member => member.group_id).values().chunks(20) {
+    var stock = stock_of(edit tx, batch.flat_map(group => group.map(member => member.id)))
+      .group_by(packet => packet.sample_id)
+    for group in batch {
+      ids = group.map(member => member.id)
+      own = ids.flat_map(id => stock.swap_remove(id) else [])
+      found[group[0].group_id] = primary_among(ids, own, today)
+    }
+  }
+
+  found
+}
+
+data GroupRow is Row { id: Int }
+
+fn list_groups(_: SignedIn<Text>, edit tx: Tx, paging: owned.Wanted<100>) -> Page<Group> {
+  rows: sql.Rows<GroupRow> = "select id from sample_group"
+  page = tx.page<GroupRow>(rows, "id", paging.page())
+  ids = page.items.map(group => group.id)
+  primary_ids = primaries(edit tx, ids, calendar.today())
+  Page { items: ids.map(id => Group { id, primary_id: primary_ids[id] }), next: page.next }
 }
 
 type SampleIds = List<Int> where 2 <= it.size <= max_samples
@@ -80,9 +104,8 @@ fn confirm_group(curator: Curator, edit tx: Tx, confirmation: Confirmation) -> C
   if named.any(sample => not sample.is_crop(named[0].crop)) { fail samples.different_crops() }
 
   existing = named.filter_map(sample => sample.group_id)
-  group_id = existing.min() else row.required(
-    tx.execute_one<Int>("insert into sample_group (primary_id) values ({ids[0]}) returning id")
-  )
+  group_id = existing.min()
+    else row.required(tx.execute_one<Int>("insert into sample_group default values returning id"))
 
   absorbed = existing.filter(id => id != group_id)
   size = tx.execute_and_count("""
@@ -95,14 +118,13 @@ fn confirm_group(curator: Curator, edit tx: Tx, confirmation: Confirmation) -> C
   tx.execute("update decision set group_id = {group_id} where group_id = any({absorbed})")
   tx.execute("delete from sample_group where id = any({absorbed})")
   decisions.record(edit tx, curator.caller, group_id, confirmation.reason)
-  update_primary(edit tx, group_id)
   Created(Added { id: group_id })
 }
 
 // This undoes a mistake. It's too late once a sample is retired, since the rest are its backup.
 fn dissolve_group(_: Curator, edit tx: Tx, id: Int) {
-  group = find(edit tx, id)
-  if members(edit tx, group.id).any(sample => sample.retired_at is not none) {
+  check_exists(edit tx, id)
+  if members(edit tx, id).any(sample => sample.retired_at is not none) {
     fail error.conflict("One of that group's samples is retired.", code: "retired")
   }
 

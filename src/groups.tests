@@ -175,23 +175,11 @@ test "the primary changes overnight when its test grows old, with nothing writte
   })
 }
 
-test "the database refuses a change that leaves the primary out of date" {
+test "the database refuses a group that has no sample to be its primary" {
   with_server(() => {
-    (ids, site) = ([1, 2, 3].map(n => new_sample("W-{n}")), new_site("Lima"))
-    _ = (new_packet(1, site, 100), new_packet(2, site, 101), new_packet(3, site, 102))
-    _ = added(confirm(ids[..2]))
-
-    rule = "primary_is_the_healthiest"
-    expect breaks_rule(rule, "update sample_group set primary_id = 1")
-    expect breaks_rule(rule, "update sample set group_id = 1 where id = 3")
-    expect breaks_rule(rule, "update packet set seeds = 100 where id = 2")  // A tie goes to 1.
-    expect breaks_rule(rule, "update packet set seeds = 9000, germination = 84 where id = 2")
-    expect breaks_rule(rule, """
-      insert into packet (
-        sample_id, site_id, origin, conditions, condition_keys, seeds, germination, tested_on)
-      values (1, 1, 'CIP', array[]::text[], array[]::text[], 2, 85, '2001-01-01')
-      """)
-    expect primary() == 2
+    _ = added(confirm([new_sample("W-1"), new_sample("W-2")]))
+    expect breaks_rule("group_has_an_active_member", "update sample set group_id = null")
+    expect breaks_rule("group_has_an_active_member", "insert into sample_group default values")
   })
 }
 

@@ -9,7 +9,6 @@ import server/row
 import server/verbs { Verbs }
 import ./access { Technician }
 import ./calendar
-import ./groups
 import ./health { Percent, Seeds, Stock }
 import ./replies { Added }
 import ./samples
@@ -76,7 +75,6 @@ fn add_packet(_: Technician, edit tx: Tx, id: Int, new: NewPacket) -> Created<Ad
     returning id
     """))
 
-  stock_changed(edit tx, sample.id)
   Created(added)
 }
 
@@ -91,7 +89,6 @@ fn record_test(_: Technician, edit tx: Tx, id: Int, test: GerminationTest) {
   tx.execute(
     "update packet set germination = {test.percent}, tested_on = {test.tested_on} where id = {id}"
   )
-  stock_changed(edit tx, packet.stock.sample_id)
 }
 
 data Count is Json { seeds: Seeds }
@@ -103,9 +100,4 @@ fn record_count(_: Technician, edit tx: Tx, id: Int, count: Count) {
 
 pub fn set_seeds(edit tx: Tx, packet: Packet, seeds: Seeds) {
   tx.execute("update packet set seeds = {seeds} where id = {packet.id}")
-  stock_changed(edit tx, packet.stock.sample_id)
-}
-
-fn stock_changed(edit tx: Tx, sample_id: Int) {
-  if samples.find(edit tx, sample_id).group_id is some(id) { groups.update_primary(edit tx, id) }
 }

@@ -2,19 +2,22 @@
 import error
 import json { Json }
 import sql { Row }
+import time { Date }
 import server/db { Page, Tx }
 import server/http { Created, SignedIn }
 import server/owned
 import server/row
 import server/verbs { Verbs }
 import ./access { Technician }
+import ./calendar
+import ./groups
 import ./health { Seeds }
 import ./packets
 import ./replies { Added }
 import ./samples
 
 pub fn add_routes(edit router: http.Router<Text>) {
-  router.read("GET /requests", list_requests)
+  router.query("GET /requests", list_requests)
   router.query("GET /requests/:id", show_request)
   router.change("POST /requests", add_request)
   router.change("POST /requests/:id/cancellation", cancel)
@@ -43,42 +46,66 @@ data Request {
   packet_id: Int?,
   origin: Text?,
   conditions: List<Text>?,
+  group_id: Int? = none,  // of the sample that was asked for, while the request is open
 }
 
-Request is Json { writes_null = true }
+Request is Json {
+  writes_null = true
+  skip group_id
+}
+
 Request is Row
 
-// A redirect isn't stored. An open request is read as being for its group's primary, so no change
-// to a group or its seed can leave one behind.
+// The caller's requests, before `redirected` sends the open ones to their groups' primaries.
 fn visible(caller: SignedIn<Text>) -> sql.Rows<Request> {
   """
     select request.id, request.breeder_id, request.status, request.seeds,
       request.requested_id, requested.number as requested_number,
       serving.id as sample_id, serving.number as sample_number,
-      request.packet_id, packet.origin, packet.conditions
+      request.packet_id, packet.origin, packet.conditions,
+      case when request.status = 'open' then requested.group_id end as group_id
     from {access.requests_of(caller).read_only()}
     join sample requested on requested.id = request.requested_id
-    left join sample_group on sample_group.id = requested.group_id and request.status = 'open'
     left join packet on packet.id = request.packet_id
-    join sample serving on serving.id = coalesce(packet.sample_id, sample_group.primary_id, requested.id)
+    join sample serving on serving.id = coalesce(packet.sample_id, requested.id)
     """
+}
+
+// A redirect isn't stored. An open request is read as being for its group's primary, so no change
+// to a group, its seed or the date can leave one behind.
+fn redirected(edit tx: Tx, take requests: List<Request>, today: Date) -> List<Request> {
+  group_ids = requests.filter_map(request => request.group_id)
+  if group_ids.is_empty() { return requests }
+
+  primaries = groups.primaries(edit tx, group_ids, today)
+  numbers = samples.numbers_of(edit tx, primaries.values())
+  for edit request in requests {
+    group_id = request.group_id else continue
+    request.sample_id = primaries[group_id]
+    request.sample_number = numbers[request.sample_id]
+  }
+
+  requests
 }
 
 data Filter is http.Query { status: Status? = none }
 
 fn list_requests(
   caller: SignedIn<Text>,
+  edit tx: Tx,
   filter: Filter,
   paging: owned.Wanted<100>,
 ) -> Page<Request> {
   var rows = visible(caller)
   if filter.status is some(status) { rows = rows.where("status = {status}") }
-  db.page<Request>(rows, "id", paging.page())
+  page = tx.page<Request>(rows, "id", paging.page())
+  Page { items: redirected(edit tx, page.items, calendar.today()), next: page.next }
 }
 
 // Another breeder's request gets 404, as if it didn't exist.
 fn show_request(caller: SignedIn<Text>, edit tx: Tx, id: Int) -> Request {
-  error.found(tx.find<Request>(visible(caller), id))
+  request = error.found(tx.find<Request>(visible(caller), id))
+  redirected(edit tx, [request], calendar.today())[0]
 }
 
 fn find_open(edit tx: Tx, caller: SignedIn<Text>, id: Int) -> Request {
@@ -117,7 +144,8 @@ fn cancel(caller: SignedIn<Text>, edit tx: Tx, id: Int) {
 data Shipment is Json { packet_id: Int }
 
 fn fill(technician: Technician, edit tx: Tx, id: Int, shipment: Shipment) {
-  request = find_open(edit tx, technician.caller, id)
+  open = find_open(edit tx, technician.caller, id)
+  request = redirected(edit tx, [open], calendar.today())[0]
   packet = packets.find_active(edit tx, shipment.packet_id)
   if packet.stock.sample_id != request.sample_id {
     fail error.conflict(

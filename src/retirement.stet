@@ -1,10 +1,11 @@
 // Retiring a duplicate takes its seed out of the collection. All of its records stay.
 import error
-import time
+import time { Date }
 import server/db { Tx }
 import server/http
 import server/verbs { Verbs }
 import ./access { Curator, Technician }
+import ./calendar
 import ./groups
 import ./safeguards { Held, Holdings, Obstacle, Plan }
 import ./samples
@@ -14,19 +15,21 @@ pub fn add_routes(edit router: http.Router<Text>) {
   router.change("POST /samples/:id/retirement", retire)
 }
 
-fn holdings_of(edit tx: Tx, group_id: Int) -> Holdings {
-  primary_id = groups.find(edit tx, group_id).primary_id
+fn holdings_of(edit tx: Tx, group_id: Int, today: Date) -> Holdings {
   ids = groups.active_ids(edit tx, group_id)
   packets = tx.all<Held>("""
     select sample_id, site_id, seeds, germination, tested_on, condition_keys
     from packet where sample_id = any({ids}) order by id
     """)
+  primary_id = groups.primary_among(ids, packets.map(packet => packet.stock), today)
   Holdings { primary_id, packets }
 }
 
 fn show_plan(_: Technician, edit tx: Tx, id: Int) -> Plan {
-  holdings = holdings_of(edit tx, id)
-  holdings.plan(groups.active_ids(edit tx, id), time.date(Clock.now()))
+  groups.check_exists(edit tx, id)
+  today = calendar.today()
+  holdings = holdings_of(edit tx, id, today)
+  holdings.plan(groups.active_ids(edit tx, id), today)
 }
 
 fn refusal(obstacle: Obstacle) -> error.Error {
@@ -43,11 +46,11 @@ fn refusal(obstacle: Obstacle) -> error.Error {
   }
 }
 
-// The primary stays as it is, since it's never the one that goes.
 fn retire(_: Curator, edit tx: Tx, id: Int) {
   group_id = samples.find_active(edit tx, id).group_id else fail samples.not_grouped()
   now = Clock.now()
-  if holdings_of(edit tx, group_id).obstacle([id], time.date(now)) is some(obstacle) {
+  today = time.date(now)  // The database's rules go by the date of `retired_at`.
+  if holdings_of(edit tx, group_id, today).obstacle([id], today) is some(obstacle) {
     fail refusal(obstacle)
   }
 

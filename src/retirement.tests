@@ -38,7 +38,28 @@ test "a curator retires duplicates until only two sites are left" {
       "update sample set retired_at = now() where id = 2",
     )
     expect breaks_rule("retirement_is_final", "update sample set retired_at = null")
-    expect breaks_rule("primary_is_an_active_member", "update sample_group set primary_id = 3")
+  })
+}
+
+fn database_spares(sample: Int) -> Bool {
+  breaks_rule(
+    "retirement_spares_the_primary",
+    "update sample set retired_at = now() where id = {sample}",
+  )
+}
+
+test "the database refuses to retire the primary, whichever kind of seed decides" {
+  with_server(() => {
+    _ = (new_site("Lima"), new_site("Svalbard"))
+    _ = added(confirm([new_sample("W-1"), new_sample("W-2")]))
+    for sample in [1, 2] { _ = (new_packet(sample, 1, 300), new_packet(sample, 2, 300)) }
+    expect database_spares(1)
+    _ = new_packet(2, 1, 9000, 84)
+    expect database_spares(2)
+    _ = new_packet(1, 1, 900, 85, tested_on: "2017-02-27")
+    expect database_spares(1)
+    _ = new_packet(2, 1, 1, 85, tested_on: "2017-02-28")
+    expect database_spares(2) and try_to_retire(1).status() == 204
   })
 }
 

@@ -14,14 +14,6 @@ pub data Holdings { primary_id: Int, packets: List<Held> }
 pub type Obstacle = is_primary | too_few_sites | loses_restriction
 pub Obstacle is Json
 
-const max_test_age = 3653  // in days, which is ten years
-
-// Seed dies in storage, so an old test doesn't show that a packet could restore its group.
-fn is_backup(packet: Stock, today: Date) -> Bool {
-  tested_on = packet.tested_on else return false
-  packet.is_viable() and time.days_between(tested_on, today) <= max_test_age
-}
-
 // The claims' own wording of "a backup that stays", apart from the code's.
 spec fn stays(packet: Held, going: [Int], today: Date) -> Bool {
   not going.has(packet.stock.sample_id)
@@ -83,7 +75,7 @@ pub fn Holdings.obstacle(self, going: [Int], today: Date) -> Obstacle? {
   if going.has(@primary_id) { return :is_primary }
 
   backups = @packets.filter(
-    packet => not going.has(packet.stock.sample_id) and is_backup(packet.stock, today)
+    packet => not going.has(packet.stock.sample_id) and packet.stock.is_fresh(today)
   )
   first = backups.first() else return :too_few_sites
   if backups.all(packet => packet.stock.site_id == first.stock.site_id) { return :too_few_sites }
@@ -137,7 +129,8 @@ pub fn Holdings.plan(self, sample_ids: [Int], today: Date) -> Plan {
 
   var plan = Plan {}
   stock = @packets.map(packet => packet.stock)
-  weakest_first = sample_ids.map(id => (health.score(stock, id), id)).sorted().map(((_, id)) => id)
+  weakest_first =
+    sample_ids.map(id => (health.score(stock, id, today), id)).sorted().map(((_, id)) => id)
   prove is_permutation(weakest_first, sample_ids)
   for at, id in weakest_first {
     invariant every other: Int {

@@ -61,6 +61,13 @@ pub fn find_active(edit tx: Tx, id: Int) -> Sample {
   sample
 }
 
+data Numbered is Row { id: Int, number: Text }
+
+pub fn numbers_of(edit tx: Tx, ids: [Int]) -> Map<Int, Text> {
+  found = tx.all<Numbered>("select id, number from sample where id = any({ids})")
+  Map.of(found, sample => (sample.id, copy sample.number))
+}
+
 data Filter is http.Query { number: Name? = none }
 
 fn list_samples(_: SignedIn<Text>, filter: Filter, paging: owned.Wanted<100>) -> Page<Sample> {

@@ -5,6 +5,7 @@ import time { Date }
 import server/db { Tx }
 import server/http { SignedIn }
 import server/verbs { Verbs }
+import ./calendar
 import ./decisions { Decision }
 import ./groups { Group }
 import ./packets { Packet }
@@ -95,8 +96,7 @@ fn mentions(sources: [(Int, List<Text>)]) -> List<Mention> {
 }
 
 // A retired sample's sites are listed, but its seed isn't counted.
-fn view_sites(edit tx: Tx, members: [Sample], held: [Packet]) -> List<SiteView> {
-  active = members.filter(sample => sample.retired_at is none).map(sample => sample.id)
+fn view_sites(edit tx: Tx, active: [Int], held: [Packet]) -> List<SiteView> {
   site_ids = held.map(packet => packet.stock.site_id)
   tx.all<Site>("select id, name from site where id = any({site_ids}) order by id").map(site => {
     here =
@@ -111,15 +111,17 @@ fn view_sites(edit tx: Tx, members: [Sample], held: [Packet]) -> List<SiteView> 
 }
 
 fn show_group(_: SignedIn<Text>, edit tx: Tx, id: Int) -> GroupView {
-  group = groups.find(edit tx, id)
+  groups.check_exists(edit tx, id)
   members = groups.members(edit tx, id)
   ids = members.map(sample => sample.id)
   held = packets.of_samples(edit tx, ids)
+  active = members.filter(sample => sample.retired_at is none).map(sample => sample.id)
+  primary_id = groups.primary_among(active, held.map(packet => packet.stock), calendar.today())
   GroupView {
-    group: format.Flat(group),
+    group: format.Flat(Group { id, primary_id }),
     names: mentions(members.map(sample => (sample.id, sample.names))),
     conditions: mentions(held.map(packet => (packet.stock.sample_id, packet.conditions))),
-    sites: view_sites(edit tx, members, held),
+    sites: view_sites(edit tx, active, held),
     trials: trials.of_samples(edit tx, ids),
     samples: members.map(sample => MemberView {
       sample: format.Flat(sample),
