@@ -77,11 +77,12 @@ pub fn new_packet(
   germination: Int = 90,
   conditions: [Str] = [],
   tested_on: Str = "2027-01-01",
+  origin: Text? = none,
 ) -> Int {
   body = json.object()
     .put("site_id", site)
     .put("seeds", seeds)
-    .put("origin", "Donor of sample {sample}")
+    .put("origin", origin else "Donor of sample {sample}")
     .put("conditions", conditions)
     .object("germination", json.object().put("percent", germination).put("tested_on", tested_on))
   added(admin().post("/samples/{sample}/packets", body.finish()))

@@ -52,6 +52,37 @@ test "a request for a retired sample is filled from the primary, on that packet'
   })
 }
 
+test "another of the group's samples fills a request that's too large for the primary's packets" {
+  with_server(() => {
+    (a, b, c, vault) = (new_sample("A"), new_sample("B"), new_sample("C"), new_site("Vault"))
+    of_a = [60, 60, 60].map(seeds => new_packet(a, vault, seeds))
+    of_b = new_packet(b, vault, 150, conditions: ["SMTA"], origin: "VIR")
+    of_c = new_packet(c, vault, 500)
+    expect admin().get("/groups/{added(confirm([a, b]))}").int_at("primary_id") == a
+    expect is_refused(ship(added(ask_for(admin(), b, 60)), of_b), "wrong_sample")
+
+    request = added(ask_for(admin(), b, 100))
+    expect served_by(request) == a
+    expect is_refused(ship(request, of_a[0]), "too_few_seeds")
+    expect is_refused(ship(request, of_c), "wrong_sample")
+    expect ship(request, of_b).status() == 204 and seeds_left(b) == 50
+    shown = admin().get("/requests/{request}")
+    expect shown.int_at("sample_id") == b and shown.text_at("sample_number") == "B"
+    expect shown.text_at("origin") == "VIR" and shown.json_at("conditions") == `["SMTA"]`
+  })
+}
+
+test "if no seed is fresh, a request is filled from a packet that's viable" {
+  with_server(() => {
+    (a, b, vault) = (new_sample("A"), new_sample("B"), new_site("Vault"))
+    (of_a, of_b) =
+      (new_packet(a, vault, 5000, 84), new_packet(b, vault, 100, tested_on: "1975-05-01"))
+    expect admin().get("/groups/{added(confirm([a, b]))}").int_at("primary_id") == b
+    request = added(ask_for(admin(), a, 50))
+    expect is_refused(ship(request, of_a), "not_viable") and ship(request, of_b).status() == 204
+  })
+}
+
 test "a breeder sees and cancels only their own requests" {
   with_server(() => {
     (bo, eve) = (new_account("bo", "breeder"), new_account("eve", "breeder"))
