@@ -8,7 +8,7 @@ import ./helpers {
 }
 import ./model {
   Breeder, Model, Packet, Plan, Refusal, Request, SampleId, Seed, Shade, SiteId, Step, TraitName,
-  Terms, View, names_of, sample_ids,
+  Terms, View, Wanted, names_of, sample_ids,
 }
 
 with scenarios
@@ -226,6 +226,29 @@ test "the server and the model agree on a group as its tests grow old" (packets:
     for step in [Step.next_day, :retire(1), :retire(2), :retire(3)] {
       if run.take_step(step) is none { run.compare() }
     }
+  })
+}
+
+test "the server and the model agree on which packets can fill a request" (
+  packets: Packets,
+  sample: SampleId,
+  wanted: Wanted,
+) {
+  set_time_limit(5m)
+  with_server(() => {
+    var run = set_up_group(packets)
+    _ = (run.take_step(:retire(3)), run.take_step(:ask(:bo, sample, wanted)))
+
+    // Each packet is offered in turn, and the breeder asks again whenever one is sent.
+    for at in 0..run.model.packets.size {
+      request = run.model.requests.size - 1
+      serving = run.model.packets_of([run.model.requests[request].sample_id]).size
+      if run.take_step(:ship(request, serving + at)) is none {
+        _ = run.take_step(:ask(:bo, sample, wanted))
+      }
+    }
+
+    run.compare()
   })
 }
 

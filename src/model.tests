@@ -58,7 +58,7 @@ pub data Seed {
 }
 
 // One of the packets or requests that there are so far, counting from 0 and going round.
-pub type Pick = Int where 0 <= it < 12
+pub type Pick = Int where 0 <= it < 40
 
 pub type Step =
   | group(SampleId, SampleId, Bool)  // The Bool says whether a reason is written.
@@ -204,6 +204,15 @@ fn Model.health(self, sample: Int) -> (Int, Int, Int) {
 
 pub fn Model.primary_of(self, sample: Int) -> Int {
   @active_with(sample).max_by(id => (@health(id), -id)) else panic("a whole group is retired")
+}
+
+fn Model.may_supply(self, sample: Int, request: Request) -> Bool {
+  primary = @primary_of(request.requested_id)
+  if @fresh_packets_of([primary]).any(packet => packet.seeds >= request.seeds) {
+    return sample == primary
+  }
+
+  @group_of(request.requested_id).has(sample)
 }
 
 fn days_after(day: Date, days: Int) -> Date { Date.from_day_number(day.day_number() + days) }
@@ -417,9 +426,12 @@ fn Model.retire(edit self, sample: Int) {
 fn Model.ship(edit self, request_id: Int, packet_id: Int) {
   if @requests[request_id - 1].status != :open { fail Refusal.not_open }
   @check_active(@packets[packet_id - 1].sample_id)
+  if not @may_supply(@packets[packet_id - 1].sample_id, @requests[request_id - 1]) {
+    fail Refusal.wrong_sample
+  }
+
   edit request = @requests[request_id - 1]
   edit packet = @packets[packet_id - 1]
-  if packet.sample_id != request.sample_id { fail Refusal.wrong_sample }
   if not packet.is_viable() { fail Refusal.not_viable }
   if packet.seeds < request.seeds { fail Refusal.too_few_seeds }
 
