@@ -4,7 +4,6 @@
 SPEC.md leaves these open. Each has the answer that the service goes by for now.
 
 - **Should a backup have a least number of seeds?** It has none, so a site's 5,000 can be retired while one seed stays there.
-- **What if the primary can't fill a request?** It stays open. A request for 100 seeds of a sample with a packet of 150 can't be filled once it's redirected to one with three packets of 60. The alternative is to ship from several packets, or from another of the group's samples.
 
 ## Rules that must always hold
 1. Samples with conflicting recorded traits are never in one group without a curator's written reason.
@@ -14,6 +13,7 @@ SPEC.md leaves these open. Each has the answer that the service goes by for now.
 5. Past trials keep their original sample numbers.
 6. On any day, a group's primary is its healthiest sample that isn't retired, and every reply agrees on which that is. Breeders' open requests go to it.
 7. A breeder never sees or cancels another breeder's request.
+8. A request is only ever filled from the sample that was asked for or its group, and never from a retired sample.
 
 ## Other rules
 - A packet is *viable* if it isn't empty and its latest germination test gave at least 85%, so an untested one isn't. It's *fresh* if it's viable and that test is at most 3,653 days old today, by the date in UTC. The figures are the same for every crop.
@@ -28,7 +28,9 @@ SPEC.md leaves these open. Each has the answer that the service goes by for now.
 - A trait that only one sample has recorded is no conflict. A reason covers just the values that it was written for, so a further sample or a changed value that conflicts takes a new one. So does grouping again after a group is dissolved.
 - Retirement is final. A retired sample's packets are frozen, but it can still be given traits and trials, and requests for it go to the primary.
 - Only retirement is held to the two sites. A shipment, a recount or a poor test may leave a group with fewer.
-- A request reserves no seed. It's filled whole, from one viable packet of the sample that serves it. A filled or canceled request is never redirected.
+- A request reserves no seed. It's filled whole, from one viable packet, which needn't be fresh. That has to be the primary's if one of its fresh packets has enough seeds, and may otherwise be from any of the group's samples that isn't retired.
+- A request shows the primary while it's open, even if only another sample could fill it. Once filled, it shows the sample, origin and conditions of the packet that was sent. A canceled one shows the sample that was asked for.
+- A shipment's refusals come in the order `not_open`, `retired`, `wrong_sample`, `not_viable`, `too_few_seeds`. So a retired sample's packet gets `retired`, even from outside the group.
 - A breeder isn't asked before a redirect, though the seed that's sent may have other conditions than the sample that they asked for.
 - A breeder may see requests' ids, which are numbered in one sequence, and packets' counts, which fall when a request is filled. So they can tell that others are asking for seed, but not who.
 - A germination test can't be in the future, or older than the packet's latest. One on the same day replaces it. A trial can't be in a future year.

@@ -60,7 +60,7 @@ The roles are `breeder`, `technician`, `curator` and `admin`, and each may do al
 | `POST /requests` | breeder | `sample_id`, `seeds` |
 | `GET /requests?status=`, `/requests/:id` | breeder | The sample that was asked for, and the one that serves it. A breeder sees only their own |
 | `POST /requests/:id/cancellation` | breeder | Cancels an open request |
-| `POST /requests/:id/shipment` | technician | `packet_id`. Fills the request, and takes its seeds from that packet |
+| `POST /requests/:id/shipment` | technician | `packet_id`. Fills the request, and takes its seeds from that packet. If no fresh packet of the primary has enough, it may be from another of the group's samples |
 
 A list has up to 100 `items`, and its `next` goes in `?after=`. A refusal by a rule is a 409 with an `error` and a `code`, and `reason_needed` also lists the `traits`. A write that's repeated with the same `idempotency-key` header is done once, apart from making a token. `GET /healthz` needs no token, and doesn't check the database.
 
@@ -77,6 +77,7 @@ The database refuses a commit that breaks one of these, whichever route wrote it
 - Conflicting traits in a group have a written reason. It's a curator's or an admin's, and is never altered.
 - When a sample is retired, its group keeps viable, recently tested seed at two sites, and each of the sample's conditions on such seed. A retirement is never undone. A row that's inserted as retired isn't checked, though no route inserts one.
 - A group always has a sample that isn't retired, and its healthiest on that day is never the one that's retired.
+- A request is filled from the sample that was asked for or its group, and not from a retired sample. A row that's inserted as filled isn't checked, though no route inserts one.
 - A trial is recorded under its sample's number. Trials, sample numbers, and packets' origins and conditions never change, and no trial or packet is deleted.
 
 ### Only tested

@@ -324,6 +324,18 @@ pub Migrations is db.Schema {
           limit 1)
         """,
     ),
+    db_rules.on_update(
+      "request_is_filled_from_its_group",
+      "request",
+      """
+        new.packet_id is not distinct from old.packet_id or exists (
+          select 1 from packet
+          join sample sent on sent.id = packet.sample_id
+          join sample asked on asked.id = new.requested_id
+          where packet.id = new.packet_id and sent.retired_at is null
+            and (sent.id = asked.id or sent.group_id = asked.group_id))
+        """,
+    ).ignorable(),
   ]
 
   plain = access.collection_tables

@@ -1,4 +1,4 @@
-// What counts as viable or fresh seed, and which sample is healthiest.
+// What counts as viable or fresh seed, which sample is healthiest, and which may fill a request.
 // This module reads and saves nothing.
 import sql { Row }
 import time { Date }
@@ -146,4 +146,39 @@ pub proof fn primary_outlasts_a_retirement(
         and sprouts(left, id, 0) == sprouts(stock, id, 0)
     }
   }
+}
+
+spec fn could_send(packet: Stock, sample_ids: [Int], seeds: Int) -> Bool {
+  sample_ids.has(packet.sample_id) and packet.is_viable() and packet.seeds >= seeds
+}
+
+// Returns those of the samples that a request for this many seeds may be filled from.
+pub fn suppliers(
+  sample_ids: [Int],
+  primary_id: Int,
+  stock: [Stock],
+  seeds: Seeds,
+  today: Date,
+) -> List<Int> {
+  require sample_ids.has(primary_id)
+
+  claim every id in result { sample_ids.has(id) }
+  claim if any packet in stock {
+    could_send(packet, [primary_id], seeds) and packet.is_fresh(today)
+  } {
+    result == [primary_id]
+  } else {
+    result == sample_ids
+  }
+
+  // A redirect never strands a request that one of the samples could fill.
+  claim if any packet in stock { could_send(packet, sample_ids, seeds) } {
+    any packet in stock { could_send(packet, result, seeds) }
+  }
+
+  has_enough = stock.any(packet => {
+    packet.sample_id == primary_id and packet.is_fresh(today) and packet.seeds >= seeds
+  })
+
+  if has_enough { [primary_id] } else { copy sample_ids }
 }

@@ -141,19 +141,25 @@ fn cancel(caller: SignedIn<Text>, edit tx: Tx, id: Int) {
   )
 }
 
+fn check_supplier(edit tx: Tx, request: Request, sample_id: Int) {
+  ids: List<Int> = match request.group_id {
+    some(group_id) => groups.active_ids(edit tx, group_id)
+    none => [request.requested_id]
+  }
+
+  (stock, today) = (groups.stock_of(edit tx, ids), calendar.today())
+  primary_id = groups.primary_among(ids, stock, today)
+  if not health.suppliers(ids, primary_id, stock, request.seeds, today).has(sample_id) {
+    fail error.conflict("That request is served by sample {primary_id}.", code: "wrong_sample")
+  }
+}
+
 data Shipment is Json { packet_id: Int }
 
 fn fill(technician: Technician, edit tx: Tx, id: Int, shipment: Shipment) {
-  open = find_open(edit tx, technician.caller, id)
-  request = redirected(edit tx, [open], calendar.today())[0]
+  request = find_open(edit tx, technician.caller, id)
   packet = packets.find_active(edit tx, shipment.packet_id)
-  if packet.stock.sample_id != request.sample_id {
-    fail error.conflict(
-      "That request is served by sample {request.sample_id}.",
-      code: "wrong_sample",
-    )
-  }
-
+  check_supplier(edit tx, request, packet.stock.sample_id)
   if not packet.stock.is_viable() {
     fail error.conflict("That packet isn't viable.", code: "not_viable")
   }

@@ -3,8 +3,8 @@ import tasks
 import server/scenarios { TestClient }
 import server/two_worlds
 import ./helpers {
-  added, admin, ask_for, confirm, is_refused, new_account, new_packet, new_sample, new_site, retest,
-  ship, try_to_retire, with_server,
+  added, admin, ask_for, breaks_rule, confirm, is_refused, new_account, new_packet, new_sample,
+  new_site, retest, ship, try_to_retire, with_server,
 }
 
 with scenarios
@@ -80,6 +80,57 @@ test "if no seed is fresh, a request is filled from a packet that's viable" {
     expect admin().get("/groups/{added(confirm([a, b]))}").int_at("primary_id") == b
     request = added(ask_for(admin(), a, 50))
     expect is_refused(ship(request, of_a), "not_viable") and ship(request, of_b).status() == 204
+  })
+}
+
+fn database_refuses(request: Int, packet: Int) -> Bool {
+  breaks_rule(
+    "request_is_filled_from_its_group",
+    "update request set status = 'filled', packet_id = {packet} where id = {request}",
+  )
+}
+
+// Sample 1 is the primary, with 600 seeds at each of two sites. Sample 2 has 1,000, in packet 3.
+fn group_with_a_large_spare_packet() {
+  (a, b) = (new_sample("W-1"), new_sample("W-2"))
+  for site in ["Lima", "Svalbard"] { _ = new_packet(a, new_site(site), 600) }
+  _ = (new_packet(b, 1, 1000), added(confirm([a, b])))
+}
+
+test "a request is never filled from a retired sample, or from outside its group" {
+  with_server(() => {
+    group_with_a_large_spare_packet()
+    outside = [3, 4, 5, 6].map(n => new_packet(new_sample("W-{n}"), 1, 1000))
+    _ = added(confirm([3, 4]))
+    expect try_to_retire(2).status() == 204
+
+    request = added(ask_for(admin(), 2, 700))
+    expect is_refused(ship(request, 3), "retired") and database_refuses(request, 3)
+    for packet in outside {
+      expect is_refused(ship(request, packet), "wrong_sample") and database_refuses(request, packet)
+    }
+
+    // Samples 5 and 6 are both in no group.
+    alone = added(ask_for(admin(), 5, 2000))
+    expect is_refused(ship(alone, outside[3]), "wrong_sample")
+      and database_refuses(alone, outside[3])
+  })
+}
+
+test "a shipment that races its sample's retirement is sent whole or not at all" {
+  with_server(() => {
+    group_with_a_large_spare_packet()
+    request = added(ask_for(admin(), 1, 700))
+    answers = simulate(only: [], () => tasks.map_index(2, i => {
+      if i == 0 { ship(request, 3) } else { try_to_retire(2) }
+    }))
+
+    expect answers[1].status() == 204
+    expect if answers[0].status() == 204 {
+      seeds_left(2) == 300 and served_by(request) == 2
+    } else {
+      is_refused(answers[0], "retired") and seeds_left(2) == 1000 and served_by(request) == 1
+    }
   })
 }
 
