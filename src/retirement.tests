@@ -41,6 +41,59 @@ test "a curator retires duplicates until only two sites are left" {
   })
 }
 
+fn plan_for(group: Int, field: Str) -> Text {
+  admin().get("/groups/{group}/retirement-plan").json_at(field)
+}
+
+test "a site is only a backup once it holds 300 fresh seeds" {
+  with_server(() => {
+    (a, b) = (new_sample("A"), new_sample("B"))
+    (vault, svalbard) = (new_site("Vault"), new_site("Svalbard"))
+    small = new_packet(a, svalbard, 1)
+    _ = (new_packet(a, vault, 5000), new_packet(b, svalbard, 3000))
+    group = added(confirm([a, b]))
+    for seeds in [1, 299] {
+      expect recount(small, seeds).status() == 204
+      refusal = try_to_retire(b)
+      expect is_refused(refusal, "too_few_sites") and refusal.text_at("error").contains("300")
+      expect plan_for(group, "keep.0") == `{"sample_id":2,"because":"too_few_sites"}`
+    }
+
+    _ = new_packet(a, svalbard, 1)
+    expect try_to_retire(b).status() == 204
+  })
+}
+
+test "a site's fresh seed is added up over the samples that would stay" {
+  with_server(() => {
+    (a, b, c) = (new_sample("A"), new_sample("B"), new_sample("C"))
+    (vault, svalbard) = (new_site("Vault"), new_site("Svalbard"))
+    _ = (new_packet(a, vault, 5000), new_packet(a, svalbard, 200))
+    _ = new_packet(a, svalbard, 900, tested_on: "1975-05-01")
+    _ = (new_packet(b, svalbard, 100), new_packet(c, svalbard, 3000))
+    group = added(confirm([a, b, c]))
+    expect plan_for(group, "retire") == "[2]"
+    expect plan_for(group, "keep")
+      == `[{"sample_id":3,"because":"too_few_sites"},{"sample_id":1,"because":"is_primary"}]`
+    expect try_to_retire(c).status() == 204 and is_refused(try_to_retire(b), "too_few_sites")
+  })
+}
+
+test "a restriction is only kept once it's on 300 fresh seeds" {
+  with_server(() => {
+    (a, b) = (new_sample("A"), new_sample("B"))
+    (vault, svalbard) = (new_site("Vault"), new_site("Svalbard"))
+    _ = (new_packet(a, vault, 5000), new_packet(a, svalbard, 5000))
+    _ = new_packet(a, vault, 1, conditions: ["No export"])
+    _ = (new_packet(b, vault, 900, conditions: ["No export"]), added(confirm([a, b])))
+    refusal = try_to_retire(b)
+    expect is_refused(refusal, "loses_restriction") and refusal.text_at("error").contains("300")
+
+    _ = new_packet(a, svalbard, 299, conditions: ["no export"])
+    expect try_to_retire(b).status() == 204
+  })
+}
+
 fn database_spares(sample: Int) -> Bool {
   breaks_rule(
     "retirement_spares_the_primary",
