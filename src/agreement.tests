@@ -3,12 +3,12 @@ import json { Json }
 import keys
 import server/scenarios { Reply, TestClient }
 import ./helpers {
-  admin, ask_for, confirm, is_refused, new_account, new_sample, new_site, recount, retest, ship,
-  try_to_retire, with_server,
+  admin, ask_for, breaks_rule, confirm, is_refused, new_account, new_sample, new_site, recount,
+  retest, ship, try_to_retire, with_server,
 }
 import ./model {
-  Breeder, Model, Packet, Plan, Refusal, Request, SampleId, Seed, Shade, SiteId, Step, TraitName,
-  Terms, View, Wanted, names_of, sample_ids,
+  Amount, Breeder, Model, Packet, Plan, Refusal, Request, SampleId, Seed, Shade, SiteId, Step,
+  TraitName, Terms, View, Wanted, names_of, sample_ids,
 }
 
 with scenarios
@@ -55,8 +55,10 @@ fn Run.send(self, step: Step) -> Reply? {
         packet_body(before, seed.site, seed.amount.seeds, seed.terms).object("germination", result)
       admin().post("/samples/{sample}/packets", body.finish())
     }
-    :store_untested(sample, site, terms) =>
-      admin().post("/samples/{sample}/packets", packet_body(before, site, 100, terms).finish())
+    :store_untested(sample, site, terms) => {
+      body = packet_body(before, site, Amount.plenty.seeds, terms)
+      admin().post("/samples/{sample}/packets", body.finish())
+    }
     :recount(pick, amount) => recount(before.packet_id(pick), amount.seeds)
     :retest(pick, vigor, age) =>
       retest(before.packet_id(pick), vigor.percent, "{before.date_of(age)}")
@@ -229,6 +231,21 @@ test "the server and the model agree on a group as its tests grow old" (packets:
   })
 }
 
+test "the server and the database refuse just the retirements that the model does" (
+  packets: Packets,
+) {
+  set_time_limit(5m)
+  with_server(() => {
+    var run = set_up_group(packets)
+    for sample in 1..=3 {
+      if run.take_step(:retire(sample)) is none { continue }
+      expect breaks_rule("retirement_", "update sample set retired_at = now() where id = {sample}")
+    }
+
+    run.compare()
+  })
+}
+
 test "the server and the model agree on which packets can fill a request" (
   packets: Packets,
   sample: SampleId,
@@ -287,10 +304,7 @@ test "the server and the model agree on a tour of every refusal" {
     (:group(3, 4, false), none),
     (:group(3, 1, false), none),
     (:retire(3), :loses_restriction),
-    (
-      :store(1, Seed { site: 2, amount: :few, vigor: :viable, age: :ten_years, terms: :both }),
-      none,
-    ),
+    (:store(1, Seed { site: 2, vigor: :viable, age: :ten_years, terms: :both }), none),
     (:next_day, none),
     (:retire(3), :loses_restriction),
     (:retest(5, :viable, :ten_years), none),

@@ -15,16 +15,18 @@ pub type Breeder = bo | eve
 pub type Shade = dark | pale | striped
 
 pub table Amount | seeds: Int {
-  plenty         | 100
-  fewer          | 85
-  few            | 15
+  plenty         | 300
+  one_short      | 299
+  fewer          | 255
+  few            | 45
+  one            | 1
   nothing        | 0
 }
 
 pub table Wanted | seeds: Int {
-  handful        | 15
-  packetful      | 100
-  too_much       | 101
+  handful        | 45
+  packetful      | 300
+  too_much       | 301
 }
 
 pub table Vigor | percent: Int {
@@ -47,6 +49,7 @@ pub table Terms | conditions: List<Text> {
   smta          | ["SMTA"]
   research      | ["Research only"]
   both          | ["research  ONLY", "smta"]
+  repeated      | ["SMTA", "smta"]
 }
 
 pub data Seed {
@@ -108,6 +111,8 @@ pub Packet is Json
 
 fn Packet.is_viable(self) -> Bool { @seeds > 0 and (@germination else 0) >= 85 }
 fn Packet.sprouts(self) -> Int { @seeds * (@germination else 0) }
+
+fn can_regrow(packets: [Packet]) -> Bool { packets.sum(packet => packet.seeds) >= 300 }
 
 fn spelling(text: Str) -> Text { text.lower_ascii().words().list().join(" ") }
 
@@ -415,9 +420,12 @@ fn Model.retire(edit self, sample: Int) {
   if @primary_of(sample) == sample { fail Refusal.is_primary }
 
   backups = @fresh_packets_of(@active_with(sample).filter(id => id != sample))
-  if Set.of(backups.map(packet => packet.site_id)).size < 2 { fail Refusal.too_few_sites }
+  sites = backups.group_by(packet => packet.site_id).values()
+  if sites.count(here => can_regrow(here)) < 2 { fail Refusal.too_few_sites }
   for condition in @packets_of([sample]).flat_map(packet => packet.conditions) {
-    if not backups.any(packet => packet.has_condition(condition)) { fail Refusal.loses_restriction }
+    if not can_regrow(backups.filter(packet => packet.has_condition(condition))) {
+      fail Refusal.loses_restriction
+    }
   }
 
   @retired.add(sample)

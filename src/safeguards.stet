@@ -14,7 +14,7 @@ pub data Holdings { primary_id: Int, packets: List<Held> }
 pub type Obstacle = is_primary | too_few_sites | loses_restriction
 pub Obstacle is Json
 
-// The claims' own wording of "a backup that stays", apart from the code's.
+// The claims' own wording of "a fresh packet that stays", apart from the code's.
 spec fn stays(packet: Held, going: [Int], today: Date) -> Bool {
   not going.has(packet.stock.sample_id)
     and packet.stock.seeds > 0
@@ -24,10 +24,32 @@ spec fn stays(packet: Held, going: [Int], today: Date) -> Bool {
     and today.day_number() - day.day_number() <= 3653
 }
 
+spec fn seeds_left_at(site_id: Int, packets: [Held], going: [Int], today: Date) -> Int {
+  packets.sum(packet => {
+    if stays(packet, going, today) and packet.stock.site_id == site_id {
+      packet.stock.seeds
+    } else {
+      0
+    }
+  })
+}
+
+spec fn seeds_left_with(key: Text, packets: [Held], going: [Int], today: Date) -> Int {
+  packets.sum(packet => {
+    if stays(packet, going, today) and packet.condition_keys.has(key) {
+      packet.stock.seeds
+    } else {
+      0
+    }
+  })
+}
+
 spec fn keeps_two_sites(packets: [Held], going: [Int], today: Date) -> Bool {
-  any a in packets {
-    any b in packets {
-      stays(a, going, today) and stays(b, going, today) and a.stock.site_id != b.stock.site_id
+  any a: Int {
+    any b: Int {
+      a != b
+        and seeds_left_at(a, packets, going, today) >= 300
+        and seeds_left_at(b, packets, going, today) >= 300
     }
   }
 }
@@ -35,9 +57,7 @@ spec fn keeps_two_sites(packets: [Held], going: [Int], today: Date) -> Bool {
 spec fn keeps_restrictions(packets: [Held], going: [Int], today: Date) -> Bool {
   every packet in packets {
     if going.has(packet.stock.sample_id) {
-      every key in packet.condition_keys {
-        any other in packets { stays(other, going, today) and other.condition_keys.has(key) }
-      }
+      every key in packet.condition_keys { seeds_left_with(key, packets, going, today) >= 300 }
     }
   }
 }
