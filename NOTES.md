@@ -1,14 +1,12 @@
 # Notes
 
 ## Open questions
-SPEC.md leaves these open. Each has the answer that the service goes by for now.
-
-- **Should a backup have a least number of seeds?** It has none, so a site's 5,000 can be retired while one seed stays there.
+None.
 
 ## Rules that must always hold
 1. Samples with conflicting recorded traits are never in one group without a curator's written reason.
-2. Retiring a duplicate never leaves its group with viable seed at fewer than two sites.
-3. Retiring a duplicate never loses a restriction.
+2. A retirement never leaves its group with fewer than two sites that each hold 300 fresh seeds.
+3. A retirement never loses a restriction, by leaving one of the sample's conditions on fewer than 300 fresh seeds.
 4. Every packet keeps its own origin and sharing conditions.
 5. Past trials keep their original sample numbers.
 6. On any day, a group's primary is its healthiest sample that isn't retired, and every reply agrees on which that is. Breeders' open requests go to it.
@@ -18,7 +16,7 @@ SPEC.md leaves these open. Each has the answer that the service goes by for now.
 ## Other rules
 - A packet is *viable* if it isn't empty and its latest germination test gave at least 85%, so an untested one isn't. It's *fresh* if it's viable and that test is at most 3,653 days old today, by the date in UTC. The figures are the same for every crop.
 - The healthiest sample has the most seeds expected to germinate in its fresh packets. A tie goes by viable packets, then by all tested packets, and then to the sample that was recorded first. So the primary can change just because a day has passed.
-- A retirement counts only the fresh packets of the group's samples that would stay. Conditions are never copied to other packets, so a sample with a condition of its own stays in the collection.
+- A retirement counts only the fresh packets of the group's samples that would stay. Their seeds are added up for each site, and for each condition over all sites. Conditions are never copied to other packets, so a sample with a condition of its own stays in the collection.
 - A plan tries the weakest sample first, by the order of health, and the earlier of two whose seed is tied. It keeps one only if that can't go along with the plan's others, so it needn't be the largest plan.
 - Text is compared without regard to case, invisible characters or extra spaces. The name of a trait or a site ignores spaces altogether, so "Height(cm)" is "Height (cm)". In other text a space counts, since 1 1/2 isn't 11/2. Nothing else is taken as the same, so a height of 100 conflicts with one of 101.
 - Traits and sites are free text, so "seed colour" never conflicts with "seed color", and one place can be added as two sites under different names.
@@ -27,7 +25,7 @@ SPEC.md leaves these open. Each has the answer that the service goes by for now.
 - When groups merge, the oldest keeps its id and the others' ids get 404.
 - A trait that only one sample has recorded is no conflict. A reason covers just the values that it was written for, so a further sample or a changed value that conflicts takes a new one. So does grouping again after a group is dissolved.
 - Retirement is final. A retired sample's packets are frozen, but it can still be given traits and trials, and requests for it go to the primary.
-- Only retirement is held to the two sites. A shipment, a recount or a poor test may leave a group with fewer.
+- Only retirement is held to the two sites. A shipment, a recount or a poor test may leave a group with fewer, and so may a test that grows old. Past retirements stand.
 - A request reserves no seed. It's filled whole, from one viable packet, which needn't be fresh. That has to be the primary's if one of its fresh packets has enough seeds, and may otherwise be from any of the group's samples that isn't retired.
 - A request shows the primary while it's open, even if only another sample could fill it. Once filled, it shows the sample, origin and conditions of the packet that was sent. A canceled one shows the sample that was asked for.
 - A shipment's refusals come in the order `not_open`, `retired`, `wrong_sample`, `not_viable`, `too_few_seeds`. So a retired sample's packet gets `retired`, even from outside the group.

@@ -336,6 +336,43 @@ pub Migrations is db.Schema {
             and (sent.id = asked.id or sent.group_id = asked.group_id))
         """,
     ).ignorable(),
+    // These two are second checks of what safeguards.stet decides. They replace the two that were
+    // content with one seed.
+    db_rules.on_update(
+      "retirement_leaves_two_backups",
+      "sample",
+      """
+        old.retired_at is not null or new.retired_at is null or 2 <= (
+          select count(*) from (
+            select packet.site_id from sample
+            join packet on packet.sample_id = sample.id
+            where sample.group_id = new.group_id and sample.retired_at is null
+              and packet.germination >= 85
+              and (new.retired_at at time zone 'UTC')::date - packet.tested_on <= 3653
+            group by packet.site_id
+            having sum(packet.seeds) >= 300) backups)
+        """,
+    ),
+    db_rules.on_update(
+      "retirement_backs_up_restrictions",
+      "sample",
+      """
+        old.retired_at is not null or new.retired_at is null or not exists (
+          select unnest(packet.condition_keys) from packet where packet.sample_id = new.id
+          except
+          select kept.condition_key from (
+            select distinct packet.id, packet.seeds, unnest(packet.condition_keys) as condition_key
+            from sample
+            join packet on packet.sample_id = sample.id
+            where sample.group_id = new.group_id and sample.retired_at is null
+              and packet.germination >= 85
+              and (new.retired_at at time zone 'UTC')::date - packet.tested_on <= 3653) kept
+          group by kept.condition_key
+          having sum(kept.seeds) >= 300)
+        """,
+    ),
+    db_rules.drop("retirement_leaves_two_sites"),
+    db_rules.drop("retirement_keeps_restrictions"),
   ]
 
   plain = access.collection_tables

@@ -84,7 +84,7 @@ test "what was recorded under the earlier keys is matched by the present ones" {
 
       expect confirm([1, 3]).json_at("traits") == `["seed color"]`
       expect confirm([1, 3], "Bleached.").status() == 201
-      for site in [1, 3] { _ = new_packet(1, site, 100, conditions: ["SMTA"]) }
+      for site in [1, 3] { _ = new_packet(1, site, 300, conditions: ["SMTA"]) }
       expect try_to_retire(2).status() == 204
 
       expect breaks_rule("packet_keeps_its_terms", "update packet set origin = 'Elsewhere'")

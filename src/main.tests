@@ -48,8 +48,8 @@ test "each route keeps breeders apart" {
 // Passes through a reason, a shipment and a retirement, so that the search starts near each.
 fn set_up_curator(name: Str) -> Customer {
   (a, b) = (new_sample(name), new_sample("{name} again"))
-  packet = new_packet(a, new_site(name), 2)
-  _ = (new_packet(a, new_site("{name} backup"), 2), new_trial(b, name), retest(packet, 95))
+  packet = new_packet(a, new_site(name), 301)
+  _ = (new_packet(a, new_site("{name} backup"), 300), new_trial(b, name), retest(packet, 95))
   set_trait(a, "color", "red")
   set_trait(b, "color", "white")
   mistaken = ["other", "stray"].map(word => new_sample("{name} {word}"))

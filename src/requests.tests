@@ -36,9 +36,9 @@ test "open requests follow the primary, and closed ones stay where they were" {
 test "a request for a retired sample is filled from the primary, on that packet's conditions" {
   with_server(() => {
     (bo, a, b) = (new_account("bo", "breeder"), new_sample("W-1"), new_sample("W-2"))
-    packet = new_packet(a, new_site("Lima"), 100, conditions: ["SMTA"])
+    packet = new_packet(a, new_site("Lima"), 300, conditions: ["SMTA"])
     weak = new_packet(a, 1, 100, 50)
-    _ = (new_packet(a, new_site("Svalbard"), 100), added(confirm([a, b])))
+    _ = (new_packet(a, new_site("Svalbard"), 300), added(confirm([a, b])))
     expect try_to_retire(b).status() == 204
 
     request = added(ask_for(bo, b, 30))
@@ -48,7 +48,7 @@ test "a request for a retired sample is filled from the primary, on that packet'
     shown = bo.get("/requests/{request}")
     expect shown.json_at("conditions") == `["SMTA"]`
       and shown.text_at("origin") == "Donor of sample {a}"
-    expect seeds_left(a) == 70 and ask_for(bo, a, 0).status() == 400
+    expect seeds_left(a) == 270 and ask_for(bo, a, 0).status() == 400
   })
 }
 

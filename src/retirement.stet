@@ -7,7 +7,7 @@ import server/verbs { Verbs }
 import ./access { Curator, Technician }
 import ./calendar
 import ./groups
-import ./safeguards { Held, Holdings, Obstacle, Plan }
+import ./safeguards { Held, Holdings, Obstacle, Plan, least_seeds }
 import ./samples
 
 pub fn add_routes(edit router: http.Router<Text>) {
@@ -36,11 +36,11 @@ fn refusal(obstacle: Obstacle) -> error.Error {
   match obstacle {
     :is_primary => error.conflict("That's its group's primary sample.", code: "is_primary")
     :too_few_sites => error.conflict(
-      "Its group would have viable, recently tested seed at fewer than two sites.",
+      "Its group would have fewer than two sites that each hold {least_seeds} fresh seeds.",
       code: "too_few_sites",
     )
     :loses_restriction => error.conflict(
-      "It has a sharing condition that none of the group's other viable, recently tested packets has.",
+      "It has a sharing condition that would stay on fewer than {least_seeds} fresh seeds.",
       code: "loses_restriction",
     )
   }

@@ -13,9 +13,9 @@ with Keys, keys.KeyChecks = helpers.test_keys()
 // Each has one packet, with the same id as its own. Returns the group's id.
 fn group_of_three() -> Int {
   (lima, svalbard) = (new_site("Lima"), new_site("Svalbard"))
-  _ = new_packet(new_sample("W-1"), lima, 900)
-  _ = new_packet(new_sample("W-2"), svalbard, 200)
-  _ = new_packet(new_sample("W-3"), svalbard, 100)
+  _ = new_packet(new_sample("W-1"), lima, 9000)
+  _ = new_packet(new_sample("W-2"), svalbard, 2000)
+  _ = new_packet(new_sample("W-3"), svalbard, 1000)
   added(confirm([1, 2, 3]))
 }
 
@@ -34,7 +34,7 @@ test "a curator retires duplicates until only two sites are left" {
     expect admin().get("/groups/{group}/retirement-plan").json_at("retire") == "[]"
 
     expect breaks_rule(
-      "retirement_leaves_two_sites",
+      "retirement_leaves_two_backups",
       "update sample set retired_at = now() where id = 2",
     )
     expect breaks_rule("retirement_is_final", "update sample set retired_at = null")
@@ -120,14 +120,14 @@ test "the database only counts a second site that has a backup" {
   with_server(() => {
     _ = (group_of_three(), recount(2, 0))
     _ = (
-      new_packet(1, 1, 10),
-      new_packet(2, 2, 10, 84),
-      new_packet(2, 2, 10, tested_on: "2017-02-27"),
+      new_packet(1, 1, 300),
+      new_packet(2, 2, 300, 84),
+      new_packet(2, 2, 300, tested_on: "2017-02-27"),
     )
-    _ = new_packet(new_sample("W-4"), 2, 10)
+    _ = (new_packet(2, 2, 299), new_packet(new_sample("W-4"), 2, 300))
     _ = added(confirm([4, new_sample("W-5")]))
     expect breaks_rule(
-      "retirement_leaves_two_sites",
+      "retirement_leaves_two_backups",
       "update sample set retired_at = now() where id = 3",
     )
 
@@ -152,35 +152,50 @@ test "two curators can't each retire the other's backup" {
 test "a restriction keeps its sample until another backup has it" {
   with_server(() => {
     group = group_of_three()
-    _ = new_packet(3, 2, 10, conditions: ["Research only"])
+    _ = new_packet(3, 2, 300, conditions: ["Research only"])
     expect is_refused(try_to_retire(3), "loses_restriction")
-    _ = new_packet(2, 2, 10, conditions: ["research  ONLY"])
+    _ = new_packet(2, 2, 300, conditions: ["research  ONLY"])
     expect try_to_retire(3).status() == 204
     expect admin().get("/groups/{group}").json_at("conditions.0.sample_ids") == "[3,2]"
   })
 }
 
 fn database_keeps_sample_3() -> Bool {
-  breaks_rule("retirement_keeps_restrictions", "update sample set retired_at = now() where id = 3")
+  breaks_rule(
+    "retirement_backs_up_restrictions",
+    "update sample set retired_at = now() where id = 3",
+  )
 }
 
 test "the database refuses a retirement that loses a restriction" {
   with_server(() => {
     _ = group_of_three()
     _ = new_packet(3, 2, 0, conditions: ["SMTA", "Research only"])
-    _ = new_packet(1, 1, 10, conditions: ["SMTA"])
+    _ = new_packet(1, 1, 300, conditions: ["SMTA"])
     expect database_keeps_sample_3()
 
     // None of these is a backup: one is empty, one weak, one too old and one in another group.
     research: List<Str> = ["Research only"]
-    _ = (new_packet(2, 2, 0, 90, research), new_packet(2, 2, 10, 84, research))
-    _ = new_packet(2, 2, 10, 90, research, "2017-02-27")
-    _ = new_packet(new_sample("W-4"), 2, 10, 90, research)
+    _ = (new_packet(2, 2, 0, 90, research), new_packet(2, 2, 300, 84, research))
+    _ = new_packet(2, 2, 300, 90, research, "2017-02-27")
+    _ = new_packet(new_sample("W-4"), 2, 300, 90, research)
     _ = added(confirm([4, new_sample("W-5")]))
     expect database_keeps_sample_3() and is_refused(try_to_retire(3), "loses_restriction")
 
-    // This one only just is, for the database as for the route.
+    // Nor is one that's a seed short, however often it lists the condition.
+    _ = new_packet(1, 1, 299, 90, ["Research only", "research only"])
+    expect database_keeps_sample_3() and is_refused(try_to_retire(3), "loses_restriction")
+
+    // This one only just makes it up, for the database as for the route.
     _ = new_packet(2, 2, 1, 85, research, "2017-02-28")
+    expect try_to_retire(3).status() == 204
+  })
+}
+
+test "two packets that are alike both count toward a restriction" {
+  with_server(() => {
+    _ = group_of_three()
+    for sample in [1, 1, 3] { _ = new_packet(sample, 1, 150, conditions: ["SMTA"]) }
     expect try_to_retire(3).status() == 204
   })
 }
@@ -188,14 +203,14 @@ test "the database refuses a retirement that loses a restriction" {
 // Samples 2 and 3 are as in `group_of_three`, but only their restriction keeps either of them.
 fn twins_with_a_restriction() {
   _ = (group_of_three(), new_packet(1, 2, 900))
-  for twin in [2, 3] { _ = new_packet(twin, 2, 10, conditions: ["Research only"]) }
+  for twin in [2, 3] { _ = new_packet(twin, 2, 300, conditions: ["Research only"]) }
 }
 
 test "the database doesn't count a retired sample's restriction as kept" {
   with_server(() => {
     twins_with_a_restriction()
     expect breaks_rule(
-      "retirement_keeps_restrictions",
+      "retirement_backs_up_restrictions",
       "update sample set retired_at = now() where id in (2, 3)",
     )
     expect try_to_retire(2).status() == 204 and database_keeps_sample_3()

@@ -2,7 +2,7 @@
 import json { Json }
 import sql { Row }
 import time { Date }
-import ./health { Stock }
+import ./health { Seeds, Stock }
 
 // A packet's seed, and the keys of its sharing conditions.
 pub data Held { stock: Stock, condition_keys: List<Text> }
@@ -13,6 +13,9 @@ pub data Holdings { primary_id: Int, packets: List<Held> }
 
 pub type Obstacle = is_primary | too_few_sites | loses_restriction
 pub Obstacle is Json
+
+// It takes this many fresh seeds to regrow a variety.
+pub const least_seeds = 300
 
 // The claims' own wording of "a fresh packet that stays", apart from the code's.
 spec fn stays(packet: Held, going: [Int], today: Date) -> Bool {
@@ -94,15 +97,13 @@ pub fn Holdings.obstacle(self, going: [Int], today: Date) -> Obstacle? {
 
   if going.has(@primary_id) { return :is_primary }
 
-  backups = @packets.filter(
-    packet => not going.has(packet.stock.sample_id) and packet.stock.is_fresh(today)
-  )
-  first = backups.first() else return :too_few_sites
-  if backups.all(packet => packet.stock.site_id == first.stock.site_id) { return :too_few_sites }
+  staying = @packets.filter(packet => not going.has(packet.stock.sample_id))
+  if backup_sites(staying.map(packet => packet.stock), today).size < 2 { return :too_few_sites }
 
-  kept = conditions_on(backups)
+  kept = fresh_seeds_by_condition(staying, today)
   for packet in @packets {
-    if going.has(packet.stock.sample_id) and not packet.condition_keys.all(key => kept.has(key)) {
+    if going.has(packet.stock.sample_id)
+        and packet.condition_keys.any(key => (kept.get(key) else 0) < least_seeds) {
       return :loses_restriction
     }
   }
@@ -110,14 +111,71 @@ pub fn Holdings.obstacle(self, going: [Int], today: Date) -> Obstacle? {
   none
 }
 
-fn conditions_on(packets: [Held]) -> Set<Text> {
-  claim every key: Text {
-    result.has(key) == any packet in packets { packet.condition_keys.has(key) }
+spec fn fresh_seeds_at(site_id: Int, stock: [Stock], today: Date) -> Int {
+  stock.sum(packet => if packet.site_id == site_id and packet.is_fresh(today) {
+    packet.seeds
+  } else {
+    0
+  })
+}
+
+// Returns the sites where the fresh packets add up to a backup.
+fn backup_sites(stock: [Stock], today: Date) -> Set<Int> {
+  claim every site_id: Int {
+    result.has(site_id) == (fresh_seeds_at(site_id, stock, today) >= 300)
   }
 
-  var keys = Set<Text>()
-  for packet in packets { keys.extend(packet.condition_keys) }
-  keys
+  var totals = Map<Int, Int>(), sites = Set<Int>()
+  for at, packet in stock {
+    invariant every site_id: Int {
+      (totals.get(site_id) else 0) == fresh_seeds_at(site_id, stock[..at], today)
+    }
+
+    invariant every site_id: Int { sites.has(site_id) == ((totals.get(site_id) else 0) >= 300) }
+
+    if not packet.is_fresh(today) { continue }
+    edit total = totals.get_or_insert(packet.site_id, 0)
+    total += packet.seeds
+    if total >= least_seeds { sites.add(packet.site_id) }
+  }
+
+  sites
+}
+
+fn fresh_seeds_by_condition(packets: [Held], today: Date) -> Map<Text, Int> {
+  claim every key: Text {
+    (result.get(key) else 0) == seeds_left_with(key, packets, [], today)
+  }
+
+  var totals = Map<Text, Int>()
+  for done, packet in packets {
+    invariant every key: Text {
+      (totals.get(key) else 0) == seeds_left_with(key, packets[..done], [], today)
+    }
+
+    if packet.stock.is_fresh(today) {
+      add_to_each(edit totals, packet.condition_keys, packet.stock.seeds)
+    }
+  }
+
+  totals
+}
+
+// A packet may list one condition twice, and its seeds still count once.
+fn add_to_each(edit totals: Map<Text, Int>, keys: [Text], seeds: Seeds) {
+  claim every key: Text {
+    (totals.get(key) else 0)
+      == ((old totals).get(key) else 0) + if keys.has(key) { seeds } else { 0 }
+  }
+
+  for at, key in keys {
+    invariant every other: Text {
+      (totals.get(other) else 0)
+        == ((old totals).get(other) else 0) + if keys[..at].has(other) { seeds } else { 0 }
+    }
+
+    if not keys[..at].has(key) { totals.get_or_insert(key, 0) += seeds }
+  }
 }
 
 pub data Kept { sample_id: Int, because: Obstacle }

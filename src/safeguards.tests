@@ -6,7 +6,7 @@ fn packet(
   sample_id: Int,
   site_id: Int,
   condition_keys: List<Text> = [],
-  seeds: Seeds = 100,
+  seeds: Seeds = 300,
   germination: Percent? = 90,
   tested_on: Date? = today,
 ) -> Held {

@@ -81,7 +81,7 @@ fn stock_maize(number: Str, spell: fn(Str) -> Text) -> Int {
   id = added(admin().post("/samples", maize(number, spell)))
   set_trait(id, "color", spell("Café claro"))
   for site in [1, 2] {
-    _ = new_packet(id, site, 100, conditions: [spell("Sólo ensayos")])
+    _ = new_packet(id, site, 300, conditions: [spell("Sólo ensayos")])
   }
 
   id
@@ -110,7 +110,7 @@ test "values and conditions that differ by a point, a space or an accent stay di
     (a, b, _, _) = (new_sample("W-1"), new_sample("W-2"), new_site("Lima"), new_site("Svalbard"))
     for (sample, text) in [(a, first), (b, second)] {
       set_trait(sample, "kind", text)
-      for site in [1, 2] { _ = new_packet(sample, site, 100, conditions: [text]) }
+      for site in [1, 2] { _ = new_packet(sample, site, 300, conditions: [text]) }
     }
 
     expect is_refused(confirm([a, b]), "reason_needed")
