@@ -53,7 +53,7 @@ The roles are `breeder`, `technician`, `curator` and `admin`, and each may do al
 | `GET /sites`, `/samples?number=`, `/samples/:id`, `/groups` | breeder | The collection |
 | `GET /suggestions`, `/samples/:id/suggestions` | technician | Likely duplicates, with their shared origins and conflicting traits |
 | `POST /groups` | curator | `sample_ids`, `reason?`. It also adds to groups and merges them |
-| `GET /groups/:id` | breeder | Its primary, names, conditions, sites, trials, samples, packets and curators' decisions |
+| `GET /groups/:id` | breeder | Its primary, names, conditions, sites, trials, samples, packets and curators' decisions. A site's `is_backup` says whether the samples that aren't retired have 300 fresh seeds there today |
 | `DELETE /groups/:id` | curator | Dissolves it, unless a sample is retired |
 | `GET /groups/:id/retirement-plan` | technician | Samples that can all be retired, and why the others stay |
 | `POST /samples/:id/retirement` | curator | Retires it, or refuses with `is_primary`, `too_few_sites` or `loses_restriction` |

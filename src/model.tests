@@ -140,7 +140,7 @@ pub Request is Json
 pub data Trial { id: Int, sample_id: Int, sample_number: Text }
 pub data Decision { sample_ids: List<Int>, traits: List<Text>, reason: Text? }
 pub data Mention { text: Text, sample_ids: List<Int> }
-pub data Site { id: Int, seeds: Int, has_viable_seed: Bool }
+pub data Site { id: Int, seeds: Int, has_viable_seed: Bool, is_backup: Bool }
 pub data Trait { name: Text, value: Text }
 pub data Member { id: Int, traits: List<Trait> }
 
@@ -255,10 +255,12 @@ pub fn Model.view_of(self, sample: Int) -> View {
     ),
     sites: Set.of(packets.map(packet => packet.site_id)).keys().sorted().map(id => {
       here = @packets_of(@active_with(sample)).filter(packet => packet.site_id == id)
+      fresh = @fresh_packets_of(@active_with(sample)).filter(packet => packet.site_id == id)
       Site {
         id,
         seeds: here.sum(packet => packet.seeds),
         has_viable_seed: here.any(packet => packet.is_viable()),
+        is_backup: can_regrow(fresh),
       }
     }),
     trials: @trials.filter(trial => members.has(trial.sample_id)),

@@ -2,8 +2,8 @@ import keys
 import tasks
 import server/scenarios
 import ./helpers {
-  added, admin, breaks_rule, confirm, is_refused, new_account, new_packet, new_sample, new_site,
-  new_trial, recount, retest, try_to_retire, with_server,
+  added, admin, ask_for, breaks_rule, confirm, is_refused, new_account, new_packet, new_sample,
+  new_site, new_trial, recount, retest, ship, try_to_retire, with_server,
 }
 
 with scenarios
@@ -59,8 +59,16 @@ test "a site is only a backup once it holds 300 fresh seeds" {
       expect plan_for(group, "keep.0") == `{"sample_id":2,"because":"too_few_sites"}`
     }
 
-    _ = new_packet(a, svalbard, 1)
+    last = new_packet(a, svalbard, 1)
     expect try_to_retire(b).status() == 204
+    view = admin().get("/groups/{group}")
+    expect view.json_at("sites.0.is_backup") == "true"
+      and view.json_at("sites.1.is_backup") == "true"
+
+    // Only retirement is held to the two sites.
+    expect ship(added(ask_for(admin(), a, 1)), last).status() == 204
+    expect admin().get("/groups/{group}").json_at("sites.1")
+      == `{"id":2,"name":"Svalbard","seeds":299,"has_viable_seed":true,"is_backup":false}`
   })
 }
 
@@ -250,6 +258,7 @@ test "a retired sample keeps its records, but its seed no longer counts" {
     view = admin().get("/groups/{group}")
     expect view.int_at("primary_id") == 1 and view.text_at("trials.0.sample_number") == "W-3"
     expect view.text_at("packets.2.origin") == "Donor of sample 3"
-    expect view.json_at("sites.1") == `{"id":2,"name":"Svalbard","seeds":0,"has_viable_seed":false}`
+    expect view.json_at("sites.1")
+      == `{"id":2,"name":"Svalbard","seeds":0,"has_viable_seed":false,"is_backup":false}`
   })
 }

@@ -120,7 +120,7 @@ spec fn fresh_seeds_at(site_id: Int, stock: [Stock], today: Date) -> Int {
 }
 
 // Returns the sites where the fresh packets add up to a backup.
-fn backup_sites(stock: [Stock], today: Date) -> Set<Int> {
+pub fn backup_sites(stock: [Stock], today: Date) -> Set<Int> {
   claim every site_id: Int {
     result.has(site_id) == (fresh_seeds_at(site_id, stock, today) >= 300)
   }

@@ -9,6 +9,7 @@ import ./calendar
 import ./decisions { Decision }
 import ./groups { Group }
 import ./packets { Packet }
+import ./safeguards
 import ./samples { Sample }
 import ./sites { Site }
 import ./traits { Trait }
@@ -66,7 +67,7 @@ fn show_sample(_: SignedIn<Text>, edit tx: Tx, id: Int) -> SampleView {
 }
 
 data MemberView is Json { sample: format.Flat<Sample>, traits: List<Trait> }
-data SiteView is Json { id: Int, name: Text, seeds: Int, has_viable_seed: Bool }
+data SiteView is Json { id: Int, name: Text, seeds: Int, has_viable_seed: Bool, is_backup: Bool }
 
 // A name or a sharing condition, and the samples whose own it is.
 data Mention is Json { text: Text, sample_ids: List<Int> }
@@ -96,16 +97,18 @@ fn mentions(sources: [(Int, List<Text>)]) -> List<Mention> {
 }
 
 // A retired sample's sites are listed, but its seed isn't counted.
-fn view_sites(edit tx: Tx, active: [Int], held: [Packet]) -> List<SiteView> {
+fn view_sites(edit tx: Tx, active: [Int], held: [Packet], today: Date) -> List<SiteView> {
+  stock = held.map(packet => packet.stock).filter(packet => active.has(packet.sample_id))
+  backups = safeguards.backup_sites(stock, today)
   site_ids = held.map(packet => packet.stock.site_id)
   tx.all<Site>("select id, name from site where id = any({site_ids}) order by id").map(site => {
-    here =
-      held.filter(packet => packet.stock.site_id == site.id and active.has(packet.stock.sample_id))
+    here = stock.filter(packet => packet.site_id == site.id)
     SiteView {
       id: site.id,
       name: site.name,
-      seeds: here.sum(packet => packet.stock.seeds),
-      has_viable_seed: here.any(packet => packet.stock.is_viable()),
+      seeds: here.sum(packet => packet.seeds),
+      has_viable_seed: here.any(packet => packet.is_viable()),
+      is_backup: backups.has(site.id),
     }
   })
 }
@@ -116,12 +119,13 @@ fn show_group(_: SignedIn<Text>, edit tx: Tx, id: Int) -> GroupView {
   ids = members.map(sample => sample.id)
   held = packets.of_samples(edit tx, ids)
   active = members.filter(sample => sample.retired_at is none).map(sample => sample.id)
-  primary_id = groups.primary_among(active, held.map(packet => packet.stock), calendar.today())
+  today = calendar.today()
+  primary_id = groups.primary_among(active, held.map(packet => packet.stock), today)
   GroupView {
     group: format.Flat(Group { id, primary_id }),
     names: mentions(members.map(sample => (sample.id, sample.names))),
     conditions: mentions(held.map(packet => (packet.stock.sample_id, packet.conditions))),
-    sites: view_sites(edit tx, active, held),
+    sites: view_sites(edit tx, active, held, today),
     trials: trials.of_samples(edit tx, ids),
     samples: members.map(sample => MemberView {
       sample: format.Flat(sample),

@@ -26,9 +26,10 @@ test "a group's view has all its names, trials, sites and conditions" {
     expect view.json_at("conditions")
       == `[{"text":"SMTA","sample_ids":[1,2]},{"text":"Research only","sample_ids":[2]}]`
     expect view.int_at("sites.size") == 2
-    expect view.json_at("sites.0") == `{"id":1,"name":"Lima","seeds":150,"has_viable_seed":true}`
+    expect view.json_at("sites.0")
+      == `{"id":1,"name":"Lima","seeds":150,"has_viable_seed":true,"is_backup":false}`
     expect view.json_at("sites.1")
-      == `{"id":2,"name":"Svalbard","seeds":500,"has_viable_seed":false}`
+      == `{"id":2,"name":"Svalbard","seeds":500,"has_viable_seed":false,"is_backup":false}`
     expect view.int_at("trials.size") == 2
     expect view.text_at("trials.0.sample_number") == "W-2"
     expect view.text_at("trials.1.sample_number") == "W-1"

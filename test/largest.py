@@ -78,9 +78,11 @@ def check():
 
     view = call("GET", f"/groups/{group}")
     assert len(view["packets"]) == SAMPLES * PACKETS and len(view["trials"]) == SAMPLES * TRIALS
+    assert [site["is_backup"] for site in view["sites"]] == [True, True]
     assert len(call("GET", f"/groups/{group}/retirement-plan")["retire"]) == SAMPLES // 2
 
     request = call("POST", "/requests", {"sample_id": ids[-1], "seeds": 10**9})["id"]
+    assert call("GET", f"/requests/{request}")["sample_id"] == 1
     call("POST", f"/requests/{request}/shipment", {"packet_id": 1})
     assert call("GET", "/groups")["items"][0]["primary_id"] == 2
     call("PUT", "/packets/1/seeds", {"seeds": 10**9})
