@@ -13,12 +13,13 @@ with Keys, keys.KeyChecks = helpers.test_keys()
 
 fn set_up_breeder(name: Str) -> Customer {
   (breeder, sample) = (new_account(name, "breeder"), new_sample(name))
-  packet = new_packet(sample, new_site(name), 100)
+  packet = new_packet(sample, new_site(name), 1000)
+  _ = new_packet(sample, new_site("{name} backup"), 1000)
   requests = [1, 2, 3].map(seeds => added(ask_for(breeder, sample, seeds)))
   _ = breeder.get("/requests?after={breeder.get("/requests?limit=1").text_at("next")}")
   _ = admin().get("/suggestions?after=1-2")
   _ = added(confirm([sample, new_sample("{name} again")]))
-  _ = (retest(packet, 95), recount(packet, 90), ship(requests[0], packet))
+  _ = (retest(packet, 95), recount(packet, 900), ship(requests[0], packet))
   Customer {
     people: [breeder],
     staff: [admin()],
@@ -48,14 +49,17 @@ test "each route keeps breeders apart" {
 // Passes through a reason, a shipment and a retirement, so that the search starts near each.
 fn set_up_curator(name: Str) -> Customer {
   (a, b) = (new_sample(name), new_sample("{name} again"))
-  packet = new_packet(a, new_site(name), 301)
-  _ = (new_packet(a, new_site("{name} backup"), 300), new_trial(b, name), retest(packet, 95))
+  sites = [new_site(name), new_site("{name} backup")]
+  packet = new_packet(a, sites[0], 2)
+  for site in sites { _ = new_packet(a, site, 300) }
+  _ = (new_trial(b, name), retest(packet, 95))
   set_trait(a, "color", "red")
   set_trait(b, "color", "white")
   mistaken = ["other", "stray"].map(word => new_sample("{name} {word}"))
   _ = admin().delete("/groups/{added(confirm(mistaken))}")
-  _ = added(confirm(mistaken))  // This group can still be dissolved.
-  _ = added(confirm([a, b], "Bleached."))
+  _ = added(confirm(mistaken))        // This group can still be dissolved.
+  spare = new_sample("{name} spare")  // This one can still be retired.
+  _ = added(confirm([a, b, spare], "Bleached."))
   _ = (ship(added(ask_for(admin(), b, 1)), packet), try_to_retire(b))
   Customer { people: [admin()] }
 }
