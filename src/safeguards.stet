@@ -48,11 +48,11 @@ spec fn seeds_left_with(key: Text, packets: [Held], going: [Int], today: Date) -
 }
 
 spec fn keeps_two_sites(packets: [Held], going: [Int], today: Date) -> Bool {
-  any a: Int {
-    any b: Int {
-      a != b
-        and seeds_left_at(a, packets, going, today) >= 300
-        and seeds_left_at(b, packets, going, today) >= 300
+  any a in packets {
+    any b in packets {
+      a.stock.site_id != b.stock.site_id
+        and seeds_left_at(a.stock.site_id, packets, going, today) >= 300
+        and seeds_left_at(b.stock.site_id, packets, going, today) >= 300
     }
   }
 }
@@ -98,9 +98,19 @@ pub fn Holdings.obstacle(self, going: [Int], today: Date) -> Obstacle? {
   if going.has(@primary_id) { return :is_primary }
 
   staying = @packets.filter(packet => not going.has(packet.stock.sample_id))
-  if backup_sites(staying.map(packet => packet.stock), today).size < 2 { return :too_few_sites }
+  sites = backup_sites(staying.map(packet => packet.stock), today)
+  prove every site_id: Int {
+    sites.has(site_id) == (seeds_left_at(site_id, @packets, going, today) >= 300)
+  }
+
+  proof seed_is_in_a_packet(@packets, going, today)
+  if sites.size < 2 { return :too_few_sites }
 
   kept = fresh_seeds_by_condition(staying, today)
+  prove every key: Text {
+    (kept.get(key) else 0) == seeds_left_with(key, @packets, going, today)
+  }
+
   for packet in @packets {
     if going.has(packet.stock.sample_id)
         and packet.condition_keys.any(key => (kept.get(key) else 0) < least_seeds) {
@@ -260,6 +270,28 @@ proof fn obstacle_remains(
   require stands_in_the_way(obstacle, holdings, fewer, today)
 
   claim stands_in_the_way(obstacle, holdings, more, today)
+
+  less_seed_is_left(holdings.packets, fewer, more, today)
+}
+
+proof fn less_seed_is_left(packets: [Held], fewer: [Int], more: [Int], today: Date) {
+  require every id in fewer { more.has(id) }
+
+  claim every site_id: Int {
+    seeds_left_at(site_id, packets, more, today) <= seeds_left_at(site_id, packets, fewer, today)
+  }
+
+  claim every key: Text {
+    seeds_left_with(key, packets, more, today) <= seeds_left_with(key, packets, fewer, today)
+  }
+}
+
+proof fn seed_is_in_a_packet(packets: [Held], going: [Int], today: Date) {
+  claim every site_id: Int {
+    if seeds_left_at(site_id, packets, going, today) > 0 {
+      any packet in packets { packet.stock.site_id == site_id }
+    }
+  }
 }
 
 // ## One retirement after another
@@ -267,12 +299,30 @@ proof fn obstacle_remains(
 
 spec fn is_what_remains(later: Holdings, earlier: Holdings, gone: [Int]) -> Bool {
   later.primary_id == earlier.primary_id
-    and every packet in later.packets {
-      earlier.packets.has(packet) and not gone.has(packet.stock.sample_id)
-    }
-    and every packet in earlier.packets {
-      gone.has(packet.stock.sample_id) or later.packets.has(packet)
-    }
+    and is_permutation(
+      later.packets,
+      earlier.packets.filter(packet => not gone.has(packet.stock.sample_id)),
+    )
+}
+
+proof fn same_seed_is_left(
+  earlier: Holdings,
+  later: Holdings,
+  gone: [Int],
+  next: Int,
+  today: Date,
+) {
+  require is_what_remains(later, earlier, gone)
+
+  claim every site_id: Int {
+    seeds_left_at(site_id, later.packets, [next], today)
+      == seeds_left_at(site_id, earlier.packets, gone + [next], today)
+  }
+
+  claim every key: Text {
+    seeds_left_with(key, later.packets, [next], today)
+      == seeds_left_with(key, earlier.packets, gone + [next], today)
+  }
 }
 
 // A curator who follows a plan, in any order, is never refused partway.
@@ -293,12 +343,11 @@ pub proof fn plan_can_be_followed(
   }
 
   if can_go(earlier, planned, today) {
-    prove every packet in earlier.packets {
-      if stays(packet, planned, today) {
-        later.packets.has(packet) and stays(packet, [next], today)
-      }
-    }
-
+    same_seed_is_left(earlier, later, gone, next, today)
+    less_seed_is_left(earlier.packets, gone + [next], planned, today)
+    seed_is_in_a_packet(later.packets, [next], today)
+    prove keeps_two_sites(later.packets, [next], today)
+    prove keeps_restrictions(later.packets, [next], today)
     prove can_go(later, [next], today)
   }
 }
@@ -320,20 +369,21 @@ pub proof fn earlier_restrictions_stay(
   }
 
   if later.obstacle([next], today) is none {
-    prove every packet in later.packets {
-      if stays(packet, [next], today) {
-        earlier.packets.has(packet) and stays(packet, gone + [next], today)
+    same_seed_is_left(earlier, later, gone, next, today)
+    prove every packet in earlier.packets {
+      if packet.stock.sample_id == next and not gone.has(next) {
+        every key in packet.condition_keys {
+          seeds_left_with(key, earlier.packets, gone + [next], today) >= 300
+        }
       }
     }
 
-    prove every packet in earlier.packets {
-      if stays(packet, gone, today) or (packet.stock.sample_id == next and not gone.has(next)) {
-        every key in packet.condition_keys {
-          any other in earlier.packets {
-            stays(other, gone + [next], today) and other.condition_keys.has(key)
-          }
+    prove every key: Text {
+      seeds_left_with(key, earlier.packets, gone + [next], today)
+          == seeds_left_with(key, earlier.packets, gone, today)
+        or any packet in earlier.packets {
+          packet.stock.sample_id == next and not gone.has(next) and packet.condition_keys.has(key)
         }
-      }
     }
   }
 }
