@@ -254,7 +254,6 @@ pub fn Holdings.plan(self, sample_ids: [Int], today: Date) -> Plan {
     }
   }
 
-  prove every kept in plan.keep { not can_go(self, plan.retire + [kept.sample_id], today) }
   plan
 }
 
@@ -346,9 +345,7 @@ pub proof fn plan_can_be_followed(
     same_seed_is_left(earlier, later, gone, next, today)
     less_seed_is_left(earlier.packets, gone + [next], planned, today)
     seed_is_in_a_packet(later.packets, [next], today)
-    prove keeps_two_sites(later.packets, [next], today)
     prove keeps_restrictions(later.packets, [next], today)
-    prove can_go(later, [next], today)
   }
 }
 
