@@ -1,7 +1,7 @@
 # Notes
 
 ## Open questions
-None.
+- **May a retirement strand an open request?** It may, since only the primary, the sites and the conditions can stop one. If the primary has two packets of 600, and a duplicate has one of 1,000, the duplicate can be retired while a request for 700 is open, and then nothing can fill that.
 
 ## Rules that must always hold
 1. Samples with conflicting recorded traits are never in one group without a curator's written reason.

@@ -1,6 +1,6 @@
 # Duplicate Seed Collections
 
-An HTTP service on Postgres for a seed bank. It suggests duplicate samples from their shared origins, lets a curator group them, sends breeders' open requests to each group's healthiest sample, and decides which duplicates can be retired without losing a backup or a restriction. NOTES.md has the choices that the spec left open, such as what counts as viable seed.
+An HTTP service on Postgres for a seed bank. It suggests duplicate samples from their shared origins, lets a curator group them, sends breeders' open requests to each group's healthiest sample, and decides which duplicates can be retired without losing a backup or a restriction. NOTES.md has the rules that the spec left open, such as what counts as viable or fresh seed.
 
 ## Running it
 Postgres 14 or later has to be installed.
@@ -31,7 +31,7 @@ api /groups/1
 ```
 
 ### Upgrading
-A group's primary is worked out at each request, and the migration `drop_stored_primary` removes the column that older builds kept it in. Stop older copies first, since they can't serve groups or requests after it, or start again. A saved group whose primary was tested long ago may show another at once.
+A group's primary is worked out at each request, and the migration `drop_stored_primary` removes the column that older builds kept it in. Stop older copies first, since they can't serve groups or requests after it, or start again. A saved group whose primary was tested long ago may show another at once. Past retirements stand, so look at `is_backup` in a group's view to see if one left it short.
 
 The migration `respell_keys` rewrites the keys that text is compared by, which takes about 6 s for half a million traits. Stop older copies first, since they can't record most traits after it, or start again. If one site, sample number or sample's trait was recorded in two spellings, both stay, so look in `GET /sites` for a place that's listed twice. A group that turns out to have a conflict is asked for a reason at its next trait or confirmation. A sample whose crop or origins have an invisible character needs a `PATCH` of `{}` to be suggested with new ones.
 
@@ -67,22 +67,24 @@ A list has up to 100 `items`, and its `next` goes in `?after=`. A refusal by a r
 ## What's proved, and what's tested
 ### Proved
 These decisions are proved for any records that they're given, whenever the call returns. The proofs stop there: loading the records, matching spellings, reading today's date, saving the result and writing the reply aren't proved.
-- **A retirement** (src/safeguards.stet) is allowed exactly when the sample isn't the primary, viable seed with a test from the last ten years stays at two sites, and each of its sharing conditions stays on such seed. A refusal's reason is true. If the conditions of the samples that were retired earlier are all still on such seed, they stay there too.
+- **A retirement** (src/safeguards.stet) is allowed exactly when the sample isn't the primary, at least 300 fresh seeds stay at each of two sites, and each of its sharing conditions stays on at least 300. A refusal's reason is true. If the conditions of the samples that were retired earlier are all still on 300 fresh seeds, they stay on that many too.
+- **A site is a backup** (src/safeguards.stet) exactly when its fresh packets add up to at least 300 seeds. That a view leaves out retired samples' packets is only tested.
 - **A plan** (src/safeguards.stet) lists each sample that it's given once, to retire or to keep. Those to retire can all go together, or one at a time in any order, as long as the date and the rest of the group stay the same. No other sample could go with them, and the reason for keeping each is true. Another choice might retire more. That it tries the weakest first is only tested.
 - **Conflicts** (src/conflicts.stet). A reason is asked for on just those traits where two values differ and no one decision covers both. Which values a decision covers is only tested.
-- **The primary** (src/health.stet) has the most seeds expected to germinate in packets that tested at 85% or more, however long ago. A tie goes by all tested packets, and then to the earliest sample. It has viable seed if any candidate does, and some seed expected to germinate if any candidate does. Retiring another sample doesn't change it.
+- **The primary** (src/health.stet) has the most seeds expected to germinate in fresh packets, which tested at 85% or more at most 3,653 days before the given date. A tie goes by viable packets, then by all tested packets, and then to the earliest sample. It has fresh seed if any candidate does, and likewise viable seed, and seed that's expected to germinate. Retiring another sample doesn't change that day's primary.
+- **Which samples may fill a request** (src/health.stet). It's the primary alone if one of its fresh packets has enough seeds, and otherwise all the candidates. So if any candidate has a viable packet with enough, so does a sample that's allowed. Finding the candidates, and refusing a packet that's too small or isn't viable, are only tested.
 
 ### Checked at each commit
 The database refuses a commit that breaks one of these, whichever route wrote it (src/database.stet). They're checked at run time, and aren't proved. They trust the service to say which spellings are the same.
 - Conflicting traits in a group have a written reason. It's a curator's or an admin's, and is never altered.
-- When a sample is retired, its group keeps viable, recently tested seed at two sites, and each of the sample's conditions on such seed. A retirement is never undone. A row that's inserted as retired isn't checked, though no route inserts one.
+- When a sample is retired, its group keeps at least 300 fresh seeds at each of two sites, and each of the sample's conditions on at least 300. A retirement is never undone. A row that's inserted as retired isn't checked, though no route inserts one.
 - A group always has a sample that isn't retired, and its healthiest on that day is never the one that's retired.
 - A request is filled from the sample that was asked for or its group, and not from a retired sample. A row that's inserted as filled isn't checked, though no route inserts one.
 - A trial is recorded under its sample's number. Trials, sample numbers, and packets' origins and conditions never change, and no trial or packet is deleted.
 
 ### Only tested
-That covers suggestions, views, redirects, shipments, roles, keeping breeders apart, and that the routes accept what they should.
-- **A plain model** (src/model.tests) shares no code with the service. Generated steps group, dissolve, record traits, trials and packets, recount, retest, retire, ask, ship, cancel and let days pass. The server has to agree with it on each refusal, packet, request, group's view and plan. It has four samples, so it reaches none of the size limits, and it leaves out suggestions and corrections to a sample.
+That covers suggestions, views, redirects, that every reply agrees on the primary, the rest of a shipment, roles, keeping breeders apart, and that the routes accept what they should.
+- **A plain model** (src/model.tests) shares no code with the service. Generated steps group, dissolve, record traits, trials and packets, recount, retest, retire, ask, ship, cancel and let days pass. The server has to agree with it on each refusal, packet, request, listed primary, group's view and plan. Generated groups are also aged by a day, offered packet by packet for a request, and retired, when the database has to refuse what the model does. It has four samples, so it reaches none of the size limits, and it leaves out suggestions and corrections to a sample.
 - **Suggestions.** Every page of a generated collection is compared with a plain list of its pairs.
 - **Spellings.** Generated respellings go to each route that compares text.
 - **Breeders' privacy.** An access test tries each route as another breeder. Two more run a scene with and without a breeder's request, or with two different ones, and compare all that another breeder is sent. Those leave out the two things that NOTES.md says a breeder can tell, and timing.
