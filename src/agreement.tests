@@ -239,7 +239,9 @@ test "the server and the database refuse just the retirements that the model doe
     var run = set_up_group(packets)
     for sample in 1..=3 {
       if run.take_step(:retire(sample)) is none { continue }
-      expect breaks_rule("retirement_", "update sample set retired_at = now() where id = {sample}")
+      is_last = run.model.active_with(sample) == [sample]
+      rule: Str = if is_last { "group_has_an_active_member" } else { "retirement_" }
+      expect breaks_rule(rule, "update sample set retired_at = now() where id = {sample}")
     }
 
     run.compare()
@@ -265,6 +267,20 @@ test "the server and the model agree on which packets can fill a request" (
       }
     }
 
+    run.compare()
+  })
+}
+
+test "the server and the model agree on a request that the primary didn't fill" {
+  with_server(() => {
+    var run = set_up_group(List.filled(4, (1, Seed { site: 1, amount: :one_short })))
+
+    // Sample 1 is left with five packets of 299, so sample 2's packet of 300 is sent.
+    for step in [Step.recount(0, :one_short), :ask(:bo, 1, :packetful), :ship(4, 6)] {
+      expect run.take_step(step) is none
+    }
+
+    expect run.model.primary_of(1) == 1 and run.model.requests[4].sample_id == 2
     run.compare()
   })
 }

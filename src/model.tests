@@ -184,7 +184,7 @@ pub fn Model.group_of(self, sample: Int) -> List<Int> {
 
 pub fn Model.is_grouped(self, sample: Int) -> Bool { @group_of(sample).size > 1 }
 
-fn Model.active_with(self, sample: Int) -> List<Int> {
+pub fn Model.active_with(self, sample: Int) -> List<Int> {
   @group_of(sample).filter(id => not @retired.has(id))
 }
 
@@ -447,6 +447,7 @@ fn Model.ship(edit self, request_id: Int, packet_id: Int) {
 
   packet.seeds -= request.seeds
   request.status = :filled
+  request.sample_id = packet.sample_id
   request.packet_id = packet_id
   request.origin = packet.origin
   request.conditions = packet.conditions

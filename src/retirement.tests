@@ -121,6 +121,10 @@ test "the database refuses to retire the primary, whichever kind of seed decides
     expect database_spares(1)
     _ = new_packet(2, 1, 1, 85, tested_on: "2017-02-28")
     expect database_spares(2) and try_to_retire(1).status() == 204
+    expect breaks_rule(
+      "group_has_an_active_member",
+      "update sample set retired_at = now() where id = 2",
+    )
   })
 }
 
