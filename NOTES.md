@@ -1,7 +1,7 @@
 # Notes
 
 ## Open questions
-- **May a retirement strand an open request?** It may, since only the primary, the sites and the conditions can stop one. If the primary has two packets of 600, and a duplicate has one of 1,000, the duplicate can be retired while a request for 700 is open, and then nothing can fill that.
+- **May recording or correcting a sample between pages move a pair?** It may, since what's common is counted anew for each page. When a site's 21st sample is recorded, its pairs go from `likely` to `weak`, so a curator who is partway through may see one twice. A correction that takes it back to 20 may move one behind them, until they start again from the first page.
 
 ## Rules that must always hold
 1. Samples with conflicting recorded traits are never in one group without a curator's written reason.
@@ -12,6 +12,9 @@
 6. On any day, a group's primary is its healthiest sample that isn't retired, and every reply agrees on which that is. Breeders' open requests go to it.
 7. A breeder never sees or cancels another breeder's request.
 8. A request is only ever filled from the sample that was asked for or its group, and never from a retired sample.
+9. Two samples with a standing distinction are never in one group, whatever the order or timing of the calls.
+10. Two samples of a crop that share an origin are always suggested, unless they're in one group or a distinction keeps them apart. Grouping or ruling between pages never makes the later pages skip or repeat a pair that's still suggested.
+11. A distinction and its withdrawal each have a curator's or an admin's written reason, and are never altered or lost.
 
 ## Other rules
 - A packet is *viable* if it isn't empty and its latest germination test gave at least 85%, so an untested one isn't. It's *fresh* if it's viable and that test is at most 3,653 days old today, by the date in UTC. The figures are the same for every crop.
@@ -20,13 +23,18 @@
 - A plan tries the weakest sample first, by the order of health, and the earlier of two whose seed is tied. It keeps one only if that can't go along with the plan's others, so it needn't be the largest plan.
 - Text is compared without regard to case, invisible characters or extra spaces. The name of a trait or a site ignores spaces altogether, so "Height(cm)" is "Height (cm)". In other text a space counts, since 1 1/2 isn't 11/2. Nothing else is taken as the same, so a height of 100 conflicts with one of 101.
 - Traits and sites are free text, so "seed colour" never conflicts with "seed color", and one place can be added as two sites under different names.
-- Two samples are suggested if they're of one crop and share a collection site, or a donor's institute and number. Those matches ignore spaces and punctuation, and a vague origin such as "Ethiopia" or "unknown" is a shared one. A suggestion stays until its samples are grouped.
+- Two samples are suggested if they're of one crop and share a collection site, or a donor's institute and number. Those matches ignore spaces and punctuation, and a vague origin such as "Ethiopia" or "unknown" is a shared one. Names match in the same way, but a name alone suggests nothing.
+- A donor number, a collection site or a name is *common* if more than 20 samples of that crop have it now, counting grouped and retired ones. A suggestion is `strong` if the two share a donor number that isn't common, otherwise `likely` if they share a site or a name that isn't common, and otherwise `weak`.
+- Suggestions go strong, likely, weak, and then by `sample_id` and `other_id`. `sample_id` is the earlier sample, or in a sample's own list that sample, and `shared_names` are as it spells and orders them.
+- A distinction stands until it's withdrawn. While it does, nothing is suggested between one sample or its group and the other or its group. It belongs to its two samples, so it outlasts corrections, merges and retirements, and the former fellows in a dissolved group are free of it.
+- Any two samples that aren't in one group can be ruled distinct, even if they're retired, of different crops or already kept apart by their fellows' distinction. After a withdrawal they can be ruled distinct again.
+- A confirmation's refusals come in the order `different_crops`, `too_many`, `ruled_distinct`, `reason_needed`. No reason overrides a distinction.
 - A curator may group samples that weren't suggested, but not samples of different crops. A grouped sample's crop can't be changed.
 - When groups merge, the oldest keeps its id and the others' ids get 404.
 - A trait that only one sample has recorded is no conflict. A reason covers just the values that it was written for, so a further sample or a changed value that conflicts takes a new one. So does grouping again after a group is dissolved.
 - Retirement is final. A retired sample's packets are frozen, but it can still be given traits and trials, and requests for it go to the primary.
 - Only retirement is held to the two sites. A shipment, a recount or a poor test may leave a group with fewer, and so may a test that grows old. Past retirements stand.
-- A request reserves no seed. It's filled whole, from one viable packet, which needn't be fresh. That has to be the primary's if one of its fresh packets has enough seeds, and may otherwise be from any of the group's samples that isn't retired.
+- A request reserves no seed, so a retirement may leave an open one with no packet that can fill it. It's filled whole, from one viable packet, which needn't be fresh. That has to be the primary's if one of its fresh packets has enough seeds, and may otherwise be from any of the group's samples that isn't retired.
 - A request shows the primary while it's open, even if only another sample could fill it. Once filled, it shows the sample, origin and conditions of the packet that was sent. A canceled one shows the sample that was asked for.
 - A shipment's refusals come in the order `not_open`, `retired`, `wrong_sample`, `not_viable`, `too_few_seeds`. So a retired sample's packet gets `retired`, even from outside the group.
 - A breeder isn't asked before a redirect, though the seed that's sent may have other conditions than the sample that they asked for.
