@@ -53,8 +53,10 @@ pub fn sign_in(request: http.SignInRequest, admin_token: keys.Key) -> auth.SignI
 
 // The collection has no owner, so any statement may name these. A route's caller says who may
 // change them.
-pub const collection_tables =
-  tables.plain(["site", "sample", "trait", "trial", "packet", "sample_group", "decision", "origin"])
+pub const collection_tables = tables.plain([
+  "site", "sample", "trait", "trial", "packet", "sample_group", "decision", "clue",
+  "unindexed_sample",
+])
 
 pub type Accounts {}
 

@@ -160,7 +160,7 @@ pub Migrations is db.Schema {
             and (other.decision_id = own.decision_id and decision.reason is not null) is not true)
         """,
     ),
-    // An index of the samples' donor numbers and collection sites, which origins.stet keeps.
+    // An index of the samples' donor numbers and collection sites, which a later step replaces.
     db.step(
       "create_origin",
       """
@@ -373,6 +373,26 @@ pub Migrations is db.Schema {
     ),
     db_rules.drop("retirement_leaves_two_sites"),
     db_rules.drop("retirement_keeps_restrictions"),
+    // An index of the samples' donor numbers, collection sites and names, which clues.stet keeps.
+    // SQL can't work out its keys, so the server fills it for the listed samples before it serves.
+    // The index of origins goes, so that an older build can't save a sample that this one lacks.
+    db.step(
+      "replace_origins_with_clues",
+      """
+        drop table origin;
+        create table clue (
+          sample_id bigint not null references sample,
+          kind text not null,
+          key bytea not null,
+          crop_key text not null,
+          text text not null,
+          name_position bigint,
+          primary key (sample_id, kind, key));
+        create index clue_by_key on clue (key, kind, sample_id);
+        create table unindexed_sample (id bigint primary key);
+        insert into unindexed_sample select id from sample
+        """,
+    ).block_rollback(),
   ]
 
   plain = access.collection_tables

@@ -108,3 +108,23 @@ test "an upgrade ends a stored token of the first admin's, and no other" {
     expect test_db.rows("select name from account where token_hash is not null") == [["al"]]
   })
 }
+
+// Only the service's own keys make these two crops, sites and names the same.
+const old_passports: Sql = """
+  insert into sample (number, number_key, crop, names, donor_numbers, collection_site) values
+    ('M-1', 'm-1', 'Maíz', array['Cónico', '«Großkorn»'], '[]', 'San José'),
+    ('M-2', 'm-2', 'MAÍZ' || chr(173), array['GROSSKORN'], '[]', 'SAN–JOSÉ')
+  """
+
+test "samples that were saved before names were indexed are suggested with their names" {
+  first_steps = Migrations.steps[..steps_of_first_release]
+  test_db.run(main.main, first_steps, inserts: [old_passports], () => {
+    found = admin().get("/suggestions")
+    expect found.int_at("items.size") == 1 and found.text_at("items.0.shared.0.text") == "San José"
+    expect found.json_at("items.0.shared_names") == `["«Großkorn»"]`
+
+    scenarios.kill()
+    scenarios.start([])
+    expect admin().get("/suggestions").body == found.body
+  })
+}

@@ -10,6 +10,7 @@ import server/db { Db, Tx }
 import server/http
 import ./access { Role }
 import ./accounts
+import ./clues
 import ./database
 import ./groups
 import ./origins
@@ -58,6 +59,7 @@ pub fn main() {
   // handler has checked is still true when it commits.
   var opened = db.open_from_settings(db.all_serializable(), plain: db.plain_of<database.Migrations>)
   opened.migrate<database.Migrations>()
+  with Db = opened { db.transaction(tx => clues.index_old_samples(edit tx)) }
 
   // Up to four cores serve requests. They share what's created above, and the database's
   // connections. Each has its own copy of anything that's created inside this call

@@ -8,63 +8,39 @@ import server/http
 import server/owned
 import server/verbs { Verbs }
 import ./access { Technician }
+import ./clues { Kind }
 import ./decisions
-import ./samples { Sample }
-import ./words
+import ./samples
 
 pub fn add_routes(edit router: http.Router<Text>) {
   router.query("GET /suggestions", list_suggestions)
   router.query("GET /samples/:id/suggestions", list_for_sample)
 }
 
-type Kind = donor_number | collection_site
-Kind is Json
-Kind is Row
-
-data Origin is Json, Row { kind: Kind, text: Text }
-
-// Two samples share an origin if they have the same kind and key. `parts` are what has to match.
-// Text with no letter or digit, such as "?", says nothing of where a sample came from.
-fn add_origin(edit tx: Tx, sample: Sample, kind: Kind, parts: [Str]) {
-  keys = parts.map(part => words.loose_key(part))
-  if keys.any(part => part.is_empty()) { return }
-
-  key = json.encode([words.key(sample.crop)] + keys)
-  tx.execute("""
-    insert into origin (sample_id, kind, key, text)
-    values ({sample.id}, {kind}, sha256({key.bytes}), {parts.join(" ")})
-    on conflict do nothing
-    """)
-}
-
-// Call this after a sample is recorded or corrected.
-pub fn update(edit tx: Tx, sample_id: Int) {
-  sample = samples.find(edit tx, sample_id)
-  tx.execute("delete from origin where sample_id = {sample_id}")
-  for donor in sample.donor_numbers.value {
-    add_origin(edit tx, sample, :donor_number, [donor.institute, donor.number])
-  }
-
-  if sample.collection_site is some(site) { add_origin(edit tx, sample, :collection_site, [site]) }
-}
+data Shared is Json, Row { kind: Kind, text: Text }
 
 data Pair is Row { sample_id: Int, sample_number: Text, other_id: Int, other_number: Text }
 Pair is Json
 
 data Suggestion is Json {
   pair: format.Flat<Pair>,
-  shared: List<Origin>,
+  shared: List<Shared>,
+  shared_names: List<Text>,
   conflicting_traits: List<Text>,
 }
 
 fn explain(edit tx: Tx, pair: Pair) -> Suggestion {
-  shared = tx.all<Origin>("""
-    select own.kind, own.text from origin own join origin other using (kind, key)
+  shared = tx.all<Shared>("""
+    select own.kind, own.text from clue own join clue other using (kind, key)
     where own.sample_id = {pair.sample_id} and other.sample_id = {pair.other_id}
-    order by own.kind desc, own.text
+    order by own.kind desc, own.name_position, own.text
     """)
-  conflicting_traits = decisions.unexplained_traits(edit tx, [pair.sample_id, pair.other_id])
-  Suggestion { pair: format.Flat(pair), shared, conflicting_traits }
+  Suggestion {
+    pair: format.Flat(pair),
+    shared: shared.filter(clue => clue.kind != :name),
+    shared_names: shared.filter(clue => clue.kind == :name).map(clue => copy clue.text),
+    conflicting_traits: decisions.unexplained_traits(edit tx, [pair.sample_id, pair.other_id]),
+  }
 }
 
 // A sample's pairs, apart from those that are already in one group.
@@ -72,12 +48,12 @@ fn pairs_of(sample_id: Int) -> sql.Rows<Pair> {
   """
     select distinct own.sample_id, a.number as sample_number,
       other.sample_id as other_id, b.number as other_number
-    from origin own
-    join origin other using (kind, key)
+    from clue own
+    join clue other using (kind, key)
     join sample a on a.id = own.sample_id
     join sample b on b.id = other.sample_id
     where own.sample_id = {sample_id} and other.sample_id <> {sample_id}
-      and (a.group_id = b.group_id) is not true
+      and kind <> 'name' and (a.group_id = b.group_id) is not true
     """
 }
 
@@ -87,11 +63,11 @@ fn paired_samples_after(edit tx: Tx, sample_id: Int, count: Int) -> List<Int> {
   tx.all<Int>("""
     select a.id from sample a
     cross join lateral (
-      select 1 from origin own
-      join origin other using (kind, key)
+      select 1 from clue own
+      join clue other using (kind, key)
       join sample b on b.id = other.sample_id
       where own.sample_id = a.id and other.sample_id > a.id
-        and (a.group_id = b.group_id) is not true
+        and kind <> 'name' and (a.group_id = b.group_id) is not true
       limit 1) first_pair
     where a.id > {sample_id} order by a.id limit {count}
     """)

@@ -65,6 +65,25 @@ test "each pair is suggested once, until it's grouped" {
   })
 }
 
+test "shared names are listed once each, as the first sample spells and orders them" {
+  with_server(() => {
+    site = `"collection_site":"Crimea",`
+    a = new_sample("W-1", site + `"names":["Turkey Red","?","Kharkof","TURKEY RED","Crimean"]`)
+    b = new_sample("W-2", site + `"names":["crimean","Malakof","?","turkey-red"]`)
+    _ = new_sample("W-3", `"names":["Turkey Red","Crimea"]`)  // A name alone suggests nothing.
+
+    found = admin().get("/suggestions")
+    expect pairs(found) == [(a, b)]
+    expect found.json_at("items.0.shared") == `[{"kind":"collection_site","text":"Crimea"}]`
+    expect found.json_at("items.0.shared_names") == `["Turkey Red","Crimean"]`
+    expect admin().get("/samples/{b}/suggestions").json_at("items.0.shared_names")
+      == `["crimean","turkey-red"]`
+
+    expect admin().patch("/samples/{b}", `{"names":[]}`).status() == 204
+    expect admin().get("/suggestions").json_at("items.0.shared_names") == "[]"
+  })
+}
+
 // ## Against a plain list of the pairs
 
 type Place = crimea | cusco

@@ -8,7 +8,7 @@ import server/http { Created, SignedIn }
 import server/owned
 import server/verbs { Verbs }
 import ./access { Technician }
-import ./origins
+import ./clues
 import ./replies { Added }
 import ./words { Name }
 
@@ -61,6 +61,10 @@ pub fn find_active(edit tx: Tx, id: Int) -> Sample {
   sample
 }
 
+pub fn find_all(edit tx: Tx, ids: [Int]) -> List<Sample> {
+  tx.all<Sample>("select * from sample where id = any({ids})")
+}
+
 data Numbered is Row { id: Int, number: Text }
 
 pub fn numbers_of(edit tx: Tx, ids: [Int]) -> Map<Int, Text> {
@@ -103,7 +107,7 @@ fn add_sample(_: Technician, edit tx: Tx, new: NewSample) -> Created<Added> {
     """)
     else fail error.conflict("Another sample has that number.", code: "number_taken")
 
-  origins.update(edit tx, added.id)
+  clues.update(edit tx, [added.id])
   Created(added)
 }
 
@@ -134,5 +138,5 @@ fn correct_sample(_: Technician, edit tx: Tx, id: Int, changes: http.Patch<Passp
       collection_site = {passport.collection_site}
     where id = {id}
     """)
-  origins.update(edit tx, id)
+  clues.update(edit tx, [id])
 }
