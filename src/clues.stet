@@ -1,14 +1,11 @@
 // The index of what samples may share: their donor numbers, collection sites and names.
-import json { Json }
+import json
 import sha256
 import sql { Row }
 import server/db { Tx }
+import ./ranking { Clue, Kind }
 import ./samples { Sample }
 import ./words
-
-pub type Kind = donor_number | collection_site | name
-pub Kind is Json
-pub Kind is Row
 
 // Two samples share a clue if they have the same kind and key. The key covers the crop too.
 data Entry is Row {
@@ -58,4 +55,22 @@ pub fn update(edit tx: Tx, sample_ids: [Int]) {
 pub fn index_old_samples(edit tx: Tx) {
   ids = tx.execute_all<Int>("delete from unindexed_sample returning id")
   for batch in ids.chunks(500) { update(edit tx, batch) }
+}
+
+// Returns the clues that two or more samples have, in one crop or in all.
+pub fn shared_in(edit tx: Tx, crop: Text?) -> List<Clue> {
+  crop_key = crop.map(name => words.key(name))
+  tx.all<Clue>("""
+    select kind, array_agg(sample_id) as sample_ids from clue
+    where crop_key = coalesce({crop_key}, crop_key)
+    group by key, kind having count(*) > 1
+    """)
+}
+
+pub fn of_sample(edit tx: Tx, id: Int) -> List<Clue> {
+  tx.all<Clue>("""
+    select kind, array_agg(other.sample_id) as sample_ids
+    from clue own join clue other using (kind, key)
+    where own.sample_id = {id} group by key, kind
+    """)
 }

@@ -62,6 +62,12 @@ pub fn primary_among(active_ids: [Int], stock: [Stock], today: Date) -> Int {
 
 data Member is Row { id: Int, group_id: Int }
 
+// Returns each grouped sample's group, by the sample's id.
+pub fn ids_by_sample(edit tx: Tx) -> Map<Int, Int> {
+  grouped = tx.all<Member>("select id, group_id from sample where group_id is not null")
+  Map.of(grouped, member => (member.id, member.group_id))
+}
+
 // Returns each group's primary, by the group's id.
 pub fn primaries(edit tx: Tx, group_ids: [Int], today: Date) -> Map<Int, Int> {
   active = tx.all<Member>(

@@ -17,7 +17,7 @@ fn set_up_breeder(name: Str) -> Customer {
   _ = new_packet(sample, new_site("{name} backup"), 1000)
   requests = [1, 2, 3].map(seeds => added(ask_for(breeder, sample, seeds)))
   _ = breeder.get("/requests?after={breeder.get("/requests?limit=1").text_at("next")}")
-  _ = admin().get("/suggestions?after=1-2")
+  _ = admin().get("/suggestions?after=likely-1-2")
   _ = added(confirm([sample, new_sample("{name} again")]))
   _ = (retest(packet, 95), recount(packet, 900), ship(requests[0], packet))
   Customer {

@@ -1,16 +1,18 @@
 // Suggests duplicates: samples of one crop that share a donor number or a collection site.
 import error
-import format
 import json { Json }
 import sql { Row }
-import server/db { Page, Tx }
+import server/db { Page, PageRequest, Tx }
 import server/http
 import server/owned
 import server/verbs { Verbs }
 import ./access { Technician }
-import ./clues { Kind }
+import ./clues
 import ./decisions
+import ./groups
+import ./ranking { Clue, Kind, Listing, Place, Settled, Strength }
 import ./samples
+import ./words { Name }
 
 pub fn add_routes(edit router: http.Router<Text>) {
   router.query("GET /suggestions", list_suggestions)
@@ -19,94 +21,88 @@ pub fn add_routes(edit router: http.Router<Text>) {
 
 data Shared is Json, Row { kind: Kind, text: Text }
 
-data Pair is Row { sample_id: Int, sample_number: Text, other_id: Int, other_number: Text }
-Pair is Json
-
 data Suggestion is Json {
-  pair: format.Flat<Pair>,
+  sample_id: Int,
+  sample_number: Text,
+  other_id: Int,
+  other_number: Text,
+  strength: Strength,
   shared: List<Shared>,
   shared_names: List<Text>,
   conflicting_traits: List<Text>,
 }
 
-fn explain(edit tx: Tx, pair: Pair) -> Suggestion {
+fn explain(edit tx: Tx, place: Place, numbers: Map<Int, Text>) -> Suggestion {
+  (sample_id, other_id) = (place.sample_id, place.other_id)
   shared = tx.all<Shared>("""
     select own.kind, own.text from clue own join clue other using (kind, key)
-    where own.sample_id = {pair.sample_id} and other.sample_id = {pair.other_id}
+    where own.sample_id = {sample_id} and other.sample_id = {other_id}
     order by own.kind desc, own.name_position, own.text
     """)
   Suggestion {
-    pair: format.Flat(pair),
+    sample_id,
+    sample_number: numbers[sample_id],
+    other_id,
+    other_number: numbers[other_id],
+    strength: place.strength,
     shared: shared.filter(clue => clue.kind != :name),
     shared_names: shared.filter(clue => clue.kind == :name).map(clue => copy clue.text),
-    conflicting_traits: decisions.unexplained_traits(edit tx, [pair.sample_id, pair.other_id]),
+    conflicting_traits: decisions.unexplained_traits(edit tx, [sample_id, other_id]),
   }
 }
 
-// A sample's pairs, apart from those that are already in one group.
-fn pairs_of(sample_id: Int) -> sql.Rows<Pair> {
-  """
-    select distinct own.sample_id, a.number as sample_number,
-      other.sample_id as other_id, b.number as other_number
-    from clue own
-    join clue other using (kind, key)
-    join sample a on a.id = own.sample_id
-    join sample b on b.id = other.sample_id
-    where own.sample_id = {sample_id} and other.sample_id <> {sample_id}
-      and kind <> 'name' and (a.group_id = b.group_id) is not true
-    """
+// A cursor is the place of the last suggestion on the page before.
+fn write_cursor(place: Place) -> Text { "{place.strength}-{place.sample_id}-{place.other_id}" }
+
+fn read_cursor(after: Text?) -> Place? {
+  [strength, sample, other] = (after else return ranking.start).split('-').list() else return none
+  Place {
+    strength: try Strength.from_name(strength),
+    sample_id: try sample.to_int(),
+    other_id: try other.to_int(),
+  }
 }
 
-// Returns up to `count` of the samples that have a pair with a later one. The inner limit stops at
-// a sample's first such pair.
-fn paired_samples_after(edit tx: Tx, sample_id: Int, count: Int) -> List<Int> {
-  tx.all<Int>("""
-    select a.id from sample a
-    cross join lateral (
-      select 1 from clue own
-      join clue other using (kind, key)
-      join sample b on b.id = other.sample_id
-      where own.sample_id = a.id and other.sample_id > a.id
-        and kind <> 'name' and (a.group_id = b.group_id) is not true
-      limit 1) first_pair
-    where a.id > {sample_id} order by a.id limit {count}
-    """)
-}
+// Nothing is ranked ahead of time, since one more sample can make a clue common.
+fn page_of(edit tx: Tx, shared: [Clue], listing: Listing, wanted: PageRequest) -> Page<Suggestion> {
+  after = read_cursor(wanted.after)
+    else fail error.bad_request("after has to be the value of next from an earlier page")
 
-// Reads the ids of the last pair on the page before. The first page comes after (0, 0).
-fn read_cursor(after: Text?) -> (Int, Int)? {
-  (sample, other) = (after else return (0, 0)).cut('-')
-  (try sample.to_int(), try (try other).to_int())
+  settled = Settled { group_ids: groups.ids_by_sample(edit tx) }
+  places = ranking.next_places(shared, settled, listing, after, wanted.limit + 1)
+  shown = places.first_items(wanted.limit)
+  numbers = samples.numbers_of(edit tx, shown.flat_map(place => [place.sample_id, place.other_id]))
+  Page {
+    items: shown.map(place => explain(edit tx, place, numbers)),
+    next: if places.size > shown.size { shown.last().map(write_cursor) } else { none },
+  }
 }
 
 type Paging = owned.Wanted<100>
+data ByStrength is http.Query { strength: Strength? = none }
+data ByCrop is http.Query { crop: Name? = none }
 
-// Thousands of samples from one site make millions of pairs, and `tx.page` would build them all for
-// each page. So this takes one sample's at a time, until it has one more than the page holds.
-fn list_suggestions(_: Technician, edit tx: Tx, paging: Paging) -> Page<Suggestion> {
-  wanted = paging.page()
-  (last_sample, last_other) = read_cursor(wanted.after)
-    else fail error.bad_request("after has to be the value of next from an earlier page")
-
-  var pairs = List<Pair>()
-  for id in [last_sample] + paired_samples_after(edit tx, last_sample, wanted.limit + 1) {
-    pairs += tx.all<Pair>("""
-      select * from {pairs_of(id)} where other_id > {if id == last_sample { last_other } else { id }}
-      order by other_id limit {wanted.limit + 1}
-      """)
-    if pairs.size > wanted.limit { break }
-  }
-
-  shown = pairs.first_items(wanted.limit)
-  cursor = shown.last().map(pair => "{pair.sample_id}-{pair.other_id}")
-  Page {
-    items: shown.map(pair => explain(edit tx, pair)),
-    next: if pairs.size > shown.size { cursor } else { none },
-  }
+fn list_suggestions(
+  _: Technician,
+  edit tx: Tx,
+  by_strength: ByStrength,
+  by_crop: ByCrop,
+  paging: Paging,
+) -> Page<Suggestion> {
+  shared = clues.shared_in(edit tx, by_crop.crop)
+  listing = Listing { sample_id: none, strength: by_strength.strength }
+  page_of(edit tx, shared, listing, paging.page())
 }
 
-fn list_for_sample(_: Technician, edit tx: Tx, id: Int, paging: Paging) -> Page<Suggestion> {
+fn list_for_sample(
+  _: Technician,
+  edit tx: Tx,
+  id: Int,
+  by_strength: ByStrength,
+  paging: Paging,
+) -> Page<Suggestion> {
   sample = samples.find(edit tx, id)
-  page = tx.page<Pair>(pairs_of(sample.id), "sample_id, other_id", paging.page())
-  Page { items: page.items.map(pair => explain(edit tx, pair)), next: page.next }
+  shared = clues.of_sample(edit tx, sample.id)
+  listing = Listing { sample_id: sample.id, strength: by_strength.strength }
+  page_of(edit tx, shared, listing, paging.page())
 }

@@ -84,18 +84,118 @@ test "shared names are listed once each, as the first sample spells and orders t
   })
 }
 
+// ## Ranking
+
+fn from_site(site: Str) -> Text { `"collection_site":` + json.quote(site) }
+
+// Records samples that differ only in their numbers.
+fn alike(prefix: Str, count: Int, members: Str) -> List<Int> {
+  List.filled_by(count, n => new_sample("{prefix}-{n}", members))
+}
+
+// Each pair of these samples, in order.
+fn all_pairs(ids: [Int], strength: Strength) -> List<Place> {
+  ids.flat_map(a => ids.filter(b => a < b).map(b => place(a, b, strength)))
+}
+
+fn place(sample_id: Int, other_id: Int, strength: Strength) -> Place {
+  Place { strength, sample_id, other_id }
+}
+
+fn places(page: scenarios.Reply) -> List<Place> {
+  json.parse(page.body)
+    .at("items")
+    .items()
+    .map(
+      item => place(
+        item.at("sample_id").int(),
+        item.at("other_id").int(),
+        item.at("strength").decode<Strength>(),
+      )
+    )
+}
+
+// Follows `next` to the end.
+fn pages(path: Str, query: Str = "", take after: Text = "") -> List<List<Place>> {
+  var found = List<List<Place>>()
+  loop {
+    page = admin().get("{path}?{query}&after={after}")
+    found.push(places(page))
+    after = json.parse(page.body).at("next").opt_text() else return found
+  }
+}
+
+fn suggested(query: Str = "") -> List<Place> { pages("/suggestions", query).join([]) }
+
+test "the best come first, and a site stops being common when it's down to 20 samples" {
+  with_server(() => {
+    vague = alike("W", 21, from_site("Ethiopia"))
+    (c, d) = (new_sample("C", from_site("Ambo")), new_sample("D", from_site("Ambo")))
+    (e, f) = (donated("E", "USDA", "PI 1"), donated("F", "usda", "pi-1"))
+    (e_f, c_d) = (place(e, f, :strong), place(c, d, :likely))
+
+    found = pages("/suggestions")
+    expect found.map(page => page.size) == [100, 100, 12]
+    expect found.join([]) == [e_f, c_d] + all_pairs(vague, :weak)
+    expect suggested("strength=likely") == [c_d]
+    for path in ["/suggestions", "/samples/{c}/suggestions"] {
+      expect admin().get("{path}?strength=certain").status() == 400
+      expect admin().get("{path}?after=certain-1-2").status() == 400
+    }
+
+    expect admin().patch("/samples/{vague[20]}", `{"collection_site":"Gondar"}`).status() == 204
+    expect suggested() == [e_f] + all_pairs(vague[..20], :likely) + [c_d]
+  })
+}
+
+test "a name that isn't common lifts a pair from a common site" {
+  with_server(() => {
+    site = from_site("Ethiopia")
+    others = alike("W", 19, site + `,"names":["Local"]`)
+    a = new_sample("A", site + `,"names":["Local","Turkey Red"]`)
+    b = new_sample("B", site + `,"names":["Local","turkey-red"]`)
+    c = new_sample("C", `"names":["Turkey Red"]`)
+
+    expect suggested() == [place(a, b, :likely)] + all_pairs(others + [a, b], :weak)[..209]
+    expect admin().get("/suggestions").json_at("items.0.shared_names") == `["Local","Turkey Red"]`
+
+    own = pages("/samples/{a}/suggestions").join([])
+    expect own == [place(a, b, :likely)] + others.map(id => place(a, id, :weak))
+    expect pages("/samples/{a}/suggestions", "strength=weak").join([])[..] == own[1..]
+    expect pages("/samples/{c}/suggestions").join([]) == []
+  })
+}
+
+test "what's common is counted within a crop, and grouped samples count" {
+  with_server(() => {
+    donor = `"donor_numbers":[{"institute":"VIR","number":"unknown"}]`
+    wheat = alike("W", 20, donor)
+    barley = [1, 2].map(n => {
+      added(admin().post("/samples", `{"crop":"barley","number":"B-` + "{n}" + `",` + donor + "}"))
+    })
+
+    expect suggested() == all_pairs(wheat, :strong) + all_pairs(barley, :strong)
+    expect suggested("crop=Barley") == all_pairs(barley, :strong) and suggested("crop=rye") == []
+
+    _ = added(confirm(wheat[..2]))
+    more = new_sample("One more", donor)
+    expect suggested() == all_pairs(barley, :strong) + all_pairs(wheat + [more], :weak)[1..]
+    expect suggested("crop=barley&strength=weak") == []
+  })
+}
+
 // ## Against a plain list of the pairs
 
-type Place = crimea | cusco
+type Site = crimea | cusco
 type Donor = usda | vir
 
-data Drawn { site: Place?, donor: Donor?, is_grouped: Bool }
+data Drawn { site: Site?, donor: Donor?, is_grouped: Bool }
 type Collection = List<Drawn> where it.size <= 7
 type PageSize = Int where 1 <= it <= 4
 
 fn Drawn.record(self, number: Str) -> Int {
   var members = List<Text>()
-  if @site is some(site) { members.push(`"collection_site":` + json.quote(site.name)) }
+  if @site is some(site) { members.push(from_site(site.name)) }
   if @donor is some(donor) {
     members.push(`"donor_numbers":[{"number":"7","institute":` + json.quote(donor.name) + "}]")
   }
@@ -103,10 +203,18 @@ fn Drawn.record(self, number: Str) -> Int {
   new_sample(number, members.join(","))
 }
 
+fn Drawn.shares_donor_with(self, other: Drawn) -> Bool {
+  @donor is not none and @donor == other.donor
+}
+
 fn Drawn.is_suggested_with(self, other: Drawn) -> Bool {
   shares_site = @site is not none and @site == other.site
-  shares_donor = @donor is not none and @donor == other.donor
-  (shares_site or shares_donor) and not (@is_grouped and other.is_grouped)
+  (shares_site or @shares_donor_with(other)) and not (@is_grouped and other.is_grouped)
+}
+
+// No origin is common among so few samples.
+fn best_first(drawn: Collection, listed: [(Int, Int)]) -> List<(Int, Int)> {
+  listed.sorted_by(((a, b)) => not drawn[a - 1].shares_donor_with(drawn[b - 1]))
 }
 
 // Each page but the last has to be full, and only the last has no `next`.
@@ -132,10 +240,10 @@ test "the pages have just the pairs that share an origin" (drawn: Collection, si
       own = ids
         .filter(other => other != id and drawn[id - 1].is_suggested_with(drawn[other - 1]))
         .map(other => (id, other))
-      expect_pages("/samples/{id}/suggestions", size, own)
+      expect_pages("/samples/{id}/suggestions", size, best_first(drawn, own))
       each_once += own.filter(((_, other)) => id < other)
     }
 
-    expect_pages("/suggestions", size, each_once)
+    expect_pages("/suggestions", size, best_first(drawn, each_once))
   })
 }
