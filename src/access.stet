@@ -55,7 +55,7 @@ pub fn sign_in(request: http.SignInRequest, admin_token: keys.Key) -> auth.SignI
 // change them.
 pub const collection_tables = tables.plain([
   "site", "sample", "trait", "trial", "packet", "sample_group", "decision", "clue",
-  "unindexed_sample",
+  "unindexed_sample", "distinction", "withdrawal",
 ])
 
 pub type Accounts {}
@@ -81,6 +81,17 @@ pub type Decisions {}
 Decisions is tables.Shared { name = "decision" }
 
 pub fn decisions() -> sql.Rows<Decisions> { Decisions.rows().read_only() }
+
+// So do a distinction and its withdrawal, which any technician may read.
+pub type Distinctions {}
+Distinctions is tables.Shared { name = "distinction" }
+
+pub fn distinctions() -> sql.Rows<Distinctions> { Distinctions.rows().read_only() }
+
+pub type Withdrawals {}
+Withdrawals is tables.Shared { name = "withdrawal" }
+
+pub fn withdrawals() -> sql.Rows<Withdrawals> { Withdrawals.rows().read_only() }
 
 pub type Requests {}
 

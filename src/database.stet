@@ -18,6 +18,12 @@ const trait_is_explained: Literal = """
       and (other.decision_id = own.decision_id and decision.reason is not null) is not true)
   """
 
+const is_by_a_curator: Literal = """
+  exists (
+    select 1 from account
+    where account.id = new.curator_id and account.role in ('curator', 'admin'))
+  """
+
 const respell_keys: Sql = embed "respell_keys.sql"
 
 pub type Migrations {}
@@ -393,6 +399,35 @@ pub Migrations is db.Schema {
         insert into unindexed_sample select id from sample
         """,
     ).block_rollback(),
+    // A withdrawal is a row of its own, so that nothing here is ever updated.
+    db.step(
+      "create_distinction",
+      """
+        create table distinction (
+          id bigserial primary key,
+          first_id bigint not null references sample,
+          second_id bigint not null references sample,
+          reason text not null check (reason <> ''),
+          curator_id bigint not null references account,
+          curator_name text not null,
+          decided_at timestamptz not null default now(),
+          check (first_id < second_id));
+        create index distinction_by_first on distinction (first_id, second_id);
+        create index distinction_by_second on distinction (second_id);
+        create table withdrawal (
+          distinction_id bigint primary key references distinction,
+          reason text not null check (reason <> ''),
+          curator_id bigint not null references account,
+          curator_name text not null,
+          decided_at timestamptz not null default now())
+        """,
+    ),
+    db_rules.on_insert("distinction_is_by_a_curator", "distinction", is_by_a_curator),
+    db_rules.on_update("distinction_is_final", "distinction", "false"),
+    db_rules.on_delete("distinction_is_kept", "distinction", "false"),
+    db_rules.on_insert("withdrawal_is_by_a_curator", "withdrawal", is_by_a_curator),
+    db_rules.on_update("withdrawal_is_final", "withdrawal", "false"),
+    db_rules.on_delete("withdrawal_is_kept", "withdrawal", "false"),
   ]
 
   plain = access.collection_tables

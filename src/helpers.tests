@@ -103,6 +103,15 @@ pub fn confirm(samples: [Int], reason: Str? = none) -> Reply {
   admin().post("/groups", body.finish())
 }
 
+pub fn rule_apart(samples: [Int], reason: Str = "Their DNA differs.") -> Reply {
+  body = json.object().put("sample_ids", samples).put("reason", reason).finish()
+  admin().post("/distinctions", body)
+}
+
+pub fn withdraw_distinction(id: Int, reason: Str = "The labels were swapped.") -> Reply {
+  admin().post("/distinctions/{id}/withdrawal", json.object().put("reason", reason).finish())
+}
+
 pub fn try_to_retire(sample: Int) -> Reply { admin().post("/samples/{sample}/retirement", "") }
 
 pub fn ask_for(breeder: TestClient, sample: Int, seeds: Int = 10) -> Reply {

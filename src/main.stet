@@ -12,6 +12,7 @@ import ./access { Role }
 import ./accounts
 import ./clues
 import ./database
+import ./distinctions
 import ./groups
 import ./origins
 import ./packets
@@ -34,6 +35,7 @@ fn add_routes(edit router: http.Router<Text>) {
   packets.add_routes(edit router)
   groups.add_routes(edit router)
   origins.add_routes(edit router)
+  distinctions.add_routes(edit router)
   retirement.add_routes(edit router)
   requests.add_routes(edit router)
   router.health("/healthz", () => true)

@@ -5,7 +5,7 @@ import server/request_search
 import server/scenarios
 import ./helpers {
   added, admin, ask_for, confirm, new_account, new_packet, new_sample, new_site, new_trial,
-  set_trait, recount, retest, ship, try_to_retire, with_server,
+  set_trait, recount, retest, rule_apart, ship, try_to_retire, with_server, withdraw_distinction,
 }
 
 with scenarios
@@ -19,6 +19,7 @@ fn set_up_breeder(name: Str) -> Customer {
   _ = breeder.get("/requests?after={breeder.get("/requests?limit=1").text_at("next")}")
   _ = admin().get("/suggestions?after=likely-1-2")
   _ = added(confirm([sample, new_sample("{name} again")]))
+  _ = withdraw_distinction(added(rule_apart([sample, new_sample("{name} other")])))
   _ = (retest(packet, 95), recount(packet, 900), ship(requests[0], packet))
   Customer {
     people: [breeder],
@@ -26,6 +27,7 @@ fn set_up_breeder(name: Str) -> Customer {
     staff_only: [
       "/accounts/*",
       "/suggestions",
+      "/distinctions/*",
       "/packets/*",
       "/requests/:id/shipment",
       "/samples/:id/suggestions",
@@ -46,7 +48,8 @@ test "each route keeps breeders apart" {
   ])
 }
 
-// Passes through a reason, a shipment and a retirement, so that the search starts near each.
+// Passes through a reason, a distinction, a shipment and a retirement, so that the search starts
+// near each.
 fn set_up_curator(name: Str) -> Customer {
   (a, b) = (new_sample(name), new_sample("{name} again"))
   sites = [new_site(name), new_site("{name} backup")]
@@ -60,6 +63,8 @@ fn set_up_curator(name: Str) -> Customer {
   _ = added(confirm(mistaken))        // This group can still be dissolved.
   spare = new_sample("{name} spare")  // This one can still be retired.
   _ = added(confirm([a, b, spare], "Bleached."))
+  _ = withdraw_distinction(added(rule_apart([a, mistaken[0]])))
+  _ = added(rule_apart([b, mistaken[1]]))  // This one can still be withdrawn.
   _ = (ship(added(ask_for(admin(), b, 1)), packet), try_to_retire(b))
   Customer { people: [admin()] }
 }
