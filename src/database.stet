@@ -428,6 +428,17 @@ pub Migrations is db.Schema {
     db_rules.on_insert("withdrawal_is_by_a_curator", "withdrawal", is_by_a_curator),
     db_rules.on_update("withdrawal_is_final", "withdrawal", "false"),
     db_rules.on_delete("withdrawal_is_kept", "withdrawal", "false"),
+    db_rules.always(
+      "distinct_samples_are_apart",
+      "distinction",
+      """
+        exists (select 1 from withdrawal where withdrawal.distinction_id = distinction.id)
+        or not exists (
+          select 1 from sample one, sample other
+          where one.id = distinction.first_id and other.id = distinction.second_id
+            and one.group_id = other.group_id)
+        """,
+    ),
   ]
 
   plain = access.collection_tables

@@ -28,6 +28,15 @@ fn standing() -> sql.Rows<Standing> {
     """
 }
 
+// Fails if any two of these samples are ruled distinct.
+pub fn check_none_among(edit tx: Tx, sample_ids: [Int]) {
+  ids = tx.all<Int>("""
+    select id from {standing()} ruled
+    where first_id = any({sample_ids}) and second_id = any({sample_ids}) order by id
+    """)
+  if not ids.is_empty() { fail replies.ruled_distinct(ids) }
+}
+
 type TwoIds = List<Int> where it.size == 2, "must list two samples"
 data NewDistinction is Json { sample_ids: TwoIds, reason: Paragraph }
 

@@ -4,7 +4,7 @@ import tasks
 import server/scenarios
 import ./helpers {
   added, admin, breaks_rule, confirm, is_refused, new_account, new_packet, new_sample, new_site,
-  rule_apart, try_to_retire, with_server, withdraw_distinction,
+  rule_apart, set_trait, try_to_retire, with_server, withdraw_distinction,
 }
 
 with scenarios
@@ -111,6 +111,123 @@ test "the database only takes a curator's rulings, and keeps them as they were w
     expect breaks_rule(
       "withdrawal_is_by_a_curator",
       "insert into withdrawal values (2, 'A slip.', 2, 'tess')",
+    )
+  })
+}
+
+// ## Confirmations
+
+fn in_the_way(reply: scenarios.Reply) -> List<Int> {
+  expect is_refused(reply, "ruled_distinct")
+  json.decode<List<Int>>(reply.json_at("distinction_ids"))
+}
+
+fn from_ambo(number: Str) -> Int { new_sample(number, `"collection_site":"Ambo"`) }
+fn group_of(sample: Int) -> Text { admin().get("/samples/{sample}").json_at("group_id") }
+
+test "a distinction keeps its samples' groups apart, until those are dissolved" {
+  with_server(() => {
+    (a, b, c, d) = (from_ambo("A"), from_ambo("B"), from_ambo("C"), from_ambo("D"))
+    first = added(confirm([a, b]))
+    ruled = added(rule_apart([b, c]))
+    expect in_the_way(confirm([a, c], "They look alike.")) == [ruled]
+
+    second = added(confirm([c, d]))
+    views = [first, second].map(id => admin().get("/groups/{id}").body)
+    expect in_the_way(confirm([a, d])) == [ruled]
+    expect [first, second].map(id => admin().get("/groups/{id}").body) == views
+
+    expect admin().delete("/groups/{first}").status() == 204
+    expect added(confirm([a, d])) == second and in_the_way(confirm([a, b])) == [ruled]
+  })
+}
+
+test "each distinction in the way has to be withdrawn, and then a conflict still takes a reason" {
+  with_server(() => {
+    (a, b, c) = (from_ambo("A"), from_ambo("B"), from_ambo("C"))
+    _ = added(confirm([a, b]))
+    set_trait(a, "seed color", "red")
+    set_trait(c, "seed color", "white")
+    (first, second) = (added(rule_apart([a, c], "Color.")), added(rule_apart([b, c], "Awns.")))
+    expect in_the_way(confirm([a, c])) == [first, second]
+
+    expect withdraw_distinction(first, "Bleached.").status() == 204
+    expect in_the_way(confirm([a, c])) == [second]
+
+    expect withdraw_distinction(second, "Broken off.").status() == 204
+    expect is_refused(confirm([a, c]), "reason_needed")
+    expect confirm([a, c], "Their DNA matches.").status() == 201
+    for id in [first, second] {
+      expect is_refused(withdraw_distinction(id), "already_withdrawn")
+    }
+
+    expect listed("sample_id={c}") == [first, second] and listed("sample_id={a}") == [first]
+    page = admin().get("/distinctions?sample_id={c}")
+    expect ["0.reason", "0.withdrawal.reason", "1.reason", "1.withdrawal.reason"].map(
+      path => page.text_at("items.{path}")
+    ) == ["Color.", "Bleached.", "Awns.", "Broken off."]
+  })
+}
+
+test "different crops and too many samples are refused before a distinction is" {
+  with_server(() => {
+    ids = List.filled_by(51, n => new_sample("W-{n}"))
+    rye = added(admin().post("/samples", `{"number":"R-1","crop":"rye"}`))
+    _ = added(confirm(ids[..50]))
+    for other in [rye, ids[50]] { _ = added(rule_apart([ids[0], other])) }
+    expect is_refused(confirm([ids[0], rye]), "different_crops")
+    expect is_refused(confirm([ids[0], ids[50]]), "too_many")
+  })
+}
+
+test "of a ruling and a grouping at once, one succeeds" {
+  with_server(() => {
+    ids = [new_sample("A"), new_sample("B")]
+    answers = simulate(only: [], () => {
+      tasks.map_index(2, i => if i == 0 { rule_apart(ids) } else { confirm(ids) })
+    })
+
+    if answers[0].status() == 201 {
+      expect in_the_way(answers[1]) == listed() and group_of(ids[0]) == "null"
+    } else {
+      expect is_refused(answers[0], "same_group") and answers[1].status() == 201 and listed() == []
+    }
+  })
+}
+
+test "two groupings at once never join distinct samples through a third" {
+  with_server(() => {
+    (c, d, e) = (new_sample("C"), new_sample("D"), new_sample("E"))
+    _ = added(rule_apart([c, e]))
+    answers = simulate(only: [], () => tasks.map([c, e], id => confirm([id, d])))
+    expect answers.count(reply => reply.status() == 201) == 1
+    expect answers.count(reply => is_refused(reply, "ruled_distinct")) == 1
+    expect group_of(c) != group_of(e)
+  })
+}
+
+// Here the two calls write no row in common.
+test "of a ruling and a merge of its samples' groups at once, one succeeds" {
+  with_server(() => {
+    (a, b, c, d) = (from_ambo("A"), from_ambo("B"), from_ambo("C"), from_ambo("D"))
+    _ = (added(confirm([a, b])), added(confirm([c, d])))
+    answers = simulate(only: [], () => {
+      tasks.map_index(2, i => if i == 0 { rule_apart([a, d]) } else { confirm([b, c]) })
+    })
+
+    expect answers.map(reply => reply.status()).sorted() == [201, 409]
+    expect (group_of(a) == group_of(d)) == listed().is_empty()
+  })
+}
+
+test "the database never has a standing distinction within a group" {
+  with_server(() => {
+    (a, b, c) = (new_sample("A"), new_sample("B"), new_sample("C"))
+    _ = (added(confirm([a, b])), added(rule_apart([b, c])))
+    expect breaks_rule("distinct_samples_are_apart", "update sample set group_id = 1")
+    expect breaks_rule(
+      "distinct_samples_are_apart",
+      "insert into distinction values (2, 1, 2, 'Taller.', 1, 'admin')",
     )
   })
 }

@@ -11,6 +11,7 @@ import server/verbs { Verbs }
 import ./access { Curator }
 import ./calendar
 import ./decisions
+import ./distinctions
 import ./health { Stock }
 import ./replies { Added }
 import ./samples { Sample }
@@ -121,6 +122,7 @@ fn confirm_group(curator: Curator, edit tx: Tx, confirmation: Confirmation) -> C
     fail error.conflict("A group has at most {max_samples} samples.", code: "too_many")
   }
 
+  distinctions.check_none_among(edit tx, member_ids(edit tx, group_id))
   tx.execute("update decision set group_id = {group_id} where group_id = any({absorbed})")
   tx.execute("delete from sample_group where id = any({absorbed})")
   decisions.record(edit tx, curator.caller, group_id, confirmation.reason)

@@ -18,15 +18,26 @@ pub fn reason_needed(traits: [Text]) -> error.Error {
   error.with_sentence(refusal, "Traits conflict.", traits.map(name => ("trait", copy name)))
 }
 
-// The library's format for errors, with a list of `traits` where a reason is needed.
+pub fn ruled_distinct(distinction_ids: [Int]) -> error.Error {
+  refusal = error.conflict(
+    "That would group samples that a curator has ruled distinct.",
+    code: "ruled_distinct",
+  )
+  error.with_sentence(refusal, "Ruled distinct.", distinction_ids.map(id => ("id", "{id}")))
+}
+
+// The library's format for errors, with a list of `traits` where a reason is needed, and of
+// `distinction_ids` where those are in the way.
 pub fn errors(request: http.Request, e: error.Error) -> http.Response {
-  if e.client_code() == "reason_needed" and e.sentence() is some((_, values)) {
-    body = json.object()
-      .put("error", e.public_message())
-      .put("code", e.client_code())
-      .put("traits", values.map(((_, name)) => copy name))
-    return http.json(409, body.finish())
+  (_, values) = e.sentence() else return http.json_errors(request, e)
+  texts = values.map(((_, text)) => copy text)
+  refusal = json.object().put("error", e.public_message()).put("code", e.client_code())
+  body = match e.client_code() {
+    "reason_needed" => refusal.put("traits", texts)
+    "ruled_distinct" =>
+      refusal.put("distinction_ids", texts.map(id => id.to_int() else panic("it was an id")))
+    else => return http.json_errors(request, e)
   }
 
-  http.json_errors(request, e)
+  http.json(409, body.finish())
 }
