@@ -28,6 +28,11 @@ fn standing() -> sql.Rows<Standing> {
     """
 }
 
+pub fn standing_pairs(edit tx: Tx) -> List<(Int, Int)> {
+  tx.all<Standing>("select * from {standing()} ruled")
+    .map(ruled => (ruled.first_id, ruled.second_id))
+}
+
 // Fails if any two of these samples are ruled distinct.
 pub fn check_none_among(edit tx: Tx, sample_ids: [Int]) {
   ids = tx.all<Int>("""

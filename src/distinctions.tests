@@ -4,7 +4,7 @@ import tasks
 import server/scenarios
 import ./helpers {
   added, admin, breaks_rule, confirm, is_refused, new_account, new_packet, new_sample, new_site,
-  rule_apart, set_trait, try_to_retire, with_server, withdraw_distinction,
+  pairs, rule_apart, set_trait, try_to_retire, with_server, withdraw_distinction,
 }
 
 with scenarios
@@ -115,7 +115,7 @@ test "the database only takes a curator's rulings, and keeps them as they were w
   })
 }
 
-// ## Confirmations
+// ## Confirmations and suggestions
 
 fn in_the_way(reply: scenarios.Reply) -> List<Int> {
   expect is_refused(reply, "ruled_distinct")
@@ -125,19 +125,25 @@ fn in_the_way(reply: scenarios.Reply) -> List<Int> {
 fn from_ambo(number: Str) -> Int { new_sample(number, `"collection_site":"Ambo"`) }
 fn group_of(sample: Int) -> Text { admin().get("/samples/{sample}").json_at("group_id") }
 
+fn suggested() -> List<(Int, Int)> { pairs(admin().get("/suggestions")) }
+
 test "a distinction keeps its samples' groups apart, until those are dissolved" {
   with_server(() => {
     (a, b, c, d) = (from_ambo("A"), from_ambo("B"), from_ambo("C"), from_ambo("D"))
     first = added(confirm([a, b]))
     ruled = added(rule_apart([b, c]))
+    expect suggested() == [(a, d), (b, d), (c, d)]
+    expect pairs(admin().get("/samples/{c}/suggestions")) == [(c, d)]
     expect in_the_way(confirm([a, c], "They look alike.")) == [ruled]
 
     second = added(confirm([c, d]))
+    expect suggested() == []
     views = [first, second].map(id => admin().get("/groups/{id}").body)
     expect in_the_way(confirm([a, d])) == [ruled]
     expect [first, second].map(id => admin().get("/groups/{id}").body) == views
 
     expect admin().delete("/groups/{first}").status() == 204
+    expect suggested() == [(a, b), (a, c), (a, d)]
     expect added(confirm([a, d])) == second and in_the_way(confirm([a, b])) == [ruled]
   })
 }
@@ -152,10 +158,10 @@ test "each distinction in the way has to be withdrawn, and then a conflict still
     expect in_the_way(confirm([a, c])) == [first, second]
 
     expect withdraw_distinction(first, "Bleached.").status() == 204
-    expect in_the_way(confirm([a, c])) == [second]
+    expect suggested() == [] and in_the_way(confirm([a, c])) == [second]
 
     expect withdraw_distinction(second, "Broken off.").status() == 204
-    expect is_refused(confirm([a, c]), "reason_needed")
+    expect suggested() == [(a, c), (b, c)] and is_refused(confirm([a, c]), "reason_needed")
     expect confirm([a, c], "Their DNA matches.").status() == 201
     for id in [first, second] {
       expect is_refused(withdraw_distinction(id), "already_withdrawn")

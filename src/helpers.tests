@@ -121,3 +121,10 @@ pub fn ask_for(breeder: TestClient, sample: Int, seeds: Int = 10) -> Reply {
 pub fn ship(request: Int, packet: Int) -> Reply {
   admin().post("/requests/{request}/shipment", json.object().put("packet_id", packet).finish())
 }
+
+// The ids in a page of suggestions.
+pub fn pairs(reply: Reply) -> List<(Int, Int)> {
+  List.filled_by(reply.int_at("items.size"), i => {
+    (reply.int_at("items.{i}.sample_id"), reply.int_at("items.{i}.other_id"))
+  })
+}

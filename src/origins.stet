@@ -9,6 +9,7 @@ import server/verbs { Verbs }
 import ./access { Technician }
 import ./clues
 import ./decisions
+import ./distinctions
 import ./groups
 import ./ranking { Clue, Kind, Listing, Place, Settled, Strength }
 import ./samples
@@ -68,7 +69,11 @@ fn page_of(edit tx: Tx, shared: [Clue], listing: Listing, wanted: PageRequest) -
   after = read_cursor(wanted.after)
     else fail error.bad_request("after has to be the value of next from an earlier page")
 
-  settled = Settled { group_ids: groups.ids_by_sample(edit tx) }
+  settled = Settled {
+    group_ids: groups.ids_by_sample(edit tx),
+    distinct: distinctions.standing_pairs(edit tx),
+  }
+
   places = ranking.next_places(shared, settled, listing, after, wanted.limit + 1)
   shown = places.first_items(wanted.limit)
   numbers = samples.numbers_of(edit tx, shown.flat_map(place => [place.sample_id, place.other_id]))

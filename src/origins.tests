@@ -1,7 +1,9 @@
 import json
 import keys
 import server/scenarios
-import ./helpers { added, admin, confirm, new_account, new_sample, set_trait, with_server }
+import ./helpers {
+  added, admin, confirm, new_account, new_sample, pairs, rule_apart, set_trait, with_server,
+}
 
 with scenarios
 with Keys, keys.KeyChecks = helpers.test_keys()
@@ -9,12 +11,6 @@ with Keys, keys.KeyChecks = helpers.test_keys()
 fn donated(number: Str, institute: Str, as_number: Str) -> Int {
   donor = json.object().put("institute", institute).put("number", as_number).finish()
   new_sample(number, `"donor_numbers":[` + donor + "]")
-}
-
-fn pairs(reply: scenarios.Reply) -> List<(Int, Int)> {
-  List.filled_by(reply.int_at("items.size"), i => {
-    (reply.int_at("items.{i}.sample_id"), reply.int_at("items.{i}.other_id"))
-  })
 }
 
 test "a donor number matches however it's punctuated, but only at the same institute" {
@@ -181,6 +177,18 @@ test "what's common is counted within a crop, and grouped samples count" {
     more = new_sample("One more", donor)
     expect suggested() == all_pairs(barley, :strong) + all_pairs(wheat + [more], :weak)[1..]
     expect suggested("crop=barley&strength=weak") == []
+  })
+}
+
+test "grouping and ruling between pages makes the later ones skip and repeat nothing" {
+  with_server(() => {
+    ids = alike("W", 30, from_site("Ethiopia"))
+    first = admin().get("/suggestions")
+    expect pairs(first).last() == some((ids[3], ids[19]))
+
+    _ = (added(rule_apart([ids[3], ids[19]])), added(confirm(ids[..2])))
+    rest = pages("/suggestions", after: first.text_at("next")).join([])
+    expect rest.size == 335 and places(first) + rest == all_pairs(ids, :weak)
   })
 }
 

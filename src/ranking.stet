@@ -23,14 +23,29 @@ fn Clue.strength(self) -> Strength {
   if @kind == :donor_number { :strong } else { :likely }
 }
 
-// What curators have decided.
-pub data Settled { group_ids: Map<Int, Int> }  // by the sample's id
+// What curators have decided: each grouped sample's group, by the sample's id, and the pairs of
+// samples that have a standing distinction.
+pub data Settled { group_ids: Map<Int, Int>, distinct: List<(Int, Int)> }
 
-fn Settled.covers(self, a: Int, b: Int) -> Bool {
-  @group_ids.get(a) is some(group_id) and @group_ids.get(b) == some(group_id)
+// A grouping or a distinction settles every pair between two of these.
+type Side = alone(Int) | group(Int)
+
+fn Settled.side_of(self, sample_id: Int) -> Side {
+  if @group_ids.get(sample_id) is some(id) { :group(id) } else { :alone(sample_id) }
 }
 
-// A suggestion's place in a list. No grouping changes it, so a page can begin after any.
+// Returns the sides that a distinction keeps apart, each pair in both orders.
+fn Settled.sides_apart(self) -> Set<(Side, Side)> {
+  var apart = Set<(Side, Side)>()
+  for (a, b) in @distinct {
+    apart.add((@side_of(a), @side_of(b)))
+    apart.add((@side_of(b), @side_of(a)))
+  }
+
+  apart
+}
+
+// A suggestion's place in a list. No grouping or ruling changes it, so a page can begin after any.
 pub data Place { strength: Strength, sample_id: Int, other_id: Int }
 
 pub fn Place.is_before(self, other: Place) -> Bool {
@@ -88,7 +103,7 @@ pub fn next_places(
   after: Place,
   count: Int,
 ) -> List<Place> {
-  positions = positions_by_sample(clues)
+  (positions, apart) = (positions_by_sample(clues), settled.sides_apart())
   ids = positions.keys().filter(id => (listing.sample_id else id) == id).sorted()
 
   var places = List<Place>()
@@ -96,10 +111,13 @@ pub fn next_places(
     if (listing.strength else strength) != strength { continue }
     for sample_id in ids {
       if (Int(strength), sample_id) < (Int(after.strength), after.sample_id) { continue }
+      own_side = settled.side_of(sample_id)
       others = matches(clues, positions[sample_id], strength, other_id => {
-        (if listing.sample_id is none { sample_id < other_id } else { sample_id != other_id })
+        if listing.sample_id is none and other_id < sample_id { return false }
+        side = settled.side_of(other_id)
+        side != own_side
+          and not apart.has((own_side, side))
           and after.is_before(Place { strength, sample_id, other_id })
-          and not settled.covers(sample_id, other_id)
       })
 
       places += others.keys().sorted().map(other_id => Place { strength, sample_id, other_id })
