@@ -59,10 +59,10 @@ pub fn index_old_samples(edit tx: Tx) {
 
 // Returns the clues that two or more samples have, in one crop or in all.
 pub fn shared_in(edit tx: Tx, crop: Text?) -> List<Clue> {
-  crop_key = crop.map(name => words.key(name))
+  var is_wanted: sql.Fragment<Entry> = "true"
+  if crop is some(name) { is_wanted = "crop_key = {words.key(name)}" }
   tx.all<Clue>("""
-    select kind, array_agg(sample_id) as sample_ids from clue
-    where crop_key = coalesce({crop_key}, crop_key)
+    select kind, array_agg(sample_id) as sample_ids from clue where {is_wanted}
     group by key, kind having count(*) > 1
     """)
 }

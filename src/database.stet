@@ -394,7 +394,7 @@ pub Migrations is db.Schema {
           text text not null,
           name_position bigint,
           primary key (sample_id, kind, key));
-        create index clue_by_key on clue (key, kind, sample_id);
+        create index clue_by_key on clue (key, kind, sample_id) include (crop_key);
         create table unindexed_sample (id bigint primary key);
         insert into unindexed_sample select id from sample
         """,

@@ -34,12 +34,12 @@ fn Settled.side_of(self, sample_id: Int) -> Side {
   if @group_ids.get(sample_id) is some(id) { :group(id) } else { :alone(sample_id) }
 }
 
-// Returns the sides that a distinction keeps apart, each pair in both orders.
-fn Settled.sides_apart(self) -> Set<(Side, Side)> {
-  var apart = Set<(Side, Side)>()
+// Returns the sides that each one is kept apart from.
+fn Settled.sides_apart(self) -> Map<Side, Set<Side>> {
+  var apart = Map<Side, Set<Side>>()
   for (a, b) in @distinct {
-    apart.add((@side_of(a), @side_of(b)))
-    apart.add((@side_of(b), @side_of(a)))
+    apart.get_or_insert(@side_of(a), Set()).add(@side_of(b))
+    apart.get_or_insert(@side_of(b), Set()).add(@side_of(a))
   }
 
   apart
@@ -112,11 +112,12 @@ pub fn next_places(
     for sample_id in ids {
       if (Int(strength), sample_id) < (Int(after.strength), after.sample_id) { continue }
       own_side = settled.side_of(sample_id)
+      ruled_out = apart.get(own_side)
       others = matches(clues, positions[sample_id], strength, other_id => {
         if listing.sample_id is none and other_id < sample_id { return false }
         side = settled.side_of(other_id)
         side != own_side
-          and not apart.has((own_side, side))
+          and not (ruled_out is some(sides) and sides.has(side))
           and after.is_before(Place { strength, sample_id, other_id })
       })
 
