@@ -1,60 +1,71 @@
 // The index of what samples may share: their donor numbers, collection sites and names.
-import json
-import sha256
-import sql { Row }
+import json { Json }
+import sql
 import server/db { Tx }
 import ./ranking { Clue, Kind }
 import ./samples { Sample }
 import ./words
 
 // Two samples share a clue if they have the same kind and key. The key covers the crop too.
-data Entry is Row {
+data Entry is Json {
   sample_id: Int,
   kind: Kind,
-  key: List<u8>,
+  key: Text,
   crop_key: Text,
   text: Text,
   name_position: Int?,
 }
 
 // `parts` are what has to match. Text with no letter or digit, such as "?", is no clue.
-fn entry(sample: Sample, kind: Kind, parts: [Str], name_position: Int? = none) -> Entry? {
+fn entries_for(
+  sample: Sample,
+  kind: Kind,
+  parts: [Str],
+  name_position: Int? = none,
+) -> List<Entry> {
   keys = parts.map(part => words.loose_key(part))
-  if keys.any(part => part.is_empty()) { return none }
+  if keys.any(part => part.is_empty()) { return [] }
 
   crop_key = words.key(sample.crop)
-  key = copy sha256.sha256(json.encode([crop_key] + keys))[..]
-  Entry { sample_id: sample.id, kind, key, crop_key, text: parts.join(" "), name_position }
+  key = json.encode([crop_key] + keys)
+  [Entry { sample_id: sample.id, kind, key, crop_key, text: parts.join(" "), name_position }]
 }
 
-// A clue that the sample has twice is listed once, as it's first spelled.
 fn entries_of(sample: Sample) -> List<Entry> {
-  var all = sample.donor_numbers.value.map(donor => entry(sample, :donor_number, [
+  var entries = sample.donor_numbers.value.flat_map(donor => entries_for(sample, :donor_number, [
     donor.institute,
     donor.number,
   ]))
-  if sample.collection_site is some(site) { all.push(entry(sample, :collection_site, [site])) }
-  for at, name in sample.names { all.push(entry(sample, :name, [name], at)) }
-
-  var seen = Set<(Kind, List<u8>)>(), entries = List<Entry>()
-  for found in take all {
-    if found is some(new) and seen.add((new.kind, new.key)) { entries.push(new) }
+  if sample.collection_site is some(site) {
+    entries += entries_for(sample, :collection_site, [site])
   }
 
+  for at, name in sample.names { entries += entries_for(sample, :name, [name], at) }
   entries
 }
 
-// Call this after samples are recorded or corrected.
-pub fn update(edit tx: Tx, sample_ids: [Int]) {
-  entries = samples.find_all(edit tx, sample_ids).flat_map(entries_of)
-  tx.execute("delete from clue where sample_id = any({sample_ids})")
-  _ = tx.insert_all_into("clue", entries)
+// A clue that a sample has twice is kept once, as it's first spelled.
+fn add(edit tx: Tx, new: [Sample]) {
+  tx.execute("""
+    insert into clue (sample_id, kind, key, crop_key, text, name_position)
+    select sample_id, kind, sha256(convert_to(key, 'UTF8')), crop_key, text, name_position
+    from jsonb_to_recordset({json.AsText(new.flat_map(entries_of))}::jsonb) as entry (
+      sample_id bigint, kind text, key text, crop_key text, text text, name_position bigint)
+    on conflict do nothing
+    """)
+}
+
+// Call this after a sample is recorded or corrected.
+pub fn update(edit tx: Tx, sample_id: Int) {
+  sample = samples.find(edit tx, sample_id)
+  tx.execute("delete from clue where sample_id = {sample_id}")
+  add(edit tx, [sample])
 }
 
 // Indexes the samples that a migration has listed. A copy that starts meanwhile waits for this.
 pub fn index_old_samples(edit tx: Tx) {
   ids = tx.execute_all<Int>("delete from unindexed_sample returning id")
-  for batch in ids.chunks(500) { update(edit tx, batch) }
+  for batch in ids.chunks(500) { add(edit tx, samples.find_all(edit tx, batch)) }
 }
 
 // Returns the clues that two or more samples have, in one crop or in all.

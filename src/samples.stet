@@ -107,7 +107,7 @@ fn add_sample(_: Technician, edit tx: Tx, new: NewSample) -> Created<Added> {
     """)
     else fail error.conflict("Another sample has that number.", code: "number_taken")
 
-  clues.update(edit tx, [added.id])
+  clues.update(edit tx, added.id)
   Created(added)
 }
 
@@ -138,5 +138,5 @@ fn correct_sample(_: Technician, edit tx: Tx, id: Int, changes: http.Patch<Passp
       collection_site = {passport.collection_site}
     where id = {id}
     """)
-  clues.update(edit tx, [id])
+  clues.update(edit tx, id)
 }
