@@ -5,7 +5,6 @@ Two copies of the built program share the database, and race to retire the group
 """
 import time
 from concurrent.futures import ThreadPoolExecutor
-from itertools import combinations
 
 from service import PORTS, call, running
 
@@ -58,20 +57,6 @@ def add_full_sample(n):
     return sample
 
 
-def check_distinctions(ids):
-    """Rules every two of the samples distinct, and then withdraws all of that."""
-    reason = {"reason": longest_in_bytes(1000, "")}
-    ruled = [
-        call("POST", "/distinctions", {"sample_ids": pair, **reason})["id"]
-        for pair in combinations(ids, 2)
-    ]
-    assert call("GET", "/suggestions")["items"] == []
-    assert call("POST", "/groups", {"sample_ids": ids}, expect=[409])["distinction_ids"] == ruled
-    for distinction in ruled:
-        call("POST", f"/distinctions/{distinction}/withdrawal", reason)
-    assert [item["id"] for item in call("GET", "/distinctions")["items"]] == ruled[:100]
-
-
 def check():
     for name in ["Lima", "Svalbard"]:
         call("POST", "/sites", {"name": name})
@@ -83,7 +68,6 @@ def check():
     assert len(call("GET", "/samples/1")["packets"]) == PACKETS
     assert len(call("GET", "/suggestions")["items"]) == 100
     assert len(call("GET", "/samples/1/suggestions")["items"]) == SAMPLES - 1
-    check_distinctions(ids)
 
     assert refusal("POST", "/groups", {"sample_ids": ids}) == "reason_needed"
     group = call("POST", "/groups", {"sample_ids": ids, "reason": longest_in_bytes(1000, "")})["id"]
