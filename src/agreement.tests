@@ -4,11 +4,11 @@ import keys
 import server/scenarios { Reply, TestClient }
 import ./helpers {
   admin, ask_for, breaks_rule, confirm, is_refused, new_account, new_sample, new_site, recount,
-  retest, ship, try_to_retire, with_server,
+  pairs, retest, rule_apart, ship, try_to_retire, with_server, withdraw_distinction,
 }
 import ./model {
-  Amount, Breeder, Model, Packet, Plan, Refusal, Request, SampleId, Seed, Shade, SiteId, Step,
-  TraitName, Terms, View, Wanted, names_of, sample_ids,
+  Amount, Breeder, Distinction, Model, Packet, Pick, Plan, Refusal, Request, SampleId, Seed, Shade,
+  SiteId, Step, TraitName, Terms, View, Wanted, names_of, sample_ids,
 }
 
 with scenarios
@@ -47,6 +47,8 @@ fn Run.send(self, step: Step) -> Reply? {
       admin().post("/samples/{sample}/traits", body.finish())
     }
     :dissolve(sample) => admin().delete(group_path(sample))
+    :rule_apart(a, b) => rule_apart([a, b], "Unlike.")
+    :withdraw(pick) => withdraw_distinction(before.distinction_id(pick), "Alike.")
     :store(sample, seed) => {
       result = json.object()
         .put("percent", seed.vigor.percent)
@@ -78,17 +80,22 @@ fn Run.send(self, step: Step) -> Reply? {
 
 // Takes the step in both, which have to agree on whether it's refused, and why.
 fn Run.take_step(edit self, step: Step) -> Refusal? {
-  if step is :group(a, b, _) and a == b { return none }
+  if step is :group(a, b, _) | :rule_apart(a, b) and a == b { return none }
 
   reply = @send(step)
   @model.take_step(step) catch Refusal(why) {
     refused = reply else panic("only a request can be refused")
     expect if why is :not_found { refused.status() == 404 } else { is_refused(refused, why.name) }
+    if why is :ruled_distinct and step is :group(a, b, _) {
+      expect refused.json_at("distinction_ids") == json.encode(@model.in_the_way(a, b))
+    }
+
     return why
   }
 
   if reply is some(accepted) {
-    is_new = step is :group(..) | :store(..) | :store_untested(..) | :grow(..) | :ask(..)
+    is_new =
+      step is :group(..) | :rule_apart(..) | :store(..) | :store_untested(..) | :grow(..) | :ask(..)
     expect accepted.status() == if is_new { 201 } else { 204 }
   }
 
@@ -112,6 +119,8 @@ fn Run.compare(self) {
       == @model.plan_for(group[0])
   }
 
+  expect json.decode<List<Distinction>>(admin().get("/distinctions").json_at("items"))
+    == @model.distinctions
   expect requests_seen_by(admin()) == @model.requests
   for breeder in Breeder.all {
     expect requests_seen_by(@breeders[Int(breeder)])
@@ -148,7 +157,10 @@ fn set_up() -> Run {
 
   for site in 1..=3 { _ = new_site("Site {site}") }
   for sample in 1..=4 {
-    _ = new_sample("W-{sample}", `"names":` + json.encode(names_of(sample)))
+    _ = new_sample(
+      "W-{sample}",
+      `"collection_site":"Ambo","names":` + json.encode(names_of(sample)),
+    )
     _ = run.take_step(:store(sample, Seed { site: 1 + sample % 3 }))
     _ = run.take_step(:ask(Breeder.all[sample % 2], sample, :handful))
   }
@@ -206,6 +218,38 @@ test "the server and the model agree on which conflicts a reason covers" (steps:
   with_server(() => {
     var run = set_up()
     for step in opening + middle + ending { _ = run.take_step(step) }
+    run.compare()
+  })
+}
+
+// Among all the steps, few runs would group or dissolve around a distinction. These start with one.
+type RulingStep =
+  | rule_apart(SampleId, SampleId)
+  | withdraw(Pick)
+  | group(SampleId, SampleId)
+  | dissolve(SampleId)
+
+type RulingSteps = List<RulingStep> where it.size <= 12
+
+test "the server and the model agree on what distinctions keep apart" (steps: RulingSteps) {
+  set_time_limit(5m)
+  opening: List<Step> = [:group(1, 2, false), :rule_apart(2, 3)]
+  middle: List<Step> = steps.map(step => match step {
+    :rule_apart(a, b) => Step.rule_apart(a, b)
+    :withdraw(pick) => Step.withdraw(pick)
+    :group(a, b) => Step.group(a, b, false)
+    :dissolve(sample) => Step.dissolve(sample)
+  })
+
+  ending: List<Step> = [:group(3, 4, false), :group(1, 4, true)]
+
+  with_server(() => {
+    var run = set_up()
+    for step in opening + middle + ending {
+      _ = run.take_step(step)
+      expect pairs(admin().get("/suggestions")) == run.model.suggestions()
+    }
+
     run.compare()
   })
 }
@@ -301,6 +345,13 @@ test "the server and the model agree on a tour of every refusal" {
     (:group(2, 1, true), none),
     (:retire(1), :is_primary),
     (:retire(2), :too_few_sites),
+
+    (:rule_apart(1, 2), :same_group),
+    (:rule_apart(3, 2), none),
+    (:rule_apart(2, 3), :already_distinct),
+    (:group(1, 3, true), :ruled_distinct),
+    (:withdraw(0), none),
+    (:withdraw(0), :already_withdrawn),
 
     // Requests 1 and 2 are for samples 1 and 2. Sample 1 serves both, until it has shipped one.
     (:ship(1, 2), :wrong_sample),

@@ -60,13 +60,16 @@ pub data Seed {
   terms: Terms = :free,
 }
 
-// One of the packets or requests that there are so far, counting from 0 and going round.
+// One of the packets, requests or distinctions that there are so far, counting from 0 and going
+// round.
 pub type Pick = Int where 0 <= it < 40
 
 pub type Step =
   | group(SampleId, SampleId, Bool)  // The Bool says whether a reason is written.
   | paint(SampleId, TraitName, Shade, Bool)
   | dissolve(SampleId)
+  | rule_apart(SampleId, SampleId)
+  | withdraw(Pick)
   | store(SampleId, Seed)
   | store_untested(SampleId, SiteId, Terms)
   | recount(Pick, Amount)
@@ -83,6 +86,10 @@ pub type Refusal =
   | not_found
   | not_grouped
   | reason_needed
+  | same_group
+  | already_distinct
+  | ruled_distinct
+  | already_withdrawn
   | retired
   | older_test
   | is_primary
@@ -157,6 +164,17 @@ pub data View {
 
 pub View is Json
 
+pub data Withdrawal { reason: Text }
+
+pub data Distinction {
+  id: Int,
+  sample_ids: List<Int>,
+  reason: Text,
+  withdrawal: Withdrawal? = none,
+}
+
+pub Distinction is Json
+
 pub data Kept { sample_id: Int, because: Refusal }
 pub data Plan { retire: List<Int> = [], keep: List<Kept> = [] }
 pub Plan is Json
@@ -171,6 +189,7 @@ pub data Model {
   packets: List<Packet> = [],
   trials: List<Trial> = [],
   decisions: List<Decision> = [],
+  distinctions: List<Distinction> = [],
   requests: List<Request> = [],
   askers: Map<Int, Breeder> = Map(),  // by the request's id
 }
@@ -186,6 +205,26 @@ pub fn Model.is_grouped(self, sample: Int) -> Bool { @group_of(sample).size > 1 
 
 pub fn Model.active_with(self, sample: Int) -> List<Int> {
   @group_of(sample).filter(id => not @retired.has(id))
+}
+
+fn Model.standing_among(self, samples: [Int]) -> List<Int> {
+  @distinctions
+    .filter(ruled => ruled.withdrawal is none and ruled.sample_ids.all(id => samples.has(id)))
+    .map(ruled => ruled.id)
+}
+
+// The distinctions that grouping these two would break.
+pub fn Model.in_the_way(self, a: Int, b: Int) -> List<Int> {
+  @standing_among(@group_of(a) + @group_of(b))
+}
+
+// All the samples are from one site.
+pub fn Model.suggestions(self) -> List<(Int, Int)> {
+  sample_ids.flat_map(
+    a => sample_ids
+      .filter(b => a < b and not @group_of(a).has(b) and @in_the_way(a, b).is_empty())
+      .map(b => (a, b))
+  )
 }
 
 pub fn Model.packets_of(self, samples: [Int]) -> List<Packet> {
@@ -224,6 +263,9 @@ fn days_after(day: Date, days: Int) -> Date { Date.from_day_number(day.day_numbe
 
 pub fn Model.packet_id(self, pick: Pick) -> Int { 1 + pick % @packets.size }
 pub fn Model.date_of(self, age: Age) -> Date { days_after(@today, -age.days) }
+
+// While there are none, this names one that doesn't exist.
+pub fn Model.distinction_id(self, pick: Pick) -> Int { 1 + pick % max(@distinctions.size, 1) }
 
 pub fn Model.request_id(self, pick: Pick) -> Int { 1 + pick % @requests.size }
 
@@ -302,6 +344,7 @@ pub fn Model.take_step(edit self, step: Step) {
 fn Model.apply(edit self, step: Step) {
   match step {
     :group(a, b, has_reason) => {
+      if not @in_the_way(a, b).is_empty() { fail Refusal.ruled_distinct }
       members = Set.of(@group_of(a) + @group_of(b)).keys().sorted()
       @groups.retain(group => not members.has(group[0]))
       @groups.push(members)
@@ -323,6 +366,19 @@ fn Model.apply(edit self, step: Step) {
       @groups.retain(group => group != members)
       @explained.retain(((_, a, _)) => not members.has(a))
       @decisions.retain(decision => not members.has(decision.sample_ids[0]))
+    }
+    :rule_apart(a, b) => {
+      if @group_of(a).has(b) { fail Refusal.same_group }
+      if not @standing_among([a, b]).is_empty() { fail Refusal.already_distinct }
+      id = @distinctions.size + 1
+      @distinctions.push(Distinction { id, sample_ids: [a, b].sorted(), reason: "Unlike." })
+    }
+    :withdraw(pick) => {
+      if @distinctions.is_empty() { fail Refusal.not_found }
+      id = @distinction_id(pick)
+      edit ruled = @distinctions[id - 1]
+      if ruled.withdrawal is not none { fail Refusal.already_withdrawn }
+      ruled.withdrawal = Withdrawal { reason: "Alike." }
     }
     :store(sample, seed) => {
       @store(sample, seed.site, seed.amount, seed.terms)
