@@ -255,3 +255,60 @@ test "the pages have just the pairs that share an origin" (drawn: Collection, si
     expect_pages("/suggestions", size, best_first(drawn, each_once))
   })
 }
+
+// ## Against a plain ranking
+
+type Variety = local | turkey_red
+
+data Passport { site: Site?, donor: Donor?, name: Variety? }
+type Passports = List<Passport> where 2 <= it.size <= 7
+
+// Three more samples with one of these make it common.
+const usual = Passport { site: :crimea, donor: :usda, name: :local }
+const usual_count = 18
+
+fn Passport.record(self, number: Str) -> Int {
+  id = Drawn { site: @site, donor: @donor, is_grouped: false }.record(number)
+  if @name is some(name) {
+    expect admin().patch("/samples/{id}", json.object().put("names", [name.name]).finish()).status()
+      == 204
+  }
+
+  id
+}
+
+fn plain_strength(all: [Passport], a: Passport, b: Passport) -> Strength? {
+  shares_donor = a.donor is not none and a.donor == b.donor
+  shares_site = a.site is not none and a.site == b.site
+  shares_name = a.name is not none and a.name == b.name
+  if not shares_donor and not shares_site { return none }
+  if shares_donor and all.count(other => other.donor == a.donor) <= 20 { return :strong }
+  if shares_site and all.count(other => other.site == a.site) <= 20 { return :likely }
+  if shares_name and all.count(other => other.name == a.name) <= 20 { return :likely }
+  :weak
+}
+
+test "each pair has its strength, on either side of the limit for common" (
+  drawn: Passports,
+  only: Strength,
+) {
+  set_time_limit(5m)
+  with_server(() => {
+    all = drawn + List.filled(usual_count, usual)
+    ids = List.filled_by(all.size, at => all[at].record("W-{at}"))
+    _ = added(confirm(ids[drawn.size..]))  // so that the list stays short
+
+    var expected = List<Place>()
+    for a in ids[..drawn.size] {
+      for b in ids[a..] {
+        expected.push(place(a, b, plain_strength(all, all[a - 1], all[b - 1]) else continue))
+      }
+    }
+
+    expected.sort_by(found => Int(found.strength))
+    expect suggested("limit=7") == expected
+    expect suggested("strength={only}") == expected.filter(found => found.strength == only)
+    expect pages("/samples/1/suggestions", "limit=7").join([])
+      == expected.filter(found => found.sample_id == 1)
+  })
+}
