@@ -11,7 +11,7 @@ import ./clues
 import ./decisions
 import ./distinctions
 import ./groups
-import ./ranking { Clue, Kind, Listing, Place, Settled, Strength }
+import ./ranking { Clue, Kind, Listing, Place, Queue, Settled, Strength }
 import ./samples
 import ./words { Name }
 
@@ -65,7 +65,12 @@ fn read_cursor(after: Text?) -> Place? {
 }
 
 // Nothing is ranked ahead of time, since one more sample can make a clue common.
-fn page_of(edit tx: Tx, shared: [Clue], listing: Listing, wanted: PageRequest) -> Page<Suggestion> {
+fn page_of(
+  edit tx: Tx,
+  take shared: List<Clue>,
+  listing: Listing,
+  wanted: PageRequest,
+) -> Page<Suggestion> {
   after = read_cursor(wanted.after)
     else fail error.bad_request("after has to be the value of next from an earlier page")
 
@@ -74,7 +79,7 @@ fn page_of(edit tx: Tx, shared: [Clue], listing: Listing, wanted: PageRequest) -
     distinct: distinctions.standing_pairs(edit tx),
   }
 
-  places = ranking.next_places(shared, settled, listing, after, wanted.limit + 1)
+  places = Queue(shared, settled, listing).next_places(after, wanted.limit + 1)
   shown = places.first_items(wanted.limit)
   numbers = samples.numbers_of(edit tx, shown.flat_map(place => [place.sample_id, place.other_id]))
   Page {
