@@ -106,6 +106,13 @@ fn Settled.sides_apart(self) -> Map<Side, Set<Side>> {
 pub data Place { strength: Strength, sample_id: Int, other_id: Int }
 
 pub fn Place.is_before(self, other: Place) -> Bool {
+  claim result
+    == if @strength != other.strength {
+      @strength == :strong or other.strength == :weak
+    } else {
+      @sample_id < other.sample_id or (@sample_id == other.sample_id and @other_id < other.other_id)
+    }
+
   (Int(@strength), @sample_id, @other_id) < (Int(other.strength), other.sample_id, other.other_id)
 }
 
