@@ -1,6 +1,6 @@
 # Duplicate Seed Collections
 
-An HTTP service on Postgres for a seed bank. It suggests duplicate samples from their shared origins, lets a curator group them, sends breeders' open requests to each group's healthiest sample, and decides which duplicates can be retired without losing a backup or a restriction. NOTES.md has the rules that the spec left open, such as what counts as viable or fresh seed.
+An HTTP service on Postgres for a seed bank. It suggests duplicate samples from their shared origins, best first, lets a curator group them or rule them distinct, sends breeders' open requests to each group's healthiest sample, and decides which duplicates can be retired without losing a backup or a restriction. NOTES.md has the rules that the spec left open, such as what counts as viable or fresh seed.
 
 ## Running it
 Postgres 14 or later has to be installed.
@@ -31,9 +31,11 @@ api /groups/1
 ```
 
 ### Upgrading
+The migration `replace_origins_with_clues` replaces the index of origins with one that has names too. The server fills it from the saved samples before it first serves, which takes about 4 s for 20,000, or half a minute if each has all the names and donor numbers that it may. Stop older copies first, since they can't record, correct or suggest samples after it, or start again. A `next` from an older build's suggestions gets 400.
+
 A group's primary is worked out at each request, and the migration `drop_stored_primary` removes the column that older builds kept it in. Stop older copies first, since they can't serve groups or requests after it, or start again. A saved group whose primary was tested long ago may show another at once. Past retirements stand, so look at `is_backup` in a group's view to see if one left it short.
 
-The migration `respell_keys` rewrites the keys that text is compared by, which takes about 6 s for half a million traits. Stop older copies first, since they can't record most traits after it, or start again. If one site, sample number or sample's trait was recorded in two spellings, both stay, so look in `GET /sites` for a place that's listed twice. A group that turns out to have a conflict is asked for a reason at its next trait or confirmation. A sample whose crop or origins have an invisible character needs a `PATCH` of `{}` to be suggested with new ones.
+The migration `respell_keys` rewrites the keys that text is compared by, which takes about 6 s for half a million traits. Stop older copies first, since they can't record most traits after it, or start again. If one site, sample number or sample's trait was recorded in two spellings, both stay, so look in `GET /sites` for a place that's listed twice. A group that turns out to have a conflict is asked for a reason at its next trait or confirmation.
 
 ## Routes
 The roles are `breeder`, `technician`, `curator` and `admin`, and each may do all that those before it may. A field with `?` is optional.
@@ -51,7 +53,10 @@ The roles are `breeder`, `technician`, `curator` and `admin`, and each may do al
 | `PUT /packets/:id/germination` | technician | `percent`, `tested_on` |
 | `PUT /packets/:id/seeds` | technician | `seeds` |
 | `GET /sites`, `/samples?number=`, `/samples/:id`, `/groups` | breeder | The collection |
-| `GET /suggestions`, `/samples/:id/suggestions` | technician | Likely duplicates, with their shared origins and conflicting traits |
+| `GET /suggestions?strength=&crop=`, `/samples/:id/suggestions?strength=` | technician | Possible duplicates, with their `shared` origins, `shared_names` and `conflicting_traits`. They go by `strength`: `strong`, `likely`, then `weak` |
+| `POST /distinctions` | curator | Two `sample_ids`, `reason`. Rules them distinct, or refuses with `same_group` or `already_distinct`. They and their groups are then neither suggested nor grouped together |
+| `POST /distinctions/:id/withdrawal` | curator | `reason`. Ends it, or refuses with `already_withdrawn` |
+| `GET /distinctions?sample_id=` | technician | Oldest first, each with its reason, curator and time, and its `withdrawal` or null |
 | `POST /groups` | curator | `sample_ids`, `reason?`. It also adds to groups and merges them |
 | `GET /groups/:id` | breeder | Its primary, names, conditions, sites, trials, samples, packets and curators' decisions. A site's `is_backup` says whether the samples that aren't retired have 300 fresh seeds there today |
 | `DELETE /groups/:id` | curator | Dissolves it, unless a sample is retired |
@@ -62,7 +67,7 @@ The roles are `breeder`, `technician`, `curator` and `admin`, and each may do al
 | `POST /requests/:id/cancellation` | breeder | Cancels an open request |
 | `POST /requests/:id/shipment` | technician | `packet_id`. Fills the request, and takes its seeds from that packet. If no fresh packet of the primary has enough, it may be from another of the group's samples |
 
-A list has up to 100 `items`, and its `next` goes in `?after=`. A refusal by a rule is a 409 with an `error` and a `code`, and `reason_needed` also lists the `traits`. A write that's repeated with the same `idempotency-key` header is done once, apart from making a token. `GET /healthz` needs no token, and doesn't check the database.
+A list has up to 100 `items`, and its `next` goes in `?after=`. A refusal by a rule is a 409 with an `error` and a `code`. `reason_needed` also lists the `traits`, and `ruled_distinct` the `distinction_ids`. A write that's repeated with the same `idempotency-key` header is done once, apart from making a token. `GET /healthz` needs no token, and doesn't check the database.
 
 ## What's proved, and what's tested
 ### Proved
@@ -71,24 +76,29 @@ These decisions are proved for any records that they're given, whenever the call
 - **A site is a backup** (src/safeguards.stet) exactly when its fresh packets add up to at least 300 seeds. That a view leaves out retired samples' packets is only tested.
 - **A plan** (src/safeguards.stet) lists each sample that it's given once, to retire or to keep. Those to retire can all go together, or one at a time in any order, as long as the date and the rest of the group stay the same. No other sample could go with them, and the reason for keeping each is true. Another choice might retire more. That it tries the weakest first is only tested.
 - **Conflicts** (src/conflicts.stet). A reason is asked for on just those traits where two values differ and no one decision covers both. Which values a decision covers is only tested.
+- **Suggestions** (src/ranking.stet). Given which samples share each donor number, site and name, a pair is listed exactly when it shares an origin, isn't in one group and isn't kept apart by a distinction. Its strength is as NOTES.md says. The pairs after any place in a list come strong, likely, weak and then by their ids, with none skipped or repeated, and no grouping or ruling changes a pair's place. Keeping crops apart, cutting the pairs into pages with a `next`, and what's shown of each are only tested.
 - **The primary** (src/health.stet) has the most seeds expected to germinate in fresh packets, which tested at 85% or more at most 3,653 days before the given date. A tie goes by viable packets, then by all tested packets, and then to the earliest sample. It has fresh seed if any candidate does, and likewise viable seed, and seed that's expected to germinate. Retiring another sample doesn't change that day's primary.
 - **Which samples may fill a request** (src/health.stet). It's the primary alone if one of its fresh packets has enough seeds, and otherwise all the candidates. So if any candidate has a viable packet with enough, so does a sample that's allowed. Finding the candidates, and refusing a packet that's too small or isn't viable, are only tested.
 
 ### Checked at each commit
 The database refuses a commit that breaks one of these, whichever route wrote it (src/database.stet). They're checked at run time, and aren't proved. They trust the service to say which spellings are the same.
 - Conflicting traits in a group have a written reason. It's a curator's or an admin's, and is never altered.
+- Two samples with a standing distinction aren't in one group.
+- A distinction and its withdrawal each have a reason and name a curator or an admin, and neither is ever changed or deleted.
 - When a sample is retired, its group keeps at least 300 fresh seeds at each of two sites, and each of the sample's conditions on at least 300. A retirement is never undone. A row that's inserted as retired isn't checked, though no route inserts one.
 - A group always has a sample that isn't retired, and its healthiest on that day is never the one that's retired.
 - A request is filled from the sample that was asked for or its group, and not from a retired sample. A row that's inserted as filled isn't checked, though no route inserts one.
 - A trial is recorded under its sample's number. Trials, sample numbers, and packets' origins and conditions never change, and no trial or packet is deleted.
 
 ### Only tested
-That covers suggestions, views, redirects, that every reply agrees on the primary, the rest of a shipment, roles, keeping breeders apart, and that the routes accept what they should.
-- **A plain model** (src/model.tests) shares no code with the service. Generated steps group, dissolve, record traits, trials and packets, recount, retest, retire, ask, ship, cancel and let days pass. The server has to agree with it on each refusal, packet, request, listed primary, group's view and plan. Generated groups are also aged by a day, offered packet by packet for a request, and retired, when the database has to refuse what the model does. It has four samples, so it reaches none of the size limits, and it leaves out suggestions and corrections to a sample.
-- **Suggestions.** Every page of a generated collection is compared with a plain list of its pairs.
+That covers the rest of suggestions, the refusals about distinctions, views, redirects, that every reply agrees on the primary, the rest of a shipment, roles, keeping breeders apart, and that the routes accept what they should.
+- **A plain model** (src/model.tests) shares no code with the service. Generated steps group, dissolve, rule distinct, withdraw, record traits, trials and packets, recount, retest, retire, ask, ship, cancel and let days pass. The server has to agree with it on each refusal, distinction, packet, request, listed primary, group's view and plan. Generated groups are also aged by a day, offered packet by packet for a request, and retired, when the database has to refuse what the model does. It has four samples, so it reaches none of the size limits, and it leaves out corrections to a sample. It says which pairs are still suggested, but doesn't rank them.
+- **Suggestions.** Every page of a generated collection is compared with a plain list of its pairs, and with a plain ranking on both sides of the limit for common.
 - **Spellings.** Generated respellings go to each route that compares text.
 - **Breeders' privacy.** An access test tries each route as another breeder. Two more run a scene with and without a breeder's request, or with two different ones, and compare all that another breeder is sent. Those leave out the two things that NOTES.md says a breeder can tell, and timing.
-- **Races** between retirements, shipments, and changes to a group's traits, members and seed.
+- **Races** between retirements, shipments, distinctions, withdrawals, and changes to a group's traits, members and seed.
 - **test/largest.py** runs the largest allowed group through two copies of the built program.
 - **test/crowded.py** times each list's pages when 4,000 samples share an origin.
 - **test/full_pages.py** checks and times a page of groups and one of requests, for 100 groups of the largest size. It needs psql.
+- **test/long_queue.py** has two copies index 20,000 saved samples, 4,000 from one site, and holds each page of suggestions to a second, at the best of five tries. It needs psql. A page reads all the shared donor numbers, sites and names, so it slows as those grow. At that size it takes about 0.2 s. If every sample has 20 names and 20 donor numbers it takes 0.6 to 1 s, or up to 1.7 s until Postgres has vacuumed them.
+- **test/most_distinctions.py** rules every two of 50 samples distinct, and withdraws all of that.
