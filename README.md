@@ -101,4 +101,4 @@ That covers the rest of suggestions, the refusals about distinctions, views, red
 - **test/crowded.py** times each list's pages when 4,000 samples share an origin.
 - **test/full_pages.py** checks and times a page of groups and one of requests, for 100 groups of the largest size. It needs psql.
 - **test/long_queue.py** has two copies index 20,000 saved samples, 4,000 from one site, and holds each page of suggestions to a second, at the best of five tries. It needs psql. A page reads all the shared donor numbers, sites and names, so it slows as those grow. At that size it takes about 0.2 s. If every sample has 20 names and 20 donor numbers it takes 0.6 to 1 s, or up to 1.7 s until Postgres has vacuumed them.
-- **test/most_distinctions.py** rules every two of 50 samples distinct, and withdraws all of that.
+- **test/most_distinctions.py** rules every two of 50 samples distinct, and withdraws all of that. It also races rulings and groupings through two copies.

@@ -1,5 +1,9 @@
 #!/usr/bin/env python3
-"""Rules every two of a largest group's samples distinct, with the longest reasons, and undoes that."""
+"""Rules every two of a largest group's samples distinct, with the longest reasons, and undoes that.
+
+Then two copies of the built program race to rule on samples and to group them.
+"""
+from concurrent.futures import ThreadPoolExecutor
 from itertools import combinations
 
 from service import PORTS, call, running
@@ -27,5 +31,24 @@ def check():
     call("POST", "/groups", {"sample_ids": ids})
 
 
-with running(PORTS[:1]):
+def race(*calls):
+    """Sends one call to each copy at once, and returns the codes of those that are refused."""
+    def send(path_and_ids, port):
+        path, ids = path_and_ids
+        return call("POST", path, {"sample_ids": ids, **REASON}, expect=[201, 409], port=port)
+
+    with ThreadPoolExecutor(2) as pool:
+        return [reply["code"] for reply in pool.map(send, calls, PORTS) if "code" in reply]
+
+
+def check_races():
+    for n in range(30):
+        a, b, c, d, e = [call("POST", "/samples", {"number": f"{x}-{n}", "crop": "rye"})["id"] for x in "ABCDE"]
+        assert race(("/distinctions", [a, b]), ("/groups", [a, b])) in [["same_group"], ["ruled_distinct"]]
+        assert race(("/distinctions", [c, e]), ("/distinctions", [e, c])) == ["already_distinct"]
+        assert race(("/groups", [c, d]), ("/groups", [d, e])) == ["ruled_distinct"]
+
+
+with running(PORTS):
     check()
+    check_races()
