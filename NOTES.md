@@ -1,7 +1,8 @@
 # Notes
 
 ## Open questions
-- **May recording or correcting a sample between pages move a pair?** It may, since what's common is counted anew for each page. When a site's 21st sample is recorded, its pairs go from `likely` to `weak`, so a curator who is partway through may see one twice. A correction that takes it back to 20 may move one behind them, until they start again from the first page.
+- **May a retired sample be taken out of its group, or the last one that isn't retired?** For now neither may, and both get `retired`. Retirement is final, so requests for the retired sample would have no primary to go to (rules 6 and 8). A retired sample that turns out to be another variety therefore stays in its group.
+- **May a sample be taken out if a retirement relies on its seed?** For now it may not, since the group would end up as rules 2 and 3 forbid, just by doing the two in the other order. So a sample of another variety stays, and may be the primary, until the others have enough fresh seed to stand in for it. The other choice is to allow it, as a recount is allowed.
 
 ## Rules that must always hold
 1. Samples with conflicting recorded traits are never in one group without a curator's written reason.
@@ -15,6 +16,8 @@
 9. Two samples with a standing distinction are never in one group, whatever the order or timing of the calls.
 10. Two samples of a crop that share an origin are always suggested, unless they're in one group or a distinction keeps them apart. Grouping or ruling between pages never makes the later pages skip or repeat a pair that's still suggested.
 11. A distinction and its withdrawal each have a curator's or an admin's written reason, and are never altered or lost.
+12. A group always has at least two samples, whatever the order or timing of the calls.
+13. Taking a sample out of a group never changes a packet, a trial or a written reason.
 
 ## Other rules
 - A packet is *viable* if it isn't empty and its latest germination test gave at least 85%, so an untested one isn't. It's *fresh* if it's viable and that test is at most 3,653 days old today, by the date in UTC. The figures are the same for every crop.
@@ -26,14 +29,17 @@
 - Two samples are suggested if they're of one crop and share a collection site, or a donor's institute and number. Those matches ignore spaces and punctuation, and a vague origin such as "Ethiopia" or "unknown" is a shared one. Names match in the same way, but a name alone suggests nothing.
 - A donor number, a collection site or a name is *common* if more than 20 samples of that crop have it now, counting grouped and retired ones. A suggestion is `strong` if the two share a donor number that isn't common, otherwise `likely` if they share a site or a name that isn't common, and otherwise `weak`.
 - Suggestions go strong, likely, weak, and then by `sample_id` and `other_id`. `sample_id` is the earlier sample, or in a sample's own list that sample, and `shared_names` are as it spells and orders them.
-- A distinction stands until it's withdrawn. While it does, nothing is suggested between one sample or its group and the other or its group. It belongs to its two samples, so it outlasts corrections, merges and retirements, and the former fellows in a dissolved group are free of it.
+- What's common is counted anew for each page, so recording or correcting a sample between pages may move a pair. A curator who is partway through may then see it twice, or not until they start again.
+- A distinction stands until it's withdrawn. While it does, nothing is suggested between one sample or its group and the other or its group. It belongs to its two samples, so it outlasts corrections, merges and retirements, and their former fellows are free of it once a group is dissolved or one of them is taken out.
 - Any two samples that aren't in one group can be ruled distinct, even if they're retired, of different crops or already kept apart by their fellows' distinction. After a withdrawal they can be ruled distinct again.
 - A confirmation's refusals come in the order `different_crops`, `too_many`, `ruled_distinct`, `reason_needed`. No reason overrides a distinction.
 - A curator may group samples that weren't suggested, but not samples of different crops. A grouped sample's crop can't be changed.
 - When groups merge, the oldest keeps its id and the others' ids get 404.
-- A trait that only one sample has recorded is no conflict. A reason covers just the values that it was written for, so a further sample or a changed value that conflicts takes a new one. So does grouping again after a group is dissolved.
+- A trait that only one sample has recorded is no conflict. A reason covers just the values that it was written for, so a further sample or a changed value that conflicts takes a new one. So does grouping again after a group is dissolved, or bringing back a sample that was taken out.
+- A sample that's taken out of its group, which may be the primary, keeps its own records and serves its own open requests again. The others keep the group's id, its decisions as they were written, and the cover of its reasons. If only one would stay, the group is dissolved.
+- In a group with a retired sample, taking another out gets `too_few_sites` if that would cost the group a site with 300 fresh seeds and leave it fewer than two. It gets `loses_restriction` if it would take one of a retired sample's conditions from 300 fresh seeds or more to fewer. So a group that's already short can still lose a sample that it doesn't rely on. The refusals come in the order 404, `retired`, `too_few_sites`, `loses_restriction`.
 - Retirement is final. A retired sample's packets are frozen, but it can still be given traits and trials, and requests for it go to the primary.
-- Only retirement is held to the two sites. A shipment, a recount or a poor test may leave a group with fewer, and so may a test that grows old. Past retirements stand.
+- Only retirement, and taking a sample out after one, are held to the two sites. A shipment, a recount or a poor test may leave a group with fewer, and so may a test that grows old. Past retirements stand.
 - A request reserves no seed, so a retirement may leave an open one with no packet that can fill it. It's filled whole, from one viable packet, which needn't be fresh. That has to be the primary's if one of its fresh packets has enough seeds, and may otherwise be from any of the group's samples that isn't retired.
 - A request shows the primary while it's open, even if only another sample could fill it. Once filled, it shows the sample, origin and conditions of the packet that was sent. A canceled one shows the sample that was asked for.
 - A shipment's refusals come in the order `not_open`, `retired`, `wrong_sample`, `not_viable`, `too_few_seeds`. So a retired sample's packet gets `retired`, even from outside the group.
