@@ -439,6 +439,11 @@ pub Migrations is db.Schema {
             and one.group_id = other.group_id)
         """,
     ),
+    db_rules.always(
+      "group_has_two_samples",
+      "sample_group",
+      "2 <= (select count(*) from sample where sample.group_id = sample_group.id)",
+    ).ignorable(),
   ]
 
   plain = access.collection_tables

@@ -183,6 +183,13 @@ test "the database refuses a group that has no sample to be its primary" {
   })
 }
 
+test "the database refuses a group of one" {
+  with_server(() => {
+    _ = added(confirm([new_sample("W-1"), new_sample("W-2")]))
+    expect breaks_rule("group_has_two_samples", "update sample set group_id = null where id = 2")
+  })
+}
+
 test "a recount, a test and a confirmation at once leave the healthiest as the primary" {
   with_server(() => {
     (ids, site) = ([1, 2, 3, 4].map(n => new_sample("W-{n}")), new_site("Lima"))
