@@ -21,6 +21,7 @@ pub fn add_routes(edit router: http.Router<Text>) {
   router.query("GET /groups", list_groups)
   router.change("POST /groups", confirm_group)
   router.change("DELETE /groups/:id", dissolve_group)
+  router.change("DELETE /groups/:id/samples/:sample_id", take_out)
 }
 
 const max_samples = 50  // in each group
@@ -136,8 +137,24 @@ fn dissolve_group(_: Curator, edit tx: Tx, id: Int) {
     fail error.conflict("One of that group's samples is retired.", code: "retired")
   }
 
-  // To group these samples again takes a new reason.
-  tx.execute("update trait set decision_id = null where sample_id = any({member_ids(edit tx, id)})")
-  tx.execute("update sample set group_id = null where group_id = {id}")
+  ungroup(edit tx, member_ids(edit tx, id))
   tx.execute("delete from sample_group where id = {id}")
+}
+
+// A retired sample needs its group, and a primary there to serve its requests.
+fn take_out(curator: Curator, edit tx: Tx, id: Int, sample_id: Int) {
+  ids = member_ids(edit tx, id)
+  _ = error.found(ids.find(sample_id))
+  _ = samples.find_active(edit tx, sample_id)
+  if active_ids(edit tx, id).size == 1 {
+    fail error.conflict("All of that group's other samples are retired.", code: "retired")
+  }
+
+  if ids.size == 2 { dissolve_group(curator, edit tx, id) } else { ungroup(edit tx, [sample_id]) }
+}
+
+fn ungroup(edit tx: Tx, sample_ids: [Int]) {
+  // To group these samples again takes a new reason.
+  tx.execute("update trait set decision_id = null where sample_id = any({sample_ids})")
+  tx.execute("update sample set group_id = null where id = any({sample_ids})")
 }

@@ -1,9 +1,11 @@
+import json
 import keys
 import tasks
 import server/scenarios
 import ./helpers {
   added, admin, ask_for, breaks_rule, confirm, is_refused, new_account, new_packet, new_sample,
-  new_site, recount, retest, set_trait, ship, try_to_retire, with_server,
+  new_site, new_trial, pairs, recount, retest, rule_apart, set_trait, ship, take_out_of,
+  try_to_retire, with_server,
 }
 
 with scenarios
@@ -226,5 +228,170 @@ test "a conflict isn't hidden by the spacing of a trait's name, or by an invisib
     refusal = confirm([a, b])
     expect is_refused(refusal, "reason_needed") and refusal.json_at("traits") == `["height (cm)"]`
     expect confirm([a, b], "One lodged.").status() == 201 and confirm([a, b]).status() == 201
+  })
+}
+
+// ## Taking one sample out
+
+fn new_samples(numbers: [Str]) -> List<Int> { numbers.map(number => new_sample(number)) }
+
+fn shown_members(group: Int) -> List<Int> {
+  json.parse(admin().get("/groups/{group}").body)
+    .at("samples")
+    .items()
+    .map(sample => sample.at("id").int())
+}
+
+fn served_by(request: Int) -> Int { admin().get("/requests/{request}").int_at("sample_id") }
+
+test "when the primary is taken out, it serves its own requests and the others get a new one" {
+  with_server(() => {
+    (a, b, c, vault) = (new_sample("A"), new_sample("B"), new_sample("C"), new_site("Vault"))
+    (of_a, of_b, _) =
+      (new_packet(a, vault, 900), new_packet(b, vault, 600), new_packet(c, vault, 300))
+    group = added(confirm([a, b, c]))
+    [for_a, for_c, filled, canceled] =
+      [a, c, c, c].map(id => added(ask_for(admin(), id, 50))) else panic("four were asked for")
+    expect ship(filled, of_a).status() == 204
+    expect admin().post("/requests/{canceled}/cancellation", "").status() == 204
+    expect [for_a, for_c, filled, canceled].map(served_by) == [a, a, a, c]
+    closed = [filled, canceled].map(id => copy admin().get("/requests/{id}").body)
+
+    expect take_out_of(group, a).status() == 204
+    expect shown_members(group) == [b, c] and primary() == b
+    expect admin().get("/groups/{group}").int_at("primary_id") == b
+    expect served_by(for_a) == a and served_by(for_c) == b
+    expect is_refused(ship(for_c, of_a), "wrong_sample") and ship(for_c, of_b).status() == 204
+    expect is_refused(ship(for_a, of_b), "wrong_sample") and ship(for_a, of_a).status() == 204
+    expect [filled, canceled].map(id => copy admin().get("/requests/{id}").body) == closed
+    expect admin().get("/requests/{filled}").int_at("packet_id") == of_a
+  })
+}
+
+test "a sample that's taken out takes its records with it, and the decisions stay as written" {
+  with_server(() => {
+    (a, b, c) = (new_sample("A"), new_sample("B"), new_sample("C", `"names":["Crimean"]`))
+    set_trait(c, "Awns", "long")
+    _ = new_trial(c, "Rust")
+    _ = new_packet(c, new_site("Svalbard"), 300, conditions: ["No commercial use"])
+    group = added(confirm([a, b, c], "Their DNA matches."))
+    (own, before) = (admin().get("/samples/{c}"), admin().get("/groups/{group}"))
+
+    expect take_out_of(group, c).status() == 204
+    view = admin().get("/groups/{group}")
+    for field in ["names", "trials", "sites", "conditions", "packets"] {
+      expect before.int_at("{field}.size") == 1 and view.json_at(field) == "[]"
+    }
+
+    expect view.json_at("decisions") == before.json_at("decisions")
+    expect view.int_at("decisions.size") == 1
+      and view.json_at("decisions.0.sample_ids") == "[1,2,3]"
+    expect group_of(c) == "null"
+    expect admin().get("/samples/{c}").body == own.body.replace(`"group_id":1`, `"group_id":null`)
+  })
+}
+
+test "a reason still covers the samples that stay, but not one that's brought back" {
+  with_server(() => {
+    (a, b, c) = (new_sample("A"), new_sample("B"), new_sample("C"))
+    for (id, color) in [(a, "red"), (b, "white"), (c, "black")] {
+      set_trait(id, "Seed color", color)
+    }
+
+    group = added(confirm([a, b, c], "Weathered."))
+    expect take_out_of(group, c).status() == 204
+    tess = new_account("tess", "technician")
+    expect tess.post("/samples/{a}/traits", `{"name":"Height","value":"90"}`).status() == 204
+
+    refusal = confirm([a, c])
+    expect is_refused(refusal, "reason_needed") and refusal.json_at("traits") == `["seed color"]`
+    expect added(confirm([a, c], "The grow-out was mislabeled.")) == group
+  })
+}
+
+test "a group is dissolved if only one sample would stay" {
+  with_server(() => {
+    (a, b) = (colored("A", "red"), colored("B", "white"))
+    group = added(confirm([a, b], "Bleached."))
+    expect take_out_of(group, b).status() == 204
+    expect admin().get("/groups/{group}").status() == 404
+    expect admin().get("/groups").json_at("items") == "[]"
+    expect group_of(a) == "null" and group_of(b) == "null"
+    expect is_refused(confirm([a, b]), "reason_needed")
+  })
+}
+
+test "a sample that's taken out is suggested again, and takes its distinctions with it" {
+  with_server(() => {
+    [a, b, c, d] = ["A", "B", "C", "D"].map(
+      number => new_sample(number, `"collection_site":"Ambo"`)
+    ) else panic("four were recorded")
+    group = added(confirm([a, b, c]))
+    _ = added(rule_apart([c, d]))
+    expect pairs(admin().get("/suggestions")) == []
+
+    expect take_out_of(group, c).status() == 204
+    expect pairs(admin().get("/suggestions")) == [(a, c), (a, d), (b, c), (b, d)]
+    _ = added(rule_apart([a, c]))
+    expect pairs(admin().get("/suggestions")) == [(a, d), (b, d)]
+  })
+}
+
+test "only a curator takes a sample out, and only from the group that it's in" {
+  with_server(() => {
+    ids = new_samples(["A", "B", "C", "D", "E", "F"])
+    (a, d, f) = (ids[0], ids[3], ids[5])
+    (group, other) = (added(confirm(ids[..3])), added(confirm(ids[3..5])))
+    for role in ["technician", "breeder"] {
+      expect new_account(role, role).delete("/groups/{group}/samples/{a}").status() == 403
+    }
+
+    cy = new_account("cy", "curator")
+    for (from, sample) in [(group, d), (group, f), (group, 99), (99, a), (other, a)] {
+      expect cy.delete("/groups/{from}/samples/{sample}").status() == 404
+    }
+
+    expect shown_members(group) == ids[..3] and shown_members(other) == ids[3..5]
+    expect cy.delete("/groups/{group}/samples/{a}").status() == 204
+    expect cy.delete("/groups/{group}/samples/{a}").status() == 404
+  })
+}
+
+test "two of three samples that are taken out at once leave no group" {
+  with_server(() => {
+    ids = new_samples(["A", "B", "C"])
+    group = added(confirm(ids))
+    answers = simulate(only: [], () => tasks.map(ids[..2], id => take_out_of(group, id)))
+    expect answers.map(reply => reply.status()) == [204, 204]
+    expect admin().get("/groups/{group}").status() == 404
+    expect ids.all(id => group_of(id) == "null")
+  })
+}
+
+test "a sample that joins a group of two as another is taken out is never left alone" {
+  with_server(() => {
+    (a, b, c) = (new_sample("A"), new_sample("B"), new_sample("C"))
+    group = added(confirm([a, b]))
+    answers = simulate(only: [], () => {
+      tasks.map_index(2, i => if i == 0 { take_out_of(group, a) } else { confirm([b, c]) })
+    })
+
+    expect answers[0].status() == 204 and group_of(a) == "null"
+    expect shown_members(added(answers[1])) == [b, c]
+    expect admin().get("/groups").int_at("items.size") == 1
+  })
+}
+
+test "a retired sample is never taken out, or left with no primary" {
+  size = each(2, 3)
+  with_server(() => {
+    ids = new_samples(["A", "B", "C"])[..size]
+    for site in ["Vault", "Svalbard"] { _ = new_packet(ids[0], new_site(site), 300) }
+    group = added(confirm(ids))
+    for id in ids[1..] { expect try_to_retire(id).status() == 204 }
+
+    for id in ids { expect is_refused(take_out_of(group, id), "retired") }
+    expect take_out_of(99, ids[1]).status() == 404
+    expect shown_members(group) == ids and served_by(added(ask_for(admin(), ids[1]))) == ids[0]
   })
 }

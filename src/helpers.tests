@@ -103,6 +103,10 @@ pub fn confirm(samples: [Int], reason: Str? = none) -> Reply {
   admin().post("/groups", body.finish())
 }
 
+pub fn take_out_of(group: Int, sample: Int) -> Reply {
+  admin().delete("/groups/{group}/samples/{sample}")
+}
+
 pub fn rule_apart(samples: [Int], reason: Str = "Their DNA differs.") -> Reply {
   body = json.object().put("sample_ids", samples).put("reason", reason).finish()
   admin().post("/distinctions", body)

@@ -5,7 +5,8 @@ import server/request_search
 import server/scenarios
 import ./helpers {
   added, admin, ask_for, confirm, new_account, new_packet, new_sample, new_site, new_trial,
-  set_trait, recount, retest, rule_apart, ship, try_to_retire, with_server, withdraw_distinction,
+  set_trait, recount, retest, rule_apart, ship, take_out_of, try_to_retire, with_server,
+  withdraw_distinction,
 }
 
 with scenarios
@@ -18,7 +19,9 @@ fn set_up_breeder(name: Str) -> Customer {
   requests = [1, 2, 3].map(seeds => added(ask_for(breeder, sample, seeds)))
   _ = breeder.get("/requests?after={breeder.get("/requests?limit=1").text_at("next")}")
   _ = admin().get("/suggestions?after=likely-1-2")
-  _ = added(confirm([sample, new_sample("{name} again")]))
+  fellows = ["again", "spare", "stray"].map(word => new_sample("{name} {word}"))
+  _ = take_out_of(added(confirm([sample] + fellows)), fellows[2])
+  _ = added(confirm([sample, fellows[2]]))  // so that it can be taken out again
   _ = withdraw_distinction(added(rule_apart([sample, new_sample("{name} other")])))
   _ = (retest(packet, 95), recount(packet, 900), ship(requests[0], packet))
   Customer {
@@ -60,6 +63,7 @@ fn set_up_curator(name: Str) -> Customer {
   set_trait(b, "color", "white")
   mistaken = ["other", "stray"].map(word => new_sample("{name} {word}"))
   _ = admin().delete("/groups/{added(confirm(mistaken))}")
+  _ = take_out_of(added(confirm(mistaken)), mistaken[0])
   _ = added(confirm(mistaken))        // This group can still be dissolved.
   spare = new_sample("{name} spare")  // This one can still be retired.
   _ = added(confirm([a, b, spare], "Bleached."))
