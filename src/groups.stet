@@ -14,6 +14,7 @@ import ./decisions
 import ./distinctions
 import ./health { Stock }
 import ./replies { Added }
+import ./retirement
 import ./samples { Sample }
 import ./words { Paragraph }
 
@@ -150,6 +151,7 @@ fn take_out(curator: Curator, edit tx: Tx, id: Int, sample_id: Int) {
     fail error.conflict("All of that group's other samples are retired.", code: "retired")
   }
 
+  retirement.check_not_relied_on(edit tx, id, sample_id)
   if ids.size == 2 { dissolve_group(curator, edit tx, id) } else { ungroup(edit tx, [sample_id]) }
 }
 

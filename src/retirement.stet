@@ -56,3 +56,19 @@ fn retire(_: Curator, edit tx: Tx, id: Int) {
 
   tx.execute("update sample set retired_at = {now} where id = {id}")
 }
+
+// Fails if a past retirement relies on this sample's seed, so that it has to stay in its group.
+pub fn check_not_relied_on(edit tx: Tx, group_id: Int, sample_id: Int) {
+  retired = groups.members(edit tx, group_id).filter(sample => sample.retired_at is not none)
+  if retired.is_empty() { return }
+
+  keys = tx.all<Text>("""
+    select distinct unnest(condition_keys) from packet
+    where sample_id = any({retired.map(sample => sample.id)})
+    """)
+  today = calendar.today()
+  holdings = holdings_of(edit tx, group_id, today)
+  if holdings.obstacle_to_leaving(sample_id, keys, today) is some(obstacle) {
+    fail refusal(obstacle)
+  }
+}

@@ -3,7 +3,7 @@ import tasks
 import server/scenarios
 import ./helpers {
   added, admin, ask_for, breaks_rule, confirm, is_refused, new_account, new_packet, new_sample,
-  new_site, new_trial, recount, retest, ship, try_to_retire, with_server,
+  new_site, new_trial, recount, retest, ship, take_out_of, try_to_retire, with_server,
 }
 
 with scenarios
@@ -264,5 +264,47 @@ test "a retired sample keeps its records, but its seed no longer counts" {
     expect view.text_at("packets.2.origin") == "Donor of sample 3"
     expect view.json_at("sites.1")
       == `{"id":2,"name":"Svalbard","seeds":0,"has_viable_seed":false,"is_backup":false}`
+  })
+}
+
+test "a sample that a retirement relies on is only taken out once others stand in for it" {
+  with_server(() => {
+    group = group_of_three()
+    for id in [2, 3] { _ = new_packet(id, 2, 300, conditions: ["No export"]) }
+    _ = new_packet(2, 2, 300, conditions: ["Research only"])  // No retired sample has this one.
+    expect try_to_retire(3).status() == 204
+    expect is_refused(take_out_of(group, 2), "too_few_sites")
+    expect is_refused(take_out_of(group, 1), "too_few_sites")
+
+    _ = new_packet(1, 2, 300)
+    expect is_refused(take_out_of(group, 2), "loses_restriction")
+    _ = new_packet(1, 1, 300, conditions: ["no export"])
+    expect take_out_of(group, 2).status() == 204
+
+    view = admin().get("/groups/{group}")
+    expect view.int_at("samples.size") == 2 and view.int_at("primary_id") == 1
+  })
+}
+
+test "of a retirement and taking out its backup at once, one succeeds" {
+  with_server(() => {
+    group = group_of_three()
+    answers = simulate(only: [], () => {
+      tasks.map_index(2, i => if i == 0 { try_to_retire(3) } else { take_out_of(group, 2) })
+    })
+
+    expect answers.count(reply => reply.status() == 204) == 1
+    expect answers.count(reply => is_refused(reply, "too_few_sites")) == 1
+  })
+}
+
+test "of two samples that each back up a retired one, only one is taken out at once" {
+  with_server(() => {
+    group = group_of_three()
+    _ = (new_packet(new_sample("W-4"), 2, 300), added(confirm([1, 4])))
+    expect try_to_retire(3).status() == 204
+    answers = simulate(only: [], () => tasks.map([2, 4], id => take_out_of(group, id)))
+    expect answers.count(reply => reply.status() == 204) == 1
+    expect answers.count(reply => is_refused(reply, "too_few_sites")) == 1
   })
 }

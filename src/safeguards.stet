@@ -1,4 +1,5 @@
-// Which of a group's duplicates can be retired. This module reads and saves nothing.
+// Which of a group's duplicates can be retired, and which samples a past retirement relies on. This
+// module reads and saves nothing.
 import json { Json }
 import sql { Row }
 import time { Date }
@@ -97,20 +98,9 @@ pub fn Holdings.obstacle(self, going: [Int], today: Date) -> Obstacle? {
 
   if going.has(@primary_id) { return :is_primary }
 
-  staying = @packets.filter(packet => not going.has(packet.stock.sample_id))
-  sites = backup_sites(staying.map(packet => packet.stock), today)
-  prove every site_id: Int {
-    sites.has(site_id) == (seeds_left_at(site_id, @packets, going, today) >= 300)
-  }
+  if @backups_without(going, today).size < 2 { return :too_few_sites }
 
-  proof seed_is_in_a_packet(@packets, going, today)
-  if sites.size < 2 { return :too_few_sites }
-
-  kept = fresh_seeds_by_condition(staying, today)
-  prove every key: Text {
-    (kept.get(key) else 0) == seeds_left_with(key, @packets, going, today)
-  }
-
+  kept = @conditions_without(going, today)
   for packet in @packets {
     if going.has(packet.stock.sample_id)
         and packet.condition_keys.any(key => (kept.get(key) else 0) < least_seeds) {
@@ -119,6 +109,33 @@ pub fn Holdings.obstacle(self, going: [Int], today: Date) -> Obstacle? {
   }
 
   none
+}
+
+// Returns the sites that would still be backups.
+fn Holdings.backups_without(self, going: [Int], today: Date) -> Set<Int> {
+  claim every site_id: Int {
+    result.has(site_id) == (seeds_left_at(site_id, @packets, going, today) >= 300)
+  }
+
+  claim (result.size >= 2) == keeps_two_sites(@packets, going, today)
+
+  staying = @packets.filter(packet => not going.has(packet.stock.sample_id))
+  sites = backup_sites(staying.map(packet => packet.stock), today)
+  prove every site_id: Int {
+    sites.has(site_id) == (seeds_left_at(site_id, @packets, going, today) >= 300)
+  }
+
+  proof seed_is_in_a_packet(@packets, going, today)
+  sites
+}
+
+// Returns how many fresh seeds would still have each condition.
+fn Holdings.conditions_without(self, going: [Int], today: Date) -> Map<Text, Int> {
+  claim every key: Text {
+    (result.get(key) else 0) == seeds_left_with(key, @packets, going, today)
+  }
+
+  fresh_seeds_by_condition(@packets.filter(packet => not going.has(packet.stock.sample_id)), today)
 }
 
 spec fn fresh_seeds_at(site_id: Int, stock: [Stock], today: Date) -> Int {
@@ -381,6 +398,84 @@ pub proof fn earlier_restrictions_stay(
         or any packet in earlier.packets {
           packet.stock.sample_id == next and not gone.has(next) and packet.condition_keys.has(key)
         }
+    }
+  }
+}
+
+// ## Taking a sample out
+// Once a sample is retired, the rest of its group are its backup.
+
+spec fn backup_falls_short(packets: [Held], leaving: Int, today: Date) -> Bool {
+  not keeps_two_sites(packets, [leaving], today) and any site_id: Int {
+    seeds_left_at(site_id, packets, [], today) >= 300
+      and seeds_left_at(site_id, packets, [leaving], today) < 300
+  }
+}
+
+spec fn restriction_falls_short(keys: [Text], packets: [Held], leaving: Int, today: Date) -> Bool {
+  any key in keys {
+    seeds_left_with(key, packets, [], today) >= 300
+      and seeds_left_with(key, packets, [leaving], today) < 300
+  }
+}
+
+// Returns why a group with a retired sample can't do without `leaving`, or none if it can.
+// `retired_keys` are the retired samples' conditions. The group may be short already, as after a
+// recount, so only what would leave with the sample counts against it.
+pub fn Holdings.obstacle_to_leaving(
+  self,
+  leaving: Int,
+  retired_keys: [Text],
+  today: Date,
+) -> Obstacle? {
+  claim result
+    == if backup_falls_short(@packets, leaving, today) {
+      some(Obstacle.too_few_sites)
+    } else if restriction_falls_short(retired_keys, @packets, leaving, today) {
+      some(Obstacle.loses_restriction)
+    } else {
+      none
+    }
+
+  // A group that's backed up at two sites stays so.
+  claim if result is none and keeps_two_sites(@packets, [], today) {
+    keeps_two_sites(@packets, [leaving], today)
+  }
+
+  // A sample with no fresh seed is never held back.
+  claim if result is not none {
+    any packet in @packets {
+      packet.stock.sample_id == leaving and stays(packet, [], today)
+    }
+  }
+
+  proof only_fresh_seed_leaves(@packets, leaving, today)
+  sites = @backups_without([leaving], today)
+  if sites.size < 2 and not sites.has_all(@backups_without([], today)) { return :too_few_sites }
+
+  (before, after) = (@conditions_without([], today), @conditions_without([leaving], today))
+  if retired_keys.any(key => (after.get(key) else 0) < least_seeds <= (before.get(key) else 0)) {
+    return :loses_restriction
+  }
+
+  none
+}
+
+proof fn only_fresh_seed_leaves(packets: [Held], leaving: Int, today: Date) {
+  spec has_none = every packet in packets {
+    packet.stock.sample_id != leaving or not stays(packet, [], today)
+  }
+
+  claim if has_none {
+    every site_id: Int {
+      seeds_left_at(site_id, packets, [leaving], today)
+        == seeds_left_at(site_id, packets, [], today)
+    }
+  }
+
+  claim if has_none {
+    every key: Text {
+      seeds_left_with(key, packets, [leaving], today) == seeds_left_with(key, packets, [], today)
     }
   }
 }

@@ -59,3 +59,32 @@ test "of two duplicates that back each other up, the plan retires the weaker" {
   expect plan.keep
     == [Kept { sample_id: 2, because: :too_few_sites }, Kept { sample_id: 1, because: :is_primary }]
 }
+
+// A retired sample has the condition "smta".
+fn to_take_out_2(packets: [Held]) -> Obstacle? {
+  group(packets).obstacle_to_leaving(2, ["smta"], today)
+}
+
+test "after a retirement, a sample stays if it's needed for one of two sites" {
+  expect to_take_out_2([packet(1, 1), packet(1, 2), packet(2, 3)]) is none
+  expect to_take_out_2([packet(1, 1), packet(2, 2)]) == :too_few_sites
+  expect to_take_out_2([packet(1, 1), packet(1, 2, seeds: 299), packet(2, 2, seeds: 1)])
+    == :too_few_sites
+  expect group([packet(1, 1), packet(2, 2), packet(2, 3)]).obstacle_to_leaving(1, [], today) is none
+}
+
+test "a group that's already short only keeps a sample that would take a backup with it" {
+  expect to_take_out_2([]) is none
+  expect to_take_out_2([packet(1, 1), packet(2, 1), packet(2, 2, ["smta"], 299)]) is none
+  expect to_take_out_2([packet(1, 1), packet(2, 2, tested_on: Date.of(2017, 2, 27))]) is none
+  expect to_take_out_2([packet(1, 1, seeds: 299), packet(2, 1)]) == :too_few_sites
+}
+
+test "a sample stays if it's needed for a retired sample's restriction, but not for its own" {
+  backups: List<Held> = [packet(1, 1), packet(1, 2)]
+  expect to_take_out_2(backups + [packet(2, 1, ["research"])]) is none
+  expect to_take_out_2(backups + [packet(2, 1, ["smta"])]) == :loses_restriction
+  expect to_take_out_2(backups + [packet(2, 1, ["smta"]), packet(3, 1, ["smta"])]) is none
+  expect to_take_out_2(backups + [packet(2, 1, ["smta"], 1), packet(3, 1, ["smta"], 299)])
+    == :loses_restriction
+}
