@@ -47,6 +47,7 @@ fn Run.send(self, step: Step) -> Reply? {
       admin().post("/samples/{sample}/traits", body.finish())
     }
     :dissolve(sample) => admin().delete(group_path(sample))
+    :take_out(sample) => admin().delete("{group_path(sample)}/samples/{sample}")
     :rule_apart(a, b) => rule_apart([a, b], "Unlike.")
     :withdraw(pick) => withdraw_distinction(before.distinction_id(pick), "Alike.")
     :store(sample, seed) => {
@@ -197,6 +198,7 @@ type TraitStep =
   | paint(SampleId, TraitName, Shade, Bool)
   | group(SampleId, SampleId, Bool)
   | dissolve(SampleId)
+  | take_out(SampleId)
 
 type TraitSteps = List<TraitStep> where it.size <= 12
 
@@ -211,6 +213,7 @@ test "the server and the model agree on which conflicts a reason covers" (steps:
     :paint(sample, name, shade, has_reason) => Step.paint(sample, name, shade, has_reason)
     :group(a, b, has_reason) => Step.group(a, b, has_reason)
     :dissolve(sample) => Step.dissolve(sample)
+    :take_out(sample) => Step.take_out(sample)
   })
 
   ending: List<Step> = [:group(1, 2, false), :group(3, 4, false), :group(2, 3, false)]
@@ -228,6 +231,7 @@ type RulingStep =
   | withdraw(Pick)
   | group(SampleId, SampleId)
   | dissolve(SampleId)
+  | take_out(SampleId)
 
 type RulingSteps = List<RulingStep> where it.size <= 12
 
@@ -239,6 +243,7 @@ test "the server and the model agree on what distinctions keep apart" (steps: Ru
     :withdraw(pick) => Step.withdraw(pick)
     :group(a, b) => Step.group(a, b, false)
     :dissolve(sample) => Step.dissolve(sample)
+    :take_out(sample) => Step.take_out(sample)
   })
 
   ending: List<Step> = [:group(3, 4, false), :group(1, 4, true)]
@@ -292,6 +297,32 @@ test "the server and the database refuse just the retirements that the model doe
   })
 }
 
+// The recounts may leave the group short before anything is taken out.
+type Recounts = List<(Pick, Amount)> where it.size <= 4
+
+test "the server and the model agree on which samples can be taken out after a retirement" (
+  packets: Packets,
+  recounts: Recounts,
+) {
+  set_time_limit(5m)
+  with_server(() => {
+    var run = set_up_group(packets)
+    _ = run.take_step(:group(1, 4, false))
+    for sample in 1..=4 {
+      if run.take_step(:retire(sample)) is none { break }
+    }
+
+    for (pick, amount) in recounts { _ = run.take_step(:recount(pick, amount)) }
+    for sample in 1..=4 {
+      if run.take_step(:take_out(sample)) is not none { continue }
+      run.compare()
+      _ = run.take_step(:group(sample, 1 + sample % 4, false))
+    }
+
+    run.compare()
+  })
+}
+
 test "the server and the model agree on which packets can fill a request" (
   packets: Packets,
   sample: SampleId,
@@ -333,6 +364,7 @@ test "the server and the model agree on a request that the primary didn't fill" 
 test "the server and the model agree on a tour of every refusal" {
   tour: List<(Step, Refusal?)> = [
     (:dissolve(1), :not_found),
+    (:take_out(1), :not_found),
     (:retire(1), :not_grouped),
     (:paint(1, :color, :dark, false), none),
     (:paint(2, :color, :pale, false), none),
@@ -378,6 +410,10 @@ test "the server and the model agree on a tour of every refusal" {
     (:retire(3), none),
     (:recount(2, :plenty), :retired),
     (:dissolve(1), :retired),
+    (:take_out(3), :retired),
+    (:take_out(1), :loses_restriction),
+    (:take_out(4), none),
+    (:take_out(2), :too_few_sites),
     (:recount(0, :nothing), none),
   ]
 

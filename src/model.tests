@@ -68,6 +68,7 @@ pub type Step =
   | group(SampleId, SampleId, Bool)  // The Bool says whether a reason is written.
   | paint(SampleId, TraitName, Shade, Bool)
   | dissolve(SampleId)
+  | take_out(SampleId)
   | rule_apart(SampleId, SampleId)
   | withdraw(Pick)
   | store(SampleId, Seed)
@@ -127,6 +128,14 @@ fn Packet.has_condition(self, text: Str) -> Bool {
   @conditions.any(own => spelling(own) == spelling(text))
 }
 
+fn count_backups(fresh: [Packet]) -> Int {
+  fresh.group_by(packet => packet.site_id).values().count(here => can_regrow(here))
+}
+
+fn keeps(fresh: [Packet], condition: Str) -> Bool {
+  can_regrow(fresh.filter(packet => packet.has_condition(condition)))
+}
+
 pub type Status = open | filled | canceled
 pub Status is Json
 
@@ -179,6 +188,9 @@ pub data Kept { sample_id: Int, because: Refusal }
 pub data Plan { retire: List<Int> = [], keep: List<Kept> = [] }
 pub Plan is Json
 
+// A decision is shown with whichever group `sample` is in.
+pub data Filed { sample: Int, decision: Decision }
+
 // `explained` has the pairs of samples whose present values for a trait a curator has accepted.
 pub data Model {
   today: Date = Date { year: 2027, month: 3, day: 1 },
@@ -188,7 +200,7 @@ pub data Model {
   retired: Set<Int> = Set(),
   packets: List<Packet> = [],
   trials: List<Trial> = [],
-  decisions: List<Decision> = [],
+  decisions: List<Filed> = [],
   distinctions: List<Distinction> = [],
   requests: List<Request> = [],
   askers: Map<Int, Breeder> = Map(),  // by the request's id
@@ -312,7 +324,9 @@ pub fn Model.view_of(self, sample: Int) -> View {
         .map(shade => Trait { name: name.name, value: shade.name })),
     }),
     packets,
-    decisions: @decisions.filter(decision => members.has(decision.sample_ids[0])),
+    decisions: @decisions
+      .filter(filed => members.has(filed.sample))
+      .map(filed => copy filed.decision),
   }
 }
 
@@ -359,14 +373,8 @@ fn Model.apply(edit self, step: Step) {
       @shades[(sample, name)] = shade
       if has_reason { @decide(sample, true) } else { _ = @accept(sample, false) }
     }
-    :dissolve(sample) => {
-      members = @group_of(sample)
-      if not @is_grouped(sample) { fail Refusal.not_found }
-      if members.any(id => @retired.has(id)) { fail Refusal.retired }
-      @groups.retain(group => group != members)
-      @explained.retain(((_, a, _)) => not members.has(a))
-      @decisions.retain(decision => not members.has(decision.sample_ids[0]))
-    }
+    :dissolve(sample) => @dissolve(sample)
+    :take_out(sample) => @take_out(sample)
     :rule_apart(a, b) => {
       if @group_of(a).has(b) { fail Refusal.same_group }
       if not @standing_among([a, b]).is_empty() { fail Refusal.already_distinct }
@@ -423,10 +431,46 @@ fn Model.check_active(self, sample: Int) {
   if @retired.has(sample) { fail Refusal.retired }
 }
 
+fn Model.dissolve(edit self, sample: Int) {
+  members = @group_of(sample)
+  if not @is_grouped(sample) { fail Refusal.not_found }
+  if members.any(id => @retired.has(id)) { fail Refusal.retired }
+  @groups.retain(group => group != members)
+  @explained.retain(((_, a, _)) => not members.has(a))
+  @decisions.retain(filed => not members.has(filed.sample))
+}
+
+fn Model.take_out(edit self, sample: Int) {
+  others = @group_of(sample).filter(id => id != sample)
+  if others.size < 2 { return @dissolve(sample) }
+  @check_active(sample)
+  if others.all(id => @retired.has(id)) { fail Refusal.retired }
+
+  retired = others.filter(id => @retired.has(id))
+  had = @fresh_packets_of(@active_with(sample))
+  left = had.filter(packet => packet.sample_id != sample)
+  if not retired.is_empty() and count_backups(left) < min(2, count_backups(had)) {
+    fail Refusal.too_few_sites
+  }
+
+  for condition in @packets_of(retired).flat_map(packet => packet.conditions) {
+    if keeps(had, condition) and not keeps(left, condition) { fail Refusal.loses_restriction }
+  }
+
+  for edit group in @groups { group.retain(id => id != sample) }
+  @explained.retain(((_, a, b)) => a != sample and b != sample)
+  for edit filed in @decisions {
+    if filed.sample == sample { filed.sample = others[0] }
+  }
+}
+
 fn Model.decide(edit self, sample: Int, has_reason: Bool) {
   traits = @accept(sample, has_reason)
   reason: Text? = if has_reason { "Checked." } else { none }
-  @decisions.push(Decision { sample_ids: @group_of(sample), traits, reason })
+  @decisions.push(Filed {
+    sample,
+    decision: Decision { sample_ids: @group_of(sample), traits, reason },
+  })
 }
 
 // Returns the traits on which the sample's group has a new conflict. With no reason, it fails if
@@ -478,12 +522,9 @@ fn Model.retire(edit self, sample: Int) {
   if @primary_of(sample) == sample { fail Refusal.is_primary }
 
   backups = @fresh_packets_of(@active_with(sample).filter(id => id != sample))
-  sites = backups.group_by(packet => packet.site_id).values()
-  if sites.count(here => can_regrow(here)) < 2 { fail Refusal.too_few_sites }
+  if count_backups(backups) < 2 { fail Refusal.too_few_sites }
   for condition in @packets_of([sample]).flat_map(packet => packet.conditions) {
-    if not can_regrow(backups.filter(packet => packet.has_condition(condition))) {
-      fail Refusal.loses_restriction
-    }
+    if not keeps(backups, condition) { fail Refusal.loses_restriction }
   }
 
   @retired.add(sample)
