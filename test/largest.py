@@ -95,6 +95,14 @@ def check():
             codes = [reply["code"] for reply in pool.map(retire, twins, PORTS) if reply]
             assert codes == ["loses_restriction"], codes
 
+    # Samples 3 and 4 are a retired one and the twin that keeps its conditions.
+    codes = [refusal("DELETE", f"/groups/{group}/samples/{sample}") for sample in (3, 4)]
+    assert sorted(codes) == ["loses_restriction", "retired"], codes
+    before = call("GET", "/samples/1")
+    call("DELETE", f"/groups/{group}/samples/1")
+    assert call("GET", "/samples/1") == {**before, "group_id": None}
+    assert call("GET", "/groups")["items"] == [{"id": group, "primary_id": 2}]
+
 
 with running(PORTS):
     check()
