@@ -60,6 +60,7 @@ The roles are `breeder`, `technician`, `curator` and `admin`, and each may do al
 | `POST /groups` | curator | `sample_ids`, `reason?`. It also adds to groups and merges them |
 | `GET /groups/:id` | breeder | Its primary, names, conditions, sites, trials, samples, packets and curators' decisions. A site's `is_backup` says whether the samples that aren't retired have 300 fresh seeds there today |
 | `DELETE /groups/:id` | curator | Dissolves it, unless a sample is retired |
+| `DELETE /groups/:id/samples/:sample_id` | curator | Takes that sample out, and dissolves the group if only one would stay. It refuses with `retired` if the sample is retired or all the others are, and with `too_few_sites` or `loses_restriction` if a past retirement relies on its seed |
 | `GET /groups/:id/retirement-plan` | technician | Samples that can all be retired, and why the others stay |
 | `POST /samples/:id/retirement` | curator | Retires it, or refuses with `is_primary`, `too_few_sites` or `loses_restriction` |
 | `POST /requests` | breeder | `sample_id`, `seeds` |
@@ -73,6 +74,7 @@ A list has up to 100 `items`, and its `next` goes in `?after=`. A refusal by a r
 ### Proved
 These decisions are proved for any records that they're given, whenever the call returns. The proofs stop there: loading the records, matching spellings, reading today's date, saving the result and writing the reply aren't proved.
 - **A retirement** (src/safeguards.stet) is allowed exactly when the sample isn't the primary, at least 300 fresh seeds stay at each of two sites, and each of its sharing conditions stays on at least 300. A refusal's reason is true. If the conditions of the samples that were retired earlier are all still on 300 fresh seeds, they stay on that many too.
+- **Taking a sample out after a retirement** (src/safeguards.stet) is refused for its seed exactly when the group would lose a site with 300 fresh seeds and be left with fewer than two, or a retired sample's condition would go from at least 300 fresh seeds to fewer. So a group that has two such sites keeps two, and a sample with no fresh seed is never needed as a backup. Finding the retired samples and their conditions, and refusing with `retired`, are only tested. The database doesn't check this rule again.
 - **A site is a backup** (src/safeguards.stet) exactly when its fresh packets add up to at least 300 seeds. That a view leaves out retired samples' packets is only tested.
 - **A plan** (src/safeguards.stet) lists each sample that it's given once, to retire or to keep. Those to retire can all go together, or one at a time in any order, as long as the date and the rest of the group stay the same. No other sample could go with them, and the reason for keeping each is true. Another choice might retire more. That it tries the weakest first is only tested.
 - **Conflicts** (src/conflicts.stet). A reason is asked for on just those traits where two values differ and no one decision covers both. Which values a decision covers is only tested.
@@ -86,19 +88,21 @@ The database refuses a commit that breaks one of these, whichever route wrote it
 - Two samples with a standing distinction aren't in one group.
 - A distinction and its withdrawal each have a reason and name a curator or an admin, and neither is ever changed or deleted.
 - When a sample is retired, its group keeps at least 300 fresh seeds at each of two sites, and each of the sample's conditions on at least 300. A retirement is never undone. A row that's inserted as retired isn't checked, though no route inserts one.
+- A group always has at least two samples, and a retired sample is always in a group.
 - A group always has a sample that isn't retired, and its healthiest on that day is never the one that's retired.
 - A request is filled from the sample that was asked for or its group, and not from a retired sample. A row that's inserted as filled isn't checked, though no route inserts one.
 - A trial is recorded under its sample's number. Trials, sample numbers, and packets' origins and conditions never change, and no trial or packet is deleted.
 
 ### Only tested
-That covers the rest of suggestions, the refusals about distinctions, views, redirects, that every reply agrees on the primary, the rest of a shipment, roles, keeping breeders apart, and that the routes accept what they should.
-- **A plain model** (src/model.tests) shares no code with the service. Generated steps group, dissolve, rule distinct, withdraw, record traits, trials and packets, recount, retest, retire, ask, ship, cancel and let days pass. The server has to agree with it on each refusal, distinction, packet, request, listed primary, group's view and plan. Generated groups are also aged by a day, offered packet by packet for a request, and retired, when the database has to refuse what the model does. It has four samples, so it reaches none of the size limits, and it leaves out corrections to a sample. It says which pairs are still suggested, but doesn't rank them.
+That covers the rest of suggestions, the refusals about distinctions, the rest of taking a sample out, views, redirects, that every reply agrees on the primary, the rest of a shipment, roles, keeping breeders apart, and that the routes accept what they should.
+- **A plain model** (src/model.tests) shares no code with the service. Generated steps group, dissolve, take samples out, rule distinct, withdraw, record traits, trials and packets, recount, retest, retire, ask, ship, cancel and let days pass. The server has to agree with it on each refusal, distinction, packet, request, listed primary, group's view and plan. Generated groups are also aged by a day, offered packet by packet for a request, and retired, when the database has to refuse what the model does. Each of their samples is also taken out after a retirement. It has four samples, so it reaches none of the size limits, and it leaves out corrections to a sample. It says which pairs are still suggested, but doesn't rank them.
 - **Suggestions.** Every page of a generated collection is compared with a plain list of its pairs, and with a plain ranking on both sides of the limit for common.
 - **Spellings.** Generated respellings go to each route that compares text.
 - **Breeders' privacy.** An access test tries each route as another breeder. Two more run a scene with and without a breeder's request, or with two different ones, and compare all that another breeder is sent. Those leave out the two things that NOTES.md says a breeder can tell, and timing.
-- **Races** between retirements, shipments, distinctions, withdrawals, and changes to a group's traits, members and seed.
+- **Races** between retirements, shipments, distinctions, withdrawals, taking samples out, and changes to a group's traits, members and seed.
 - **test/largest.py** runs the largest allowed group through two copies of the built program.
 - **test/crowded.py** times each list's pages when 4,000 samples share an origin.
 - **test/full_pages.py** checks and times a page of groups and one of requests, for 100 groups of the largest size. It needs psql.
 - **test/long_queue.py** has two copies index 20,000 saved samples, 4,000 from one site, and holds each page of suggestions to a second, at the best of five tries. It needs psql. A page reads all the shared donor numbers, sites and names, so it slows as those grow. At that size it takes about 0.2 s. If every sample has 20 names and 20 donor numbers it takes 0.6 to 1 s, or up to 1.7 s until Postgres has vacuumed them.
 - **test/most_distinctions.py** rules every two of 50 samples distinct, and withdraws all of that. It also races rulings and groupings through two copies.
+- **test/taking_out.py** has two copies race to take samples out of groups of 3 and of 50, until each is dissolved.
