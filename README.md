@@ -72,15 +72,17 @@ A list has up to 100 `items`, and its `next` goes in `?after=`. A refusal by a r
 
 ## What's proved, and what's tested
 ### Proved
-These decisions are proved for any records that they're given, whenever the call returns. The proofs stop there: loading the records, matching spellings, reading today's date, saving the result and writing the reply aren't proved.
-- **A retirement** (src/safeguards.stet) is allowed exactly when the sample isn't the primary, at least 300 fresh seeds stay at each of two sites, and each of its sharing conditions stays on at least 300. A refusal's reason is true. If the conditions of the samples that were retired earlier are all still on 300 fresh seeds, they stay on that many too.
-- **Taking a sample out after a retirement** (src/safeguards.stet) is refused for its seed exactly when the group would lose a site with 300 fresh seeds and be left with fewer than two, or a retired sample's condition would go from at least 300 fresh seeds to fewer. So a group that has two such sites keeps two, and a sample with no fresh seed is never needed as a backup. Finding the retired samples and their conditions, and refusing with `retired`, are only tested. The database doesn't check this rule again.
-- **A site is a backup** (src/safeguards.stet) exactly when its fresh packets add up to at least 300 seeds. That a view leaves out retired samples' packets is only tested.
-- **A plan** (src/safeguards.stet) lists each sample that it's given once, to retire or to keep. Those to retire can all go together, or one at a time in any order, as long as the date and the rest of the group stay the same. No other sample could go with them, and the reason for keeping each is true. Another choice might retire more. That it tries the weakest first is only tested.
-- **Conflicts** (src/conflicts.stet). A reason is asked for on just those traits where two values differ and no one decision covers both. Which values a decision covers is only tested.
-- **Suggestions** (src/ranking.stet). Given which samples share each donor number, site and name, a pair is listed exactly when it shares an origin, isn't in one group and isn't kept apart by a distinction. Its strength is as NOTES.md says. The pairs after any place in a list come strong, likely, weak and then by their ids, with none skipped or repeated, and no grouping or ruling changes a pair's place. Keeping crops apart, cutting the pairs into pages with a `next`, and what's shown of each are only tested.
-- **The primary** (src/health.stet) has the most seeds expected to germinate in fresh packets, which tested at 85% or more at most 3,653 days before the given date. A tie goes by viable packets, then by all tested packets, and then to the earliest sample. It has fresh seed if any candidate does, and likewise viable seed, and seed that's expected to germinate. Retiring another sample doesn't change that day's primary.
-- **Which samples may fill a request** (src/health.stet). It's the primary alone if one of its fresh packets has enough seeds, and otherwise all the candidates. So if any candidate has a viable packet with enough, so does a sample that's allowed. Finding the candidates, and refusing a packet that's too small or isn't viable, are only tested.
+Seed is *viable* if its latest test gave at least 85%, and *fresh* if that test is also at most 3,653 days old.
+
+Each decision below is proved for any records that it's given, whenever the call returns. The work around it is only tested: loading the right records, leaving out retired samples' seed, reading today's date, and then refusing, saving and replying as was decided. So is matching spellings, and the proofs take two spellings that don't match as two different sites, traits, conditions or origins.
+- **A site is a backup** (src/safeguards.stet) exactly when its fresh packets add up to at least 300 seeds.
+- **A retirement** (src/safeguards.stet) from a group is allowed exactly when the sample isn't the primary, two sites stay backups, and each of its sharing conditions stays on at least 300 fresh seeds. A refusal's reason is true. If the conditions of samples that were retired earlier are all still on 300 fresh seeds, they stay on that many too. This holds at the time of the retirement, and a later shipment, recount or aging test may leave less.
+- **Taking a sample out after a retirement** (src/safeguards.stet) is refused for its seed in just two cases. One is that the group would lose a backup and have fewer than two. The other is that a retired sample's condition would go from at least 300 fresh seeds to fewer. So a group with two backups keeps two, but a site or a condition that's already under 300 isn't protected, even if it's the group's last seed. Refusing with `retired` is only tested, and the database doesn't check the two cases again.
+- **A plan** (src/safeguards.stet) lists each of the group's remaining samples once, to retire or to keep. Those to retire can all go, in any order, as long as the date and the rest of the group stay the same. No other sample could go with them. The reason for keeping a sample is true once they've gone, so it may still be possible to retire it in their place. Another choice might retire more. That it tries the weakest first is only tested.
+- **Conflicts** (src/conflicts.stet). A trait is found to need a reason exactly when two of its values differ and no one decision covers both. Which values a decision covers, and refusing a grouping or a trait that lacks its reason, aren't proved. The database checks for a missing reason, as below.
+- **Suggestions** (src/ranking.stet). A pair is listed exactly when it shares a donor number or a collection site, isn't in one group and isn't kept apart by a distinction. Its strength is as NOTES.md says. From any place in a list, the pairs come strong, likely, weak and then by their ids, with none skipped or repeated. No grouping or ruling changes a pair's place. Finding what samples share, keeping crops apart, cutting the pairs into pages with a `next`, and what's shown of each are only tested.
+- **The primary** (src/health.stet) is the sample with the most seeds expected to germinate in its fresh packets. A tie goes by viable packets, then by all tested packets, and then to the earliest sample. So it has fresh seed if any of the group's remaining samples does. The same goes for viable seed, and for any seed that's expected to germinate. Retiring another sample doesn't change that day's primary.
+- **A request may be filled** (src/health.stet) only from the primary if one of its fresh packets has enough seeds, and otherwise from any of the group's remaining samples. So if one of those has a viable packet with enough, some sample that's allowed has one too. Refusing a packet that's too small or isn't viable is only tested.
 
 ### Checked at each commit
 The database refuses a commit that breaks one of these, whichever route wrote it (src/database.stet). They're checked at run time, and aren't proved. They trust the service to say which spellings are the same.
