@@ -1,0 +1,76 @@
+// Saves rows as earlier builds did, for the tests of an upgrade. The keys here are copies of those
+// builds', so they never change.
+import sql
+import unicode
+import server/db { Db, Schema }
+import server/row
+import server/scenarios
+import server/test_db
+import ./database { Migrations }
+import ./main
+
+// `unspaced` is the last build before saved text got its keys from the server.
+pub table Build | steps: Int {
+  first_release | 23
+  unspaced      | 52
+}
+
+type Unspaced {}
+Unspaced is db.Schema { steps = Migrations.steps[..Build.unspaced.steps] }
+
+// Begins with an empty database that this build has migrated. No server runs until `upgrade`.
+pub fn Build.with_database(self, scene: fn()) {
+  test_db.run(main.main, Migrations.steps[..@steps], autostart: false, scene)
+}
+
+// Runs the migrations of `Build.unspaced`, as if it had been started and stopped.
+pub fn upgrade_to_unspaced() {
+  with db.Pool = db.new_pool() {
+    var database = test_db.of_scene()
+    database.migrate<Unspaced>()
+  }
+}
+
+pub fn upgrade() {
+  scenarios.start([])
+  scenarios.wait_for(1m, () => scenarios.anonymous().get("/healthz").end is :status(200))
+}
+
+pub fn Build.key(self, text: Str) -> Text {
+  if self == :first_release { return unicode.name_key(unicode.words(text).join(" ")) }
+  visible = unicode.split_where(text, c => {
+    unicode.is_default_ignorable(c) or (unicode.category(c) is :control and not c.is_space())
+  })
+
+  Build.first_release.key(visible.join(""))
+}
+
+// For the name of a trait or a site.
+pub fn Build.name_key(self, text: Str) -> Text {
+  if self == :first_release { @key(text) } else { @key(text).replace(" ", "") }
+}
+
+// Takes a statement that returns an id.
+fn save(statement: sql.Statement<sql.Returning<Int>>) -> Int {
+  with db.Pool = db.new_pool(), Db = test_db.of_scene() {
+    db.transaction(tx => row.required(tx.execute_one<Int>(statement)))
+  }
+}
+
+pub fn Build.save_sample(self, number: Str, collection_site: Str = "Ambo") -> Int {
+  save("""
+    insert into sample (number, number_key, crop, names, donor_numbers, collection_site)
+    values ({number}, {@key(number)}, 'wheat', array[]::text[], '[]', {collection_site})
+    returning id
+    """)
+}
+
+pub fn Build.save_trait(self, sample: Int, name: Str, value: Str) {
+  _ = save("""
+    insert into trait (sample_id, name, name_key, value, value_key)
+    values ({sample}, {name}, {@name_key(name)}, {value}, {@key(value)})
+    on conflict (sample_id, name_key) do update
+    set name = excluded.name, value = excluded.value, value_key = excluded.value_key
+    returning sample_id
+    """)
+}

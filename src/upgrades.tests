@@ -1,0 +1,56 @@
+// What earlier builds saved is held to today's rules, and is still shown as it was typed.
+import keys
+import server/scenarios
+import ./helpers { added, admin, confirm, is_refused, pairs, set_trait }
+import ./old_builds { Build, upgrade, upgrade_to_unspaced }
+
+with scenarios
+with Keys, keys.KeyChecks = helpers.test_keys()
+
+const first = Build.first_release
+
+// ## Traits
+
+fn shown_traits(sample: Int) -> Text { admin().get("/samples/{sample}").json_at("traits") }
+
+test "each value of a trait that was saved in two spellings counts, until it's recorded again" {
+  is_direct = each(true, false)
+  first.with_database(() => {
+    (a, b, c) = (first.save_sample("A"), first.save_sample("B"), first.save_sample("C"))
+    first.save_trait(a, "Height(cm)", "120")
+    first.save_trait(a, "Height (cm)", "100")
+    first.save_trait(b, "Height (cm)", "120")
+    if not is_direct { upgrade_to_unspaced() }
+    upgrade()
+
+    expect shown_traits(a)
+      == `[{"name":"Height (cm)","value":"100"},{"name":"Height(cm)","value":"120"}]`
+    found = admin().get("/suggestions")
+    expect pairs(found) == [(a, b), (a, c), (b, c)]
+    expect found.json_at("items.0.conflicting_traits") == `["height (cm)"]`
+    expect found.json_at("items.1.conflicting_traits") == "[]"
+
+    group = added(confirm([a, c]))
+    expect is_refused(confirm([a, b]), "reason_needed")
+    set_trait(a, "Height (cm)", "120")
+    expect shown_traits(a) == `[{"name":"Height (cm)","value":"120"}]`
+    expect added(confirm([a, b])) == group
+  })
+}
+
+test "a trait that an earlier upgrade left twice under one name can be corrected" {
+  value = each("100", "120")
+  first.with_database(() => {
+    a = first.save_sample("A")
+    first.save_trait(a, "Height(cm)", "120")
+    first.save_trait(a, "Height (cm)", "100")
+    upgrade_to_unspaced()
+    Build.unspaced.save_trait(a, "Height (cm)", value)
+    upgrade()
+
+    expect shown_traits(a)
+      == `[{"name":"Height (cm)","value":"100"},{"name":"Height (cm)","value":"` + value + `"}]`
+    set_trait(a, "HEIGHT(CM)", "110")
+    expect shown_traits(a) == `[{"name":"HEIGHT(CM)","value":"110"}]`
+  })
+}
