@@ -8,8 +8,9 @@ import ./helpers {
 }
 import ./model {
   Amount, Breeder, Distinction, Model, Packet, Pick, Plan, Refusal, Request, SampleId, Seed, Shade,
-  SiteId, Step, TraitName, Terms, View, Wanted, names_of, sample_ids,
+  SiteId, Step, TraitName, Terms, Value, View, Wanted, names_of, sample_ids,
 }
+import ./old_builds { Build, upgrade }
 
 with scenarios
 with Keys, keys.KeyChecks = helpers.test_keys()
@@ -149,19 +150,26 @@ fn compare_samples(model: Model) {
 
 // ## The tests
 
-// Each sample starts with an open request and one good packet, and samples 1 and 4 share a site.
 fn set_up() -> Run {
-  var run = Run {
-    model: Model {},
-    breeders: Breeder.all.map(breeder => new_account(breeder.name, "breeder")),
-  }
-
   for site in 1..=3 { _ = new_site("Site {site}") }
   for sample in 1..=4 {
     _ = new_sample(
       "W-{sample}",
       `"collection_site":"Ambo","names":` + json.encode(names_of(sample)),
     )
+  }
+
+  start_run(Model {})
+}
+
+// Each sample starts with an open request and one good packet, and samples 1 and 4 share a site.
+fn start_run(take model: Model) -> Run {
+  var run = Run {
+    model,
+    breeders: Breeder.all.map(breeder => new_account(breeder.name, "breeder")),
+  }
+
+  for sample in 1..=4 {
     _ = run.take_step(:store(sample, Seed { site: 1 + sample % 3 }))
     _ = run.take_step(:ask(Breeder.all[sample % 2], sample, :handful))
   }
@@ -200,6 +208,15 @@ type TraitStep =
   | dissolve(SampleId)
   | take_out(SampleId)
 
+fn TraitStep.as_step(self) -> Step {
+  match self {
+    :paint(sample, name, shade, has_reason) => :paint(sample, name, shade, has_reason)
+    :group(a, b, has_reason) => :group(a, b, has_reason)
+    :dissolve(sample) => :dissolve(sample)
+    :take_out(sample) => :take_out(sample)
+  }
+}
+
 type TraitSteps = List<TraitStep> where it.size <= 12
 
 test "the server and the model agree on which conflicts a reason covers" (steps: TraitSteps) {
@@ -209,13 +226,7 @@ test "the server and the model agree on which conflicts a reason covers" (steps:
     :paint(2, :awns, :pale, false),
     :group(1, 2, true),
   ]
-  middle: List<Step> = steps.map(step => match step {
-    :paint(sample, name, shade, has_reason) => Step.paint(sample, name, shade, has_reason)
-    :group(a, b, has_reason) => Step.group(a, b, has_reason)
-    :dissolve(sample) => Step.dissolve(sample)
-    :take_out(sample) => Step.take_out(sample)
-  })
-
+  middle = steps.map(step => step.as_step())
   ending: List<Step> = [:group(1, 2, false), :group(3, 4, false), :group(2, 3, false)]
 
   with_server(() => {
@@ -424,5 +435,50 @@ test "the server and the model agree on a tour of every refusal" {
       expect run.take_step(step) == expected
       run.compare()
     }
+  })
+}
+
+// ## After an upgrade
+
+type SavedTraits = List<(SampleId, TraitName, Shade)> where 6 <= it.size <= 12
+
+// The first release took each of these for another name.
+fn respelled(name: Str, number: Int) -> Text { name + "\u{AD}".repeat(number) }
+
+// Saves the samples as the first release did, with each of their traits in a spelling of its own.
+fn save_samples(traits: SavedTraits) -> Model {
+  var model = Model {}
+  for sample in 1..=4 {
+    _ = Build.first_release.save_sample("W-{sample}", names: names_of(sample))
+  }
+
+  for at, (sample, name, shade) in traits {
+    typed = respelled(name.name, at)
+    Build.first_release.save_trait(sample, typed, shade.name)
+    model.values.push((Value { sample, name, shade }, typed))
+  }
+
+  model
+}
+
+data Suggestion is Json { sample_id: Int, other_id: Int, conflicting_traits: List<Text> }
+
+test "the server and the model agree on traits that were saved in several spellings" (
+  traits: SavedTraits,
+  steps: TraitSteps,
+) {
+  set_time_limit(5m)
+  Build.first_release.with_database(() => {
+    model = save_samples(traits)
+    upgrade()
+    for site in 1..=3 { _ = new_site("Site {site}") }
+    var run = start_run(model)
+    for pair in json.decode<List<Suggestion>>(admin().get("/suggestions").json_at("items")) {
+      expect pair.conflicting_traits == model.conflicting_traits([pair.sample_id, pair.other_id])
+    }
+
+    ending: List<Step> = [:group(1, 2, false), :group(3, 4, false), :group(2, 3, true)]
+    for step in steps.map(step => step.as_step()) + ending { _ = run.take_step(step) }
+    run.compare()
   })
 }

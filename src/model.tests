@@ -191,12 +191,16 @@ pub Plan is Json
 // A decision is shown with whichever group `sample` is in.
 pub data Filed { sample: Int, decision: Decision }
 
-// `explained` has the pairs of samples whose present values for a trait a curator has accepted.
+// A sample has one of these for a trait, unless an earlier build saved it in several spellings.
+pub data Value { sample: Int, name: TraitName, shade: Shade }
+
+// `values` go with their traits' names as those were typed. `explained` has the pairs of present
+// values that a curator has accepted.
 pub data Model {
   today: Date = Date { year: 2027, month: 3, day: 1 },
   groups: List<List<Int>> = [],
-  shades: Map<(Int, TraitName), Shade> = Map(),
-  explained: Set<(TraitName, Int, Int)> = Set(),
+  values: List<(Value, Text)> = [],
+  explained: List<(Value, Value)> = [],
   retired: Set<Int> = Set(),
   packets: List<Packet> = [],
   trials: List<Trial> = [],
@@ -237,6 +241,19 @@ pub fn Model.suggestions(self) -> List<(Int, Int)> {
       .filter(b => a < b and not @group_of(a).has(b) and @in_the_way(a, b).is_empty())
       .map(b => (a, b))
   )
+}
+
+// The pairs of values that conflict among these samples, and have no reason.
+fn Model.unexplained(self, samples: [Int]) -> List<(Value, Value)> {
+  values = @values.map(((value, _)) => value).filter(value => samples.has(value.sample))
+  values.flat_map(a => values.map(b => (a, b))).filter(((a, b)) => {
+    a.sample != b.sample and a.name == b.name and a.shade != b.shade and not @explained.has((a, b))
+  })
+}
+
+pub fn Model.conflicting_traits(self, samples: [Int]) -> List<Text> {
+  pairs = @unexplained(samples)
+  TraitName.all.filter(name => pairs.any(((a, _)) => a.name == name)).map(name => copy name.name)
 }
 
 pub fn Model.packets_of(self, samples: [Int]) -> List<Packet> {
@@ -320,8 +337,10 @@ pub fn Model.view_of(self, sample: Int) -> View {
     trials: @trials.filter(trial => members.has(trial.sample_id)),
     samples: members.map(id => Member {
       id,
-      traits: TraitName.all.filter_map(name => @shades.get((id, name))
-        .map(shade => Trait { name: name.name, value: shade.name })),
+      traits: @values
+        .filter(((value, _)) => value.sample == id)
+        .map(((value, typed)) => Trait { name: typed, value: value.shade.name })
+        .sorted_by(shown => shown.name[..]),
     }),
     packets,
     decisions: @decisions
@@ -366,11 +385,10 @@ fn Model.apply(edit self, step: Step) {
     }
     :paint(sample, name, shade, has_reason) => {
       if has_reason and not @is_grouped(sample) { fail Refusal.not_grouped }
-      if @shades.get((sample, name)) != some(shade) {
-        @explained.retain(((about, a, b)) => about != name or (a != sample and b != sample))
-      }
-
-      @shades[(sample, name)] = shade
+      @values.retain(((value, _)) => value.sample != sample or value.name != name)
+      @values.push((Value { sample, name, shade }, name.name))
+      present = @values.map(((value, _)) => value)
+      @explained.retain(((a, b)) => present.has(a) and present.has(b))
       if has_reason { @decide(sample, true) } else { _ = @accept(sample, false) }
     }
     :dissolve(sample) => @dissolve(sample)
@@ -436,7 +454,7 @@ fn Model.dissolve(edit self, sample: Int) {
   if not @is_grouped(sample) { fail Refusal.not_found }
   if members.any(id => @retired.has(id)) { fail Refusal.retired }
   @groups.retain(group => group != members)
-  @explained.retain(((_, a, _)) => not members.has(a))
+  @explained.retain(((a, _)) => not members.has(a.sample))
   @decisions.retain(filed => not members.has(filed.sample))
 }
 
@@ -458,7 +476,7 @@ fn Model.take_out(edit self, sample: Int) {
   }
 
   for edit group in @groups { group.retain(id => id != sample) }
-  @explained.retain(((_, a, b)) => a != sample and b != sample)
+  @explained.retain(((a, b)) => a.sample != sample and b.sample != sample)
   for edit filed in @decisions {
     if filed.sample == sample { filed.sample = others[0] }
   }
@@ -476,21 +494,10 @@ fn Model.decide(edit self, sample: Int, has_reason: Bool) {
 // Returns the traits on which the sample's group has a new conflict. With no reason, it fails if
 // there's one.
 fn Model.accept(edit self, sample: Int, has_reason: Bool) -> List<Text> {
-  var traits = List<Text>()
   members = @group_of(sample)
-  for name in TraitName.all {
-    recorded = members.filter(id => @shades.has((id, name)))
-    for a in recorded {
-      for b in recorded {
-        if @shades.get((a, name)) != @shades.get((b, name)) and not @explained.has((name, a, b)) {
-          if not has_reason { fail Refusal.reason_needed }
-          @explained.add((name, a, b))
-          traits.push_unique(name.name)
-        }
-      }
-    }
-  }
-
+  traits = @conflicting_traits(members)
+  if not has_reason and not traits.is_empty() { fail Refusal.reason_needed }
+  @explained += @unexplained(members)
   traits
 }
 

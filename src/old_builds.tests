@@ -57,10 +57,10 @@ fn save(statement: sql.Statement<sql.Returning<Int>>) -> Int {
   }
 }
 
-pub fn Build.save_sample(self, number: Str, collection_site: Str = "Ambo") -> Int {
+pub fn Build.save_sample(self, number: Str, collection_site: Str = "Ambo", names: [Text] = []) -> Int {
   save("""
     insert into sample (number, number_key, crop, names, donor_numbers, collection_site)
-    values ({number}, {@key(number)}, 'wheat', array[]::text[], '[]', {collection_site})
+    values ({number}, {@key(number)}, 'wheat', {names}::text[], '[]', {collection_site})
     returning id
     """)
 }
