@@ -18,6 +18,7 @@
 11. A distinction and its withdrawal each have a curator's or an admin's written reason, and are never altered or lost.
 12. A group always has at least two samples, whatever the order or timing of the calls.
 13. Taking a sample out of a group never changes a packet, a trial or a written reason.
+14. An upgrade never loses or alters what anyone recorded.
 
 ## Other rules
 - A packet is *viable* if it isn't empty and its latest germination test gave at least 85%, so an untested one isn't. It's *fresh* if it's viable and that test is at most 3,653 days old today, by the date in UTC. The figures are the same for every crop.
@@ -36,6 +37,7 @@
 - A curator may group samples that weren't suggested, but not samples of different crops. A grouped sample's crop can't be changed.
 - When groups merge, the oldest keeps its id and the others' ids get 404.
 - A trait that only one sample has recorded is no conflict. A reason covers just the values that it was written for, so a further sample or a changed value that conflicts takes a new one. So does grouping again after a group is dissolved, or bringing back a sample that was taken out.
+- Where an earlier build saved one of a sample's traits in several spellings, each value is shown, and is compared with the other samples' values. A sample never conflicts with itself. They count as one of its 50 traits, and recording that trait again, in any spelling, replaces them all.
 - A sample that's taken out of its group, which may be the primary, keeps its own records and serves its own open requests again. The others keep the group's id, its decisions as they were written, and the cover of its reasons. If only one would stay, the group is dissolved.
 - In a group with a retired sample, taking another out gets `too_few_sites` if that would cost the group a site with 300 fresh seeds and leave it fewer than two. It gets `loses_restriction` if it would take one of a retired sample's conditions from 300 fresh seeds or more to fewer. So a group that's already short can still lose a sample that it doesn't rely on. The refusals come in the order 404, `retired`, `too_few_sites`, `loses_restriction`.
 - Retirement is final. A retired sample's packets are frozen, but it can still be given traits and trials, and requests for it go to the primary.

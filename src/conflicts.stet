@@ -2,14 +2,14 @@
 // saves nothing.
 import sql { Row }
 
-// One sample's value for one trait. `decision_id` is the latest decision whose written reason
+// One of a sample's values for a trait. `decision_id` is the latest decision whose written reason
 // covers that value.
-pub data Reading { name_key: Text, value_key: Text, decision_id: Int? }
+pub data Reading { sample_id: Int, name_key: Text, value_key: Text, decision_id: Int? }
 pub Reading is Row
 
-// A trait that only one of the samples has recorded is no conflict.
+// A trait that only one of the samples has recorded is no conflict, even if it has several values.
 fn Reading.conflicts_with(self, other: Reading) -> Bool {
-  @name_key == other.name_key and @value_key != other.value_key
+  @sample_id != other.sample_id and @name_key == other.name_key and @value_key != other.value_key
 }
 
 // A reason only explains values that its curator had side by side. So two groups that each have a
@@ -23,7 +23,10 @@ pub fn unexplained(readings: [Reading]) -> Set<Text> {
   // No conflict is missed.
   claim every a in readings {
     every b in readings {
-      if a.name_key == b.name_key and a.value_key != b.value_key and not result.has(a.name_key) {
+      if a.sample_id != b.sample_id
+          and a.name_key == b.name_key
+          and a.value_key != b.value_key
+          and not result.has(a.name_key) {
         a.decision_id is not none and a.decision_id == b.decision_id
       }
     }
@@ -33,7 +36,8 @@ pub fn unexplained(readings: [Reading]) -> Set<Text> {
   claim every name in result {
     any a in readings {
       any b in readings {
-        a.name_key == name
+        a.sample_id != b.sample_id
+          and a.name_key == name
           and b.name_key == name
           and a.value_key != b.value_key
           and (a.decision_id is none or a.decision_id != b.decision_id)

@@ -5,7 +5,7 @@ import server/db_rules
 import server/idempotency_sql
 import ./access
 
-// One written reason covers this value and each other that its group has for the trait.
+// Only for the two rules that `value_is_explained` has replaced.
 const trait_is_explained: Literal = """
   not exists (
     select 1 from sample
@@ -15,6 +15,20 @@ const trait_is_explained: Literal = """
     left join decision on decision.id = own.decision_id
     where sample.id = new.sample_id and own.name_key = new.name_key
       and other.value_key <> own.value_key
+      and (other.decision_id = own.decision_id and decision.reason is not null) is not true)
+  """
+
+// One written reason covers this value and each other that the group's other samples have for the
+// trait. An upgrade may uncover a conflict, which a curator can only explain once the server is up.
+const value_is_explained: Literal = """
+  exists (select 1 from unindexed_sample where unindexed_sample.id = new.sample_id) or not exists (
+    select 1 from sample
+    join trait own on own.sample_id = sample.id
+    join sample fellow on fellow.group_id = sample.group_id
+    join trait other on other.sample_id = fellow.id and other.name_key = own.name_key
+    left join decision on decision.id = own.decision_id
+    where sample.id = new.sample_id and own.name_key = new.name_key
+      and fellow.id <> sample.id and other.value_key <> own.value_key
       and (other.decision_id = own.decision_id and decision.reason is not null) is not true)
   """
 
@@ -444,6 +458,51 @@ pub Migrations is db.Schema {
       "sample_group",
       "2 <= (select count(*) from sample where sample.group_id = sample_group.id)",
     ).ignorable(),
+    // A sample may have one trait in several rows, if an earlier build took its spellings for
+    // different traits. No new row joins them, and they don't conflict with each other.
+    db.step(
+      "allow_matching_traits",
+      """
+        alter table trait drop constraint trait_pkey;
+        create index trait_by_sample on trait (sample_id, name_key)
+        """,
+    ).block_rollback(),
+    db_rules.on_insert(
+      "new_trait_replaces_the_old",
+      "trait",
+      """
+        1 >= (
+          select count(*) from trait
+          where trait.sample_id = new.sample_id and trait.name_key = new.name_key)
+        """,
+    ),
+    db_rules.on_insert("conflicts_have_a_reason_on_insert", "trait", value_is_explained),
+    db_rules.on_update("conflicts_have_a_reason_on_update", "trait", value_is_explained),
+    db_rules.on_update(
+      "conflicts_have_a_reason_on_grouping",
+      "sample",
+      """
+        new.group_id is not distinct from old.group_id or not exists (
+          select 1 from sample
+          join trait own on own.sample_id = sample.id
+          join sample fellow on fellow.group_id = sample.group_id
+          join trait other on other.sample_id = fellow.id and other.name_key = own.name_key
+          left join decision on decision.id = own.decision_id
+          where sample.id = new.id and fellow.id <> sample.id and other.value_key <> own.value_key
+            and (other.decision_id = own.decision_id and decision.reason is not null) is not true)
+        """,
+    ),
+    db_rules.drop("conflicts_have_a_reason_when_added"),
+    db_rules.drop("conflicts_have_a_reason_when_changed"),
+    db_rules.drop("conflicts_have_a_reason_when_grouped"),
+    // The server works out the listed samples' keys and clues again before it serves.
+    db.step(
+      "rekey_samples",
+      """
+        delete from clue;
+        insert into unindexed_sample select id from sample on conflict do nothing
+        """,
+    ),
   ]
 
   plain = access.collection_tables

@@ -33,8 +33,8 @@ data NamedReading is Row { name: Text, reading: Reading }
 // its name, as the earliest sample spaces it.
 fn unexplained(edit tx: Tx, sample_ids: [Int]) -> Map<Text, Text> {
   rows = tx.all<NamedReading>("""
-    select name, name_key, value_key, decision_id from trait
-    where sample_id = any({sample_ids}) order by sample_id
+    select sample_id, name, name_key, value_key, decision_id from trait
+    where sample_id = any({sample_ids}) order by sample_id, name
     """)
   keys = conflicts.unexplained(rows.map(named => named.reading))
 

@@ -23,6 +23,7 @@ import ./samples
 import ./sites
 import ./traits
 import ./trials
+import ./upgrades
 import ./views
 
 fn add_routes(edit router: http.Router<Text>) {
@@ -61,7 +62,10 @@ pub fn main() {
   // handler has checked is still true when it commits.
   var opened = db.open_from_settings(db.all_serializable(), plain: db.plain_of<database.Migrations>)
   opened.migrate<database.Migrations>()
-  with Db = opened { db.transaction(tx => clues.index_old_samples(edit tx)) }
+  with Db = opened {
+    db.transaction(tx => upgrades.rekey(edit tx))
+    db.transaction(tx => clues.index_old_samples(edit tx))
+  }
 
   // Up to four cores serve requests. They share what's created above, and the database's
   // connections. Each has its own copy of anything that's created inside this call

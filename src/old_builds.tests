@@ -57,7 +57,12 @@ fn save(statement: sql.Statement<sql.Returning<Int>>) -> Int {
   }
 }
 
-pub fn Build.save_sample(self, number: Str, collection_site: Str = "Ambo", names: [Text] = []) -> Int {
+pub fn Build.save_sample(
+  self,
+  number: Str,
+  collection_site: Str = "Ambo",
+  names: [Text] = [],
+) -> Int {
   save("""
     insert into sample (number, number_key, crop, names, donor_numbers, collection_site)
     values ({number}, {@key(number)}, 'wheat', {names}::text[], '[]', {collection_site})
@@ -72,5 +77,27 @@ pub fn Build.save_trait(self, sample: Int, name: Str, value: Str) {
     on conflict (sample_id, name_key) do update
     set name = excluded.name, value = excluded.value, value_key = excluded.value_key
     returning sample_id
+    """)
+}
+
+// Groups samples that are in no group yet. `traits` are those that `reason` is written for.
+pub fn Build.save_group(self, samples: [Int], traits: [Text] = [], reason: Str? = none) -> Int {
+  keys = traits.map(name => @name_key(name))
+  new_group: sql.Fragment<Build> = if self == :first_release {
+    "(primary_id) values ({samples[0]})"
+  } else {
+    "default values"
+  }
+
+  save("""
+    with added as (insert into sample_group {new_group} returning id),
+    grouped as (update sample set group_id = (select id from added) where id = any({samples})),
+    decided as (
+      insert into decision (group_id, curator_id, curator_name, sample_ids, traits, reason)
+      select id, 1, 'admin', {samples}::bigint[], {keys}::text[], {reason} from added returning id),
+    covered as (
+      update trait set decision_id = (select id from decided)
+      where sample_id = any({samples}) and name_key = any({keys}))
+    select id from added
     """)
 }

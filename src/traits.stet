@@ -1,4 +1,5 @@
-// A sample's recorded traits, such as its seed color. Each has one value.
+// A sample's recorded traits, such as its seed color. Each has one value, unless an earlier build
+// saved it in several spellings.
 import error
 import json { Json }
 import sql { Row }
@@ -24,25 +25,30 @@ pub Trait is Json
 pub Trait is Row
 
 pub fn of_sample(edit tx: Tx, id: Int) -> List<Trait> {
-  tx.all<Trait>("select name, value from trait where sample_id = {id} order by name_key")
+  tx.all<Trait>(
+    "select name, value from trait where sample_id = {id} order by name_key, name, value"
+  )
 }
 
 data NewTrait is Json { name: Name, value: Name, reason: Paragraph? = none }
 
-// Replaces any value that the sample had for this trait. If the new one conflicts with the sample's
-// group, it takes a curator's reason, as grouping them would have.
+// Replaces all the values that the sample had for this trait. If the new one conflicts with the
+// sample's group, it takes a curator's reason, as grouping them would have.
 fn record_trait(technician: Technician, edit tx: Tx, id: Int, new: NewTrait) {
   sample = samples.find(edit tx, id)
+  (name_key, value_key) = (words.unspaced_key(new.name), words.key(new.value))
   tx.execute("""
-    insert into trait (sample_id, name, name_key, value, value_key)
+    with replaced as (
+      delete from trait where sample_id = {sample.id} and name_key = {name_key}
+      returning value_key, decision_id)
+    insert into trait (sample_id, name, name_key, value, value_key, decision_id)
     values (
-      {sample.id}, {new.name}, {words.unspaced_key(new.name)}, {new.value}, {words.key(new.value)})
-    on conflict (sample_id, name_key) do update
-    set name = excluded.name, value = excluded.value, value_key = excluded.value_key,
-      decision_id = case when trait.value_key = excluded.value_key then trait.decision_id end
+      {sample.id}, {new.name}, {name_key}, {new.value}, {value_key},
+      (select max(decision_id) from replaced where value_key = {value_key}))
     """)
 
-  if row.required(tx.one<Int>("select count(*) from trait where sample_id = {id}")) > max_traits {
+  count = tx.one<Int>("select count(distinct name_key) from trait where sample_id = {id}")
+  if row.required(count) > max_traits {
     fail error.conflict("A sample has at most {max_traits} traits.", code: "too_many")
   }
 

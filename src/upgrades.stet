@@ -1,0 +1,53 @@
+// The part of an upgrade that SQL can't do: working out the keys of saved text again, from the text
+// as it was typed. Rows whose keys come to match all stay.
+import json { Json }
+import sql { Row }
+import server/db { Tx }
+import ./words
+
+// Takes the samples that a migration has listed. The database's rules only let their keys change
+// while they're listed, so this has to commit before they're indexed. It's safe to repeat.
+pub fn rekey(edit tx: Tx) {
+  ids = tx.all<Int>("select id from unindexed_sample order by id")
+  for batch in ids.chunks(500) { rekey_traits(edit tx, batch) }
+}
+
+data Keyed is Json, Row { text: Text, key: Text }
+
+// Returns the texts whose saved keys are out of date, each with its new one.
+fn changed(saved: [Keyed], key_of: fn(Str) -> Text) -> json.AsText<List<Keyed>> {
+  json.AsText(saved.filter_map(row => {
+    key = key_of(row.text)
+    if key == row.key { none } else { Keyed { text: row.text, key } }
+  }))
+}
+
+fn rekey_traits(edit tx: Tx, ids: [Int]) {
+  names = tx.all<Keyed>(
+    "select distinct name as text, name_key as key from trait where sample_id = any({ids})"
+  )
+  tx.execute("""
+    update trait set name_key = fresh.key
+    from jsonb_to_recordset({changed(names, words.unspaced_key)}::jsonb) fresh (text text, key text)
+    where sample_id = any({ids}) and name = fresh.text
+    """)
+
+  values = tx.all<Keyed>(
+    "select distinct value as text, value_key as key from trait where sample_id = any({ids})"
+  )
+  tx.execute("""
+    update trait set value_key = fresh.key
+    from jsonb_to_recordset({changed(values, words.key)}::jsonb) fresh (text text, key text)
+    where sample_id = any({ids}) and value = fresh.text
+    """)
+
+  // A reason for a sample's value covers it under each spelling of its trait.
+  tx.execute("""
+    update trait set decision_id = latest.decision_id
+    from (
+      select sample_id, name_key, value_key, max(decision_id) as decision_id from trait
+      where sample_id = any({ids}) group by sample_id, name_key, value_key having count(*) > 1) latest
+    where trait.sample_id = latest.sample_id and trait.name_key = latest.name_key
+      and trait.value_key = latest.value_key and trait.decision_id is distinct from latest.decision_id
+    """)
+}
