@@ -57,6 +57,10 @@ fn save(statement: sql.Statement<sql.Returning<Int>>) -> Int {
   }
 }
 
+pub fn Build.save_site(self, name: Str) -> Int {
+  save("insert into site (name, name_key) values ({name}, {@name_key(name)}) returning id")
+}
+
 pub fn Build.save_sample(
   self,
   number: Str,
@@ -77,6 +81,17 @@ pub fn Build.save_trait(self, sample: Int, name: Str, value: Str) {
     on conflict (sample_id, name_key) do update
     set name = excluded.name, value = excluded.value, value_key = excluded.value_key
     returning sample_id
+    """)
+}
+
+// Its seed is fresh.
+pub fn Build.save_packet(self, sample: Int, site: Int, seeds: Int, conditions: [Text] = []) {
+  keys = conditions.map(condition => @key(condition))
+  _ = save("""
+    insert into packet (
+      sample_id, site_id, origin, conditions, condition_keys, seeds, germination, tested_on)
+    values ({sample}, {site}, 'VIR', {conditions}::text[], {keys}::text[], {seeds}, 90, '2027-02-01')
+    returning id
     """)
 }
 

@@ -1,7 +1,11 @@
 // What earlier builds saved is held to today's rules, and is still shown as it was typed.
+import json
 import keys
 import server/scenarios
-import ./helpers { added, admin, breaks_rule, confirm, is_refused, pairs, set_trait }
+import ./helpers {
+  added, admin, breaks_rule, confirm, is_refused, new_packet, pairs, set_trait, take_out_of,
+  try_to_retire,
+}
 import ./old_builds { Build, upgrade, upgrade_to_unspaced }
 
 with scenarios
@@ -81,5 +85,84 @@ test "a trait in two spellings counts once toward a sample's 50" {
       admin().post("/samples/{a}/traits", `{"name":"More","value":"x"}`),
       "too_many",
     )
+  })
+}
+
+// ## Sites and numbers
+
+fn plan_of(group: Int) -> Text { admin().get("/groups/{group}/retirement-plan").body }
+
+test "saved sites whose names match are one backup, and their seeds add up" {
+  (build, name, again) = (first, "Main vault", "Mainvault")
+  build.with_database(() => {
+    (one, two, ankara) = (build.save_site(name), build.save_site(again), build.save_site("Ankara"))
+    [a, b, c, d] =
+      ["A", "B", "C", "D"].map(number => build.save_sample(number)) else panic("four were saved")
+    for (sample, site, seeds) in [
+      (a, one, 500),
+      (a, two, 500),
+      (b, ankara, 400),
+      (c, one, 150),
+      (c, two, 150),
+      (c, ankara, 900),
+    ] {
+      build.save_packet(sample, site, seeds)
+    }
+
+    (group, _) = (build.save_group([a, b]), build.save_group([c, d]))
+    upgrade()
+
+    expect is_refused(try_to_retire(b), "too_few_sites")
+    expect plan_of(group)
+      == `{"retire":[],"keep":[{"sample_id":2,"because":"too_few_sites"},{"sample_id":1,"because":"is_primary"}]}`
+    view = admin().get("/groups/{group}")
+    expect view.int_at("sites.size") == 2 and view.json_at("sites.1.is_backup") == "true"
+    expect view.json_at("sites.0")
+      == `{"id":1,"name":`
+        + json.quote(name)
+        + `,"seeds":1000,"has_viable_seed":true,"is_backup":true}`
+    expect view.int_at("packets.1.site_id") == two
+    expect breaks_rule(
+      "retirement_leaves_two",
+      "update sample set retired_at = now() where id = {b}",
+    )
+
+    expect try_to_retire(d).status() == 204
+    _ = new_packet(a, ankara, 300)
+    expect try_to_retire(b).status() == 204
+
+    // Both are still listed, and still take packets.
+    expect admin().get("/sites").text_at("items.1.name") == again
+    for site in [one, two] { _ = new_packet(a, site, 1) }
+    expect is_refused(
+      admin().post("/sites", json.object().put("name", again).finish()),
+      "name_taken",
+    )
+  })
+}
+
+test "a sample isn't taken out if the others' two sites are one place" {
+  first.with_database(() => {
+    sites = ["Main vault", "Mainvault", "Ankara"].map(name => first.save_site(name))
+    ids = ["A", "B", "C", "R"].map(number => first.save_sample(number))
+    for at, site in sites { first.save_packet(ids[at], site, 300) }
+    group = first.save_group(ids)
+    upgrade()
+
+    expect try_to_retire(ids[3]).status() == 204
+    expect is_refused(take_out_of(group, ids[2]), "too_few_sites")
+    expect take_out_of(group, ids[0]).status() == 204
+    expect admin().get("/groups/{group}").text_at("sites.0.name") == "Mainvault"
+  })
+}
+
+test "saved samples whose numbers match are all found by that number" {
+  first.with_database(() => {
+    _ = (first.save_sample("W-1\u{AD}"), first.save_sample("W-1"))
+    upgrade()
+
+    found = admin().get("/samples?number=w-1")
+    expect found.int_at("items.size") == 2 and found.text_at("items.0.number") == "W-1\u{AD}"
+    expect is_refused(admin().post("/samples", `{"number":"W-1","crop":"rye"}`), "number_taken")
   })
 }
