@@ -275,9 +275,13 @@ type Packets = List<(SampleId, Seed)> where 4 <= it.size <= 16
 
 fn set_up_group(packets: Packets) -> Run {
   var run = set_up()
-  for (sample, seed) in packets { _ = run.take_step(:store(sample, seed)) }
-  for other in 2..=3 { _ = run.take_step(:group(1, other, false)) }
+  run.fill_group(packets)
   run
+}
+
+fn Run.fill_group(edit self, packets: Packets) {
+  for (sample, seed) in packets { _ = @take_step(:store(sample, seed)) }
+  for other in 2..=3 { _ = @take_step(:group(1, other, false)) }
 }
 
 test "the server and the model agree on a group as its tests grow old" (packets: Packets) {
@@ -291,25 +295,39 @@ test "the server and the model agree on a group as its tests grow old" (packets:
   })
 }
 
+// Returns whether the sample was retired. If it wasn't, the database has to refuse that too.
+fn Run.retire_in_database_too(edit self, sample: SampleId) -> Bool {
+  if @take_step(:retire(sample)) is none { return true }
+  is_last = @model.active_with(sample) == [sample]
+  rule: Str = if is_last { "group_has_an_active_member" } else { "retirement_" }
+  expect breaks_rule(rule, "update sample set retired_at = now() where id = {sample}")
+  false
+}
+
 test "the server and the database refuse just the retirements that the model does" (
   packets: Packets,
 ) {
   set_time_limit(5m)
   with_server(() => {
     var run = set_up_group(packets)
-    for sample in 1..=3 {
-      if run.take_step(:retire(sample)) is none { continue }
-      is_last = run.model.active_with(sample) == [sample]
-      rule: Str = if is_last { "group_has_an_active_member" } else { "retirement_" }
-      expect breaks_rule(rule, "update sample set retired_at = now() where id = {sample}")
-    }
-
+    for sample in 1..=3 { _ = run.retire_in_database_too(sample) }
     run.compare()
   })
 }
 
 // The recounts may leave the group short before anything is taken out.
 type Recounts = List<(Pick, Amount)> where it.size <= 4
+
+// Each sample that's taken out is then brought back.
+fn Run.take_out_each(edit self) {
+  for sample in 1..=4 {
+    if @take_step(:take_out(sample)) is not none { continue }
+    @compare()
+    _ = @take_step(:group(sample, 1 + sample % 4, false))
+  }
+
+  @compare()
+}
 
 test "the server and the model agree on which samples can be taken out after a retirement" (
   packets: Packets,
@@ -324,13 +342,7 @@ test "the server and the model agree on which samples can be taken out after a r
     }
 
     for (pick, amount) in recounts { _ = run.take_step(:recount(pick, amount)) }
-    for sample in 1..=4 {
-      if run.take_step(:take_out(sample)) is not none { continue }
-      run.compare()
-      _ = run.take_step(:group(sample, 1 + sample % 4, false))
-    }
-
-    run.compare()
+    run.take_out_each()
   })
 }
 
@@ -446,7 +458,7 @@ type SavedTraits = List<(SampleId, TraitName, Shade)> where 6 <= it.size <= 12
 fn respelled(name: Str, number: Int) -> Text { name + "\u{AD}".repeat(number) }
 
 // Saves the samples as the first release did, with each of their traits in a spelling of its own.
-fn save_samples(traits: SavedTraits) -> Model {
+fn save_samples(traits: [(SampleId, TraitName, Shade)]) -> Model {
   var model = Model {}
   for sample in 1..=4 {
     _ = Build.first_release.save_sample("W-{sample}", names: names_of(sample))
@@ -480,5 +492,30 @@ test "the server and the model agree on traits that were saved in several spelli
     ending: List<Step> = [:group(1, 2, false), :group(3, 4, false), :group(2, 3, true)]
     for step in steps.map(step => step.as_step()) + ending { _ = run.take_step(step) }
     run.compare()
+  })
+}
+
+test "the server, the database and the model agree on saved sites whose names match" (
+  places: [SiteId; 3],
+  packets: Packets,
+) {
+  set_time_limit(5m)
+  Build.first_release.with_database(() => {
+    for at, place in places {
+      _ = Build.first_release.save_site(respelled("Site {place}", at))
+    }
+
+    model = Model { ..save_samples([]), places: places.map(place => place) }
+    upgrade()
+
+    var run = start_run(model)
+    run.fill_group(packets)
+    _ = run.take_step(:group(1, 4, false))
+    run.compare()
+    for sample in 1..=4 {
+      if run.retire_in_database_too(sample) { break }
+    }
+
+    run.take_out_each()
   })
 }

@@ -128,10 +128,6 @@ fn Packet.has_condition(self, text: Str) -> Bool {
   @conditions.any(own => spelling(own) == spelling(text))
 }
 
-fn count_backups(fresh: [Packet]) -> Int {
-  fresh.group_by(packet => packet.site_id).values().count(here => can_regrow(here))
-}
-
 fn keeps(fresh: [Packet], condition: Str) -> Bool {
   can_regrow(fresh.filter(packet => packet.has_condition(condition)))
 }
@@ -195,9 +191,10 @@ pub data Filed { sample: Int, decision: Decision }
 pub data Value { sample: Int, name: TraitName, shade: Shade }
 
 // `values` go with their traits' names as those were typed. `explained` has the pairs of present
-// values that a curator has accepted.
+// values that a curator has accepted. Two sites have the same one of `places` if their names match.
 pub data Model {
   today: Date = Date { year: 2027, month: 3, day: 1 },
+  places: List<Int> = [1, 2, 3],
   groups: List<List<Int>> = [],
   values: List<(Value, Text)> = [],
   explained: List<(Value, Value)> = [],
@@ -266,6 +263,16 @@ fn Model.fresh_packets_of(self, samples: [Int]) -> List<Packet> {
   })
 }
 
+fn Model.place_of(self, packet: Packet) -> Int { @places[packet.site_id - 1] }
+
+fn Model.by_place(self, packets: [Packet]) -> List<List<Packet>> {
+  packets.group_by(packet => @place_of(packet)).values()
+}
+
+fn Model.count_backups(self, fresh: [Packet]) -> Int {
+  @by_place(fresh).count(here => can_regrow(here))
+}
+
 fn Model.health(self, sample: Int) -> (Int, Int, Int) {
   own = @packets_of([sample])
   (
@@ -324,11 +331,11 @@ pub fn Model.view_of(self, sample: Int) -> View {
     conditions: mentions(
       packets.flat_map(packet => packet.conditions.map(text => (packet.sample_id, copy text)))
     ),
-    sites: Set.of(packets.map(packet => packet.site_id)).keys().sorted().map(id => {
-      here = @packets_of(@active_with(sample)).filter(packet => packet.site_id == id)
-      fresh = @fresh_packets_of(@active_with(sample)).filter(packet => packet.site_id == id)
+    sites: @by_place(packets.sorted_by(packet => packet.site_id)).map(stored => {
+      here = @packets_of(@active_with(sample)).filter(packet => stored.has(packet))
+      fresh = @fresh_packets_of(@active_with(sample)).filter(packet => stored.has(packet))
       Site {
-        id,
+        id: stored[0].site_id,
         seeds: here.sum(packet => packet.seeds),
         has_viable_seed: here.any(packet => packet.is_viable()),
         is_backup: can_regrow(fresh),
@@ -467,7 +474,7 @@ fn Model.take_out(edit self, sample: Int) {
   retired = others.filter(id => @retired.has(id))
   had = @fresh_packets_of(@active_with(sample))
   left = had.filter(packet => packet.sample_id != sample)
-  if not retired.is_empty() and count_backups(left) < min(2, count_backups(had)) {
+  if not retired.is_empty() and @count_backups(left) < min(2, @count_backups(had)) {
     fail Refusal.too_few_sites
   }
 
@@ -529,7 +536,7 @@ fn Model.retire(edit self, sample: Int) {
   if @primary_of(sample) == sample { fail Refusal.is_primary }
 
   backups = @fresh_packets_of(@active_with(sample).filter(id => id != sample))
-  if count_backups(backups) < 2 { fail Refusal.too_few_sites }
+  if @count_backups(backups) < 2 { fail Refusal.too_few_sites }
   for condition in @packets_of([sample]).flat_map(packet => packet.conditions) {
     if not keeps(backups, condition) { fail Refusal.loses_restriction }
   }
