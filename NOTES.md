@@ -19,6 +19,7 @@
 12. A group always has at least two samples, whatever the order or timing of the calls.
 13. Taking a sample out of a group never changes a packet, a trial or a written reason.
 14. An upgrade never loses or alters what anyone recorded.
+15. Two spellings that match never hide a conflict or count as two backups, whenever they were saved.
 
 ## Other rules
 - A packet is *viable* if it isn't empty and its latest germination test gave at least 85%, so an untested one isn't. It's *fresh* if it's viable and that test is at most 3,653 days old today, by the date in UTC. The figures are the same for every crop.
@@ -27,6 +28,8 @@
 - A plan tries the weakest sample first, by the order of health, and the earlier of two whose seed is tied. It keeps one only if that can't go along with the plan's others, so it needn't be the largest plan.
 - Text is compared without regard to case, invisible characters or extra spaces. The name of a trait or a site ignores spaces altogether, so "Height(cm)" is "Height (cm)". In other text a space counts, since 1 1/2 isn't 11/2. Nothing else is taken as the same, so a height of 100 conflicts with one of 101.
 - Traits and sites are free text, so "seed colour" never conflicts with "seed color", and one place can be added as two sites under different names.
+- Saved sites whose names match count as one, in retirements, plans, taking samples out and a group's view, so their seeds add up to one backup at most. The view lists them once, as the earliest of them that has one of the group's packets. Each is still in the list of sites, and each of their ids still takes packets and is shown on them.
+- Saved samples whose numbers match all stay, and a search by that number finds them all. No new sample can take it.
 - Two samples are suggested if they're of one crop and share a collection site, or a donor's institute and number. Those matches ignore spaces and punctuation, and a vague origin such as "Ethiopia" or "unknown" is a shared one. Names match in the same way, but a name alone suggests nothing.
 - A donor number, a collection site or a name is *common* if more than 20 samples of that crop have it now, counting grouped and retired ones. A suggestion is `strong` if the two share a donor number that isn't common, otherwise `likely` if they share a site or a name that isn't common, and otherwise `weak`.
 - Suggestions go strong, likely, weak, and then by `sample_id` and `other_id`. `sample_id` is the earlier sample, or in a sample's own list that sample, and `shared_names` are as it spells and orders them.

@@ -495,6 +495,49 @@ pub Migrations is db.Schema {
     db_rules.drop("conflicts_have_a_reason_when_added"),
     db_rules.drop("conflicts_have_a_reason_when_changed"),
     db_rules.drop("conflicts_have_a_reason_when_grouped"),
+    // In the same way, saved sites' names and saved samples' numbers may match, but no new one may.
+    db.step(
+      "allow_matching_sites",
+      """
+        alter table site drop constraint site_name_key_key;
+        create index site_by_name on site (name_key)
+        """,
+    ),
+    db_rules.on_insert(
+      "new_site_has_its_own_name",
+      "site",
+      "1 >= (select count(*) from site where site.name_key = new.name_key)",
+    ),
+    db.step(
+      "allow_matching_numbers",
+      """
+        alter table sample drop constraint sample_number_key_key;
+        create index sample_by_number on sample (number_key)
+        """,
+    ),
+    db_rules.on_insert(
+      "new_sample_has_its_own_number",
+      "sample",
+      "1 >= (select count(*) from sample where sample.number_key = new.number_key)",
+    ),
+    // This replaces a rule that went by the sites' ids.
+    db_rules.on_update(
+      "retirement_leaves_two_backups_by_name",
+      "sample",
+      """
+        old.retired_at is not null or new.retired_at is null or 2 <= (
+          select count(*) from (
+            select site.name_key from sample
+            join packet on packet.sample_id = sample.id
+            join site on site.id = packet.site_id
+            where sample.group_id = new.group_id and sample.retired_at is null
+              and packet.germination >= 85
+              and (new.retired_at at time zone 'UTC')::date - packet.tested_on <= 3653
+            group by site.name_key
+            having sum(packet.seeds) >= 300) backups)
+        """,
+    ),
+    db_rules.drop("retirement_leaves_two_backups"),
     // The server works out the listed samples' keys and clues again before it serves.
     db.step(
       "rekey_samples",

@@ -3,12 +3,17 @@ import sql
 import server/scenarios
 import server/test_db
 import ./helpers { admin, breaks_rule, confirm, is_refused, new_packet, recount, try_to_retire }
-import ./main
+import ./old_builds { Build, upgrade }
 
 with scenarios
 with Keys, keys.KeyChecks = helpers.test_keys()
 
-const steps_of_first_release = 23
+fn upgraded_from_first_release(rows: [Sql], scene: fn()) {
+  Build.first_release.with_database(rows, () => {
+    upgrade()
+    scene()
+  })
+}
 
 // Sample 2 is the primary. Sample 3 was retired, and has more seed than that has left. It's one
 // statement, so that the rules are only checked at its end.
@@ -29,7 +34,7 @@ const old_rows: Sql = """
   """
 
 test "the later rules can be added to a database that's in use" {
-  test_db.run(main.main, Migrations.steps[..steps_of_first_release], inserts: [old_rows], () => {
+  upgraded_from_first_release([old_rows], () => {
     expect admin().get("/groups/1").int_at("primary_id") == 2
     expect recount(2, 0).status() == 204 and admin().get("/groups/1").int_at("primary_id") == 1
   })
@@ -38,8 +43,7 @@ test "the later rules can be added to a database that's in use" {
 const old_test: Sql = "update packet set tested_on = '1975-05-01' where id = 2"
 
 test "a group that was saved with a primary tested long ago goes by its fresh seed" {
-  first_steps = Migrations.steps[..steps_of_first_release]
-  test_db.run(main.main, first_steps, inserts: [old_rows, old_test], () => {
+  upgraded_from_first_release([old_rows, old_test], () => {
     expect admin().get("/groups/1").int_at("primary_id") == 1
     expect admin().get("/groups").int_at("items.0.primary_id") == 1
     expect is_refused(try_to_retire(1), "is_primary") and is_refused(try_to_retire(3), "retired")
@@ -69,33 +73,29 @@ const old_spellings: Sql = """
   """
 
 test "what was recorded under the earlier keys is matched by the present ones" {
-  test_db.run(
-    main.main,
-    Migrations.steps[..steps_of_first_release],
-    inserts: [old_spellings],
-    () => {
-      expect is_refused(admin().post("/sites", `{"name":"Main vault"}`), "name_taken")
-      expect admin().get("/samples?number=W-1").int_at("items.0.id") == 1
+  upgraded_from_first_release([old_spellings], () => {
+    expect is_refused(admin().post("/sites", `{"name":"Main vault"}`), "name_taken")
+    expect admin().get("/samples?number=W-1").int_at("items.0.id") == 1
 
-      // Where two spellings were both recorded, neither is lost.
-      expect admin().get("/sites").int_at("items.size") == 3
-      expect admin().get("/samples?number=W-2").int_at("items.0.id") == 3
-      expect admin().get("/samples/3").int_at("traits.size") == 2
+    // Where two spellings were both recorded, neither is lost.
+    expect admin().get("/sites").int_at("items.size") == 3
+    found = admin().get("/samples?number=W-2")
+    expect found.int_at("items.0.id") == 2 and found.int_at("items.1.id") == 3
+    expect admin().get("/samples/3").int_at("traits.size") == 2
 
-      expect confirm([1, 3]).json_at("traits") == `["seed color"]`
-      expect confirm([1, 3], "Bleached.").status() == 201
-      for site in [1, 3] { _ = new_packet(1, site, 300, conditions: ["SMTA"]) }
-      expect try_to_retire(2).status() == 204
+    expect confirm([1, 3]).json_at("traits") == `["seed color"]`
+    expect confirm([1, 3], "Bleached.").status() == 201
+    for site in [1, 3] { _ = new_packet(1, site, 300, conditions: ["SMTA"]) }
+    expect try_to_retire(2).status() == 204
 
-      expect breaks_rule("packet_keeps_its_terms", "update packet set origin = 'Elsewhere'")
-      expect breaks_rule("conflicts_have_a_reason", "update trait set decision_id = null")
-      expect breaks_rule("site_key_is_unspaced", "insert into site values (9, 'a b', 'a b')")
-      expect breaks_rule(
-        "trait_key_is_unspaced",
-        "insert into trait values (1, 'a b', 'a b', 'c', 'c')",
-      )
-    },
-  )
+    expect breaks_rule("packet_keeps_its_terms", "update packet set origin = 'Elsewhere'")
+    expect breaks_rule("conflicts_have_a_reason", "update trait set decision_id = null")
+    expect breaks_rule("site_key_is_unspaced", "insert into site values (9, 'a b', 'a b')")
+    expect breaks_rule(
+      "trait_key_is_unspaced",
+      "insert into trait values (1, 'a b', 'a b', 'c', 'c')",
+    )
+  })
 }
 
 const old_tokens: Sql = """
@@ -104,7 +104,7 @@ const old_tokens: Sql = """
   """
 
 test "an upgrade ends a stored token of the first admin's, and no other" {
-  test_db.run(main.main, Migrations.steps[..steps_of_first_release], inserts: [old_tokens], () => {
+  upgraded_from_first_release([old_tokens], () => {
     expect test_db.rows("select name from account where token_hash is not null") == [["al"]]
   })
 }
@@ -117,14 +117,13 @@ const old_passports: Sql = """
   """
 
 test "samples that were saved before names were indexed are suggested with their names" {
-  first_steps = Migrations.steps[..steps_of_first_release]
-  test_db.run(main.main, first_steps, inserts: [old_passports], () => {
+  upgraded_from_first_release([old_passports], () => {
     found = admin().get("/suggestions")
     expect found.int_at("items.size") == 1 and found.text_at("items.0.shared.0.text") == "San José"
     expect found.json_at("items.0.shared_names") == `["«Großkorn»"]`
 
     scenarios.kill()
-    scenarios.start([])
+    upgrade()  // This time it has nothing to do.
     expect admin().get("/suggestions").body == found.body
   })
 }

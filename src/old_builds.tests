@@ -19,8 +19,8 @@ type Unspaced {}
 Unspaced is db.Schema { steps = Migrations.steps[..Build.unspaced.steps] }
 
 // Begins with an empty database that this build has migrated. No server runs until `upgrade`.
-pub fn Build.with_database(self, scene: fn()) {
-  test_db.run(main.main, Migrations.steps[..@steps], autostart: false, scene)
+pub fn Build.with_database(self, inserts: [Sql] = [], scene: fn()) {
+  test_db.run(main.main, Migrations.steps[..@steps], autostart: false, inserts: inserts, scene)
 }
 
 // Runs the migrations of `Build.unspaced`, as if it had been started and stopped.
@@ -31,6 +31,8 @@ pub fn upgrade_to_unspaced() {
   }
 }
 
+// Each migration takes some of the scene's time, and together they take more than it waits by
+// itself.
 pub fn upgrade() {
   scenarios.start([])
   scenarios.wait_for(1m, () => scenarios.anonymous().get("/healthz").end is :status(200))

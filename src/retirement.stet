@@ -9,6 +9,7 @@ import ./calendar
 import ./groups
 import ./safeguards { Held, Holdings, Obstacle, Plan, least_seeds }
 import ./samples
+import ./sites
 
 pub fn add_routes(edit router: http.Router<Text>) {
   router.query("GET /groups/:id/retirement-plan", show_plan)
@@ -17,10 +18,13 @@ pub fn add_routes(edit router: http.Router<Text>) {
 
 fn holdings_of(edit tx: Tx, group_id: Int, today: Date) -> Holdings {
   ids = groups.active_ids(edit tx, group_id)
-  packets = tx.all<Held>("""
+  var packets = tx.all<Held>("""
     select sample_id, site_id, seeds, germination, tested_on, condition_keys
     from packet where sample_id = any({ids}) order by id
     """)
+  site_ids = sites.counted_as(edit tx, packets.map(packet => packet.stock.site_id))
+  for edit packet in packets { packet.stock.site_id = site_ids[packet.stock.site_id] }
+
   primary_id = groups.primary_among(ids, packets.map(packet => packet.stock), today)
   Holdings { primary_id, packets }
 }

@@ -9,7 +9,8 @@ import ./health { Seeds, Stock }
 pub data Held { stock: Stock, condition_keys: List<Text> }
 pub Held is Row
 
-// What a group has left. `packets` are those of the samples that aren't retired.
+// What a group has left. `packets` are those of the samples that aren't retired, with one `site_id`
+// for sites whose names match.
 pub data Holdings { primary_id: Int, packets: List<Held> }
 
 pub type Obstacle = is_primary | too_few_sites | loses_restriction

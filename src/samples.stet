@@ -97,13 +97,12 @@ data Passport is Json {
 data NewSample is Json { number: Name, passport: format.Flat<Passport> }
 
 fn add_sample(_: Technician, edit tx: Tx, new: NewSample) -> Created<Added> {
-  passport = new.passport.value
+  (passport, key) = (new.passport.value, words.key(new.number))
   added = tx.execute_one<Added>("""
     insert into sample (number, number_key, crop, names, donor_numbers, collection_site)
-    values (
-      {new.number}, {words.key(new.number)}, {passport.crop}, {passport.names}::text[],
-      {json.AsText(passport.donor_numbers)}, {passport.collection_site})
-    on conflict (number_key) do nothing returning id
+    select {new.number}, {key}, {passport.crop}, {passport.names}::text[],
+      {json.AsText(passport.donor_numbers)}, {passport.collection_site}
+    where not exists (select 1 from sample where number_key = {key}) returning id
     """)
     else fail error.conflict("Another sample has that number.", code: "number_taken")
 

@@ -1,4 +1,5 @@
 import keys
+import tasks
 import server/scenarios
 import ./helpers { admin, breaks_rule, is_refused, new_account, new_sample, with_server }
 
@@ -38,5 +39,20 @@ test "a technician's correction keeps the fields that it leaves out" {
     expect new_account("tess", "technician").patch("/samples/{id}", change).status() == 204
     shown = admin().get("/samples/{id}")
     expect shown.text_at("collection_site") == "Crimea" and shown.text_at("names.0") == "Kanred"
+  })
+}
+
+test "of two samples that take one number at once, one is saved, and the database refuses another" {
+  with_server(() => {
+    answers = simulate(only: [], () => {
+      tasks.map_index(2, _ => admin().post("/samples", `{"number":"W-1","crop":"rye"}`))
+    })
+
+    expect answers.count(reply => reply.status() == 201) == 1
+    expect answers.count(reply => is_refused(reply, "number_taken")) == 1
+    expect breaks_rule(
+      "new_sample_has_its_own_number",
+      "insert into sample values (9, 'W-1', 'w-1', 'rye', array[]::text[], '[]')",
+    )
   })
 }

@@ -1,7 +1,8 @@
 import json
 import keys
+import tasks
 import server/scenarios
-import ./helpers { new_account, new_site, admin, is_refused, with_server }
+import ./helpers { new_account, new_site, admin, breaks_rule, is_refused, with_server }
 
 with scenarios
 with Keys, keys.KeyChecks = helpers.test_keys()
@@ -30,5 +31,17 @@ test "one site can't pass for two by its spacing, or by an invisible character" 
       admin().post("/sites", json.object().put("name", name).finish()),
       "name_taken",
     )
+  })
+}
+
+test "of two spellings that are added at once, one is taken, and the database refuses another" {
+  with_server(() => {
+    answers = simulate(only: [], () => {
+      tasks.map([`{"name":"Lima"}`, `{"name":"LIMA"}`], body => admin().post("/sites", body))
+    })
+
+    expect answers.count(reply => reply.status() == 201) == 1
+    expect answers.count(reply => is_refused(reply, "name_taken")) == 1
+    expect breaks_rule("new_site_has_its_own_name", "insert into site values (9, 'Lima', 'lima')")
   })
 }

@@ -5,11 +5,16 @@ import sql { Row }
 import server/db { Tx }
 import ./words
 
-// Takes the samples that a migration has listed. The database's rules only let their keys change
-// while they're listed, so this has to commit before they're indexed. It's safe to repeat.
+// Takes the sites, and the samples that a migration has listed. The database's rules only let their
+// keys change while they're listed, so this has to commit before they're indexed. It's safe to
+// repeat.
 pub fn rekey(edit tx: Tx) {
+  rekey_sites(edit tx)
   ids = tx.all<Int>("select id from unindexed_sample order by id")
-  for batch in ids.chunks(500) { rekey_traits(edit tx, batch) }
+  for batch in ids.chunks(500) {
+    rekey_numbers(edit tx, batch)
+    rekey_traits(edit tx, batch)
+  }
 }
 
 data Keyed is Json, Row { text: Text, key: Text }
@@ -20,6 +25,25 @@ fn changed(saved: [Keyed], key_of: fn(Str) -> Text) -> json.AsText<List<Keyed>> 
     key = key_of(row.text)
     if key == row.key { none } else { Keyed { text: row.text, key } }
   }))
+}
+
+fn rekey_sites(edit tx: Tx) {
+  names = tx.all<Keyed>("select name as text, name_key as key from site")
+  tx.execute("""
+    update site set name_key = fresh.key
+    from jsonb_to_recordset({changed(names, words.unspaced_key)}::jsonb) fresh (text text, key text)
+    where name = fresh.text
+    """)
+}
+
+fn rekey_numbers(edit tx: Tx, ids: [Int]) {
+  numbers =
+    tx.all<Keyed>("select number as text, number_key as key from sample where id = any({ids})")
+  tx.execute("""
+    update sample set number_key = fresh.key
+    from jsonb_to_recordset({changed(numbers, words.key)}::jsonb) fresh (text text, key text)
+    where id = any({ids}) and number = fresh.text
+    """)
 }
 
 fn rekey_traits(edit tx: Tx, ids: [Int]) {

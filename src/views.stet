@@ -8,6 +8,7 @@ import server/verbs { Verbs }
 import ./calendar
 import ./decisions { Decision }
 import ./groups { Group }
+import ./health { Stock }
 import ./packets { Packet }
 import ./safeguards
 import ./samples { Sample }
@@ -96,11 +97,15 @@ fn mentions(sources: [(Int, List<Text>)]) -> List<Mention> {
   found.values()
 }
 
-// A retired sample's sites are listed, but its seed isn't counted.
+// A retired sample's sites are listed, but its seed isn't counted. Sites whose names match are
+// listed as one.
 fn view_sites(edit tx: Tx, active: [Int], held: [Packet], today: Date) -> List<SiteView> {
-  stock = held.map(packet => packet.stock).filter(packet => active.has(packet.sample_id))
+  counted_as = sites.counted_as(edit tx, held.map(packet => packet.stock.site_id))
+  stock = held
+    .filter(packet => active.has(packet.stock.sample_id))
+    .map(packet => Stock { ..packet.stock, site_id: counted_as[packet.stock.site_id] })
   backups = safeguards.backup_sites(stock, today)
-  site_ids = held.map(packet => packet.stock.site_id)
+  site_ids = counted_as.values()
   tx.all<Site>("select id, name from site where id = any({site_ids}) order by id").map(site => {
     here = stock.filter(packet => packet.site_id == site.id)
     SiteView {
