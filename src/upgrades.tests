@@ -3,8 +3,8 @@ import json
 import keys
 import server/scenarios
 import ./helpers {
-  added, admin, breaks_rule, confirm, is_refused, new_packet, pairs, set_trait, take_out_of,
-  try_to_retire,
+  added, admin, breaks_rule, confirm, is_refused, new_packet, new_sample, pairs, set_trait,
+  take_out_of, try_to_retire,
 }
 import ./old_builds { Build, upgrade, upgrade_to_unspaced }
 
@@ -12,6 +12,7 @@ with scenarios
 with Keys, keys.KeyChecks = helpers.test_keys()
 
 const first = Build.first_release
+const unspaced = Build.unspaced
 
 // ## Traits
 
@@ -49,7 +50,7 @@ test "a trait that an earlier upgrade left twice under one name can be corrected
     first.save_trait(a, "Height(cm)", "120")
     first.save_trait(a, "Height (cm)", "100")
     upgrade_to_unspaced()
-    Build.unspaced.save_trait(a, "Height (cm)", value)
+    unspaced.save_trait(a, "Height (cm)", value)
     upgrade()
 
     expect shown_traits(a)
@@ -93,7 +94,7 @@ test "a trait in two spellings counts once toward a sample's 50" {
 fn plan_of(group: Int) -> Text { admin().get("/groups/{group}/retirement-plan").body }
 
 test "saved sites whose names match are one backup, and their seeds add up" {
-  (build, name, again) = (first, "Main vault", "Mainvault")
+  (build, name, again) = each((first, "Main vault", "Mainvault"), (unspaced, "İzmir", "izmir"))
   build.with_database(() => {
     (one, two, ankara) = (build.save_site(name), build.save_site(again), build.save_site("Ankara"))
     [a, b, c, d] =
@@ -164,5 +165,26 @@ test "saved samples whose numbers match are all found by that number" {
     found = admin().get("/samples?number=w-1")
     expect found.int_at("items.size") == 2 and found.text_at("items.0.number") == "W-1\u{AD}"
     expect is_refused(admin().post("/samples", `{"number":"W-1","crop":"rye"}`), "number_taken")
+  })
+}
+
+test "samples that were saved with another kind of i are suggested, and found by one number" {
+  unspaced.with_database(() => {
+    (a, b) =
+      (unspaced.save_sample("İZ-1", "Diyarbakır"), unspaced.save_sample("iz-1", "DİYARBAKIR"))
+    upgrade()
+
+    found = admin().get("/suggestions")
+    expect pairs(found) == [(a, b)] and found.text_at("items.0.strength") == "likely"
+    expect found.json_at("items.0.shared") == `[{"kind":"collection_site","text":"Diyarbakır"}]`
+    expect admin().get("/samples/{b}/suggestions").text_at("items.0.shared.0.text") == "DİYARBAKIR"
+
+    listed = admin().get("/samples?number=IZ-1")
+    expect listed.text_at("items.0.number") == "İZ-1" and listed.text_at("items.1.number") == "iz-1"
+    expect is_refused(admin().post("/samples", `{"number":"IZ-1","crop":"wheat"}`), "number_taken")
+
+    c = new_sample("C", `"collection_site":"Şanlıurfa"`)
+    d = new_sample("D", `"collection_site":"ŞANLIURFA"`)
+    expect pairs(admin().get("/suggestions")) == [(a, b), (c, d)]
   })
 }

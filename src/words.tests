@@ -2,7 +2,7 @@
 // route that compares one.
 import json
 import keys
-import server/scenarios
+import server/scenarios { Reply }
 import ./helpers {
   added, admin, confirm, is_refused, new_packet, new_sample, new_site, set_trait, try_to_retire,
   with_server,
@@ -116,5 +116,40 @@ test "values and conditions that differ by a point, a space or an accent stay di
     expect is_refused(confirm([a, b]), "reason_needed")
     _ = added(confirm([a, b], "Their DNA matches."))
     expect is_refused(try_to_retire(b), "loses_restriction")
+  })
+}
+
+fn is_taken(site: Str) -> Bool {
+  is_refused(admin().post("/sites", json.object().put("name", site).finish()), "name_taken")
+}
+
+test "a site can't be added again with another kind of i" {
+  with_server(() => {
+    _ = new_site("İzmir")
+    for name in ["izmir", "İZMİR", "IZMIR"] { expect is_taken(name) }
+  })
+}
+
+// Tries to group two new samples with one trait each, and gives no reason.
+fn confirm_traits(one: (Str, Str), other: (Str, Str)) -> Reply {
+  (a, b) = (new_sample("A"), new_sample("B"))
+  set_trait(a, one.0, one.1)
+  set_trait(b, other.0, other.1)
+  confirm([a, b])
+}
+
+test "a Turkish trait in another case is the same trait, and a value the same value" {
+  with_server(() => {
+    refusal = confirm_traits(("Dane rengi", "kırmızı"), ("DANE RENGİ", "beyaz"))
+    expect is_refused(refusal, "reason_needed") and refusal.json_at("traits") == `["dane rengi"]`
+    set_trait(2, "Dane rengi", "KIRMIZI")
+    expect confirm([1, 2]).status() == 201
+  })
+}
+
+test "a refusal doesn't respell a trait's name" {
+  with_server(() => {
+    refusal = confirm_traits(("Kılçık", "var"), ("KILÇIK", "yok"))
+    expect is_refused(refusal, "reason_needed") and refusal.text_at("traits.0") == "kılçık"
   })
 }
