@@ -68,10 +68,11 @@ pub fn Build.save_sample(
   number: Str,
   collection_site: Str = "Ambo",
   names: [Text] = [],
+  crop: Str = "wheat",
 ) -> Int {
   save("""
     insert into sample (number, number_key, crop, names, donor_numbers, collection_site)
-    values ({number}, {@key(number)}, 'wheat', {names}::text[], '[]', {collection_site})
+    values ({number}, {@key(number)}, {crop}, {names}::text[], '[]', {collection_site})
     returning id
     """)
 }

@@ -7,6 +7,7 @@ import ./helpers {
   added, admin, confirm, is_refused, new_packet, new_sample, new_site, set_trait, try_to_retire,
   with_server,
 }
+import ./old_builds { Build, upgrade }
 
 with scenarios
 with Keys, keys.KeyChecks = helpers.test_keys()
@@ -27,6 +28,13 @@ table Gap  | text: Str {
   no_break | "\u{A0}"
 }
 
+table LetterI    | text: Str {
+  small          | "i"
+  dotless        | "ı"
+  capital        | "I"
+  dotted_capital | "İ"
+}
+
 type Position = Int where 0 <= it <= 12
 
 fn insert(text: Str, at: Position, extra: Str) -> Text {
@@ -35,13 +43,29 @@ fn insert(text: Str, at: Position, extra: Str) -> Text {
 }
 
 // Changes that leave a text with the same words.
-data Respelling { unseen: Unseen, at: Position, margin: Gap, is_upper: Bool, splits_accents: Bool }
+data Respelling {
+  unseen: Unseen,
+  at: Position,
+  margin: Gap,
+  letter_i: LetterI,
+  is_upper: Bool,
+  splits_accents: Bool,
+}
 
 fn Respelling.of(self, text: Str) -> Text {
-  var typed = "{text}"
+  var typed = unicode.nfc(unicode.nfd(text).replace("i", @letter_i.text))
   if @is_upper { typed = unicode.upper(typed) }
   if @splits_accents { typed = unicode.nfd(typed) }
   insert("{@margin.text}{typed}{@margin.text}", @at, @unseen.text)
+}
+
+test "every letter matches itself in each other case, by any language's rules" {
+  for code in 0..0x20000 {
+    c = Char.of(u32(code)) else continue
+    for other in [unicode.lower_char(c), unicode.upper_char(c), unicode.title_char(c)] {
+      if other != c { expect key("{c}") == key("{other}") }
+    }
+  }
 }
 
 test "a trait or a site is the same one, however it's spelled and spaced" (
@@ -101,6 +125,45 @@ test "any other text is the same one, however its words are spelled" (other: Res
     view = admin().get("/groups/{added(confirm([a, b]))}")
     expect view.int_at("names.size") == 1 and view.int_at("conditions.size") == 1
     expect try_to_retire(b).status() == 204
+  })
+}
+
+test "what an earlier build saved is the same text, however it was spelled" (
+  build: Build,
+  other: Respelling,
+) {
+  set_time_limit(5m)
+  build.with_database(() => {
+    (site, _) = (build.save_site(other.of("Sección 2")), build.save_site("Svalbard"))
+    a = build.save_sample(other.of("Criollo 1"), other.of("Chichén Itzá"), crop: other.of("Maíz"))
+    build.save_trait(a, other.of("Tipo de grano"), other.of("Cristalino"))
+    build.save_trait(a, other.of("Ciclo"), "Corto")
+    build.save_packet(a, site, 1, [other.of("Sólo investigación")])
+    upgrade()
+
+    expect is_taken("Sección 2")
+    expect admin().get("/samples?number=Criollo%201").int_at("items.0.id") == a
+    b = added(
+      admin().post("/samples", `{"number":"B","crop":"Maíz","collection_site":"Chichén Itzá"}`)
+    )
+    set_trait(b, "Tipo de grano", "Cristalino")
+    set_trait(b, "Ciclo", "Largo")
+    found = admin().get("/suggestions?crop=Ma%C3%ADz")
+    expect found.int_at("items.0.conflicting_traits.size") == 1
+
+    for id in [1, 2] {
+      _ = new_packet(b, id, 300, conditions: ["Sólo investigación"])
+    }
+
+    _ = added(confirm([a, b], "Sown late."))
+    expect try_to_retire(a).status() == 204
+
+    shown = admin().get("/samples/{a}")
+    expect shown.text_at("number") == other.of("Criollo 1")
+    expect shown.text_at("traits.1.name") == other.of("Tipo de grano")
+    expect shown.text_at("traits.1.value") == other.of("Cristalino")
+    expect shown.text_at("packets.0.conditions.0") == other.of("Sólo investigación")
+    expect admin().get("/sites").text_at("items.0.name") == other.of("Sección 2")
   })
 }
 
