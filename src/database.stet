@@ -538,6 +538,18 @@ pub Migrations is db.Schema {
         """,
     ),
     db_rules.drop("retirement_leaves_two_backups"),
+    // This replaces a rule that didn't let an upgrade change the keys of a packet's conditions.
+    db_rules.on_update(
+      "packet_keeps_its_terms_as_typed",
+      "packet",
+      """
+        new.sample_id = old.sample_id and new.origin = old.origin and new.conditions = old.conditions
+        and (
+          new.condition_keys = old.condition_keys
+          or exists (select 1 from unindexed_sample where unindexed_sample.id = new.sample_id))
+        """,
+    ),
+    db_rules.drop("packet_keeps_its_terms"),
     // The server works out the listed samples' keys and clues again before it serves.
     db.step(
       "rekey_samples",

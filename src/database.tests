@@ -89,6 +89,7 @@ test "what was recorded under the earlier keys is matched by the present ones" {
     expect try_to_retire(2).status() == 204
 
     expect breaks_rule("packet_keeps_its_terms", "update packet set origin = 'Elsewhere'")
+    expect breaks_rule("packet_keeps_its_terms", "update packet set condition_keys = array['free']")
     expect breaks_rule("conflicts_have_a_reason", "update trait set decision_id = null")
     expect breaks_rule("site_key_is_unspaced", "insert into site values (9, 'a b', 'a b')")
     expect breaks_rule(

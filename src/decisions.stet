@@ -30,7 +30,7 @@ pub fn of_group(edit tx: Tx, group_id: Int) -> List<Decision> {
 data NamedReading is Row { name: Text, reading: Reading }
 
 // Returns the traits on which these samples conflict with no reason written. Each one's key gives
-// its name, as the earliest sample spaces it.
+// its name, in lower case but otherwise as the earliest sample spells it.
 fn unexplained(edit tx: Tx, sample_ids: [Int]) -> Map<Text, Text> {
   rows = tx.all<NamedReading>("""
     select sample_id, name, name_key, value_key, decision_id from trait
@@ -41,7 +41,7 @@ fn unexplained(edit tx: Tx, sample_ids: [Int]) -> Map<Text, Text> {
   var names = Map<Text, Text>()
   for named in rows {
     key = named.reading.name_key
-    if keys.has(key) and not names.has(key) { names[key] = words.key(named.name) }
+    if keys.has(key) and not names.has(key) { names[key] = words.lower(named.name) }
   }
 
   names

@@ -11,9 +11,10 @@ import ./words
 pub fn rekey(edit tx: Tx) {
   rekey_sites(edit tx)
   ids = tx.all<Int>("select id from unindexed_sample order by id")
-  for batch in ids.chunks(500) {
+  for batch in ids.chunks(100) {
     rekey_numbers(edit tx, batch)
     rekey_traits(edit tx, batch)
+    rekey_conditions(edit tx, batch)
   }
 }
 
@@ -74,4 +75,28 @@ fn rekey_traits(edit tx: Tx, ids: [Int]) {
     where trait.sample_id = latest.sample_id and trait.name_key = latest.name_key
       and trait.value_key = latest.value_key and trait.decision_id is distinct from latest.decision_id
     """)
+}
+
+data Terms is Json, Row { id: Int, conditions: List<Text>, condition_keys: List<Text> }
+
+fn rekey_conditions(edit tx: Tx, ids: [Int]) {
+  packet_ids = tx.all<Int>(
+    "select id from packet where sample_id = any({ids}) and cardinality(conditions) > 0"
+  )
+
+  // A few at a time, since the database ends a transaction that's idle for 3 s.
+  for batch in packet_ids.chunks(1000) {
+    saved =
+      tx.all<Terms>("select id, conditions, condition_keys from packet where id = any({batch})")
+    fresh = saved.filter_map(packet => {
+      keys = packet.conditions.map(condition => words.key(condition))
+      if keys == packet.condition_keys { none } else { Terms { ..packet, condition_keys: keys } }
+    })
+
+    tx.execute("""
+      update packet set condition_keys = fresh.condition_keys
+      from jsonb_to_recordset({json.AsText(fresh)}::jsonb) fresh (id bigint, condition_keys text[])
+      where packet.id = any({batch}) and packet.id = fresh.id
+      """)
+  }
 }

@@ -188,3 +188,14 @@ test "samples that were saved with another kind of i are suggested, and found by
     expect pairs(admin().get("/suggestions")) == [(a, b), (c, d)]
   })
 }
+
+test "a trait is matched by what was typed, even if its old key had lost the order of its accents" {
+  first.with_database(() => {
+    (a, b) = (first.save_sample("A"), first.save_sample("B"))
+    first.save_trait(a, "α\u{345}\u{AD}\u{301}", "long")
+    upgrade()
+
+    set_trait(b, "α\u{345}\u{301}", "short")
+    expect is_refused(confirm([a, b]), "reason_needed")
+  })
+}

@@ -23,21 +23,44 @@ test is_written {
 }
 
 // ## Keys
-// The database stores these, so a change to one takes a migration.
+// The database stores these, so a change to one takes a migration that lists every sample for
+// upgrades.stet.
 
 // Pasted text often has one of these, such as a soft hyphen or a byte order mark.
 fn is_invisible(c: Char) -> Bool {
   unicode.is_default_ignorable(c) or (unicode.category(c) is :control and not c.is_space())
 }
 
-// Two texts say the same if they have the same words, apart from case, the encoding of accents and
-// invisible characters.
-pub fn key(text: Str) -> Text {
+// Returns the words in lower case, with no invisible characters and one encoding of accents. Unlike
+// a key, that's fit to show.
+pub fn lower(text: Str) -> Text {
   visible = unicode.split_where(text, is_invisible).join("")
   unicode.name_key(unicode.words(visible).join(" "))
 }
 
+const dot_above = '\u{307}'
+
+// Turkish pairs İ with i and I with ı, and nothing says which language a text is in. `lower` leaves
+// İ as an i and a dot, with any accent from below the letter between them.
+fn with_one_i(take lowered: Text) -> Text {
+  if not lowered.contains("ı") and not lowered.contains("{dot_above}") { return lowered }
+
+  var kept = "", is_on_i = false
+  for c in unicode.nfd(lowered.replace("ı", "i")).chars {
+    if unicode.category(c) is not :nonspacing_mark { is_on_i = c == 'i' }
+    if not (is_on_i and c == dot_above) { kept.push_char(c) }
+  }
+
+  unicode.nfc(kept)
+}
+
+// Two texts say the same if they have the same words, apart from case, the encoding of accents,
+// invisible characters and the kind of i.
+pub fn key(text: Str) -> Text { with_one_i(lower(text)) }
+
 expect key(" Seed  Color ") == key("seed color")
+expect key("İ\u{323}") == key("ị") and key("ı\u{301}") == key("Í")
+expect key("í") != key("i") and key("iż") != key("iz")
 expect key("1.5") != key("15")
 expect key("1 1/2") != key("11/2")
 
