@@ -94,7 +94,11 @@ test "a trait in two spellings counts once toward a sample's 50" {
 fn plan_of(group: Int) -> Text { admin().get("/groups/{group}/retirement-plan").body }
 
 test "saved sites whose names match are one backup, and their seeds add up" {
-  (build, name, again) = each((first, "Main vault", "Mainvault"), (unspaced, "İzmir", "izmir"))
+  (build, name, again) = each(
+    (first, "Main vault", "Mainvault"),
+    (unspaced, "İzmir", "izmir"),
+    (unspaced, "Xi'an", "Xi’an"),
+  )
   build.with_database(() => {
     (one, two, ankara) = (build.save_site(name), build.save_site(again), build.save_site("Ankara"))
     [a, b, c, d] =

@@ -216,3 +216,26 @@ test "a refusal doesn't respell a trait's name" {
     expect is_refused(refusal, "reason_needed") and refusal.text_at("traits.0") == "kılçık"
   })
 }
+
+test "a site can't be added again with another apostrophe, but a point still counts" {
+  with_server(() => {
+    _ = (new_site("Xi'an"), new_site("Vault 1.2"))
+    expect is_taken("Xi’an") and not is_taken("Vault 12")
+  })
+}
+
+test "another apostrophe or dash doesn't hide a conflict" {
+  (one, other) = each(
+    (("Farmer's rating", "good"), ("Farmer’s rating", "poor")),
+    (("1000-grain weight", "40"), ("1000–grain weight", "25")),
+  )
+  with_server(() => {
+    expect is_refused(confirm_traits(one, other), "reason_needed")
+  })
+}
+
+test "another dash doesn't make a conflict" {
+  with_server(() => {
+    expect confirm_traits(("Height", "90-100"), ("Height", "90–100")).status() == 201
+  })
+}
