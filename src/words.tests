@@ -35,6 +35,19 @@ table LetterI    | text: Str {
   dotted_capital | "İ"
 }
 
+table Apostrophe | text: Str {
+  straight       | "'"
+  closing        | "’"
+  opening        | "‘"
+}
+
+table Dash | text: Str {
+  minus    | "-"
+  hyphen   | "‐"
+  en       | "–"
+  em       | "—"
+}
+
 type Position = Int where 0 <= it <= 12
 
 fn insert(text: Str, at: Position, extra: Str) -> Text {
@@ -48,12 +61,15 @@ data Respelling {
   at: Position,
   margin: Gap,
   letter_i: LetterI,
+  apostrophe: Apostrophe,
+  dash: Dash,
   is_upper: Bool,
   splits_accents: Bool,
 }
 
 fn Respelling.of(self, text: Str) -> Text {
   var typed = unicode.nfc(unicode.nfd(text).replace("i", @letter_i.text))
+  typed = typed.replace("'", @apostrophe.text).replace("-", @dash.text)
   if @is_upper { typed = unicode.upper(typed) }
   if @splits_accents { typed = unicode.nfd(typed) }
   insert("{@margin.text}{typed}{@margin.text}", @at, @unseen.text)
@@ -68,12 +84,29 @@ test "every letter matches itself in each other case, by any language's rules" {
   }
 }
 
+test "the apostrophes are one character, the dashes another, and other punctuation is itself" {
+  for code in 0..0x20000 {
+    c = Char.of(u32(code)) else continue
+    if not unicode.is_punctuation_or_symbol(c) { continue }
+    text = "{c}"
+    if Apostrophe.all.any(mark => mark.text == text) {
+      expect key(text) == key("'")
+    } else if Dash.all.any(mark => mark.text == text) {
+      expect key(text) == key("-")
+    } else {
+      expect key(text) == Build.unspaced.key(text)
+    }
+  }
+
+  expect key("'") != key("-")
+}
+
 test "a trait or a site is the same one, however it's spelled and spaced" (
   other: Respelling,
   gap: Gap,
   at: Position,
 ) {
-  name = "Sección 2"
+  name = "Sección 2-O'Higgins"
   respelled = other.of(insert(name.replace(" ", ""), at, gap.text))
   with_server(() => {
     _ = new_site(name)
@@ -95,7 +128,7 @@ fn maize(number: Str, spell: fn(Str) -> Text) -> Text {
   json.object()
     .put("number", spell(number))
     .put("crop", spell("Maíz"))
-    .put("names", [spell("Cónico")])
+    .put("names", [spell("Cónico-d'or")])
     .put("collection_site", spell("San José"))
     .finish()
 }
@@ -103,9 +136,9 @@ fn maize(number: Str, spell: fn(Str) -> Text) -> Text {
 // Records a sample with a trait, and restricted seed at two sites.
 fn stock_maize(number: Str, spell: fn(Str) -> Text) -> Int {
   id = added(admin().post("/samples", maize(number, spell)))
-  set_trait(id, "color", spell("Café claro"))
+  set_trait(id, "color", spell("Café claro-d'or"))
   for site in [1, 2] {
-    _ = new_packet(id, site, 300, conditions: [spell("Sólo ensayos")])
+    _ = new_packet(id, site, 300, conditions: [spell("Sólo ensayos - O'Neil")])
   }
 
   id
@@ -134,36 +167,36 @@ test "what an earlier build saved is the same text, however it was spelled" (
 ) {
   set_time_limit(5m)
   build.with_database(() => {
-    (site, _) = (build.save_site(other.of("Sección 2")), build.save_site("Svalbard"))
-    a = build.save_sample(other.of("Criollo 1"), other.of("Chichén Itzá"), crop: other.of("Maíz"))
-    build.save_trait(a, other.of("Tipo de grano"), other.of("Cristalino"))
+    (site, _) = (build.save_site(other.of("Sección 2-O'Higgins")), build.save_site("Svalbard"))
+    a = build.save_sample(other.of("Criollo-1"), other.of("Chichén Itzá"), crop: other.of("Maíz"))
+    build.save_trait(a, other.of("Tipo de l'épi"), other.of("Semi-cristalino"))
     build.save_trait(a, other.of("Ciclo"), "Corto")
-    build.save_packet(a, site, 1, [other.of("Sólo investigación")])
+    build.save_packet(a, site, 1, [other.of("Sólo investigación - O'Neil")])
     upgrade()
 
-    expect is_taken("Sección 2")
-    expect admin().get("/samples?number=Criollo%201").int_at("items.0.id") == a
+    expect is_taken("Sección 2-O'Higgins")
+    expect admin().get("/samples?number=Criollo-1").int_at("items.0.id") == a
     b = added(
       admin().post("/samples", `{"number":"B","crop":"Maíz","collection_site":"Chichén Itzá"}`)
     )
-    set_trait(b, "Tipo de grano", "Cristalino")
+    set_trait(b, "Tipo de l'épi", "Semi-cristalino")
     set_trait(b, "Ciclo", "Largo")
     found = admin().get("/suggestions?crop=Ma%C3%ADz")
     expect found.int_at("items.0.conflicting_traits.size") == 1
 
     for id in [1, 2] {
-      _ = new_packet(b, id, 300, conditions: ["Sólo investigación"])
+      _ = new_packet(b, id, 300, conditions: ["Sólo investigación - O'Neil"])
     }
 
     _ = added(confirm([a, b], "Sown late."))
     expect try_to_retire(a).status() == 204
 
     shown = admin().get("/samples/{a}")
-    expect shown.text_at("number") == other.of("Criollo 1")
-    expect shown.text_at("traits.1.name") == other.of("Tipo de grano")
-    expect shown.text_at("traits.1.value") == other.of("Cristalino")
-    expect shown.text_at("packets.0.conditions.0") == other.of("Sólo investigación")
-    expect admin().get("/sites").text_at("items.0.name") == other.of("Sección 2")
+    expect shown.text_at("number") == other.of("Criollo-1")
+    expect shown.text_at("traits.1.name") == other.of("Tipo de l'épi")
+    expect shown.text_at("traits.1.value") == other.of("Semi-cristalino")
+    expect shown.text_at("packets.0.conditions.0") == other.of("Sólo investigación - O'Neil")
+    expect admin().get("/sites").text_at("items.0.name") == other.of("Sección 2-O'Higgins")
   })
 }
 
