@@ -26,7 +26,7 @@
 - The healthiest sample has the most seeds expected to germinate in its fresh packets. A tie goes by viable packets, then by all tested packets, and then to the sample that was recorded first. So the primary can change just because a day has passed.
 - A retirement counts only the fresh packets of the group's samples that would stay. Their seeds are added up for each site, and for each condition over all sites. Conditions are never copied to other packets, so a sample with a condition of its own stays in the collection.
 - A plan tries the weakest sample first, by the order of health, and the earlier of two whose seed is tied. It keeps one only if that can't go along with the plan's others, so it needn't be the largest plan.
-- Text is compared without regard to case, invisible characters or extra spaces, and İ, I, ı and i are one letter. The name of a trait or a site ignores spaces altogether, so "Height(cm)" is "Height (cm)". In other text a space counts, since 1 1/2 isn't 11/2. Nothing else is taken as the same, so a height of 100 conflicts with one of 101. That holds for what's already saved too, and text is shown as it was typed. A list of conflicting traits has each name in lower case, but otherwise as the earliest sample spells it.
+- Text is compared without regard to case, invisible characters or extra spaces, and İ, I, ı and i are one letter. The apostrophes ' ’ ‘ are one character, and so are the hyphens and dashes - ‐ – —. The name of a trait or a site ignores spaces altogether, so "Height(cm)" is "Height (cm)". In other text a space counts, since 1 1/2 isn't 11/2. Nothing else is taken as the same, so a height of 100 conflicts with one of 101. That holds for what's already saved too, and text is shown as it was typed. A list of conflicting traits has each name in lower case, but otherwise as the earliest sample spells it.
 - Traits and sites are free text, so "seed colour" never conflicts with "seed color", and one place can be added as two sites under different names.
 - Saved sites whose names match count as one, in retirements, plans, taking samples out and a group's view, so their seeds add up to one backup at most. The view lists them once, as the earliest of them that has one of the group's packets. Each is still in the list of sites, and each of their ids still takes packets and is shown on them.
 - Saved samples whose numbers match all stay, and a search by that number finds them all. No new sample can take it.

@@ -55,8 +55,13 @@ fn with_one_i(take lowered: Text) -> Text {
 }
 
 // Two texts say the same if they have the same words, apart from case, the encoding of accents,
-// invisible characters and the kind of i.
-pub fn key(text: Str) -> Text { with_one_i(lower(text)) }
+// invisible characters and the kind of i, apostrophe or dash.
+pub fn key(text: Str) -> Text {
+  var same = with_one_i(lower(text))
+  for apostrophe in ["’", "‘"] { same = same.replace(apostrophe, "'") }
+  for dash in ["‐", "–", "—"] { same = same.replace(dash, "-") }
+  same
+}
 
 expect key(" Seed  Color ") == key("seed color")
 expect key("İ\u{323}") == key("ị") and key("ı\u{301}") == key("Í")
