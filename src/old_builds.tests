@@ -119,3 +119,7 @@ pub fn Build.save_group(self, samples: [Int], traits: [Text] = [], reason: Str? 
     select id from added
     """)
 }
+
+pub fn save_retirement(sample: Int) {
+  _ = save("update sample set retired_at = now() where id = {sample} returning id")
+}

@@ -3,7 +3,7 @@ import json
 import keys
 import server/scenarios
 import ./helpers {
-  added, admin, breaks_rule, confirm, is_refused, new_packet, new_sample, pairs, set_trait,
+  added, admin, breaks_rule, confirm, is_refused, new_packet, new_sample, pairs, recount, set_trait,
   take_out_of, try_to_retire,
 }
 import ./old_builds { Build, upgrade, upgrade_to_unspaced }
@@ -201,5 +201,78 @@ test "a trait is matched by what was typed, even if its old key had lost the ord
 
     set_trait(b, "α\u{345}\u{301}", "short")
     expect is_refused(confirm([a, b]), "reason_needed")
+  })
+}
+
+// ## Conflicts that an upgrade uncovers
+
+// Saves group 1, where sample 1 has 900 seeds at each of two sites, and each other 50 at one. Each
+// has one of these traits.
+fn Build.save_conflict(self, traits: [(Str, Str)]) {
+  (lima, svalbard) = (@save_site("Lima"), @save_site("Svalbard"))
+  ids = traits.map(((name, value)) => {
+    id = @save_sample("{name} {value}")
+    @save_trait(id, name, value)
+    id
+  })
+
+  for site in [lima, svalbard] { @save_packet(ids[0], site, 900) }
+  for id in ids[1..] { @save_packet(id, lima, 50) }
+  _ = @save_group(ids)
+}
+
+test "nothing is retired over a conflict until a curator has explained it" {
+  (build, one, other, name) = each(
+    (first, ("Height(cm)", "60"), ("Height (cm)", "140"), "height(cm)"),
+    (unspaced, ("Dane rengi", "kırmızı"), ("DANE RENGİ", "beyaz"), "dane rengi"),
+  )
+  build.with_database(() => {
+    build.save_conflict([one, other])
+    upgrade()
+
+    expect is_refused(try_to_retire(1), "is_primary")
+    refusal = try_to_retire(2)
+    expect is_refused(refusal, "reason_needed") and refusal.json_at("traits") == json.encode([name])
+    expect plan_of(1)
+      == `{"retire":[],"keep":[{"sample_id":2,"because":"reason_needed"},{"sample_id":1,"because":"is_primary"}]}`
+    expect breaks_rule(
+      "retirement_waits_for_a_reason",
+      "update sample set retired_at = now() where id = 2",
+    )
+
+    _ = added(confirm([1, 2], "Their DNA matches."))
+    expect plan_of(1) == `{"retire":[2],"keep":[{"sample_id":1,"because":"is_primary"}]}`
+    expect try_to_retire(2).status() == 204
+  })
+}
+
+test "a conflict between others holds a sample back too, until it's ended" {
+  is_corrected = each(true, false)
+  first.with_database(() => {
+    first.save_conflict([("Height(cm)", "60"), ("Height (cm)", "140"), ("Awns", "long")])
+    upgrade()
+
+    // The missing reason comes before the missing backup.
+    expect recount(2, 299).status() == 204 and is_refused(try_to_retire(3), "reason_needed")
+    if is_corrected {
+      set_trait(2, "Height (cm)", "60")
+    } else {
+      expect take_out_of(1, 2).status() == 204
+    }
+
+    expect is_refused(try_to_retire(3), "too_few_sites")
+    expect recount(2, 300).status() == 204 and try_to_retire(3).status() == 204
+  })
+}
+
+test "a past retirement stands, and its sample's conflict still needs a reason" {
+  first.with_database(() => {
+    first.save_conflict([("Height(cm)", "60"), ("Height (cm)", "140"), ("Awns", "long")])
+    old_builds.save_retirement(2)
+    upgrade()
+
+    expect is_refused(try_to_retire(2), "retired") and is_refused(try_to_retire(3), "reason_needed")
+    _ = added(confirm([1, 3], "One lodged."))
+    expect try_to_retire(3).status() == 204
   })
 }
