@@ -7,8 +7,8 @@ import ./helpers {
   pairs, retest, rule_apart, ship, try_to_retire, with_server, withdraw_distinction,
 }
 import ./model {
-  Amount, Breeder, Distinction, Model, Packet, Pick, Plan, Refusal, Request, SampleId, Seed, Shade,
-  SiteId, Step, TraitName, Terms, Value, View, Wanted, names_of, sample_ids,
+  Amount, Breeder, Decision, Distinction, Filed, Model, Packet, Pick, Plan, Refusal, Request,
+  SampleId, Seed, Shade, SiteId, Step, TraitName, Terms, Value, View, Wanted, names_of, sample_ids,
 }
 import ./old_builds { Build, upgrade }
 
@@ -90,6 +90,11 @@ fn Run.take_step(edit self, step: Step) -> Refusal? {
     expect if why is :not_found { refused.status() == 404 } else { is_refused(refused, why.name) }
     if why is :ruled_distinct and step is :group(a, b, _) {
       expect refused.json_at("distinction_ids") == json.encode(@model.in_the_way(a, b))
+    }
+
+    if why is :reason_needed and step is :retire(sample) {
+      traits = @model.conflicting_traits(@model.group_of(sample))
+      expect refused.json_at("traits") == json.encode(traits)
     }
 
     return why
@@ -491,6 +496,36 @@ test "the server and the model agree on traits that were saved in several spelli
 
     ending: List<Step> = [:group(1, 2, false), :group(3, 4, false), :group(2, 3, true)]
     for step in steps.map(step => step.as_step()) + ending { _ = run.take_step(step) }
+    run.compare()
+  })
+}
+
+test "the server, the database and the model agree on retiring from a group with saved conflicts" (
+  traits: SavedTraits,
+  steps: TraitSteps,
+) {
+  set_time_limit(5m)
+  Build.first_release.with_database(() => {
+    var model = save_samples(traits)
+    _ = Build.first_release.save_group(sample_ids)
+    model.groups.push(sample_ids)
+    decision = Decision { sample_ids, traits: [], reason: none }
+    model.decisions.push(Filed { sample: 1, decision })
+    upgrade()
+    for site in 1..=3 { _ = new_site("Site {site}") }
+
+    // Only the traits can keep sample 4, until another step takes its backup away.
+    var run = start_run(model)
+    run.compare()
+    for step in steps.map(step => step.as_step()) + [:group(1, 4, true)] {
+      if run.model.is_grouped(4) and not run.model.retired.has(4) {
+        _ = run.retire_in_database_too(4)
+      }
+
+      _ = run.take_step(step)
+    }
+
+    _ = run.take_step(:retire(3))
     run.compare()
   })
 }

@@ -534,6 +534,7 @@ fn Model.retire(edit self, sample: Int) {
   @check_active(sample)
   if not @is_grouped(sample) { fail Refusal.not_grouped }
   if @primary_of(sample) == sample { fail Refusal.is_primary }
+  if not @unexplained(@group_of(sample)).is_empty() { fail Refusal.reason_needed }
 
   backups = @fresh_packets_of(@active_with(sample).filter(id => id != sample))
   if @count_backups(backups) < 2 { fail Refusal.too_few_sites }
