@@ -5,7 +5,7 @@
 - **May a sample be taken out if a retirement relies on its seed?** For now it may not, since the group would end up as rules 2 and 3 forbid, just by doing the two in the other order. So a sample of another variety stays, and may be the primary, until the others have enough fresh seed to stand in for it. The other choice is to allow it, as a recount is allowed.
 
 ## Rules that must always hold
-1. Samples with conflicting recorded traits are never in one group without a curator's written reason.
+1. Samples with conflicting recorded traits are never in one group without a curator's written reason, unless an earlier build grouped them and didn't see the conflict. Rule 16 then holds.
 2. A retirement never leaves its group with fewer than two sites that each hold 300 fresh seeds.
 3. A retirement never loses a restriction, by leaving one of the sample's conditions on fewer than 300 fresh seeds.
 4. Every packet keeps its own origin and sharing conditions.
@@ -20,11 +20,13 @@
 13. Taking a sample out of a group never changes a packet, a trial or a written reason.
 14. An upgrade never loses or alters what anyone recorded.
 15. Two spellings that match never hide a conflict or count as two backups, whenever they were saved.
+16. No sample is retired while its group has conflicting traits without a written reason.
 
 ## Other rules
 - A packet is *viable* if it isn't empty and its latest germination test gave at least 85%, so an untested one isn't. It's *fresh* if it's viable and that test is at most 3,653 days old today, by the date in UTC. The figures are the same for every crop.
 - The healthiest sample has the most seeds expected to germinate in its fresh packets. A tie goes by viable packets, then by all tested packets, and then to the sample that was recorded first. So the primary can change just because a day has passed.
 - A retirement counts only the fresh packets of the group's samples that would stay. Their seeds are added up for each site, and for each condition over all sites. Conditions are never copied to other packets, so a sample with a condition of its own stays in the collection.
+- While a group has a conflict with no reason, even one with a retired sample, a retirement from it gets `reason_needed` with the `traits`. That comes after `is_primary` and before `too_few_sites`. Its plan retires nothing, and keeps each sample but the primary because of `reason_needed`. A curator's reason lifts this, and so does ending the conflict. Past retirements stand.
 - A plan tries the weakest sample first, by the order of health, and the earlier of two whose seed is tied. It keeps one only if that can't go along with the plan's others, so it needn't be the largest plan.
 - Text is compared without regard to case, invisible characters or extra spaces, and İ, I, ı and i are one letter. The apostrophes ' ’ ‘ are one character, and so are the hyphens and dashes - ‐ – —. The name of a trait or a site ignores spaces altogether, so "Height(cm)" is "Height (cm)". In other text a space counts, since 1 1/2 isn't 11/2. Nothing else is taken as the same, so a height of 100 conflicts with one of 101. That holds for what's already saved too, and text is shown as it was typed. A list of conflicting traits has each name in lower case, but otherwise as the earliest sample spells it.
 - Traits and sites are free text, so "seed colour" never conflicts with "seed color", and one place can be added as two sites under different names.

@@ -550,6 +550,22 @@ pub Migrations is db.Schema {
         """,
     ),
     db_rules.drop("packet_keeps_its_terms"),
+    // A second check of what safeguards.stet decides. A retired sample's traits count too.
+    db_rules.on_update(
+      "retirement_waits_for_a_reason",
+      "sample",
+      """
+        old.retired_at is not null or new.retired_at is null or not exists (
+          select 1 from sample
+          join trait own on own.sample_id = sample.id
+          join sample fellow on fellow.group_id = sample.group_id
+          join trait other on other.sample_id = fellow.id and other.name_key = own.name_key
+          left join decision on decision.id = own.decision_id
+          where sample.group_id = new.group_id
+            and fellow.id <> sample.id and other.value_key <> own.value_key
+            and (other.decision_id = own.decision_id and decision.reason is not null) is not true)
+        """,
+    ),
     // The server works out the listed samples' keys and clues again before it serves.
     db.step(
       "rekey_samples",

@@ -6,7 +6,9 @@ import server/http
 import server/verbs { Verbs }
 import ./access { Curator, Technician }
 import ./calendar
+import ./decisions
 import ./groups
+import ./replies
 import ./safeguards { Held, Holdings, Obstacle, Plan, least_seeds }
 import ./samples
 import ./sites
@@ -26,7 +28,8 @@ fn holdings_of(edit tx: Tx, group_id: Int, today: Date) -> Holdings {
   for edit packet in packets { packet.stock.site_id = site_ids[packet.stock.site_id] }
 
   primary_id = groups.primary_among(ids, packets.map(packet => packet.stock), today)
-  Holdings { primary_id, packets }
+  unexplained_traits = decisions.unexplained_traits(edit tx, groups.member_ids(edit tx, group_id))
+  Holdings { primary_id, packets, unexplained_traits }
 }
 
 fn show_plan(_: Technician, edit tx: Tx, id: Int) -> Plan {
@@ -36,9 +39,10 @@ fn show_plan(_: Technician, edit tx: Tx, id: Int) -> Plan {
   holdings.plan(groups.active_ids(edit tx, id), today)
 }
 
-fn refusal(obstacle: Obstacle) -> error.Error {
+fn refusal(obstacle: Obstacle, holdings: Holdings) -> error.Error {
   match obstacle {
     :is_primary => error.conflict("That's its group's primary sample.", code: "is_primary")
+    :reason_needed => replies.reason_needed(holdings.unexplained_traits)
     :too_few_sites => error.conflict(
       "Its group would have fewer than two sites that each hold {least_seeds} fresh seeds.",
       code: "too_few_sites",
@@ -54,9 +58,8 @@ fn retire(_: Curator, edit tx: Tx, id: Int) {
   group_id = samples.find_active(edit tx, id).group_id else fail samples.not_grouped()
   now = Clock.now()
   today = time.date(now)  // The database's rules go by the date of `retired_at`.
-  if holdings_of(edit tx, group_id, today).obstacle([id], today) is some(obstacle) {
-    fail refusal(obstacle)
-  }
+  holdings = holdings_of(edit tx, group_id, today)
+  if holdings.obstacle([id], today) is some(obstacle) { fail refusal(obstacle, holdings) }
 
   tx.execute("update sample set retired_at = {now} where id = {id}")
 }
@@ -73,6 +76,6 @@ pub fn check_not_relied_on(edit tx: Tx, group_id: Int, sample_id: Int) {
   today = calendar.today()
   holdings = holdings_of(edit tx, group_id, today)
   if holdings.obstacle_to_leaving(sample_id, keys, today) is some(obstacle) {
-    fail refusal(obstacle)
+    fail refusal(obstacle, holdings)
   }
 }

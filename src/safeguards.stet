@@ -10,10 +10,11 @@ pub data Held { stock: Stock, condition_keys: List<Text> }
 pub Held is Row
 
 // What a group has left. `packets` are those of the samples that aren't retired, with one `site_id`
-// for sites whose names match.
-pub data Holdings { primary_id: Int, packets: List<Held> }
+// for sites whose names match. `unexplained_traits` are its conflicts that have no written reason,
+// which only an upgrade can leave.
+pub data Holdings { primary_id: Int, packets: List<Held>, unexplained_traits: List<Text> }
 
-pub type Obstacle = is_primary | too_few_sites | loses_restriction
+pub type Obstacle = is_primary | reason_needed | too_few_sites | loses_restriction
 pub Obstacle is Json
 
 // It takes this many fresh seeds to regrow a variety.
@@ -69,6 +70,7 @@ spec fn keeps_restrictions(packets: [Held], going: [Int], today: Date) -> Bool {
 
 spec fn can_go(holdings: Holdings, going: [Int], today: Date) -> Bool {
   not going.has(holdings.primary_id)
+    and holdings.unexplained_traits.is_empty()
     and keeps_two_sites(holdings.packets, going, today)
     and keeps_restrictions(holdings.packets, going, today)
 }
@@ -81,6 +83,7 @@ spec fn stands_in_the_way(
 ) -> Bool {
   match obstacle {
     :is_primary => going.has(holdings.primary_id)
+    :reason_needed => not holdings.unexplained_traits.is_empty()
     :too_few_sites => not keeps_two_sites(holdings.packets, going, today)
     :loses_restriction => not keeps_restrictions(holdings.packets, going, today)
   }
@@ -89,15 +92,24 @@ spec fn stands_in_the_way(
 // Returns why the samples in `going` can't all be retired, or none if they can.
 pub fn Holdings.obstacle(self, going: [Int], today: Date) -> Obstacle? {
   claim if result is none { not going.has(@primary_id) }
+  claim if result is none { @unexplained_traits.is_empty() }
   claim if result is none { keeps_two_sites(@packets, going, today) }
   claim if result is none { keeps_restrictions(@packets, going, today) }
 
   // A refusal is always for a true reason.
   claim if result is some(:is_primary) { going.has(@primary_id) }
+  claim if result is some(:reason_needed) { not @unexplained_traits.is_empty() }
   claim if result is some(:too_few_sites) { not keeps_two_sites(@packets, going, today) }
   claim if result is some(:loses_restriction) { not keeps_restrictions(@packets, going, today) }
 
+  // Only being the primary comes before a missing reason.
+  claim if not @unexplained_traits.is_empty() {
+    result
+      == some(if going.has(@primary_id) { Obstacle.is_primary } else { Obstacle.reason_needed })
+  }
+
   if going.has(@primary_id) { return :is_primary }
+  if not @unexplained_traits.is_empty() { return :reason_needed }
 
   if @backups_without(going, today).size < 2 { return :too_few_sites }
 
@@ -214,6 +226,7 @@ pub Plan is Json
 // only while the other stays, so each is judged as if the earlier picks had gone.
 pub fn Holdings.plan(self, sample_ids: [Int], today: Date) -> Plan {
   claim not result.retire.has(@primary_id)
+  claim result.retire.is_empty() or @unexplained_traits.is_empty()
   claim result.retire.is_empty() or keeps_two_sites(@packets, result.retire, today)
   claim keeps_restrictions(@packets, result.retire, today)
 
@@ -316,6 +329,7 @@ proof fn seed_is_in_a_packet(packets: [Held], going: [Int], today: Date) {
 
 spec fn is_what_remains(later: Holdings, earlier: Holdings, gone: [Int]) -> Bool {
   later.primary_id == earlier.primary_id
+    and later.unexplained_traits == earlier.unexplained_traits
     and is_permutation(
       later.packets,
       earlier.packets.filter(packet => not gone.has(packet.stock.sample_id)),

@@ -14,7 +14,9 @@ fn packet(
 }
 
 // Sample 1 is the primary.
-fn group(packets: [Held]) -> Holdings { Holdings { primary_id: 1, packets: copy packets } }
+fn group(packets: [Held]) -> Holdings {
+  Holdings { primary_id: 1, packets: copy packets, unexplained_traits: [] }
+}
 
 fn to_retire_2(packets: [Held]) -> Obstacle? { group(packets).obstacle([2], today) }
 
