@@ -286,6 +286,32 @@ test "a sample that a retirement relies on is only taken out once others stand i
   })
 }
 
+test "a retired sample's last seed isn't taken out, however little or weak it is" {
+  with_server(() => {
+    [r, b, c, d] =
+      ["R", "B", "C", "D"].map(number => new_sample(number)) else panic("four were recorded")
+    (lima, svalbard) = (new_site("Lima"), new_site("Svalbard"))
+    terms: List<Str> = ["No commercial use"]
+    _ = new_packet(r, lima, 50, conditions: terms)
+    of_b = [new_packet(b, lima, 300, conditions: terms), new_packet(b, svalbard, 300)]
+    group = added(confirm([r, b, c, d]))
+    expect try_to_retire(r).status() == 204
+    for packet in of_b {
+      expect ship(added(ask_for(admin(), b, 1)), packet).status() == 204
+    }
+
+    expect take_out_of(group, d).status() == 204
+    expect is_refused(take_out_of(group, b), "too_few_sites")
+    for packet in of_b { expect retest(packet, 60).status() == 204 }
+    expect is_refused(take_out_of(group, b), "too_few_sites")
+
+    for site in [lima, svalbard] { _ = new_packet(c, site, 300) }
+    expect is_refused(take_out_of(group, b), "loses_restriction")
+    _ = new_packet(c, lima, 300, conditions: terms)
+    expect take_out_of(group, b).status() == 204
+  })
+}
+
 test "of a retirement and taking out its backup at once, one succeeds" {
   with_server(() => {
     group = group_of_three()
