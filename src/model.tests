@@ -474,12 +474,19 @@ fn Model.take_out(edit self, sample: Int) {
   retired = others.filter(id => @retired.has(id))
   had = @fresh_packets_of(@active_with(sample))
   left = had.filter(packet => packet.sample_id != sample)
-  if not retired.is_empty() and @count_backups(left) < min(2, @count_backups(had)) {
-    fail Refusal.too_few_sites
+  seed = @packets_of(@active_with(sample)).filter(packet => packet.seeds > 0)
+  seed_left = seed.filter(packet => packet.sample_id != sample)
+  if not retired.is_empty() {
+    if @count_backups(left) < min(2, @count_backups(had)) { fail Refusal.too_few_sites }
+    if @by_place(seed_left).size < min(2, @by_place(seed).size) { fail Refusal.too_few_sites }
   }
 
   for condition in @packets_of(retired).flat_map(packet => packet.conditions) {
     if keeps(had, condition) and not keeps(left, condition) { fail Refusal.loses_restriction }
+    if seed.any(packet => packet.has_condition(condition))
+        and not seed_left.any(packet => packet.has_condition(condition)) {
+      fail Refusal.loses_restriction
+    }
   }
 
   for edit group in @groups { group.retain(id => id != sample) }

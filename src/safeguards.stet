@@ -434,6 +434,23 @@ spec fn restriction_falls_short(keys: [Text], packets: [Held], leaving: Int, tod
   }
 }
 
+// A packet that stays and isn't empty, whatever its test.
+spec fn is_left(packet: Held, going: [Int]) -> Bool {
+  not going.has(packet.stock.sample_id) and packet.stock.seeds > 0
+}
+
+spec fn has_seed_at_two_sites(packets: [Held], going: [Int]) -> Bool {
+  any a in packets {
+    any b in packets {
+      is_left(a, going) and is_left(b, going) and a.stock.site_id != b.stock.site_id
+    }
+  }
+}
+
+spec fn has_seed_with(key: Text, packets: [Held], going: [Int]) -> Bool {
+  any packet in packets { is_left(packet, going) and packet.condition_keys.has(key) }
+}
+
 // Returns why a group with a retired sample can't do without `leaving`, or none if it can.
 // `retired_keys` are the retired samples' conditions. The group may be short already, as after a
 // recount, so only what would leave with the sample counts against it.
@@ -455,6 +472,22 @@ pub fn Holdings.obstacle_to_leaving(
   // A group that's backed up at two sites stays so.
   claim if result is none and keeps_two_sites(@packets, [], today) {
     keeps_two_sites(@packets, [leaving], today)
+  }
+
+  // A group that has any seed keeps some, and one that has it at two sites still does.
+  claim if result is none and any packet in @packets { is_left(packet, []) } {
+    any packet in @packets { is_left(packet, [leaving]) }
+  }
+
+  claim if result is none and has_seed_at_two_sites(@packets, []) {
+    has_seed_at_two_sites(@packets, [leaving])
+  }
+
+  // A retired sample's condition that's on any seed stays on some.
+  claim every key in retired_keys {
+    if result is none and has_seed_with(key, @packets, []) {
+      has_seed_with(key, @packets, [leaving])
+    }
   }
 
   // A sample with no fresh seed is never held back.
