@@ -1,8 +1,7 @@
 # Notes
 
 ## Open questions
-- **May a retired sample be taken out of its group, or the last one that isn't retired?** For now neither may, and both get `retired`. Retirement is final, so requests for the retired sample would have no primary to go to (rules 6 and 8). A retired sample that turns out to be another variety therefore stays in its group.
-- **May a sample be taken out if a retirement relies on its seed?** For now it may not, since the group would end up as rules 2 and 3 forbid, just by doing the two in the other order. So a sample of another variety stays, and may be the primary, until the others have enough fresh seed to stand in for it. The other choice is to allow it, as a recount is allowed.
+- **May a technician end a group's uncovered conflicts one at a time?** For now a trait that's recorded with no reason gets `reason_needed` if its group would still have any conflict that has none. So where an upgrade uncovers two, neither can be corrected alone. A curator has to give a reason, or take a sample out while it's corrected.
 
 ## Rules that must always hold
 1. Samples with conflicting recorded traits are never in one group without a curator's written reason, unless an earlier build grouped them and didn't see the conflict. Rule 16 then holds.
@@ -44,7 +43,8 @@
 - A trait that only one sample has recorded is no conflict. A reason covers just the values that it was written for, so a further sample or a changed value that conflicts takes a new one. So does grouping again after a group is dissolved, or bringing back a sample that was taken out.
 - Where an earlier build saved one of a sample's traits in several spellings, each value is shown, and is compared with the other samples' values. A sample never conflicts with itself. They count as one of its 50 traits, and recording that trait again, in any spelling, replaces them all.
 - A sample that's taken out of its group, which may be the primary, keeps its own records and serves its own open requests again. The others keep the group's id, its decisions as they were written, and the cover of its reasons. If only one would stay, the group is dissolved.
-- In a group with a retired sample, taking another out gets `too_few_sites` if that would cost the group a site with 300 fresh seeds and leave it fewer than two. It gets `loses_restriction` if it would take one of a retired sample's conditions from 300 fresh seeds or more to fewer. So a group that's already short can still lose a sample that it doesn't rely on. The refusals come in the order 404, `retired`, `too_few_sites`, `loses_restriction`.
+- A retired sample can't be taken out of its group, and nor can the last one that isn't retired. Both get `retired`, so a retired sample that turns out to be another variety stays in its group.
+- In a group with a retired sample, taking another out gets `too_few_sites` if that would cost the group a site with 300 fresh seeds and leave it fewer than two, or would take the group's last seed from a site and leave seed at fewer than two. It gets `loses_restriction` if it would take one of a retired sample's conditions from 300 fresh seeds or more to fewer, or would take the last seed with one. For the last seed, every packet that isn't empty counts, whatever its test, unless its sample is retired. So a sample of another variety stays, and may be the primary, until the others can stand in for it. The refusals come in the order 404, `retired`, `too_few_sites`, `loses_restriction`, whichever of their rules is the cause.
 - Retirement is final. A retired sample's packets are frozen, but it can still be given traits and trials, and requests for it go to the primary.
 - Only retirement, and taking a sample out after one, are held to the two sites. A shipment, a recount or a poor test may leave a group with fewer, and so may a test that grows old. Past retirements stand.
 - A request reserves no seed, so a retirement may leave an open one with no packet that can fill it. It's filled whole, from one viable packet, which needn't be fresh. That has to be the primary's if one of its fresh packets has enough seeds, and may otherwise be from any of the group's samples that isn't retired.

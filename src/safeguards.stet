@@ -439,6 +439,10 @@ spec fn is_left(packet: Held, going: [Int]) -> Bool {
   not going.has(packet.stock.sample_id) and packet.stock.seeds > 0
 }
 
+spec fn has_seed_at(site_id: Int, packets: [Held], going: [Int]) -> Bool {
+  any packet in packets { is_left(packet, going) and packet.stock.site_id == site_id }
+}
+
 spec fn has_seed_at_two_sites(packets: [Held], going: [Int]) -> Bool {
   any a in packets {
     any b in packets {
@@ -451,6 +455,47 @@ spec fn has_seed_with(key: Text, packets: [Held], going: [Int]) -> Bool {
   any packet in packets { is_left(packet, going) and packet.condition_keys.has(key) }
 }
 
+spec fn site_runs_out(packets: [Held], leaving: Int) -> Bool {
+  not has_seed_at_two_sites(packets, [leaving]) and any packet in packets {
+    is_left(packet, []) and not has_seed_at(packet.stock.site_id, packets, [leaving])
+  }
+}
+
+spec fn restriction_runs_out(keys: [Text], packets: [Held], leaving: Int) -> Bool {
+  any key in keys {
+    has_seed_with(key, packets, []) and not has_seed_with(key, packets, [leaving])
+  }
+}
+
+// Returns the sites that would still have any seed.
+fn Holdings.stocked_sites_without(self, going: [Int]) -> Set<Int> {
+  claim every site_id: Int { result.has(site_id) == has_seed_at(site_id, @packets, going) }
+  claim (result.size >= 2) == has_seed_at_two_sites(@packets, going)
+
+  var sites = Set<Int>()
+  for packet in @packets {
+    if not going.has(packet.stock.sample_id) and packet.stock.seeds > 0 {
+      sites.add(packet.stock.site_id)
+    }
+  }
+
+  sites
+}
+
+// Returns the conditions that would still be on any seed.
+fn Holdings.stocked_conditions_without(self, going: [Int]) -> Set<Text> {
+  claim every key: Text { result.has(key) == has_seed_with(key, @packets, going) }
+
+  var keys = Set<Text>()
+  for packet in @packets {
+    if not going.has(packet.stock.sample_id) and packet.stock.seeds > 0 {
+      keys.extend(packet.condition_keys)
+    }
+  }
+
+  keys
+}
+
 // Returns why a group with a retired sample can't do without `leaving`, or none if it can.
 // `retired_keys` are the retired samples' conditions. The group may be short already, as after a
 // recount, so only what would leave with the sample counts against it.
@@ -460,10 +505,15 @@ pub fn Holdings.obstacle_to_leaving(
   retired_keys: [Text],
   today: Date,
 ) -> Obstacle? {
+  spec is_needed_at_a_site =
+    backup_falls_short(@packets, leaving, today) or site_runs_out(@packets, leaving)
+  spec is_needed_for_a_condition = restriction_falls_short(retired_keys, @packets, leaving, today)
+    or restriction_runs_out(retired_keys, @packets, leaving)
+
   claim result
-    == if backup_falls_short(@packets, leaving, today) {
+    == if is_needed_at_a_site {
       some(Obstacle.too_few_sites)
-    } else if restriction_falls_short(retired_keys, @packets, leaving, today) {
+    } else if is_needed_for_a_condition {
       some(Obstacle.loses_restriction)
     } else {
       none
@@ -490,21 +540,25 @@ pub fn Holdings.obstacle_to_leaving(
     }
   }
 
-  // A sample with no fresh seed is never held back.
+  // A sample with no seed is never held back.
   claim if result is not none {
-    any packet in @packets {
-      packet.stock.sample_id == leaving and stays(packet, [], today)
-    }
+    any packet in @packets { packet.stock.sample_id == leaving and packet.stock.seeds > 0 }
   }
 
   proof only_fresh_seed_leaves(@packets, leaving, today)
   sites = @backups_without([leaving], today)
   if sites.size < 2 and not sites.has_all(@backups_without([], today)) { return :too_few_sites }
 
+  stocked = @stocked_sites_without([leaving])
+  if stocked.size < 2 and not stocked.has_all(@stocked_sites_without([])) { return :too_few_sites }
+
   (before, after) = (@conditions_without([], today), @conditions_without([leaving], today))
   if retired_keys.any(key => (after.get(key) else 0) < least_seeds <= (before.get(key) else 0)) {
     return :loses_restriction
   }
+
+  (had, left) = (@stocked_conditions_without([]), @stocked_conditions_without([leaving]))
+  if retired_keys.any(key => had.has(key) and not left.has(key)) { return :loses_restriction }
 
   none
 }
