@@ -63,7 +63,7 @@ pub fn main() {
   var opened = db.open_from_settings(db.all_serializable(), plain: db.plain_of<database.Migrations>)
   opened.migrate<database.Migrations>()
   with Db = opened {
-    db.transaction(tx => upgrades.rekey(edit tx))
+    upgrades.rekey()
     db.transaction(tx => clues.index_old_samples(edit tx))
   }
 

@@ -6,15 +6,18 @@ import server/db { Tx }
 import ./words
 
 // Takes the sites, and the samples that a migration has listed. The database's rules only let their
-// keys change while they're listed, so this has to commit before they're indexed. It's safe to
-// repeat.
-pub fn rekey(edit tx: Tx) {
-  rekey_sites(edit tx)
-  ids = tx.all<Int>("select id from unindexed_sample order by id")
-  for batch in ids.chunks(100) {
-    rekey_numbers(edit tx, batch)
-    rekey_traits(edit tx, batch)
-    rekey_conditions(edit tx, batch)
+// keys change while they're listed, so this has to end before they're indexed. It's safe to repeat,
+// or for several copies to run at once.
+pub fn rekey() {
+  db.transaction(tx => rekey_sites(edit tx))
+
+  // Each batch commits, since the rules keep a note of every changed row until then.
+  for batch in db.all<Int>("select id from unindexed_sample order by id").chunks(100) {
+    db.transaction(tx => {
+      rekey_numbers(edit tx, batch)
+      rekey_traits(edit tx, batch)
+      rekey_conditions(edit tx, batch)
+    })
   }
 }
 

@@ -1,7 +1,9 @@
 // What earlier builds saved is held to today's rules, and is still shown as it was typed.
 import json
 import keys
+import sql
 import server/scenarios
+import server/test_db
 import ./helpers {
   added, admin, breaks_rule, confirm, is_refused, new_packet, new_sample, pairs, recount, set_trait,
   take_out_of, try_to_retire,
@@ -274,5 +276,32 @@ test "a past retirement stands, and its sample's conflict still needs a reason" 
     expect is_refused(try_to_retire(2), "retired") and is_refused(try_to_retire(3), "reason_needed")
     _ = added(confirm([1, 3], "One lodged."))
     expect try_to_retire(3).status() == 204
+  })
+}
+
+// ## Large collections
+
+const many_samples: Sql = """
+  insert into sample (number, number_key, crop, names, donor_numbers)
+  select 'W–' || n, 'w–' || n, 'wheat', array[]::text[], '[]' from generate_series(1, 1050) n
+  """
+
+fn count_old_keys() -> Int {
+  test_db.rows("select id from sample where number_key like 'w–%'").size
+}
+
+// On the scene's first day, the database refuses the last sample's new key.
+const fault: Sql = "alter table sample add check (number_key <> 'w-1050' or now() > '2027-03-02')"
+
+test "an upgrade saves its work as it goes, and one that fails is finished at the next start" {
+  unspaced.with_database([many_samples, fault], () => {
+    since = scenarios.checkpoint()
+    upgrade()
+    expect since.exit_codes() == [1] and 0 < count_old_keys() < 1050
+
+    scenarios.move_clock(24h)
+    upgrade()
+    expect count_old_keys() == 0
+    expect admin().get("/samples?number=W-1050").int_at("items.0.id") == 1050
   })
 }
