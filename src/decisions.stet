@@ -52,6 +52,11 @@ pub fn unexplained_traits(edit tx: Tx, sample_ids: [Int]) -> List<Text> {
   unexplained(edit tx, sample_ids).values().sorted()
 }
 
+// A group's retired samples count too.
+pub fn unexplained_in(edit tx: Tx, group_id: Int) -> List<Text> {
+  unexplained_traits(edit tx, groups.member_ids(edit tx, group_id))
+}
+
 // Records that a curator accepts the group as it now is. Their reason covers each conflict that had
 // none, and this fails if there's such a conflict and no reason.
 pub fn record(edit tx: Tx, curator: SignedIn<Text>, group_id: Int, reason: Paragraph?) {

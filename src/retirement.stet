@@ -18,7 +18,12 @@ pub fn add_routes(edit router: http.Router<Text>) {
   router.change("POST /samples/:id/retirement", retire)
 }
 
-fn holdings_of(edit tx: Tx, group_id: Int, today: Date) -> Holdings {
+fn holdings_of(
+  edit tx: Tx,
+  group_id: Int,
+  take unexplained_traits: List<Text>,
+  today: Date,
+) -> Holdings {
   ids = groups.active_ids(edit tx, group_id)
   var packets = tx.all<Held>("""
     select sample_id, site_id, seeds, germination, tested_on, condition_keys
@@ -28,14 +33,13 @@ fn holdings_of(edit tx: Tx, group_id: Int, today: Date) -> Holdings {
   for edit packet in packets { packet.stock.site_id = site_ids[packet.stock.site_id] }
 
   primary_id = groups.primary_among(ids, packets.map(packet => packet.stock), today)
-  unexplained_traits = decisions.unexplained_traits(edit tx, groups.member_ids(edit tx, group_id))
   Holdings { primary_id, packets, unexplained_traits }
 }
 
 fn show_plan(_: Technician, edit tx: Tx, id: Int) -> Plan {
   groups.check_exists(edit tx, id)
   today = calendar.today()
-  holdings = holdings_of(edit tx, id, today)
+  holdings = holdings_of(edit tx, id, decisions.unexplained_in(edit tx, id), today)
   holdings.plan(groups.active_ids(edit tx, id), today)
 }
 
@@ -58,7 +62,7 @@ fn retire(_: Curator, edit tx: Tx, id: Int) {
   group_id = samples.find_active(edit tx, id).group_id else fail samples.not_grouped()
   now = Clock.now()
   today = time.date(now)  // The database's rules go by the date of `retired_at`.
-  holdings = holdings_of(edit tx, group_id, today)
+  holdings = holdings_of(edit tx, group_id, decisions.unexplained_in(edit tx, group_id), today)
   if holdings.obstacle([id], today) is some(obstacle) { fail refusal(obstacle, holdings) }
 
   tx.execute("update sample set retired_at = {now} where id = {id}")
@@ -74,7 +78,7 @@ pub fn check_not_relied_on(edit tx: Tx, group_id: Int, sample_id: Int) {
     where sample_id = any({retired.map(sample => sample.id)})
     """)
   today = calendar.today()
-  holdings = holdings_of(edit tx, group_id, today)
+  holdings = holdings_of(edit tx, group_id, [], today)  // No conflict keeps a sample in its group.
   if holdings.obstacle_to_leaving(sample_id, keys, today) is some(obstacle) {
     fail refusal(obstacle, holdings)
   }
