@@ -86,6 +86,28 @@ test "groups merge whole, so a conflict can't come in through a third sample" {
   })
 }
 
+test "a reason covers every conflict at that moment, even one that its curator wasn't shown" {
+  with_server(() => {
+    ambo = `"collection_site":"Ambo"`
+    (a, b, c) = (new_sample("A", ambo), new_sample("B"), new_sample("C", ambo))
+    set_trait(b, "Color", "red")
+    set_trait(c, "Color", "white")
+    group = added(confirm([a, b]))
+
+    found = admin().get("/suggestions")
+    expect pairs(found) == [(a, c)] and found.json_at("items.0.conflicting_traits") == "[]"
+    refusal = confirm([a, c])
+    expect is_refused(refusal, "reason_needed") and refusal.json_at("traits") == `["color"]`
+
+    set_trait(b, "Habit", "winter")
+    set_trait(c, "Habit", "spring")
+    expect added(confirm([a, c], "Color fades")) == group
+    view = admin().get("/groups/{group}")
+    expect view.text_at("decisions.1.reason") == "Color fades"
+    expect view.json_at("decisions.1.traits") == `["color","habit"]`
+  })
+}
+
 test "a trait that conflicts after grouping takes a curator's reason too" {
   with_server(() => {
     (a, b) = (colored("W-1", "red"), new_sample("W-2"))

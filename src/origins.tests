@@ -47,6 +47,18 @@ test "a collection site matches within a crop, and an unknown one matches nothin
   })
 }
 
+test "accents and leading zeros count in an origin, and n/a counts as a donor number" {
+  with_server(() => {
+    _ = (new_sample("A", from_site("Cañete")), new_sample("B", from_site("Canete")))
+    _ = (donated("C", "USDA", "PI 1234"), donated("D", "USDA", "PI 001234"))
+    expect pairs(admin().get("/suggestions")) == []
+
+    (e, f) = (donated("E", "unknown", "n/a"), donated("F", "unknown", "n/a"))
+    found = admin().get("/suggestions")
+    expect pairs(found) == [(e, f)] and found.text_at("items.0.strength") == "strong"
+  })
+}
+
 test "each pair is suggested once, until it's grouped" {
   with_server(() => {
     both = `"collection_site":"Crimea","donor_numbers":[{"institute":"VIR","number":"7"}]`

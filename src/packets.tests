@@ -65,3 +65,12 @@ test "a packet keeps its origin and conditions" {
     expect admin().get("/samples/{sample}").json_at("packets.0.conditions") == `["Research only"]`
   })
 }
+
+test "empty packets count toward a sample's 100" {
+  with_server(() => {
+    (sample, site) = (new_sample("W-1"), new_site("Lima"))
+    for _ in 0..100 { _ = new_packet(sample, site, 0) }
+    regrown = `{"site_id":1,"seeds":900,"origin":"CIP","conditions":[]}`
+    expect is_refused(admin().post("/samples/{sample}/packets", regrown), "too_many")
+  })
+}

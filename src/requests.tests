@@ -145,6 +145,19 @@ test "a breeder sees and cancels only their own requests" {
   })
 }
 
+test "each breeder may have 1,000 open requests, and canceling one makes room for one" {
+  set_time_limit(5m)
+  with_server(() => {
+    (bo, eve) = (new_account("bo", "breeder"), new_account("eve", "breeder"))
+    sample = new_sample("W-1")
+    open = List.filled_by(1000, _ => added(ask_for(bo, sample)))
+    expect is_refused(ask_for(bo, sample), "too_many") and ask_for(eve, sample).status() == 201
+
+    expect bo.post("/requests/{open[0]}/cancellation", "").status() == 204
+    expect ask_for(bo, sample).status() == 201 and is_refused(ask_for(bo, sample), "too_many")
+  })
+}
+
 // Eve has a request of her own, so that her lists and writes have something to work on.
 fn bo_and_eve() -> (TestClient, TestClient) {
   (bo, eve) = (new_account("bo", "breeder"), new_account("eve", "breeder"))

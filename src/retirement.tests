@@ -3,7 +3,7 @@ import tasks
 import server/scenarios
 import ./helpers {
   added, admin, ask_for, breaks_rule, confirm, is_refused, new_account, new_packet, new_sample,
-  new_site, new_trial, recount, retest, ship, take_out_of, try_to_retire, with_server,
+  new_site, new_trial, recount, retest, set_trait, ship, take_out_of, try_to_retire, with_server,
 }
 
 with scenarios
@@ -267,6 +267,29 @@ test "a retired sample keeps its records, but its seed no longer counts" {
   })
 }
 
+test "a retirement may strand an open request, and its sample still takes traits and trials" {
+  with_server(() => {
+    (a, b, bo) = (new_sample("A"), new_sample("B"), new_account("bo", "breeder"))
+    (lima, svalbard) = (new_site("Lima"), new_site("Svalbard"))
+    of_a = [lima, svalbard].map(site => new_packet(a, site, 500))
+    (from_1975, of_b) =
+      (new_packet(a, lima, 100, tested_on: "1975-05-01"), new_packet(b, lima, 700))
+    _ = added(confirm([a, b]))
+    request = added(ask_for(bo, b, 600))
+    expect try_to_retire(b).status() == 204
+
+    for packet in of_a { expect is_refused(ship(request, packet), "too_few_seeds") }
+    expect is_refused(ship(request, of_b), "retired")
+    expect bo.get("/requests/{request}").text_at("status") == "open"
+    expect ship(added(ask_for(bo, b, 50)), from_1975).status() == 204
+
+    set_trait(b, "Awns", "long")
+    _ = new_trial(b, "Rust nursery")
+    packet = `{"site_id":1,"seeds":900,"origin":"CIP","conditions":[]}`
+    expect is_refused(admin().post("/samples/{b}/packets", packet), "retired")
+  })
+}
+
 test "a sample that a retirement relies on is only taken out once others stand in for it" {
   with_server(() => {
     group = group_of_three()
@@ -332,5 +355,25 @@ test "of two samples that each back up a retired one, only one is taken out at o
     answers = simulate(only: [], () => tasks.map([2, 4], id => take_out_of(group, id)))
     expect answers.count(reply => reply.status() == 204) == 1
     expect answers.count(reply => is_refused(reply, "too_few_sites")) == 1
+  })
+}
+
+test "a merge of groups that each have a retired sample is final, and one's backup can then leave" {
+  with_server(() => {
+    (a, b, r, q) = (new_sample("A"), new_sample("B"), new_sample("R"), new_sample("Q"))
+    sites = [new_site("Lima"), new_site("Svalbard")]
+    for site in sites { _ = new_packet(a, site, 900) }
+    of_b = sites.map(site => new_packet(b, site, 400))
+    (first, second) = (added(confirm([a, r])), added(confirm([b, q])))
+    for id in [r, q] { expect try_to_retire(id).status() == 204 }
+
+    expect added(confirm([a, b])) == first and admin().get("/groups/{second}").status() == 404
+    expect is_refused(admin().delete("/groups/{first}"), "retired")
+    expect is_refused(take_out_of(first, q), "retired")
+    expect take_out_of(first, b).status() == 204
+
+    request = added(ask_for(admin(), q, 50))
+    expect admin().get("/requests/{request}").int_at("sample_id") == a
+    expect is_refused(ship(request, of_b[0]), "wrong_sample")
   })
 }

@@ -5,8 +5,8 @@ import sql
 import server/scenarios
 import server/test_db
 import ./helpers {
-  added, admin, breaks_rule, confirm, is_refused, new_packet, new_sample, pairs, recount, set_trait,
-  take_out_of, try_to_retire,
+  added, admin, breaks_rule, confirm, is_refused, new_account, new_packet, new_sample, pairs,
+  recount, set_trait, take_out_of, try_to_retire,
 }
 import ./old_builds { Build, upgrade, upgrade_to_unspaced }
 
@@ -264,6 +264,30 @@ test "a conflict between others holds a sample back too, until it's ended" {
 
     expect is_refused(try_to_retire(3), "too_few_sites")
     expect recount(2, 300).status() == 204 and try_to_retire(3).status() == 204
+  })
+}
+
+test "a technician can't end two conflicts one at a time, but a curator can explain the other" {
+  first.with_database(() => {
+    (a, b) = (first.save_sample("A"), first.save_sample("B"))
+    first.save_trait(a, "Height(cm)", "60")
+    first.save_trait(a, "Yield(t)", "2")
+    first.save_trait(b, "Height (cm)", "140")
+    first.save_trait(b, "Yield (t)", "5")
+    for site in ["Lima", "Svalbard"] { first.save_packet(a, first.save_site(site), 900) }
+    group = first.save_group([a, b])
+    upgrade()
+
+    path = "/samples/{b}/traits"
+    refusal = new_account("tess", "technician").post(path, `{"name":"Height (cm)","value":"60"}`)
+    expect is_refused(refusal, "reason_needed") and refusal.json_at("traits") == `["yield(t)"]`
+    expect shown_traits(b)
+      == `[{"name":"Height (cm)","value":"140"},{"name":"Yield (t)","value":"5"}]`
+
+    with_reason = `{"name":"Height (cm)","value":"60","reason":"B was irrigated."}`
+    expect new_account("cy", "curator").post(path, with_reason).status() == 204
+    expect admin().get("/groups/{group}").json_at("decisions.1.traits") == `["yield(t)"]`
+    expect try_to_retire(b).status() == 204
   })
 }
 

@@ -272,3 +272,9 @@ test "another dash doesn't make a conflict" {
     expect confirm_traits(("Height", "90-100"), ("Height", "90–100")).status() == 201
   })
 }
+
+test "a genotype in another case is no conflict, and nor is a trait whose name has an underscore" {
+  (one, other) =
+    each((("Rht", "RR"), ("Rht", "rr")), (("seed color", "red"), ("seed_color", "white")))
+  with_server(() => { expect confirm_traits(one, other).status() == 201 })
+}
