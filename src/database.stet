@@ -4,19 +4,7 @@ import server/db
 import server/db_rules
 import server/idempotency_sql
 import ./access
-
-// Only for the two rules that `value_is_explained` has replaced.
-const trait_is_explained: Literal = """
-  not exists (
-    select 1 from sample
-    join trait own on own.sample_id = sample.id
-    join sample fellow on fellow.group_id = sample.group_id
-    join trait other on other.sample_id = fellow.id and other.name_key = own.name_key
-    left join decision on decision.id = own.decision_id
-    where sample.id = new.sample_id and own.name_key = new.name_key
-      and other.value_key <> own.value_key
-      and (other.decision_id = own.decision_id and decision.reason is not null) is not true)
-  """
+import ./dropped_rules
 
 // One written reason covers this value and each other that the group's other samples have for the
 // trait. An upgrade may uncover a conflict, which a curator can only explain once the server is up.
@@ -129,14 +117,7 @@ pub Migrations is db.Schema {
         create index packet_by_sample on packet (sample_id)
         """,
     ),
-    db_rules.on_update(
-      "packet_keeps_its_terms",
-      "packet",
-      """
-        new.sample_id = old.sample_id and new.origin = old.origin
-        and new.conditions = old.conditions and new.condition_keys = old.condition_keys
-        """,
-    ),
+    dropped_rules.packet_keeps_its_terms,
     db_rules.on_delete("packet_is_kept", "packet", "false"),
     db.step(
       "create_sample_group",
@@ -162,24 +143,9 @@ pub Migrations is db.Schema {
         create index trait_by_decision on trait (decision_id)
         """,
     ),
-    // One `always` on the group would say this more briefly, but would check the whole group again
-    // for each trait that a reason covers.
-    db_rules.on_insert("conflicts_have_a_reason_when_added", "trait", trait_is_explained),
-    db_rules.on_update("conflicts_have_a_reason_when_changed", "trait", trait_is_explained),
-    db_rules.on_update(
-      "conflicts_have_a_reason_when_grouped",
-      "sample",
-      """
-        new.group_id is not distinct from old.group_id or not exists (
-          select 1 from sample
-          join trait own on own.sample_id = sample.id
-          join sample fellow on fellow.group_id = sample.group_id
-          join trait other on other.sample_id = fellow.id and other.name_key = own.name_key
-          left join decision on decision.id = own.decision_id
-          where sample.id = new.id and other.value_key <> own.value_key
-            and (other.decision_id = own.decision_id and decision.reason is not null) is not true)
-        """,
-    ),
+    dropped_rules.conflicts_have_a_reason_when_added,
+    dropped_rules.conflicts_have_a_reason_when_changed,
+    dropped_rules.conflicts_have_a_reason_when_grouped,
     // An index of the samples' donor numbers and collection sites, which a later step replaces.
     db.step(
       "create_origin",
@@ -202,29 +168,8 @@ pub Migrations is db.Schema {
       "sample",
       "old.retired_at is null or new.retired_at = old.retired_at",
     ),
-    // This is a second check of what safeguards.stet decides, with the same figures.
-    db_rules.on_update(
-      "retirement_leaves_two_sites",
-      "sample",
-      """
-        old.retired_at is not null or new.retired_at is null or 2 <= (
-          select count(distinct packet.site_id) from sample
-          join packet on packet.sample_id = sample.id
-          where sample.group_id = new.group_id and sample.retired_at is null
-            and packet.seeds > 0 and packet.germination >= 85
-            and (new.retired_at at time zone 'UTC')::date - packet.tested_on <= 3653)
-        """,
-    ),
-    db_rules.always(
-      "primary_is_an_active_member",
-      "sample_group",
-      """
-        exists (
-          select 1 from sample
-          where sample.id = sample_group.primary_id and sample.group_id = sample_group.id
-            and sample.retired_at is null)
-        """,
-    ),
+    dropped_rules.retirement_leaves_two_sites,
+    dropped_rules.primary_is_an_active_member,
     db.step(
       "create_request",
       """
@@ -240,40 +185,8 @@ pub Migrations is db.Schema {
         create index request_by_status on request (status, id)
         """,
     ),
-    // The first release already keeps the next five rules, so it's safe to go back to it. Like the
-    // two sites, this one is a second check of what safeguards.stet decides.
-    db_rules.on_update(
-      "retirement_keeps_restrictions",
-      "sample",
-      """
-        old.retired_at is not null or new.retired_at is null or not exists (
-          select unnest(packet.condition_keys) from packet where packet.sample_id = new.id
-          except
-          select unnest(packet.condition_keys) from sample
-          join packet on packet.sample_id = sample.id
-          where sample.group_id = new.group_id and sample.retired_at is null
-            and packet.seeds > 0 and packet.germination >= 85
-            and (new.retired_at at time zone 'UTC')::date - packet.tested_on <= 3653)
-        """,
-    ).ignorable(),
-    // A second check of what health.stet decides. A route that changes a group's seed or members
-    // can't commit unless it has chosen the primary again.
-    db_rules.always(
-      "primary_is_the_healthiest",
-      "sample_group",
-      """
-        sample_group.primary_id = (
-          select sample.id from sample
-          left join packet on packet.sample_id = sample.id
-          where sample.group_id = sample_group.id and sample.retired_at is null
-          group by sample.id
-          order by
-            sum(case when packet.germination >= 85 then packet.seeds * packet.germination else 0 end) desc,
-            sum(coalesce(packet.seeds * packet.germination, 0)) desc,
-            sample.id
-          limit 1)
-        """,
-    ).ignorable(),
+    dropped_rules.retirement_keeps_restrictions.ignorable(),
+    dropped_rules.primary_is_the_healthiest.ignorable(),
     // The rules on traits only look for a decision with a reason. These say that it's a curator's,
     // and that it stays as it was written. Only its group changes, when groups merge or dissolve.
     db_rules.on_insert(
@@ -356,23 +269,7 @@ pub Migrations is db.Schema {
             and (sent.id = asked.id or sent.group_id = asked.group_id))
         """,
     ).ignorable(),
-    // These two are second checks of what safeguards.stet decides. They replace the two that were
-    // content with one seed.
-    db_rules.on_update(
-      "retirement_leaves_two_backups",
-      "sample",
-      """
-        old.retired_at is not null or new.retired_at is null or 2 <= (
-          select count(*) from (
-            select packet.site_id from sample
-            join packet on packet.sample_id = sample.id
-            where sample.group_id = new.group_id and sample.retired_at is null
-              and packet.germination >= 85
-              and (new.retired_at at time zone 'UTC')::date - packet.tested_on <= 3653
-            group by packet.site_id
-            having sum(packet.seeds) >= 300) backups)
-        """,
-    ),
+    dropped_rules.retirement_leaves_two_backups,
     db_rules.on_update(
       "retirement_backs_up_restrictions",
       "sample",
