@@ -92,7 +92,7 @@ Each decision below is proved for any records that it's given, whenever the call
 - **A request may be filled** (src/health.stet) only from the primary if one of its fresh packets has enough seeds, and otherwise from any of the group's remaining samples. So if one of those has a viable packet with enough, some sample that's allowed has one too. Refusing a packet that's too small or isn't viable is only tested.
 
 ### Checked at each commit
-The database refuses a commit that breaks one of these, whichever route wrote it (src/database.stet). They're checked at run time, and aren't proved. They trust the service to say which spellings are the same.
+The database refuses a commit that breaks one of these, whichever route wrote it (src/rules.stet). They're checked at run time, and aren't proved. They trust the service to say which spellings are the same.
 - A trait that's recorded, or a sample that's grouped, leaves no conflict of its own without a written reason. That's a curator's or an admin's, and is never altered. An upgrade may uncover a conflict, and no sample is retired from a group that has one with no reason.
 - A new site's name or sample's number matches no other, and a new trait is its sample's only one of that name.
 - Two samples with a standing distinction aren't in one group.

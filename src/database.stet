@@ -1,38 +1,20 @@
-// The tables. `stet test` checks every statement in the program against them.
+// The migrations, which are the database's history. The rules that are in force today are all in
+// rules.stet. `stet test` checks every statement in the program against the tables.
 import sql
 import server/db
 import server/db_rules
 import server/idempotency_sql
 import ./access
 import ./dropped_rules
-
-// One written reason covers this value and each other that the group's other samples have for the
-// trait. An upgrade may uncover a conflict, which a curator can only explain once the server is up.
-const value_is_explained: Literal = """
-  exists (select 1 from unindexed_sample where unindexed_sample.id = new.sample_id) or not exists (
-    select 1 from sample
-    join trait own on own.sample_id = sample.id
-    join sample fellow on fellow.group_id = sample.group_id
-    join trait other on other.sample_id = fellow.id and other.name_key = own.name_key
-    left join decision on decision.id = own.decision_id
-    where sample.id = new.sample_id and own.name_key = new.name_key
-      and fellow.id <> sample.id and other.value_key <> own.value_key
-      and (other.decision_id = own.decision_id and decision.reason is not null) is not true)
-  """
-
-const is_by_a_curator: Literal = """
-  exists (
-    select 1 from account
-    where account.id = new.curator_id and account.role in ('curator', 'admin'))
-  """
+import ./rules
 
 const respell_keys: Sql = embed "respell_keys.sql"
 
 pub type Migrations {}
 
 // At startup the server runs any of these that it hasn't run before. To change a table, add a step
-// at the end, and never edit one that has run. For a rule that spans rows, such as a total, add a
-// step from server/db_rules (`stet doc SQL-RULES.checked`).
+// at the end, and never edit one that has run. A rule that spans rows is written in rules.stet,
+// and then added here (`stet doc SQL-RULES.checked`).
 pub Migrations is db.Schema {
   steps = [
     // Another app has another id, so neither starts on the other's database. Only change it if you
@@ -72,7 +54,7 @@ pub Migrations is db.Schema {
           collection_site text)
         """,
     ),
-    db_rules.on_update("sample_keeps_its_number", "sample", "new.number = old.number"),
+    rules.sample_keeps_its_number,
     db.step(
       "create_trait",
       """
@@ -98,8 +80,8 @@ pub Migrations is db.Schema {
         create index trial_by_sample on trial (sample_id)
         """,
     ),
-    db_rules.on_update("trial_is_final", "trial", "false"),
-    db_rules.on_delete("trial_is_kept", "trial", "false"),
+    rules.trial_is_final,
+    rules.trial_is_kept,
     db.step(
       "create_packet",
       """
@@ -118,7 +100,7 @@ pub Migrations is db.Schema {
         """,
     ),
     dropped_rules.packet_keeps_its_terms,
-    db_rules.on_delete("packet_is_kept", "packet", "false"),
+    rules.packet_is_kept,
     db.step(
       "create_sample_group",
       """
@@ -163,11 +145,7 @@ pub Migrations is db.Schema {
       "add_retirement",
       "alter table sample add retired_at timestamptz, add check (retired_at is null or group_id is not null)",
     ),
-    db_rules.on_update(
-      "retirement_is_final",
-      "sample",
-      "old.retired_at is null or new.retired_at = old.retired_at",
-    ),
+    rules.retirement_is_final,
     dropped_rules.retirement_leaves_two_sites,
     dropped_rules.primary_is_an_active_member,
     db.step(
@@ -187,34 +165,11 @@ pub Migrations is db.Schema {
     ),
     dropped_rules.retirement_keeps_restrictions.ignorable(),
     dropped_rules.primary_is_the_healthiest.ignorable(),
-    // The rules on traits only look for a decision with a reason. These say that it's a curator's,
-    // and that it stays as it was written. Only its group changes, when groups merge or dissolve.
-    db_rules.on_insert(
-      "decision_is_by_a_curator",
-      "decision",
-      """
-        exists (
-          select 1 from account
-          where account.id = new.curator_id and account.role in ('curator', 'admin'))
-        """,
-    ).ignorable(),
-    db_rules.on_update(
-      "decision_is_final",
-      "decision",
-      """
-        new.reason is not distinct from old.reason and new.traits = old.traits
-        and new.sample_ids = old.sample_ids and new.decided_at = old.decided_at
-        and new.curator_id = old.curator_id and new.curator_name = old.curator_name
-        """,
-    ).ignorable(),
-    db_rules.on_insert(
-      "trial_has_its_samples_number",
-      "trial",
-      "new.sample_number = (select sample.number from sample where sample.id = new.sample_id)",
-    ).ignorable(),
-    // An older build that's still serving would save keys that match no others.
-    db_rules.on_insert("site_key_is_unspaced", "site", "new.name_key not like '% %'"),
-    db_rules.on_insert("trait_key_is_unspaced", "trait", "new.name_key not like '% %'"),
+    rules.decision_is_by_a_curator.ignorable(),
+    rules.decision_is_final.ignorable(),
+    rules.trial_has_its_samples_number.ignorable(),
+    rules.site_key_is_unspaced,
+    rules.trait_key_is_unspaced,
     db.step("respell_keys", respell_keys).block_rollback(),
     // A stored one would outlast a change of ADMIN_TOKEN.
     db.step(
@@ -228,66 +183,11 @@ pub Migrations is db.Schema {
     db_rules.drop("primary_is_the_healthiest").block_rollback(),
     db_rules.drop("primary_is_an_active_member"),
     db.step("drop_stored_primary", "alter table sample_group drop column primary_id"),
-    db_rules.always(
-      "group_has_an_active_member",
-      "sample_group",
-      """
-        exists (
-          select 1 from sample where sample.group_id = sample_group.id and sample.retired_at is null)
-        """,
-    ),
-    // A second check of what health.stet decides, on the day of the retirement.
-    db_rules.on_update(
-      "retirement_spares_the_primary",
-      "sample",
-      """
-        old.retired_at is not null or new.retired_at is null or new.id <> (
-          select sample.id from sample
-          left join packet on packet.sample_id = sample.id
-          where sample.group_id = new.group_id and (sample.retired_at is null or sample.id = new.id)
-          group by sample.id
-          order by
-            sum(case
-              when packet.germination >= 85
-                and (new.retired_at at time zone 'UTC')::date - packet.tested_on <= 3653
-              then packet.seeds * packet.germination else 0 end) desc,
-            sum(case when packet.germination >= 85 then packet.seeds * packet.germination else 0 end) desc,
-            sum(coalesce(packet.seeds * packet.germination, 0)) desc,
-            sample.id
-          limit 1)
-        """,
-    ),
-    db_rules.on_update(
-      "request_is_filled_from_its_group",
-      "request",
-      """
-        new.packet_id is not distinct from old.packet_id or exists (
-          select 1 from packet
-          join sample sent on sent.id = packet.sample_id
-          join sample asked on asked.id = new.requested_id
-          where packet.id = new.packet_id and sent.retired_at is null
-            and (sent.id = asked.id or sent.group_id = asked.group_id))
-        """,
-    ).ignorable(),
+    rules.group_has_an_active_member,
+    rules.retirement_spares_the_primary,
+    rules.request_is_filled_from_its_group.ignorable(),
     dropped_rules.retirement_leaves_two_backups,
-    db_rules.on_update(
-      "retirement_backs_up_restrictions",
-      "sample",
-      """
-        old.retired_at is not null or new.retired_at is null or not exists (
-          select unnest(packet.condition_keys) from packet where packet.sample_id = new.id
-          except
-          select kept.condition_key from (
-            select distinct packet.id, packet.seeds, unnest(packet.condition_keys) as condition_key
-            from sample
-            join packet on packet.sample_id = sample.id
-            where sample.group_id = new.group_id and sample.retired_at is null
-              and packet.germination >= 85
-              and (new.retired_at at time zone 'UTC')::date - packet.tested_on <= 3653) kept
-          group by kept.condition_key
-          having sum(kept.seeds) >= 300)
-        """,
-    ),
+    rules.retirement_backs_up_restrictions,
     db_rules.drop("retirement_leaves_two_sites"),
     db_rules.drop("retirement_keeps_restrictions"),
     // An index of the samples' donor numbers, collection sites and names, which clues.stet keeps.
@@ -333,28 +233,14 @@ pub Migrations is db.Schema {
           decided_at timestamptz not null default now())
         """,
     ),
-    db_rules.on_insert("distinction_is_by_a_curator", "distinction", is_by_a_curator),
-    db_rules.on_update("distinction_is_final", "distinction", "false"),
-    db_rules.on_delete("distinction_is_kept", "distinction", "false"),
-    db_rules.on_insert("withdrawal_is_by_a_curator", "withdrawal", is_by_a_curator),
-    db_rules.on_update("withdrawal_is_final", "withdrawal", "false"),
-    db_rules.on_delete("withdrawal_is_kept", "withdrawal", "false"),
-    db_rules.always(
-      "distinct_samples_are_apart",
-      "distinction",
-      """
-        exists (select 1 from withdrawal where withdrawal.distinction_id = distinction.id)
-        or not exists (
-          select 1 from sample one, sample other
-          where one.id = distinction.first_id and other.id = distinction.second_id
-            and one.group_id = other.group_id)
-        """,
-    ),
-    db_rules.always(
-      "group_has_two_samples",
-      "sample_group",
-      "2 <= (select count(*) from sample where sample.group_id = sample_group.id)",
-    ).ignorable(),
+    rules.distinction_is_by_a_curator,
+    rules.distinction_is_final,
+    rules.distinction_is_kept,
+    rules.withdrawal_is_by_a_curator,
+    rules.withdrawal_is_final,
+    rules.withdrawal_is_kept,
+    rules.distinct_samples_are_apart,
+    rules.group_has_two_samples.ignorable(),
     // A sample may have one trait in several rows, if an earlier build took its spellings for
     // different traits. No new row joins them, and they don't conflict with each other.
     db.step(
@@ -364,31 +250,10 @@ pub Migrations is db.Schema {
         create index trait_by_sample on trait (sample_id, name_key)
         """,
     ).block_rollback(),
-    db_rules.on_insert(
-      "new_trait_replaces_the_old",
-      "trait",
-      """
-        1 >= (
-          select count(*) from trait
-          where trait.sample_id = new.sample_id and trait.name_key = new.name_key)
-        """,
-    ),
-    db_rules.on_insert("conflicts_have_a_reason_on_insert", "trait", value_is_explained),
-    db_rules.on_update("conflicts_have_a_reason_on_update", "trait", value_is_explained),
-    db_rules.on_update(
-      "conflicts_have_a_reason_on_grouping",
-      "sample",
-      """
-        new.group_id is not distinct from old.group_id or not exists (
-          select 1 from sample
-          join trait own on own.sample_id = sample.id
-          join sample fellow on fellow.group_id = sample.group_id
-          join trait other on other.sample_id = fellow.id and other.name_key = own.name_key
-          left join decision on decision.id = own.decision_id
-          where sample.id = new.id and fellow.id <> sample.id and other.value_key <> own.value_key
-            and (other.decision_id = own.decision_id and decision.reason is not null) is not true)
-        """,
-    ),
+    rules.new_trait_replaces_the_old,
+    rules.conflicts_have_a_reason_on_insert,
+    rules.conflicts_have_a_reason_on_update,
+    rules.conflicts_have_a_reason_on_grouping,
     db_rules.drop("conflicts_have_a_reason_when_added"),
     db_rules.drop("conflicts_have_a_reason_when_changed"),
     db_rules.drop("conflicts_have_a_reason_when_grouped"),
@@ -400,11 +265,7 @@ pub Migrations is db.Schema {
         create index site_by_name on site (name_key)
         """,
     ),
-    db_rules.on_insert(
-      "new_site_has_its_own_name",
-      "site",
-      "1 >= (select count(*) from site where site.name_key = new.name_key)",
-    ),
+    rules.new_site_has_its_own_name,
     db.step(
       "allow_matching_numbers",
       """
@@ -412,57 +273,12 @@ pub Migrations is db.Schema {
         create index sample_by_number on sample (number_key)
         """,
     ),
-    db_rules.on_insert(
-      "new_sample_has_its_own_number",
-      "sample",
-      "1 >= (select count(*) from sample where sample.number_key = new.number_key)",
-    ),
-    // This replaces a rule that went by the sites' ids.
-    db_rules.on_update(
-      "retirement_leaves_two_backups_by_name",
-      "sample",
-      """
-        old.retired_at is not null or new.retired_at is null or 2 <= (
-          select count(*) from (
-            select site.name_key from sample
-            join packet on packet.sample_id = sample.id
-            join site on site.id = packet.site_id
-            where sample.group_id = new.group_id and sample.retired_at is null
-              and packet.germination >= 85
-              and (new.retired_at at time zone 'UTC')::date - packet.tested_on <= 3653
-            group by site.name_key
-            having sum(packet.seeds) >= 300) backups)
-        """,
-    ),
+    rules.new_sample_has_its_own_number,
+    rules.retirement_leaves_two_backups_by_name,
     db_rules.drop("retirement_leaves_two_backups"),
-    // This replaces a rule that didn't let an upgrade change the keys of a packet's conditions.
-    db_rules.on_update(
-      "packet_keeps_its_terms_as_typed",
-      "packet",
-      """
-        new.sample_id = old.sample_id and new.origin = old.origin and new.conditions = old.conditions
-        and (
-          new.condition_keys = old.condition_keys
-          or exists (select 1 from unindexed_sample where unindexed_sample.id = new.sample_id))
-        """,
-    ),
+    rules.packet_keeps_its_terms_as_typed,
     db_rules.drop("packet_keeps_its_terms"),
-    // A second check of what safeguards.stet decides. A retired sample's traits count too.
-    db_rules.on_update(
-      "retirement_waits_for_a_reason",
-      "sample",
-      """
-        old.retired_at is not null or new.retired_at is null or not exists (
-          select 1 from sample
-          join trait own on own.sample_id = sample.id
-          join sample fellow on fellow.group_id = sample.group_id
-          join trait other on other.sample_id = fellow.id and other.name_key = own.name_key
-          left join decision on decision.id = own.decision_id
-          where sample.group_id = new.group_id
-            and fellow.id <> sample.id and other.value_key <> own.value_key
-            and (other.decision_id = own.decision_id and decision.reason is not null) is not true)
-        """,
-    ),
+    rules.retirement_waits_for_a_reason,
     // The server works out the listed samples' keys and clues again before it serves.
     db.step(
       "rekey_samples",
