@@ -6,10 +6,11 @@ import server/http
 import server/verbs { Verbs }
 import ./access { Curator, Technician }
 import ./calendar
+import ./counts { Held, least_seeds }
 import ./decisions
 import ./groups
 import ./replies
-import ./safeguards { Held, Holdings, Obstacle, Plan, least_seeds }
+import ./safeguards { Holdings, Obstacle, Plan }
 import ./samples
 import ./sites
 

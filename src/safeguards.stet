@@ -1,13 +1,12 @@
 // Which of a group's duplicates can be retired, and which samples a past retirement relies on. This
 // module reads and saves nothing.
 import json { Json }
-import sql { Row }
 import time { Date }
-import ./health { Seeds, Stock }
-
-// A packet's seed, and the keys of its sharing conditions.
-pub data Held { stock: Stock, condition_keys: List<Text> }
-pub Held is Row
+import ./counts {
+  Held, has_seed_at, has_seed_at_two_sites, has_seed_with, is_left, keeps_two_sites, least_seeds,
+  less_seed_is_left, seed_is_in_a_packet, seeds_left_at, seeds_left_with, stays,
+}
+import ./health
 
 // What a group has left. `packets` are those of the samples that aren't retired, with one `site_id`
 // for sites whose names match. `unexplained_traits` are its conflicts that have no written reason,
@@ -16,49 +15,6 @@ pub data Holdings { primary_id: Int, packets: List<Held>, unexplained_traits: Li
 
 pub type Obstacle = is_primary | reason_needed | too_few_sites | loses_restriction
 pub Obstacle is Json
-
-// It takes this many fresh seeds to regrow a variety.
-pub const least_seeds = 300
-
-// The claims' own wording of "a fresh packet that stays", apart from the code's.
-spec fn stays(packet: Held, going: [Int], today: Date) -> Bool {
-  not going.has(packet.stock.sample_id)
-    and packet.stock.seeds > 0
-    and packet.stock.germination is some(percent)
-    and percent >= 85
-    and packet.stock.tested_on is some(day)
-    and today.day_number() - day.day_number() <= 3653
-}
-
-spec fn seeds_left_at(site_id: Int, packets: [Held], going: [Int], today: Date) -> Int {
-  packets.sum(packet => {
-    if stays(packet, going, today) and packet.stock.site_id == site_id {
-      packet.stock.seeds
-    } else {
-      0
-    }
-  })
-}
-
-spec fn seeds_left_with(key: Text, packets: [Held], going: [Int], today: Date) -> Int {
-  packets.sum(packet => {
-    if stays(packet, going, today) and packet.condition_keys.has(key) {
-      packet.stock.seeds
-    } else {
-      0
-    }
-  })
-}
-
-spec fn keeps_two_sites(packets: [Held], going: [Int], today: Date) -> Bool {
-  any a in packets {
-    any b in packets {
-      a.stock.site_id != b.stock.site_id
-        and seeds_left_at(a.stock.site_id, packets, going, today) >= 300
-        and seeds_left_at(b.stock.site_id, packets, going, today) >= 300
-    }
-  }
-}
 
 spec fn keeps_restrictions(packets: [Held], going: [Int], today: Date) -> Bool {
   every packet in packets {
@@ -111,9 +67,9 @@ pub fn Holdings.obstacle(self, going: [Int], today: Date) -> Obstacle? {
   if going.has(@primary_id) { return :is_primary }
   if not @unexplained_traits.is_empty() { return :reason_needed }
 
-  if @backups_without(going, today).size < 2 { return :too_few_sites }
+  if counts.backups_without(@packets, going, today).size < 2 { return :too_few_sites }
 
-  kept = @conditions_without(going, today)
+  kept = counts.conditions_without(@packets, going, today)
   for packet in @packets {
     if going.has(packet.stock.sample_id)
         and packet.condition_keys.any(key => (kept.get(key) else 0) < least_seeds) {
@@ -122,100 +78,6 @@ pub fn Holdings.obstacle(self, going: [Int], today: Date) -> Obstacle? {
   }
 
   none
-}
-
-// Returns the sites that would still be backups.
-fn Holdings.backups_without(self, going: [Int], today: Date) -> Set<Int> {
-  claim every site_id: Int {
-    result.has(site_id) == (seeds_left_at(site_id, @packets, going, today) >= 300)
-  }
-
-  claim (result.size >= 2) == keeps_two_sites(@packets, going, today)
-
-  staying = @packets.filter(packet => not going.has(packet.stock.sample_id))
-  sites = backup_sites(staying.map(packet => packet.stock), today)
-  prove every site_id: Int {
-    sites.has(site_id) == (seeds_left_at(site_id, @packets, going, today) >= 300)
-  }
-
-  proof seed_is_in_a_packet(@packets, going, today)
-  sites
-}
-
-// Returns how many fresh seeds would still have each condition.
-fn Holdings.conditions_without(self, going: [Int], today: Date) -> Map<Text, Int> {
-  claim every key: Text {
-    (result.get(key) else 0) == seeds_left_with(key, @packets, going, today)
-  }
-
-  fresh_seeds_by_condition(@packets.filter(packet => not going.has(packet.stock.sample_id)), today)
-}
-
-spec fn fresh_seeds_at(site_id: Int, stock: [Stock], today: Date) -> Int {
-  stock.sum(packet => if packet.site_id == site_id and packet.is_fresh(today) {
-    packet.seeds
-  } else {
-    0
-  })
-}
-
-// Returns the sites where the fresh packets add up to a backup.
-pub fn backup_sites(stock: [Stock], today: Date) -> Set<Int> {
-  claim every site_id: Int {
-    result.has(site_id) == (fresh_seeds_at(site_id, stock, today) >= 300)
-  }
-
-  var totals = Map<Int, Int>(), sites = Set<Int>()
-  for at, packet in stock {
-    invariant every site_id: Int {
-      (totals.get(site_id) else 0) == fresh_seeds_at(site_id, stock[..at], today)
-    }
-
-    invariant every site_id: Int { sites.has(site_id) == ((totals.get(site_id) else 0) >= 300) }
-
-    if not packet.is_fresh(today) { continue }
-    edit total = totals.get_or_insert(packet.site_id, 0)
-    total += packet.seeds
-    if total >= least_seeds { sites.add(packet.site_id) }
-  }
-
-  sites
-}
-
-fn fresh_seeds_by_condition(packets: [Held], today: Date) -> Map<Text, Int> {
-  claim every key: Text {
-    (result.get(key) else 0) == seeds_left_with(key, packets, [], today)
-  }
-
-  var totals = Map<Text, Int>()
-  for done, packet in packets {
-    invariant every key: Text {
-      (totals.get(key) else 0) == seeds_left_with(key, packets[..done], [], today)
-    }
-
-    if packet.stock.is_fresh(today) {
-      add_to_each(edit totals, packet.condition_keys, packet.stock.seeds)
-    }
-  }
-
-  totals
-}
-
-// A packet may list one condition twice, and its seeds still count once.
-fn add_to_each(edit totals: Map<Text, Int>, keys: [Text], seeds: Seeds) {
-  claim every key: Text {
-    (totals.get(key) else 0)
-      == ((old totals).get(key) else 0) + if keys.has(key) { seeds } else { 0 }
-  }
-
-  for at, key in keys {
-    invariant every other: Text {
-      (totals.get(other) else 0)
-        == ((old totals).get(other) else 0) + if keys[..at].has(other) { seeds } else { 0 }
-    }
-
-    if not keys[..at].has(key) { totals.get_or_insert(key, 0) += seeds }
-  }
 }
 
 pub data Kept { sample_id: Int, because: Obstacle }
@@ -302,26 +164,6 @@ proof fn obstacle_remains(
   claim stands_in_the_way(obstacle, holdings, more, today)
 
   less_seed_is_left(holdings.packets, fewer, more, today)
-}
-
-proof fn less_seed_is_left(packets: [Held], fewer: [Int], more: [Int], today: Date) {
-  require every id in fewer { more.has(id) }
-
-  claim every site_id: Int {
-    seeds_left_at(site_id, packets, more, today) <= seeds_left_at(site_id, packets, fewer, today)
-  }
-
-  claim every key: Text {
-    seeds_left_with(key, packets, more, today) <= seeds_left_with(key, packets, fewer, today)
-  }
-}
-
-proof fn seed_is_in_a_packet(packets: [Held], going: [Int], today: Date) {
-  claim every site_id: Int {
-    if seeds_left_at(site_id, packets, going, today) > 0 {
-      any packet in packets { packet.stock.site_id == site_id }
-    }
-  }
 }
 
 // ## One retirement after another
@@ -434,27 +276,6 @@ spec fn restriction_falls_short(keys: [Text], packets: [Held], leaving: Int, tod
   }
 }
 
-// A packet that stays and isn't empty, whatever its test.
-spec fn is_left(packet: Held, going: [Int]) -> Bool {
-  not going.has(packet.stock.sample_id) and packet.stock.seeds > 0
-}
-
-spec fn has_seed_at(site_id: Int, packets: [Held], going: [Int]) -> Bool {
-  any packet in packets { is_left(packet, going) and packet.stock.site_id == site_id }
-}
-
-spec fn has_seed_at_two_sites(packets: [Held], going: [Int]) -> Bool {
-  any a in packets {
-    any b in packets {
-      is_left(a, going) and is_left(b, going) and a.stock.site_id != b.stock.site_id
-    }
-  }
-}
-
-spec fn has_seed_with(key: Text, packets: [Held], going: [Int]) -> Bool {
-  any packet in packets { is_left(packet, going) and packet.condition_keys.has(key) }
-}
-
 spec fn site_runs_out(packets: [Held], leaving: Int) -> Bool {
   not has_seed_at_two_sites(packets, [leaving]) and any packet in packets {
     is_left(packet, []) and not has_seed_at(packet.stock.site_id, packets, [leaving])
@@ -465,35 +286,6 @@ spec fn restriction_runs_out(keys: [Text], packets: [Held], leaving: Int) -> Boo
   any key in keys {
     has_seed_with(key, packets, []) and not has_seed_with(key, packets, [leaving])
   }
-}
-
-// Returns the sites that would still have any seed.
-fn Holdings.stocked_sites_without(self, going: [Int]) -> Set<Int> {
-  claim every site_id: Int { result.has(site_id) == has_seed_at(site_id, @packets, going) }
-  claim (result.size >= 2) == has_seed_at_two_sites(@packets, going)
-
-  var sites = Set<Int>()
-  for packet in @packets {
-    if not going.has(packet.stock.sample_id) and packet.stock.seeds > 0 {
-      sites.add(packet.stock.site_id)
-    }
-  }
-
-  sites
-}
-
-// Returns the conditions that would still be on any seed.
-fn Holdings.stocked_conditions_without(self, going: [Int]) -> Set<Text> {
-  claim every key: Text { result.has(key) == has_seed_with(key, @packets, going) }
-
-  var keys = Set<Text>()
-  for packet in @packets {
-    if not going.has(packet.stock.sample_id) and packet.stock.seeds > 0 {
-      keys.extend(packet.condition_keys)
-    }
-  }
-
-  keys
 }
 
 // Returns why a group with a retired sample can't do without `leaving`, or none if it can.
@@ -546,18 +338,28 @@ pub fn Holdings.obstacle_to_leaving(
   }
 
   proof only_fresh_seed_leaves(@packets, leaving, today)
-  sites = @backups_without([leaving], today)
-  if sites.size < 2 and not sites.has_all(@backups_without([], today)) { return :too_few_sites }
+  sites = counts.backups_without(@packets, [leaving], today)
+  if sites.size < 2 and not sites.has_all(counts.backups_without(@packets, [], today)) {
+    return :too_few_sites
+  }
 
-  stocked = @stocked_sites_without([leaving])
-  if stocked.size < 2 and not stocked.has_all(@stocked_sites_without([])) { return :too_few_sites }
+  stocked = counts.stocked_sites_without(@packets, [leaving])
+  if stocked.size < 2 and not stocked.has_all(counts.stocked_sites_without(@packets, [])) {
+    return :too_few_sites
+  }
 
-  (before, after) = (@conditions_without([], today), @conditions_without([leaving], today))
+  (before, after) = (
+    counts.conditions_without(@packets, [], today),
+    counts.conditions_without(@packets, [leaving], today),
+  )
   if retired_keys.any(key => (after.get(key) else 0) < least_seeds <= (before.get(key) else 0)) {
     return :loses_restriction
   }
 
-  (had, left) = (@stocked_conditions_without([]), @stocked_conditions_without([leaving]))
+  (had, left) = (
+    counts.stocked_conditions_without(@packets, []),
+    counts.stocked_conditions_without(@packets, [leaving]),
+  )
   if retired_keys.any(key => had.has(key) and not left.has(key)) { return :loses_restriction }
 
   none

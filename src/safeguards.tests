@@ -1,4 +1,4 @@
-import ./health { Percent, Seeds }
+import ./health { Percent, Seeds, Stock }
 
 const today = Date { year: 2027, month: 3, day: 1 }
 

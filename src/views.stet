@@ -6,11 +6,11 @@ import server/db { Tx }
 import server/http { SignedIn }
 import server/verbs { Verbs }
 import ./calendar
+import ./counts
 import ./decisions { Decision }
 import ./groups { Group }
 import ./health { Stock }
 import ./packets { Packet }
-import ./safeguards
 import ./samples { Sample }
 import ./sites { Site }
 import ./traits { Trait }
@@ -104,7 +104,7 @@ fn view_sites(edit tx: Tx, active: [Int], held: [Packet], today: Date) -> List<S
   stock = held
     .filter(packet => active.has(packet.stock.sample_id))
     .map(packet => Stock { ..packet.stock, site_id: counted_as[packet.stock.site_id] })
-  backups = safeguards.backup_sites(stock, today)
+  backups = counts.backup_sites(stock, today)
   site_ids = counted_as.values()
   tx.all<Site>("select id, name from site where id = any({site_ids}) order by id").map(site => {
     here = stock.filter(packet => packet.site_id == site.id)
