@@ -84,7 +84,7 @@ Seed is *viable* if its latest test gave at least 85%, and *fresh* if that test 
 Each decision below is proved for any records that it's given, whenever the call returns. The work around it is only tested: loading the right records, leaving out retired samples' seed, reading today's date, and then refusing, saving and replying as was decided. So is matching spellings, which includes counting saved sites whose names match as one, and the proofs take two spellings that don't match as two different sites, traits, conditions or origins.
 - **A site is a backup** (src/counts.stet) exactly when its fresh packets add up to at least 300 seeds.
 - **A retirement** (src/safeguards.stet) from a group is allowed exactly when the sample isn't the primary, no conflict was found in the group that lacks a reason, two sites stay backups, and each of its sharing conditions stays on at least 300 fresh seeds. A refusal's reason is true, and a missing reason comes before all but being the primary. If the conditions of samples that were retired earlier are all still on 300 fresh seeds, they stay on that many too. This holds at the time of the retirement, and a later shipment, recount or aging test may leave less.
-- **Taking a sample out after a retirement** (src/safeguards.stet) is refused for its seed in just four cases. The group would lose a backup and have fewer than two, or would lose a site's last seed and have seed at fewer than two. Or a retired sample's condition would go from at least 300 fresh seeds to fewer, or from some seed to none. So a group with two backups keeps two, and one with any seed keeps some, as does each of those conditions. What's kept may be a single seed that won't germinate. Refusing with `retired` is only tested, and the database doesn't check the four cases again.
+- **Taking a sample out after a retirement** (src/taking_out.stet) is refused for its seed in just four cases. The group would lose a backup and have fewer than two, or would lose a site's last seed and have seed at fewer than two. Or a retired sample's condition would go from at least 300 fresh seeds to fewer, or from some seed to none. So a group with two backups keeps two, and one with any seed keeps some, as does each of those conditions. What's kept may be a single seed that won't germinate. Refusing with `retired` is only tested, and the database doesn't check the four cases again.
 - **A plan** (src/safeguards.stet) lists each of the group's remaining samples once, to retire or to keep. It retires none if a conflict was found that lacks a reason. Those to retire can all go, in any order, as long as the date and the rest of the group stay the same. No other sample could go with them. The reason for keeping a sample is true once they've gone, so it may still be possible to retire it in their place. Another choice might retire more. That it tries the weakest first is only tested.
 - **Conflicts** (src/conflicts.stet). A trait is found to need a reason exactly when two samples have different values for it and no one decision covers both. Which values a decision covers, and refusing a grouping or a trait that lacks its reason, aren't proved. The database checks for a missing reason, as below.
 - **Suggestions** (src/ranking.stet). A pair is listed exactly when it shares a donor number or a collection site, isn't in one group and isn't kept apart by a distinction. Its strength is as NOTES.md says. From any place in a list, the pairs come strong, likely, weak and then by their ids, with none skipped or repeated. No grouping or ruling changes a pair's place. Finding what samples share, keeping crops apart, cutting the pairs into pages with a `next`, and what's shown of each are only tested.

@@ -3,6 +3,7 @@ import error
 import json { Json }
 import sql { Row }
 import server/http
+import ./counts { least_seeds }
 
 // The reply to a request that records something new.
 pub data Added { id: Int }
@@ -24,6 +25,20 @@ pub fn ruled_distinct(distinction_ids: [Int]) -> error.Error {
     code: "ruled_distinct",
   )
   error.with_sentence(refusal, "Ruled distinct.", distinction_ids.map(id => ("id", "{id}")))
+}
+
+pub fn too_few_sites() -> error.Error {
+  error.conflict(
+    "Its group would have fewer than two sites that each hold {least_seeds} fresh seeds.",
+    code: "too_few_sites",
+  )
+}
+
+pub fn loses_restriction() -> error.Error {
+  error.conflict(
+    "It has a sharing condition that would stay on fewer than {least_seeds} fresh seeds.",
+    code: "loses_restriction",
+  )
 }
 
 // The library's format for errors, with a list of `traits` where a reason is needed, and of

@@ -6,33 +6,34 @@ import server/http
 import server/verbs { Verbs }
 import ./access { Curator, Technician }
 import ./calendar
-import ./counts { Held, least_seeds }
+import ./counts { Held }
 import ./decisions
 import ./groups
 import ./replies
 import ./safeguards { Holdings, Obstacle, Plan }
 import ./samples
 import ./sites
+import ./taking_out
 
 pub fn add_routes(edit router: http.Router<Text>) {
   router.query("GET /groups/:id/retirement-plan", show_plan)
   router.change("POST /samples/:id/retirement", retire)
 }
 
-fn holdings_of(
-  edit tx: Tx,
-  group_id: Int,
-  take unexplained_traits: List<Text>,
-  today: Date,
-) -> Holdings {
-  ids = groups.active_ids(edit tx, group_id)
+fn held_by(edit tx: Tx, sample_ids: [Int]) -> List<Held> {
   var packets = tx.all<Held>("""
     select sample_id, site_id, seeds, germination, tested_on, condition_keys
-    from packet where sample_id = any({ids}) order by id
+    from packet where sample_id = any({sample_ids}) order by id
     """)
   site_ids = sites.counted_as(edit tx, packets.map(packet => packet.stock.site_id))
   for edit packet in packets { packet.stock.site_id = site_ids[packet.stock.site_id] }
+  packets
+}
 
+fn holdings_of(edit tx: Tx, group_id: Int, today: Date) -> Holdings {
+  unexplained_traits = decisions.unexplained_in(edit tx, group_id)
+  ids = groups.active_ids(edit tx, group_id)
+  packets = held_by(edit tx, ids)
   primary_id = groups.primary_among(ids, packets.map(packet => packet.stock), today)
   Holdings { primary_id, packets, unexplained_traits }
 }
@@ -40,7 +41,7 @@ fn holdings_of(
 fn show_plan(_: Technician, edit tx: Tx, id: Int) -> Plan {
   groups.check_exists(edit tx, id)
   today = calendar.today()
-  holdings = holdings_of(edit tx, id, decisions.unexplained_in(edit tx, id), today)
+  holdings = holdings_of(edit tx, id, today)
   holdings.plan(groups.active_ids(edit tx, id), today)
 }
 
@@ -48,14 +49,8 @@ fn refusal(obstacle: Obstacle, holdings: Holdings) -> error.Error {
   match obstacle {
     :is_primary => error.conflict("That's its group's primary sample.", code: "is_primary")
     :reason_needed => replies.reason_needed(holdings.unexplained_traits)
-    :too_few_sites => error.conflict(
-      "Its group would have fewer than two sites that each hold {least_seeds} fresh seeds.",
-      code: "too_few_sites",
-    )
-    :loses_restriction => error.conflict(
-      "It has a sharing condition that would stay on fewer than {least_seeds} fresh seeds.",
-      code: "loses_restriction",
-    )
+    :too_few_sites => replies.too_few_sites()
+    :loses_restriction => replies.loses_restriction()
   }
 }
 
@@ -63,7 +58,7 @@ fn retire(_: Curator, edit tx: Tx, id: Int) {
   group_id = samples.find_active(edit tx, id).group_id else fail samples.not_grouped()
   now = Clock.now()
   today = time.date(now)  // The database's rules go by the date of `retired_at`.
-  holdings = holdings_of(edit tx, group_id, decisions.unexplained_in(edit tx, group_id), today)
+  holdings = holdings_of(edit tx, group_id, today)
   if holdings.obstacle([id], today) is some(obstacle) { fail refusal(obstacle, holdings) }
 
   tx.execute("update sample set retired_at = {now} where id = {id}")
@@ -78,9 +73,10 @@ pub fn check_not_relied_on(edit tx: Tx, group_id: Int, sample_id: Int) {
     select distinct unnest(condition_keys) from packet
     where sample_id = any({retired.map(sample => sample.id)})
     """)
-  today = calendar.today()
-  holdings = holdings_of(edit tx, group_id, [], today)  // No conflict keeps a sample in its group.
-  if holdings.obstacle_to_leaving(sample_id, keys, today) is some(obstacle) {
-    fail refusal(obstacle, holdings)
+  packets = held_by(edit tx, groups.active_ids(edit tx, group_id))
+  match taking_out.obstacle(packets, sample_id, keys, calendar.today()) {
+    some(:too_few_sites) => fail replies.too_few_sites()
+    some(:loses_restriction) => fail replies.loses_restriction()
+    none => {}
   }
 }

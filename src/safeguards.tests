@@ -1,17 +1,4 @@
-import ./health { Percent, Seeds, Stock }
-
-const today = Date { year: 2027, month: 3, day: 1 }
-
-fn packet(
-  sample_id: Int,
-  site_id: Int,
-  condition_keys: List<Text> = [],
-  seeds: Seeds = 300,
-  germination: Percent? = 90,
-  tested_on: Date? = today,
-) -> Held {
-  Held { stock: Stock { sample_id, site_id, seeds, germination, tested_on }, condition_keys }
-}
+import ./packet_helpers { packet, today }
 
 // Sample 1 is the primary.
 fn group(packets: [Held]) -> Holdings {
@@ -60,49 +47,4 @@ test "of two duplicates that back each other up, the plan retires the weaker" {
   expect plan.retire == [3]
   expect plan.keep
     == [Kept { sample_id: 2, because: :too_few_sites }, Kept { sample_id: 1, because: :is_primary }]
-}
-
-// A retired sample has the condition "smta".
-fn to_take_out_2(packets: [Held]) -> Obstacle? {
-  group(packets).obstacle_to_leaving(2, ["smta"], today)
-}
-
-test "after a retirement, a sample stays if it's needed for one of two sites" {
-  expect to_take_out_2([packet(1, 1), packet(1, 2), packet(2, 3)]) is none
-  expect to_take_out_2([packet(1, 1), packet(2, 2)]) == :too_few_sites
-  expect to_take_out_2([packet(1, 1), packet(1, 2, seeds: 299), packet(2, 2, seeds: 1)])
-    == :too_few_sites
-  expect group([packet(1, 1), packet(2, 2), packet(2, 3)]).obstacle_to_leaving(1, [], today) is none
-}
-
-test "a group that's already short keeps a sample that would take a backup with it" {
-  expect to_take_out_2([]) is none
-  expect to_take_out_2([packet(1, 1), packet(2, 1), packet(2, 2, ["smta"], 0)]) is none
-  expect to_take_out_2([packet(1, 1, seeds: 299), packet(2, 1)]) == :too_few_sites
-}
-
-test "it also keeps one with a site's last seed, unless seed would stay at two others" {
-  last = each(
-    packet(2, 2, ["smta"], 299),
-    packet(2, 2, ["smta"], tested_on: Date.of(2017, 2, 27)),
-    packet(2, 2, ["smta"], 1, germination: 0),
-    packet(2, 2, ["smta"], germination: none, tested_on: none),
-  )
-  expect to_take_out_2([last]) == :too_few_sites
-  expect to_take_out_2([packet(1, 1), packet(2, 1), last]) == :too_few_sites
-  expect to_take_out_2([packet(1, 1), packet(1, 2, ["smta"], 0), last]) == :too_few_sites
-
-  site = each(2, 3)
-  expect to_take_out_2([packet(1, 1), packet(3, site, [], 1, germination: 0), last])
-    == :loses_restriction
-  expect to_take_out_2([packet(1, 1), packet(3, site, ["smta"], 1, germination: 0), last]) is none
-}
-
-test "a sample stays if it's needed for a retired sample's restriction, but not for its own" {
-  backups: List<Held> = [packet(1, 1), packet(1, 2)]
-  expect to_take_out_2(backups + [packet(2, 1, ["research"])]) is none
-  expect to_take_out_2(backups + [packet(2, 1, ["smta"])]) == :loses_restriction
-  expect to_take_out_2(backups + [packet(2, 1, ["smta"]), packet(3, 1, ["smta"])]) is none
-  expect to_take_out_2(backups + [packet(2, 1, ["smta"], 1), packet(3, 1, ["smta"], 299)])
-    == :loses_restriction
 }

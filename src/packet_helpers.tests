@@ -1,0 +1,17 @@
+// Packets for the tests of retiring and taking out that need no server.
+import time { Date }
+import ./counts { Held }
+import ./health { Percent, Seeds, Stock }
+
+pub const today = Date { year: 2027, month: 3, day: 1 }
+
+pub fn packet(
+  sample_id: Int,
+  site_id: Int,
+  condition_keys: List<Text> = [],
+  seeds: Seeds = 300,
+  germination: Percent? = 90,
+  tested_on: Date? = today,
+) -> Held {
+  Held { stock: Stock { sample_id, site_id, seeds, germination, tested_on }, condition_keys }
+}
