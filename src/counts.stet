@@ -1,12 +1,14 @@
 // How much seed a group has at each site and with each sharing condition, once the samples in
 // `going` have gone. This module reads and saves nothing.
-import sql { Row }
 import time { Date }
 import ./health { Seeds, Stock }
+import ./locations { Location }
 
-// A packet's seed, and the keys of its sharing conditions.
-pub data Held { stock: Stock, condition_keys: List<Text> }
-pub Held is Row
+// A packet's seed, where it's counted, and the keys of its sharing conditions.
+pub data Held { stock: Stock, location: Location, condition_keys: List<Text> }
+
+// The same, for a count that needs no conditions.
+pub data Located { stock: Stock, location: Location }
 
 // It takes this many fresh seeds to regrow a variety.
 pub const least_seeds = 300
@@ -23,13 +25,9 @@ pub spec fn stays(packet: Held, going: [Int], today: Date) -> Bool {
     and today.day_number() - day.day_number() <= 3653
 }
 
-pub spec fn seeds_left_at(site_id: Int, packets: [Held], going: [Int], today: Date) -> Int {
+pub spec fn seeds_left_at(location: Location, packets: [Held], going: [Int], today: Date) -> Int {
   packets.sum(packet => {
-    if stays(packet, going, today) and packet.stock.site_id == site_id {
-      packet.stock.seeds
-    } else {
-      0
-    }
+    if stays(packet, going, today) and packet.location == location { packet.stock.seeds } else { 0 }
   })
 }
 
@@ -46,25 +44,28 @@ pub spec fn seeds_left_with(key: Text, packets: [Held], going: [Int], today: Dat
 pub spec fn keeps_two_sites(packets: [Held], going: [Int], today: Date) -> Bool {
   any a in packets {
     any b in packets {
-      a.stock.site_id != b.stock.site_id
-        and seeds_left_at(a.stock.site_id, packets, going, today) >= 300
-        and seeds_left_at(b.stock.site_id, packets, going, today) >= 300
+      a.location != b.location
+        and seeds_left_at(a.location, packets, going, today) >= 300
+        and seeds_left_at(b.location, packets, going, today) >= 300
     }
   }
 }
 
 // Returns the sites that would still be backups.
-pub fn backups_without(packets: [Held], going: [Int], today: Date) -> Set<Int> {
-  claim every site_id: Int {
-    result.has(site_id) == (seeds_left_at(site_id, packets, going, today) >= 300)
+pub fn backups_without(packets: [Held], going: [Int], today: Date) -> Set<Location> {
+  claim every location: Location {
+    result.has(location) == (seeds_left_at(location, packets, going, today) >= 300)
   }
 
   claim (result.size >= 2) == keeps_two_sites(packets, going, today)
 
   staying = packets.filter(packet => not going.has(packet.stock.sample_id))
-  sites = backup_sites(staying.map(packet => packet.stock), today)
-  prove every site_id: Int {
-    sites.has(site_id) == (seeds_left_at(site_id, packets, going, today) >= 300)
+  sites = backup_sites(
+    staying.map(packet => Located { stock: packet.stock, location: packet.location }),
+    today,
+  )
+  prove every location: Location {
+    sites.has(location) == (seeds_left_at(location, packets, going, today) >= 300)
   }
 
   proof seed_is_in_a_packet(packets, going, today)
@@ -80,32 +81,34 @@ pub fn conditions_without(packets: [Held], going: [Int], today: Date) -> Map<Tex
   fresh_seeds_by_condition(packets.filter(packet => not going.has(packet.stock.sample_id)), today)
 }
 
-spec fn fresh_seeds_at(site_id: Int, stock: [Stock], today: Date) -> Int {
-  stock.sum(packet => if packet.site_id == site_id and packet.is_fresh(today) {
-    packet.seeds
+spec fn fresh_seeds_at(location: Location, packets: [Located], today: Date) -> Int {
+  packets.sum(packet => if packet.location == location and packet.stock.is_fresh(today) {
+    packet.stock.seeds
   } else {
     0
   })
 }
 
 // Returns the sites where the fresh packets add up to a backup.
-pub fn backup_sites(stock: [Stock], today: Date) -> Set<Int> {
-  claim every site_id: Int {
-    result.has(site_id) == (fresh_seeds_at(site_id, stock, today) >= 300)
+pub fn backup_sites(packets: [Located], today: Date) -> Set<Location> {
+  claim every location: Location {
+    result.has(location) == (fresh_seeds_at(location, packets, today) >= 300)
   }
 
-  var totals = Map<Int, Int>(), sites = Set<Int>()
-  for at, packet in stock {
-    invariant every site_id: Int {
-      (totals.get(site_id) else 0) == fresh_seeds_at(site_id, stock[..at], today)
+  var totals = Map<Location, Int>(), sites = Set<Location>()
+  for at, packet in packets {
+    invariant every location: Location {
+      (totals.get(location) else 0) == fresh_seeds_at(location, packets[..at], today)
     }
 
-    invariant every site_id: Int { sites.has(site_id) == ((totals.get(site_id) else 0) >= 300) }
+    invariant every location: Location {
+      sites.has(location) == ((totals.get(location) else 0) >= 300)
+    }
 
-    if not packet.is_fresh(today) { continue }
-    edit total = totals.get_or_insert(packet.site_id, 0)
-    total += packet.seeds
-    if total >= least_seeds { sites.add(packet.site_id) }
+    if not packet.stock.is_fresh(today) { continue }
+    edit total = totals.get_or_insert(packet.location, 0)
+    total += packet.stock.seeds
+    if total >= least_seeds { sites.add(packet.location) }
   }
 
   sites
@@ -150,8 +153,8 @@ fn add_to_each(edit totals: Map<Text, Int>, keys: [Text], seeds: Seeds) {
 pub proof fn less_seed_is_left(packets: [Held], fewer: [Int], more: [Int], today: Date) {
   require every id in fewer { more.has(id) }
 
-  claim every site_id: Int {
-    seeds_left_at(site_id, packets, more, today) <= seeds_left_at(site_id, packets, fewer, today)
+  claim every location: Location {
+    seeds_left_at(location, packets, more, today) <= seeds_left_at(location, packets, fewer, today)
   }
 
   claim every key: Text {
@@ -160,9 +163,9 @@ pub proof fn less_seed_is_left(packets: [Held], fewer: [Int], more: [Int], today
 }
 
 pub proof fn seed_is_in_a_packet(packets: [Held], going: [Int], today: Date) {
-  claim every site_id: Int {
-    if seeds_left_at(site_id, packets, going, today) > 0 {
-      any packet in packets { packet.stock.site_id == site_id }
+  claim every location: Location {
+    if seeds_left_at(location, packets, going, today) > 0 {
+      any packet in packets { packet.location == location }
     }
   }
 }
@@ -174,14 +177,14 @@ pub spec fn is_left(packet: Held, going: [Int]) -> Bool {
   not going.has(packet.stock.sample_id) and packet.stock.seeds > 0
 }
 
-pub spec fn has_seed_at(site_id: Int, packets: [Held], going: [Int]) -> Bool {
-  any packet in packets { is_left(packet, going) and packet.stock.site_id == site_id }
+pub spec fn has_seed_at(location: Location, packets: [Held], going: [Int]) -> Bool {
+  any packet in packets { is_left(packet, going) and packet.location == location }
 }
 
 pub spec fn has_seed_at_two_sites(packets: [Held], going: [Int]) -> Bool {
   any a in packets {
     any b in packets {
-      is_left(a, going) and is_left(b, going) and a.stock.site_id != b.stock.site_id
+      is_left(a, going) and is_left(b, going) and a.location != b.location
     }
   }
 }
@@ -191,14 +194,17 @@ pub spec fn has_seed_with(key: Text, packets: [Held], going: [Int]) -> Bool {
 }
 
 // Returns the sites that would still have any seed.
-pub fn stocked_sites_without(packets: [Held], going: [Int]) -> Set<Int> {
-  claim every site_id: Int { result.has(site_id) == has_seed_at(site_id, packets, going) }
+pub fn stocked_sites_without(packets: [Held], going: [Int]) -> Set<Location> {
+  claim every location: Location {
+    result.has(location) == has_seed_at(location, packets, going)
+  }
+
   claim (result.size >= 2) == has_seed_at_two_sites(packets, going)
 
-  var sites = Set<Int>()
+  var sites = Set<Location>()
   for packet in packets {
     if not going.has(packet.stock.sample_id) and packet.stock.seeds > 0 {
-      sites.add(packet.stock.site_id)
+      sites.add(packet.location)
     }
   }
 

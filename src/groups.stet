@@ -10,9 +10,11 @@ import server/row
 import server/verbs { Verbs }
 import ./access { Curator }
 import ./calendar
+import ./counts { Held }
 import ./decisions
 import ./distinctions
 import ./health { Stock }
+import ./locations
 import ./replies { Added }
 import ./retirement
 import ./samples { Sample }
@@ -52,9 +54,28 @@ pub fn active_ids(edit tx: Tx, group_id: Int) -> List<Int> {
 
 pub fn stock_of(edit tx: Tx, sample_ids: [Int]) -> List<Stock> {
   tx.all<Stock>("""
-    select sample_id, site_id, seeds, germination, tested_on
+    select sample_id, seeds, germination, tested_on
     from packet where sample_id = any({sample_ids}) order by id
     """)
+}
+
+data HeldRow is Row { stock: Stock, site_id: Int, condition_keys: List<Text> }
+
+// Like `stock_of`, with all that it takes to count backups and restrictions.
+pub fn held_by(edit tx: Tx, sample_ids: [Int]) -> List<Held> {
+  rows = tx.all<HeldRow>("""
+    select sample_id, site_id, seeds, germination, tested_on, condition_keys
+    from packet where sample_id = any({sample_ids}) order by id
+    """)
+  location_of = locations.of_sites(edit tx, rows.map(packet => packet.site_id))
+
+  var packets = List<Held>()
+  for packet in take rows {
+    HeldRow { stock, site_id, condition_keys } = take packet
+    packets.push(Held { stock, location: location_of[site_id], condition_keys })
+  }
+
+  packets
 }
 
 // Takes a group's members that aren't retired, and their seed. The primary isn't stored, since it

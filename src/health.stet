@@ -7,13 +7,7 @@ pub type Seeds = Int where 0 <= it <= 1_000_000_000
 pub type Percent = Int where 0 <= it <= 100
 
 // A packet's seed. `germination` and `tested_on` are from its latest test.
-pub data Stock {
-  sample_id: Int,
-  site_id: Int,
-  seeds: Seeds,
-  germination: Percent?,
-  tested_on: Date?,
-}
+pub data Stock { sample_id: Int, seeds: Seeds, germination: Percent?, tested_on: Date? }
 
 pub Stock is Row
 

@@ -2,7 +2,7 @@ const today = Date { year: 2027, month: 3, day: 1 }
 
 fn packet(sample_id: Int, seeds: Seeds, germination: Percent?, age: Int = 30) -> Stock {
   tested_on = germination.map(_ => Date.from_day_number(today.day_number() - age))
-  Stock { sample_id, site_id: 1, seeds, germination, tested_on }
+  Stock { sample_id, seeds, germination, tested_on }
 }
 
 test "the primary has the most seeds that will germinate" {

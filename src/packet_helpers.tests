@@ -2,6 +2,7 @@
 import time { Date }
 import ./counts { Held }
 import ./health { Percent, Seeds, Stock }
+import ./locations
 
 pub const today = Date { year: 2027, month: 3, day: 1 }
 
@@ -13,5 +14,6 @@ pub fn packet(
   germination: Percent? = 90,
   tested_on: Date? = today,
 ) -> Held {
-  Held { stock: Stock { sample_id, site_id, seeds, germination, tested_on }, condition_keys }
+  stock = Stock { sample_id, seeds, germination, tested_on }
+  Held { stock, location: locations.numbered(site_id), condition_keys }
 }

@@ -22,7 +22,7 @@ pub fn add_routes(edit router: http.Router<Text>) {
 
 const max_packets = 100  // for each sample
 
-pub data Packet { id: Int, origin: Text, conditions: List<Text>, stock: Stock }
+pub data Packet { id: Int, site_id: Int, origin: Text, conditions: List<Text>, stock: Stock }
 pub Packet is Row
 
 // Fails if there's no such packet, or its sample is retired.

@@ -6,13 +6,11 @@ import server/http
 import server/verbs { Verbs }
 import ./access { Curator, Technician }
 import ./calendar
-import ./counts { Held }
 import ./decisions
 import ./groups
 import ./replies
 import ./safeguards { Holdings, Obstacle, Plan }
 import ./samples
-import ./sites
 import ./taking_out
 
 pub fn add_routes(edit router: http.Router<Text>) {
@@ -20,20 +18,10 @@ pub fn add_routes(edit router: http.Router<Text>) {
   router.change("POST /samples/:id/retirement", retire)
 }
 
-fn held_by(edit tx: Tx, sample_ids: [Int]) -> List<Held> {
-  var packets = tx.all<Held>("""
-    select sample_id, site_id, seeds, germination, tested_on, condition_keys
-    from packet where sample_id = any({sample_ids}) order by id
-    """)
-  site_ids = sites.counted_as(edit tx, packets.map(packet => packet.stock.site_id))
-  for edit packet in packets { packet.stock.site_id = site_ids[packet.stock.site_id] }
-  packets
-}
-
 fn holdings_of(edit tx: Tx, group_id: Int, today: Date) -> Holdings {
   unexplained_traits = decisions.unexplained_in(edit tx, group_id)
   ids = groups.active_ids(edit tx, group_id)
-  packets = held_by(edit tx, ids)
+  packets = groups.held_by(edit tx, ids)
   primary_id = groups.primary_among(ids, packets.map(packet => packet.stock), today)
   Holdings { primary_id, packets, unexplained_traits }
 }
@@ -73,7 +61,7 @@ pub fn check_not_relied_on(edit tx: Tx, group_id: Int, sample_id: Int) {
     select distinct unnest(condition_keys) from packet
     where sample_id = any({retired.map(sample => sample.id)})
     """)
-  packets = held_by(edit tx, groups.active_ids(edit tx, group_id))
+  packets = groups.held_by(edit tx, groups.active_ids(edit tx, group_id))
   match taking_out.obstacle(packets, sample_id, keys, calendar.today()) {
     some(:too_few_sites) => fail replies.too_few_sites()
     some(:loses_restriction) => fail replies.loses_restriction()

@@ -6,9 +6,10 @@ import ./counts {
   seeds_left_with,
 }
 import ./health
+import ./locations { Location }
 
-// What a group has left. `packets` are those of the samples that aren't retired, with one `site_id`
-// for sites whose names match. `unexplained_traits` are its conflicts that have no written reason,
+// What a group has left. `packets` are those of the samples that aren't retired.
+// `unexplained_traits` are its conflicts that have no written reason,
 // which only an upgrade can leave.
 pub data Holdings { primary_id: Int, packets: List<Held>, unexplained_traits: List<Text> }
 
@@ -186,9 +187,9 @@ proof fn same_seed_is_left(
 ) {
   require is_what_remains(later, earlier, gone)
 
-  claim every site_id: Int {
-    seeds_left_at(site_id, later.packets, [next], today)
-      == seeds_left_at(site_id, earlier.packets, gone + [next], today)
+  claim every location: Location {
+    seeds_left_at(location, later.packets, [next], today)
+      == seeds_left_at(location, earlier.packets, gone + [next], today)
   }
 
   claim every key: Text {

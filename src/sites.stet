@@ -1,5 +1,5 @@
 // Storage sites. A new one can't match another's name, but an earlier build may have saved two that
-// do. Those count as one, so that two spellings can't pass for two backups.
+// do. Their seed is then counted at one location (locations.stet).
 import error
 import json { Json }
 import sql { Row }
@@ -17,16 +17,6 @@ pub fn add_routes(edit router: http.Router<Text>) {
 }
 
 pub data Site is Json, Row { id: Int, name: Text }
-
-data Twin is Row { id: Int, first_id: Int }
-
-// Returns the site that each of these counts as, which is the first of them with a matching name.
-pub fn counted_as(edit tx: Tx, ids: [Int]) -> Map<Int, Int> {
-  twins = tx.all<Twin>(
-    "select id, min(id) over (partition by name_key) as first_id from site where id = any({ids})"
-  )
-  Map.of(twins, site => (site.id, site.first_id))
-}
 
 fn list_sites(_: SignedIn<Text>, paging: owned.Wanted<100>) -> Page<Site> {
   rows: sql.Rows<Site> = "select id, name from site"

@@ -5,13 +5,14 @@ import ./counts {
   Held, has_seed_at, has_seed_at_two_sites, has_seed_with, is_left, keeps_two_sites, least_seeds,
   seeds_left_at, seeds_left_with, stays,
 }
+import ./locations { Location }
 
 pub type Obstacle = too_few_sites | loses_restriction
 
 spec fn backup_falls_short(packets: [Held], leaving: Int, today: Date) -> Bool {
-  not keeps_two_sites(packets, [leaving], today) and any site_id: Int {
-    seeds_left_at(site_id, packets, [], today) >= 300
-      and seeds_left_at(site_id, packets, [leaving], today) < 300
+  not keeps_two_sites(packets, [leaving], today) and any location: Location {
+    seeds_left_at(location, packets, [], today) >= 300
+      and seeds_left_at(location, packets, [leaving], today) < 300
   }
 }
 
@@ -24,7 +25,7 @@ spec fn restriction_falls_short(keys: [Text], packets: [Held], leaving: Int, tod
 
 spec fn site_runs_out(packets: [Held], leaving: Int) -> Bool {
   not has_seed_at_two_sites(packets, [leaving]) and any packet in packets {
-    is_left(packet, []) and not has_seed_at(packet.stock.site_id, packets, [leaving])
+    is_left(packet, []) and not has_seed_at(packet.location, packets, [leaving])
   }
 }
 
@@ -112,9 +113,9 @@ proof fn same_counts_if_none_is_fresh(packets: [Held], leaving: Int, today: Date
   }
 
   claim if has_none {
-    every site_id: Int {
-      seeds_left_at(site_id, packets, [leaving], today)
-        == seeds_left_at(site_id, packets, [], today)
+    every location: Location {
+      seeds_left_at(location, packets, [leaving], today)
+        == seeds_left_at(location, packets, [], today)
     }
   }
 

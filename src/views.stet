@@ -6,10 +6,10 @@ import server/db { Tx }
 import server/http { SignedIn }
 import server/verbs { Verbs }
 import ./calendar
-import ./counts
+import ./counts { Located }
 import ./decisions { Decision }
 import ./groups { Group }
-import ./health { Stock }
+import ./locations
 import ./packets { Packet }
 import ./samples { Sample }
 import ./sites { Site }
@@ -41,7 +41,7 @@ fn view_packet(packet: Packet) -> PacketView {
   PacketView {
     id: packet.id,
     sample_id: stock.sample_id,
-    site_id: stock.site_id,
+    site_id: packet.site_id,
     origin: packet.origin,
     conditions: packet.conditions,
     seeds: stock.seeds,
@@ -100,20 +100,21 @@ fn mentions(sources: [(Int, List<Text>)]) -> List<Mention> {
 // A retired sample's sites are listed, but its seed isn't counted. Sites whose names match are
 // listed as one.
 fn view_sites(edit tx: Tx, active: [Int], held: [Packet], today: Date) -> List<SiteView> {
-  counted_as = sites.counted_as(edit tx, held.map(packet => packet.stock.site_id))
-  stock = held
+  location_of = locations.of_sites(edit tx, held.map(packet => packet.site_id))
+  counted = held
     .filter(packet => active.has(packet.stock.sample_id))
-    .map(packet => Stock { ..packet.stock, site_id: counted_as[packet.stock.site_id] })
-  backups = counts.backup_sites(stock, today)
-  site_ids = counted_as.values()
+    .map(packet => Located { stock: packet.stock, location: location_of[packet.site_id] })
+  backups = counts.backup_sites(counted, today)
+  site_ids = location_of.values().map(location => location.first_site_id)
   tx.all<Site>("select id, name from site where id = any({site_ids}) order by id").map(site => {
-    here = stock.filter(packet => packet.site_id == site.id)
+    location = location_of[site.id]
+    here = counted.filter(packet => packet.location == location)
     SiteView {
       id: site.id,
       name: site.name,
-      seeds: here.sum(packet => packet.seeds),
-      has_viable_seed: here.any(packet => packet.is_viable()),
-      is_backup: backups.has(site.id),
+      seeds: here.sum(packet => packet.stock.seeds),
+      has_viable_seed: here.any(packet => packet.stock.is_viable()),
+      is_backup: backups.has(location),
     }
   })
 }
