@@ -13,7 +13,7 @@ import ./accounts
 import ./clues
 import ./database
 import ./distinctions
-import ./groups
+import ./grouping
 import ./origins
 import ./packets
 import ./replies
@@ -34,7 +34,7 @@ fn add_routes(edit router: http.Router<Text>) {
   traits.add_routes(edit router)
   trials.add_routes(edit router)
   packets.add_routes(edit router)
-  groups.add_routes(edit router)
+  grouping.add_routes(edit router)
   origins.add_routes(edit router)
   distinctions.add_routes(edit router)
   retirement.add_routes(edit router)
