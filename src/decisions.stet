@@ -54,13 +54,13 @@ pub fn unexplained_traits(edit tx: Tx, sample_ids: [Int]) -> List<Text> {
 
 // A group's retired samples count too.
 pub fn unexplained_in(edit tx: Tx, group_id: Int) -> List<Text> {
-  unexplained_traits(edit tx, groups.member_ids(edit tx, group_id))
+  unexplained_traits(edit tx, groups.members(edit tx, group_id).all)
 }
 
 // Records that a curator accepts the group as it now is. Their reason covers each conflict that had
 // none, and this fails if there's such a conflict and no reason.
 pub fn record(edit tx: Tx, curator: SignedIn<Text>, group_id: Int, reason: Paragraph?) {
-  members = groups.member_ids(edit tx, group_id)
+  members = groups.members(edit tx, group_id).all
   names = unexplained(edit tx, members)
   traits = names.values().sorted()
   if reason is none and not traits.is_empty() { fail replies.reason_needed(traits) }

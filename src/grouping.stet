@@ -11,10 +11,10 @@ import ./access { Curator }
 import ./calendar
 import ./decisions
 import ./distinctions
-import ./groups { Group }
+import ./groups { Group, Members }
 import ./replies { Added }
-import ./retirement
 import ./samples
+import ./taking_out
 import ./words { Paragraph }
 
 pub fn add_routes(edit router: http.Router<Text>) {
@@ -58,7 +58,7 @@ fn confirm_group(curator: Curator, edit tx: Tx, confirmation: Confirmation) -> C
     fail error.conflict("A group has at most {max_samples} samples.", code: "too_many")
   }
 
-  distinctions.check_none_among(edit tx, groups.member_ids(edit tx, group_id))
+  distinctions.check_none_among(edit tx, groups.members(edit tx, group_id).all)
   tx.execute("update decision set group_id = {group_id} where group_id = any({absorbed})")
   tx.execute("delete from sample_group where id = any({absorbed})")
   decisions.record(edit tx, curator.caller, group_id, confirmation.reason)
@@ -68,25 +68,43 @@ fn confirm_group(curator: Curator, edit tx: Tx, confirmation: Confirmation) -> C
 // This undoes a mistake. It's too late once a sample is retired, since the rest are its backup.
 fn dissolve_group(_: Curator, edit tx: Tx, id: Int) {
   groups.check_exists(edit tx, id)
-  if groups.members(edit tx, id).any(sample => sample.retired_at is not none) {
+  members = groups.members(edit tx, id)
+  if not members.retired.is_empty() {
     fail error.conflict("One of that group's samples is retired.", code: "retired")
   }
 
-  ungroup(edit tx, groups.member_ids(edit tx, id))
-  tx.execute("delete from sample_group where id = {id}")
+  dissolve(edit tx, id, members)
 }
 
 // A retired sample needs its group, and a primary there to serve its requests.
-fn take_out(curator: Curator, edit tx: Tx, id: Int, sample_id: Int) {
-  ids = groups.member_ids(edit tx, id)
-  _ = error.found(ids.find(sample_id))
-  _ = samples.find_active(edit tx, sample_id)
-  if groups.active_ids(edit tx, id).size == 1 {
+fn take_out(_: Curator, edit tx: Tx, id: Int, sample_id: Int) {
+  members = groups.members(edit tx, id)
+  _ = error.found(members.all.find(sample_id))
+  if members.retired.has(sample_id) { fail samples.retired() }
+  if members.active.size == 1 {
     fail error.conflict("All of that group's other samples are retired.", code: "retired")
   }
 
-  retirement.check_not_relied_on(edit tx, id, sample_id)
-  if ids.size == 2 { dissolve_group(curator, edit tx, id) } else { ungroup(edit tx, [sample_id]) }
+  check_not_relied_on(edit tx, members, sample_id)
+  if members.all.size == 2 { dissolve(edit tx, id, members) } else { ungroup(edit tx, [sample_id]) }
+}
+
+// Fails if a past retirement relies on this sample's seed, so that it has to stay in its group.
+fn check_not_relied_on(edit tx: Tx, members: Members, sample_id: Int) {
+  if members.retired.is_empty() { return }
+
+  retired_keys = groups.condition_keys_of(edit tx, members.retired)
+  packets = groups.held_by(edit tx, members.active)
+  match taking_out.obstacle(packets, sample_id, retired_keys, calendar.today()) {
+    some(:too_few_sites) => fail replies.too_few_sites()
+    some(:loses_restriction) => fail replies.loses_restriction()
+    none => {}
+  }
+}
+
+fn dissolve(edit tx: Tx, id: Int, members: Members) {
+  ungroup(edit tx, members.all)
+  tx.execute("delete from sample_group where id = {id}")
 }
 
 fn ungroup(edit tx: Tx, sample_ids: [Int]) {

@@ -18,19 +18,26 @@ pub fn check_exists(edit tx: Tx, id: Int) {
   _ = error.found(tx.one<Int>("select id from sample_group where id = {id}"))
 }
 
-pub fn members(edit tx: Tx, group_id: Int) -> List<Sample> {
+pub fn samples_in(edit tx: Tx, group_id: Int) -> List<Sample> {
   tx.all<Sample>("select * from sample where group_id = {group_id} order by id")
 }
 
-pub fn member_ids(edit tx: Tx, group_id: Int) -> List<Int> {
-  tx.all<Int>("select id from sample where group_id = {group_id} order by id")
-}
+// The ids of a group's samples, in order. `active` are those that aren't retired.
+pub data Members { all: List<Int>, active: List<Int>, retired: List<Int> }
 
-// The members that aren't retired.
-pub fn active_ids(edit tx: Tx, group_id: Int) -> List<Int> {
-  tx.all<Int>(
-    "select id from sample where group_id = {group_id} and retired_at is null order by id"
-  )
+data MemberStatus is Row { id: Int, is_retired: Bool }
+
+// A group that doesn't exist has none.
+pub fn members(edit tx: Tx, group_id: Int) -> Members {
+  rows = tx.all<MemberStatus>("""
+    select id, retired_at is not null as is_retired from sample
+    where group_id = {group_id} order by id
+    """)
+  Members {
+    all: rows.map(member => member.id),
+    active: rows.filter(member => not member.is_retired).map(member => member.id),
+    retired: rows.filter(member => member.is_retired).map(member => member.id),
+  }
 }
 
 pub fn stock_of(edit tx: Tx, sample_ids: [Int]) -> List<Stock> {
@@ -57,6 +64,12 @@ pub fn held_by(edit tx: Tx, sample_ids: [Int]) -> List<Held> {
   }
 
   packets
+}
+
+pub fn condition_keys_of(edit tx: Tx, sample_ids: [Int]) -> List<Text> {
+  tx.all<Text>(
+    "select distinct unnest(condition_keys) from packet where sample_id = any({sample_ids})"
+  )
 }
 
 // Takes a group's members that aren't retired, and their seed. The primary isn't stored, since it

@@ -143,7 +143,7 @@ fn cancel(caller: SignedIn<Text>, edit tx: Tx, id: Int) {
 
 fn check_supplier(edit tx: Tx, request: Request, sample_id: Int) {
   ids: List<Int> = match request.group_id {
-    some(group_id) => groups.active_ids(edit tx, group_id)
+    some(group_id) => groups.members(edit tx, group_id).active
     none => [request.requested_id]
   }
 

@@ -46,6 +46,8 @@ pub fn not_grouped() -> error.Error {
   error.conflict("That sample isn't in a group.", code: "not_grouped")
 }
 
+pub fn retired() -> error.Error { error.conflict("That sample is retired.", code: "retired") }
+
 // Fails with 404 if there's no such sample.
 pub fn find(edit tx: Tx, id: Int) -> Sample {
   error.found(tx.one<Sample>("select * from sample where id = {id}"))
@@ -54,10 +56,7 @@ pub fn find(edit tx: Tx, id: Int) -> Sample {
 // Like `find`, but also fails if the sample is retired.
 pub fn find_active(edit tx: Tx, id: Int) -> Sample {
   sample = find(edit tx, id)
-  if sample.retired_at is not none {
-    fail error.conflict("That sample is retired.", code: "retired")
-  }
-
+  if sample.retired_at is not none { fail retired() }
   sample
 }
 

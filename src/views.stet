@@ -121,7 +121,7 @@ fn view_sites(edit tx: Tx, active: [Int], held: [Packet], today: Date) -> List<S
 
 fn show_group(_: SignedIn<Text>, edit tx: Tx, id: Int) -> GroupView {
   groups.check_exists(edit tx, id)
-  members = groups.members(edit tx, id)
+  members = groups.samples_in(edit tx, id)
   ids = members.map(sample => sample.id)
   held = packets.of_samples(edit tx, ids)
   active = members.filter(sample => sample.retired_at is none).map(sample => sample.id)
