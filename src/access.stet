@@ -55,7 +55,7 @@ pub fn sign_in(request: http.SignInRequest, admin_token: keys.Key) -> auth.SignI
 // change them.
 pub const collection_tables = tables.plain([
   "site", "sample", "trait", "trial", "packet", "sample_group", "decision", "clue",
-  "unindexed_sample", "distinction", "withdrawal",
+  "distinction", "withdrawal",
 ])
 
 pub type Accounts {}
@@ -92,6 +92,15 @@ pub type Withdrawals {}
 Withdrawals is tables.Shared { name = "withdrawal" }
 
 pub fn withdrawals() -> sql.Rows<Withdrawals> { Withdrawals.rows().read_only() }
+
+// Some of the database's rules are suspended for these samples, so only upgrades.stet may reach
+// them.
+pub type BeingUpgraded {}
+BeingUpgraded is tables.Shared { name = "unindexed_sample" }
+
+pub fn samples_being_upgraded() -> sql.Writable<BeingUpgraded, sql.Everyone> {
+  BeingUpgraded.rows()
+}
 
 pub type Requests {}
 

@@ -44,8 +44,9 @@ fn entries_of(sample: Sample) -> List<Entry> {
   entries
 }
 
-// A clue that a sample has twice is kept once, as it's first spelled.
-fn add(edit tx: Tx, new: [Sample]) {
+// Indexes samples that have no clues yet. A clue that one has twice is kept once, as it's first
+// spelled.
+pub fn add(edit tx: Tx, new: [Sample]) {
   tx.execute("""
     insert into clue (sample_id, kind, key, crop_key, text, name_position)
     select sample_id, kind, sha256(convert_to(key, 'UTF8')), crop_key, text, name_position
@@ -60,12 +61,6 @@ pub fn update(edit tx: Tx, sample_id: Int) {
   sample = samples.find(edit tx, sample_id)
   tx.execute("delete from clue where sample_id = {sample_id}")
   add(edit tx, [sample])
-}
-
-// Indexes the samples that a migration has listed. A copy that starts meanwhile waits for this.
-pub fn index_old_samples(edit tx: Tx) {
-  ids = tx.execute_all<Int>("delete from unindexed_sample returning id")
-  for batch in ids.chunks(500) { add(edit tx, samples.find_all(edit tx, batch)) }
 }
 
 // Returns the clues that two or more samples have, in one crop or in all.

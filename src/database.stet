@@ -279,7 +279,7 @@ pub Migrations is db.Schema {
     rules.packet_keeps_its_terms_as_typed,
     db_rules.drop("packet_keeps_its_terms"),
     rules.retirement_waits_for_a_reason,
-    // The server works out the listed samples' keys and clues again before it serves.
+    // upgrades.stet works out the listed samples' keys and clues again before the server serves.
     db.step(
       "rekey_samples",
       """

@@ -6,11 +6,10 @@ import keys
 import settings
 import system
 import server/config
-import server/db { Db, Tx }
+import server/db { Db }
 import server/http
 import ./access { Role }
 import ./accounts
-import ./clues
 import ./database
 import ./distinctions
 import ./grouping
@@ -62,10 +61,7 @@ pub fn main() {
   // handler has checked is still true when it commits.
   var opened = db.open_from_settings(db.all_serializable(), plain: db.plain_of<database.Migrations>)
   opened.migrate<database.Migrations>()
-  with Db = opened {
-    upgrades.rekey()
-    db.transaction(tx => clues.index_old_samples(edit tx))
-  }
+  with Db = opened { upgrades.finish() }
 
   // Up to four cores serve requests. They share what's created above, and the database's
   // connections. Each has its own copy of anything that's created inside this call

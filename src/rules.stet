@@ -1,6 +1,10 @@
 // The rules that are in force, which the database checks before each commit. To change one, move it
 // to dropped_rules.stet, and add migrations that drop it and add another under a new name.
 //
+// A sample is being upgraded while it's in `unindexed_sample` (upgrades.stet). That suspends
+// `conflicts_have_a_reason_on_insert` and `_on_update`, and part of
+// `packet_keeps_its_terms_as_typed`.
+//
 // The tables also have keys, and these checks on a single row:
 // - A packet's seeds aren't negative, and its test has both a date and a result from 0 to 100.
 // - A retired sample is in a group.
@@ -48,7 +52,7 @@ pub const trial_is_final = db_rules.on_update("trial_is_final", "trial", "false"
 
 pub const trial_is_kept = db_rules.on_delete("trial_is_kept", "trial", "false")
 
-// Only an upgrade may change the keys of a packet's conditions.
+// The keys of its conditions may only change while its sample is being upgraded.
 pub const packet_keeps_its_terms_as_typed = db_rules.on_update(
   "packet_keeps_its_terms_as_typed",
   "packet",
@@ -77,7 +81,8 @@ pub const new_trait_replaces_the_old = db_rules.on_insert(
 )
 
 // One written reason covers this value and each other that the group's other samples have for the
-// trait. An upgrade may uncover a conflict, which a curator can only explain once the server is up.
+// trait. It's suspended while a sample is being upgraded, since that may uncover a conflict, which
+// a curator can only explain once the server is up.
 const value_is_explained: Literal = """
   exists (select 1 from unindexed_sample where unindexed_sample.id = new.sample_id) or not exists (
     select 1 from sample

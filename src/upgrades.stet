@@ -1,24 +1,41 @@
 // The part of an upgrade that SQL can't do: working out the keys of saved text again, from the text
-// as it was typed. Rows whose keys come to match all stay.
+// as it was typed, and then the index for suggestions. Rows whose keys come to match all stay.
+//
+// A migration asks for this by emptying `clue` and listing samples in `unindexed_sample`. Despite
+// that table's name, being listed also suspends some of the database's rules for a sample. Its
+// traits may conflict with no reason, and the keys of its packets' conditions may change
+// (rules.stet).
 import json { Json }
 import sql { Row }
 import server/db { Tx }
+import ./access
+import ./clues
+import ./samples
 import ./words
 
-// Takes the sites, and the samples that a migration has listed. The database's rules only let their
-// keys change while they're listed, so this has to end before they're indexed. It's safe to repeat,
-// or for several copies to run at once.
-pub fn rekey() {
+// Call this after the migrations, and before serving. It's safe to repeat, or for several copies to
+// run at once.
+pub fn finish() {
   db.transaction(tx => rekey_sites(edit tx))
 
   // Each batch commits, since the rules keep a note of every changed row until then.
-  for batch in db.all<Int>("select id from unindexed_sample order by id").chunks(100) {
+  for batch in db.all<Int>("select id from {access.samples_being_upgraded()} order by id")
+      .chunks(100) {
     db.transaction(tx => {
       rekey_numbers(edit tx, batch)
       rekey_traits(edit tx, batch)
       rekey_conditions(edit tx, batch)
     })
   }
+
+  // This has to come last, since it puts the suspended rules back in force.
+  db.transaction(tx => index_and_unlist(edit tx))
+}
+
+// A copy that starts meanwhile waits for this.
+fn index_and_unlist(edit tx: Tx) {
+  ids = tx.execute_all<Int>("delete from {access.samples_being_upgraded()} returning id")
+  for batch in ids.chunks(500) { clues.add(edit tx, samples.find_all(edit tx, batch)) }
 }
 
 data Keyed is Json, Row { text: Text, key: Text }
