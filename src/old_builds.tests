@@ -6,28 +6,32 @@ import server/db { Db, Schema }
 import server/row
 import server/scenarios
 import server/test_db
-import ./database { Migrations }
+import ./database
 import ./main
 
 // `unspaced` is the last build before saved text got its keys from the server.
-pub table Build | steps: Int {
-  first_release | 23
-  unspaced      | 52
+pub type Build = first_release | unspaced
+
+fn Build.migrations(self) -> List<db.Step> {
+  match self {
+    :first_release => database.first_release
+    :unspaced => database.first_release + database.until_unspaced
+  }
 }
 
 type Unspaced {}
-Unspaced is db.Schema { steps = Migrations.steps[..Build.unspaced.steps] }
+Unspaced is db.Schema { steps = Build.unspaced.migrations() }
 
 // Begins with an empty database that this build has migrated. No server runs until `upgrade`.
 pub fn Build.with_database(self, inserts: [Sql] = [], scene: fn()) {
-  test_db.run(main.main, Migrations.steps[..@steps], autostart: false, inserts: inserts, scene)
+  test_db.run(main.main, @migrations(), autostart: false, inserts: inserts, scene)
 }
 
 // Runs the migrations of `Build.unspaced`, as if it had been started and stopped.
 pub fn upgrade_to_unspaced() {
   with db.Pool = db.new_pool() {
-    var database = test_db.of_scene()
-    database.migrate<Unspaced>()
+    var opened = test_db.of_scene()
+    opened.migrate<Unspaced>()
   }
 }
 
