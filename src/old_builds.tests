@@ -81,6 +81,26 @@ pub fn Build.save_sample(
     """)
 }
 
+// Saves many samples of wheat at once, with nothing but their numbers.
+pub fn Build.save_samples(self, numbers: [Text]) {
+  keys = numbers.map(number => @key(number))
+  _ = save("""
+    with added as (
+      insert into sample (number, number_key, crop, names, donor_numbers)
+      select number, key, 'wheat', array[]::text[], '[]'
+      from unnest({numbers}::text[], {keys}::text[]) typed (number, key) returning id)
+    select count(*) from added
+    """)
+}
+
+// The database only checks a retirement that's an update, so this one needs no backup.
+pub fn Build.save_retired_sample(self, number: Str, group: Int) -> Int {
+  save("""
+    insert into sample (number, number_key, crop, names, donor_numbers, group_id, retired_at)
+    values ({number}, {@key(number)}, 'wheat', array[]::text[], '[]', {group}, now()) returning id
+    """)
+}
+
 pub fn Build.save_trait(self, sample: Int, name: Str, value: Str) {
   _ = save("""
     insert into trait (sample_id, name, name_key, value, value_key)
@@ -91,18 +111,28 @@ pub fn Build.save_trait(self, sample: Int, name: Str, value: Str) {
     """)
 }
 
-// Its seed is fresh.
-pub fn Build.save_packet(self, sample: Int, site: Int, seeds: Int, conditions: [Text] = []) {
+// Its seed is fresh, unless it was tested long ago.
+pub fn Build.save_packet(
+  self,
+  sample: Int,
+  site: Int,
+  seeds: Int,
+  conditions: [Text] = [],
+  tested_on: Str = "2027-02-01",
+) {
   keys = conditions.map(condition => @key(condition))
   _ = save("""
     insert into packet (
       sample_id, site_id, origin, conditions, condition_keys, seeds, germination, tested_on)
-    values ({sample}, {site}, 'VIR', {conditions}::text[], {keys}::text[], {seeds}, 90, '2027-02-01')
+    values (
+      {sample}, {site}, 'VIR', {conditions}::text[], {keys}::text[], {seeds}, 90,
+      {tested_on}::text::date)
     returning id
     """)
 }
 
-// Groups samples that are in no group yet. `traits` are those that `reason` is written for.
+// Groups samples that are in no group yet. The first release stores the first as the primary.
+// `traits` are those that `reason` is written for.
 pub fn Build.save_group(self, samples: [Int], traits: [Text] = [], reason: Str? = none) -> Int {
   keys = traits.map(name => @name_key(name))
   new_group: sql.Fragment<Build> = if self == :first_release {
@@ -126,4 +156,12 @@ pub fn Build.save_group(self, samples: [Int], traits: [Text] = [], reason: Str? 
 
 pub fn save_retirement(sample: Int) {
   _ = save("update sample set retired_at = now() where id = {sample} returning id")
+}
+
+// Saves an admin with a stored token, which the first release allowed even for account 1.
+pub fn save_admin(id: Int, name: Str) {
+  _ = save("""
+    insert into account (id, name, role, token_hash) values ({id}, {name}, 'admin', {name.bytes})
+    on conflict (id) do update set token_hash = excluded.token_hash returning id
+    """)
 }

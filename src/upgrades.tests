@@ -16,6 +16,112 @@ with Keys, keys.KeyChecks = helpers.test_keys()
 const first = Build.first_release
 const unspaced = Build.unspaced
 
+// ## Groups and accounts
+
+// Saves group 1, with sample 2 as its primary. Sample 3 was retired, and has more seed than that
+// has left. Each has one packet, with the same id as its own.
+fn save_group_in_use(primary_tested_on: Str = "2027-01-01") {
+  (a, b, lima) = (first.save_sample("W-1"), first.save_sample("W-2"), first.save_site("Lima"))
+  retired = first.save_retired_sample("W-3", first.save_group([b, a]))
+  first.save_packet(a, lima, 100, ["SMTA"])
+  first.save_packet(b, lima, 200, ["SMTA"], primary_tested_on)
+  first.save_packet(retired, lima, 300, ["SMTA"])
+}
+
+test "the later rules can be added to a database that's in use" {
+  first.with_database(() => {
+    save_group_in_use()
+    upgrade()
+
+    expect admin().get("/groups/1").int_at("primary_id") == 2
+    expect recount(2, 0).status() == 204 and admin().get("/groups/1").int_at("primary_id") == 1
+  })
+}
+
+test "a group that was saved with a primary tested long ago goes by its fresh seed" {
+  first.with_database(() => {
+    save_group_in_use("1975-05-01")
+    upgrade()
+
+    expect admin().get("/groups/1").int_at("primary_id") == 1
+    expect admin().get("/groups").int_at("items.0.primary_id") == 1
+    expect is_refused(try_to_retire(1), "is_primary") and is_refused(try_to_retire(3), "retired")
+  })
+}
+
+test "an upgrade ends a stored token of the first admin's, and no other" {
+  first.with_database(() => {
+    old_builds.save_admin(1, "admin")
+    old_builds.save_admin(2, "al")
+    upgrade()
+
+    expect test_db.rows("select name from account where token_hash is not null") == [["al"]]
+  })
+}
+
+// ## Keys and clues
+
+// Sites 1 and 2 are one place, samples 2 and 3 have one number, and sample 3 has one trait twice.
+// Samples 1 and 2 were grouped with no reason, though their seed colors conflict.
+fn save_old_spellings() {
+  for name in ["cold room", "coldroom", "main vault"] { _ = first.save_site(name) }
+  first.save_samples(["\u{AD} w-1", "w-2\u{AD}", "w-2"])
+  first.save_trait(1, "seed color", "red")
+  first.save_trait(2, "seedcolor", "white")
+  first.save_trait(1, "awn type", "long")
+  first.save_trait(3, "awn type", "long\u{AD}")
+  first.save_trait(3, "awn ty pe", "long")
+  _ = first.save_group([2, 1])
+  first.save_packet(2, 1, 1, ["SMTA\u{AD}"])
+}
+
+test "what was recorded under the earlier keys is matched by the present ones" {
+  first.with_database(() => {
+    save_old_spellings()
+    upgrade()
+
+    expect is_refused(admin().post("/sites", `{"name":"Main vault"}`), "name_taken")
+    expect admin().get("/samples?number=W-1").int_at("items.0.id") == 1
+
+    // Where two spellings were both recorded, neither is lost.
+    expect admin().get("/sites").int_at("items.size") == 3
+    found = admin().get("/samples?number=W-2")
+    expect found.int_at("items.0.id") == 2 and found.int_at("items.1.id") == 3
+    expect admin().get("/samples/3").int_at("traits.size") == 2
+
+    expect confirm([1, 3]).json_at("traits") == `["seed color"]`
+    expect confirm([1, 3], "Bleached.").status() == 201
+    for site in [1, 3] { _ = new_packet(1, site, 300, conditions: ["SMTA"]) }
+    expect try_to_retire(2).status() == 204
+
+    expect breaks_rule("packet_keeps_its_terms", "update packet set origin = 'Elsewhere'")
+    expect breaks_rule("packet_keeps_its_terms", "update packet set condition_keys = array['free']")
+    expect breaks_rule("conflicts_have_a_reason", "update trait set decision_id = null")
+    expect breaks_rule("site_key_is_unspaced", "insert into site values (9, 'a b', 'a b')")
+    expect breaks_rule(
+      "trait_key_is_unspaced",
+      "insert into trait values (1, 'a b', 'a b', 'c', 'c')",
+    )
+  })
+}
+
+test "samples that were saved before names were indexed are suggested with their names" {
+  first.with_database(() => {
+    // Only the service's own keys make these two crops, sites and names the same.
+    _ = first.save_sample("M-1", "San José", ["Cónico", "«Großkorn»"], "Maíz")
+    _ = first.save_sample("M-2", "SAN–JOSÉ", ["GROSSKORN"], "MAÍZ\u{AD}")
+    upgrade()
+
+    found = admin().get("/suggestions")
+    expect found.int_at("items.size") == 1 and found.text_at("items.0.shared.0.text") == "San José"
+    expect found.json_at("items.0.shared_names") == `["«Großkorn»"]`
+
+    scenarios.kill()
+    upgrade()  // This time it has nothing to do.
+    expect admin().get("/suggestions").body == found.body
+  })
+}
+
 // ## Traits
 
 fn shown_traits(sample: Int) -> Text { admin().get("/samples/{sample}").json_at("traits") }
@@ -305,11 +411,6 @@ test "a past retirement stands, and its sample's conflict still needs a reason" 
 
 // ## Large collections
 
-const many_samples: Sql = """
-  insert into sample (number, number_key, crop, names, donor_numbers)
-  select 'W–' || n, 'w–' || n, 'wheat', array[]::text[], '[]' from generate_series(1, 1050) n
-  """
-
 fn count_old_keys() -> Int {
   test_db.rows("select id from sample where number_key like 'w–%'").size
 }
@@ -318,7 +419,8 @@ fn count_old_keys() -> Int {
 const fault: Sql = "alter table sample add check (number_key <> 'w-1050' or now() > '2027-03-02')"
 
 test "an upgrade saves its work as it goes, and one that fails is finished at the next start" {
-  unspaced.with_database([many_samples, fault], () => {
+  unspaced.with_database([fault], () => {
+    unspaced.save_samples(List.filled_by(1050, n => "W–{n + 1}"))
     since = scenarios.checkpoint()
     upgrade()
     expect since.exit_codes() == [1] and 0 < count_old_keys() < 1050
