@@ -158,10 +158,7 @@ fn compare_samples(model: Model) {
 fn set_up() -> Run {
   for site in 1..=3 { _ = new_site("Site {site}") }
   for sample in 1..=4 {
-    _ = new_sample(
-      "W-{sample}",
-      `"collection_site":"Ambo","names":` + json.encode(names_of(sample)),
-    )
+    _ = new_sample("W-{sample}", site: "Ambo", names: names_of(sample))
   }
 
   start_run(Model {})

@@ -3,8 +3,8 @@ import keys
 import tasks
 import server/scenarios
 import ./helpers {
-  added, admin, breaks_rule, confirm, is_refused, new_account, new_packet, new_sample, new_site,
-  pairs, rule_apart, set_trait, try_to_retire, with_server, withdraw_distinction,
+  added, admin, breaks_rule, confirm, is_refused, new_account, new_packet, new_sample, new_samples,
+  new_site, pairs, rule_apart, set_trait, try_to_retire, with_server, withdraw_distinction,
 }
 
 with scenarios
@@ -47,7 +47,7 @@ test "a retired sample, or one of another crop, can be ruled distinct" {
     for site in ["Lima", "Svalbard"] { _ = new_packet(a, new_site(site), 300) }
     _ = added(confirm([a, b]))
     expect try_to_retire(b).status() == 204
-    rye = added(admin().post("/samples", `{"number":"R-1","crop":"rye"}`))
+    rye = new_sample("R-1", crop: "rye")
     expect rule_apart([b, rye]).status() == 201 and is_refused(rule_apart([a, b]), "same_group")
   })
 }
@@ -122,14 +122,13 @@ fn in_the_way(reply: scenarios.Reply) -> List<Int> {
   json.decode<List<Int>>(reply.json_at("distinction_ids"))
 }
 
-fn from_ambo(number: Str) -> Int { new_sample(number, `"collection_site":"Ambo"`) }
 fn group_of(sample: Int) -> Text { admin().get("/samples/{sample}").json_at("group_id") }
 
 fn suggested() -> List<(Int, Int)> { pairs(admin().get("/suggestions")) }
 
 test "a distinction keeps its samples' groups apart, until those are dissolved" {
   with_server(() => {
-    (a, b, c, d) = (from_ambo("A"), from_ambo("B"), from_ambo("C"), from_ambo("D"))
+    [a, b, c, d] = new_samples(["A", "B", "C", "D"], site: "Ambo") else panic("four were recorded")
     first = added(confirm([a, b]))
     ruled = added(rule_apart([b, c]))
     expect suggested() == [(a, d), (b, d), (c, d)]
@@ -150,7 +149,7 @@ test "a distinction keeps its samples' groups apart, until those are dissolved" 
 
 test "each distinction in the way has to be withdrawn, and then a conflict still takes a reason" {
   with_server(() => {
-    (a, b, c) = (from_ambo("A"), from_ambo("B"), from_ambo("C"))
+    [a, b, c] = new_samples(["A", "B", "C"], site: "Ambo") else panic("three were recorded")
     _ = added(confirm([a, b]))
     set_trait(a, "seed color", "red")
     set_trait(c, "seed color", "white")
@@ -178,7 +177,7 @@ test "each distinction in the way has to be withdrawn, and then a conflict still
 test "different crops and too many samples are refused before a distinction is" {
   with_server(() => {
     ids = List.filled_by(51, n => new_sample("W-{n}"))
-    rye = added(admin().post("/samples", `{"number":"R-1","crop":"rye"}`))
+    rye = new_sample("R-1", crop: "rye")
     _ = added(confirm(ids[..50]))
     for other in [rye, ids[50]] { _ = added(rule_apart([ids[0], other])) }
     expect is_refused(confirm([ids[0], rye]), "different_crops")
@@ -215,7 +214,7 @@ test "two groupings at once never join distinct samples through a third" {
 // Here the two calls write no row in common.
 test "of a ruling and a merge of its samples' groups at once, one succeeds" {
   with_server(() => {
-    (a, b, c, d) = (from_ambo("A"), from_ambo("B"), from_ambo("C"), from_ambo("D"))
+    [a, b, c, d] = new_samples(["A", "B", "C", "D"], site: "Ambo") else panic("four were recorded")
     _ = (added(confirm([a, b])), added(confirm([c, d])))
     answers = simulate(only: [], () => {
       tasks.map_index(2, i => if i == 0 { rule_apart([a, d]) } else { confirm([b, c]) })

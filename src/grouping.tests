@@ -4,8 +4,8 @@ import tasks
 import server/scenarios
 import ./helpers {
   added, admin, ask_for, breaks_rule, confirm, is_refused, new_account, new_packet, new_sample,
-  new_site, new_trial, pairs, recount, retest, rule_apart, set_trait, ship, take_out_of,
-  try_to_retire, with_server,
+  new_samples, new_site, new_trial, pairs, recount, retest, rule_apart, set_trait, ship,
+  take_out_of, try_to_retire, with_server,
 }
 
 with scenarios
@@ -23,7 +23,7 @@ fn primary() -> Int { admin().get("/groups").int_at("items.0.primary_id") }
 test "a curator groups two or more samples of one crop" {
   with_server(() => {
     (a, b) = (colored("W-1", "Red"), colored("W-2", "red"))
-    rye = added(admin().post("/samples", `{"number":"R-1","crop":"rye"}`))
+    rye = new_sample("R-1", crop: "rye")
     expect confirm([a]).status() == 400 and confirm([a, a]).status() == 400
     expect confirm([a, 99]).status() == 404
     expect is_refused(confirm([a, rye], "They look alike."), "different_crops")
@@ -88,8 +88,7 @@ test "groups merge whole, so a conflict can't come in through a third sample" {
 
 test "a reason covers every conflict at that moment, even one that its curator wasn't shown" {
   with_server(() => {
-    ambo = `"collection_site":"Ambo"`
-    (a, b, c) = (new_sample("A", ambo), new_sample("B"), new_sample("C", ambo))
+    (a, b, c) = (new_sample("A", site: "Ambo"), new_sample("B"), new_sample("C", site: "Ambo"))
     set_trait(b, "Color", "red")
     set_trait(c, "Color", "white")
     group = added(confirm([a, b]))
@@ -255,8 +254,6 @@ test "a conflict isn't hidden by the spacing of a trait's name, or by an invisib
 
 // ## Taking one sample out
 
-fn new_samples(numbers: [Str]) -> List<Int> { numbers.map(number => new_sample(number)) }
-
 fn shown_members(group: Int) -> List<Int> {
   json.parse(admin().get("/groups/{group}").body)
     .at("samples")
@@ -292,7 +289,7 @@ test "when the primary is taken out, it serves its own requests and the others g
 
 test "a sample that's taken out takes its records with it, and the decisions stay as written" {
   with_server(() => {
-    (a, b, c) = (new_sample("A"), new_sample("B"), new_sample("C", `"names":["Crimean"]`))
+    (a, b, c) = (new_sample("A"), new_sample("B"), new_sample("C", names: ["Crimean"]))
     set_trait(c, "Awns", "long")
     _ = new_trial(c, "Rust")
     _ = new_packet(c, new_site("Svalbard"), 300, conditions: ["No commercial use"])
@@ -345,9 +342,7 @@ test "a group is dissolved if only one sample would stay" {
 
 test "a sample that's taken out is suggested again, and takes its distinctions with it" {
   with_server(() => {
-    [a, b, c, d] = ["A", "B", "C", "D"].map(
-      number => new_sample(number, `"collection_site":"Ambo"`)
-    ) else panic("four were recorded")
+    [a, b, c, d] = new_samples(["A", "B", "C", "D"], site: "Ambo") else panic("four were recorded")
     group = added(confirm([a, b, c]))
     _ = added(rule_apart([c, d]))
     expect pairs(admin().get("/suggestions")) == []

@@ -1,6 +1,6 @@
 // The tests of routes run the real server beside an empty database, on a simulated network and
 // clock. The clock starts on 2027-03-01.
-import json
+import json { Json }
 import keys { FakeKeys }
 import sql
 import server/db { Db, Schema }
@@ -43,10 +43,28 @@ pub fn new_site(name: Str) -> Int {
   added(admin().post("/sites", json.object().put("name", name).finish()))
 }
 
-// Records a sample of wheat. `more` has any other members of its JSON.
-pub fn new_sample(number: Str, more: Str = "") -> Int {
-  members = `"crop":"wheat","number":` + json.quote(number)
-  added(admin().post("/samples", "\{{members}{if more.is_empty() { "" } else { "," }}{more}}"))
+data Donor is Json { institute: Text, number: Text }
+
+// `site` is where it was collected, and `donor` is an institute with its number for the sample.
+pub fn new_sample(
+  number: Str,
+  site: Str? = none,
+  donor: (Str, Str)? = none,
+  names: [Text] = [],
+  crop: Str = "wheat",
+) -> Int {
+  var body = json.object().put("crop", crop).put("number", number)
+  if site is some(name) { body = body.put("collection_site", name) }
+  if donor is some((institute, theirs)) {
+    body = body.put("donor_numbers", [Donor { institute, number: theirs }])
+  }
+
+  if not names.is_empty() { body = body.put("names", names) }
+  added(admin().post("/samples", body.finish()))
+}
+
+pub fn new_samples(numbers: [Str], site: Str? = none) -> List<Int> {
+  numbers.map(number => new_sample(number, site))
 }
 
 // Sends a write that no route would, and returns whether the database's own rule stopped it.

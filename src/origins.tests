@@ -8,15 +8,16 @@ import ./helpers {
 with scenarios
 with Keys, keys.KeyChecks = helpers.test_keys()
 
-fn donated(number: Str, institute: Str, as_number: Str) -> Int {
-  donor = json.object().put("institute", institute).put("number", as_number).finish()
-  new_sample(number, `"donor_numbers":[` + donor + "]")
-}
-
 test "a donor number matches however it's punctuated, but only at the same institute" {
   with_server(() => {
-    (a, b) = (donated("W-1", "USDA", "PI 1234"), donated("W-2", "U.S.D.A.", "pi-1234"))
-    _ = (donated("W-3", "CIMMYT", "PI 1234"), donated("W-4", "USDA", "PI 12345"))
+    (a, b) = (
+      new_sample("W-1", donor: ("USDA", "PI 1234")),
+      new_sample("W-2", donor: ("U.S.D.A.", "pi-1234")),
+    )
+    _ = (
+      new_sample("W-3", donor: ("CIMMYT", "PI 1234")),
+      new_sample("W-4", donor: ("USDA", "PI 12345")),
+    )
     set_trait(a, "color", "red")
     set_trait(b, "color", "white")
 
@@ -31,14 +32,10 @@ test "a donor number matches however it's punctuated, but only at the same insti
 
 test "a collection site matches within a crop, and an unknown one matches nothing" {
   with_server(() => {
-    a = new_sample("W-1", `"collection_site":"Cusco, Peru"`)
-    b = new_sample("W-2", `"collection_site":"cusco peru"`)
-    _ = added(
-      admin().post("/samples", `{"number":"M-1","crop":"maize","collection_site":"Cusco, Peru"}`)
-    )
-    for n in 3..5 {
-      _ = (new_sample("W-{n}"), new_sample("X-{n}", `"collection_site":"?"`))
-    }
+    a = new_sample("W-1", site: "Cusco, Peru")
+    b = new_sample("W-2", site: "cusco peru")
+    _ = new_sample("M-1", site: "Cusco, Peru", crop: "maize")
+    for n in 3..5 { _ = (new_sample("W-{n}"), new_sample("X-{n}", site: "?")) }
 
     expect pairs(admin().get("/suggestions")) == [(a, b)]
 
@@ -49,11 +46,12 @@ test "a collection site matches within a crop, and an unknown one matches nothin
 
 test "accents and leading zeros count in an origin, and n/a counts as a donor number" {
   with_server(() => {
-    _ = (new_sample("A", from_site("Cañete")), new_sample("B", from_site("Canete")))
-    _ = (donated("C", "USDA", "PI 1234"), donated("D", "USDA", "PI 001234"))
+    _ = (new_sample("A", site: "Cañete"), new_sample("B", site: "Canete"))
+    _ = (new_sample("C", donor: ("USDA", "PI 1234")), new_sample("D", donor: ("USDA", "PI 001234")))
     expect pairs(admin().get("/suggestions")) == []
 
-    (e, f) = (donated("E", "unknown", "n/a"), donated("F", "unknown", "n/a"))
+    (e, f) =
+      (new_sample("E", donor: ("unknown", "n/a")), new_sample("F", donor: ("unknown", "n/a")))
     found = admin().get("/suggestions")
     expect pairs(found) == [(e, f)] and found.text_at("items.0.strength") == "strong"
   })
@@ -61,8 +59,7 @@ test "accents and leading zeros count in an origin, and n/a counts as a donor nu
 
 test "each pair is suggested once, until it's grouped" {
   with_server(() => {
-    both = `"collection_site":"Crimea","donor_numbers":[{"institute":"VIR","number":"7"}]`
-    (a, b, c) = (new_sample("W-1", both), new_sample("W-2", both), new_sample("W-3", both))
+    [a, b, c] = alike("W", 3, site: "Crimea", donor: ("VIR", "7")) else panic("three were recorded")
     first = admin().get("/suggestions?limit=2")
     expect pairs(first) == [(a, b), (a, c)] and first.int_at("items.0.shared.size") == 2
     expect pairs(admin().get("/suggestions?after={first.text_at("next")}")) == [(b, c)]
@@ -75,10 +72,11 @@ test "each pair is suggested once, until it's grouped" {
 
 test "shared names are listed once each, as the first sample spells and orders them" {
   with_server(() => {
-    site = `"collection_site":"Crimea",`
-    a = new_sample("W-1", site + `"names":["Turkey Red","?","Kharkof","TURKEY RED","Crimean"]`)
-    b = new_sample("W-2", site + `"names":["crimean","Malakof","?","turkey-red"]`)
-    _ = new_sample("W-3", `"names":["Turkey Red","Crimea"]`)  // A name alone suggests nothing.
+    a = new_sample("W-1", site: "Crimea", names: [
+      "Turkey Red", "?", "Kharkof", "TURKEY RED", "Crimean",
+    ])
+    b = new_sample("W-2", site: "Crimea", names: ["crimean", "Malakof", "?", "turkey-red"])
+    _ = new_sample("W-3", names: ["Turkey Red", "Crimea"])  // A name alone suggests nothing.
 
     found = admin().get("/suggestions")
     expect pairs(found) == [(a, b)]
@@ -94,11 +92,16 @@ test "shared names are listed once each, as the first sample spells and orders t
 
 // ## Ranking
 
-fn from_site(site: Str) -> Text { `"collection_site":` + json.quote(site) }
-
 // Records samples that differ only in their numbers.
-fn alike(prefix: Str, count: Int, members: Str) -> List<Int> {
-  List.filled_by(count, n => new_sample("{prefix}-{n}", members))
+fn alike(
+  prefix: Str,
+  count: Int,
+  site: Str? = none,
+  donor: (Str, Str)? = none,
+  names: [Text] = [],
+  crop: Str = "wheat",
+) -> List<Int> {
+  List.filled_by(count, n => new_sample("{prefix}-{n}", site, donor, names, crop))
 }
 
 // Each pair of these samples, in order.
@@ -137,9 +140,9 @@ fn suggested(query: Str = "") -> List<Place> { pages("/suggestions", query).join
 
 test "the best come first, and a site stops being common when it's down to 20 samples" {
   with_server(() => {
-    vague = alike("W", 21, from_site("Ethiopia"))
-    (c, d) = (new_sample("C", from_site("Ambo")), new_sample("D", from_site("Ambo")))
-    (e, f) = (donated("E", "USDA", "PI 1"), donated("F", "usda", "pi-1"))
+    vague = alike("W", 21, site: "Ethiopia")
+    (c, d) = (new_sample("C", site: "Ambo"), new_sample("D", site: "Ambo"))
+    (e, f) = (new_sample("E", donor: ("USDA", "PI 1")), new_sample("F", donor: ("usda", "pi-1")))
     (e_f, c_d) = (place(e, f, :strong), place(c, d, :likely))
 
     found = pages("/suggestions")
@@ -158,11 +161,10 @@ test "the best come first, and a site stops being common when it's down to 20 sa
 
 test "a name that isn't common lifts a pair from a common site" {
   with_server(() => {
-    site = from_site("Ethiopia")
-    others = alike("W", 19, site + `,"names":["Local"]`)
-    a = new_sample("A", site + `,"names":["Local","Turkey Red"]`)
-    b = new_sample("B", site + `,"names":["Local","turkey-red"]`)
-    c = new_sample("C", `"names":["Turkey Red"]`)
+    others = alike("W", 19, site: "Ethiopia", names: ["Local"])
+    a = new_sample("A", site: "Ethiopia", names: ["Local", "Turkey Red"])
+    b = new_sample("B", site: "Ethiopia", names: ["Local", "turkey-red"])
+    c = new_sample("C", names: ["Turkey Red"])
 
     expect suggested() == [place(a, b, :likely)] + all_pairs(others + [a, b], :weak)[..209]
     expect admin().get("/suggestions").json_at("items.0.shared_names") == `["Local","Turkey Red"]`
@@ -176,17 +178,14 @@ test "a name that isn't common lifts a pair from a common site" {
 
 test "what's common is counted within a crop, and grouped samples count" {
   with_server(() => {
-    donor = `"donor_numbers":[{"institute":"VIR","number":"unknown"}]`
-    wheat = alike("W", 20, donor)
-    barley = [1, 2].map(n => {
-      added(admin().post("/samples", `{"crop":"barley","number":"B-` + "{n}" + `",` + donor + "}"))
-    })
+    donor = ("VIR", "unknown")
+    (wheat, barley) = (alike("W", 20, donor: donor), alike("B", 2, donor: donor, crop: "barley"))
 
     expect suggested() == all_pairs(wheat, :strong) + all_pairs(barley, :strong)
     expect suggested("crop=Barley") == all_pairs(barley, :strong) and suggested("crop=rye") == []
 
     _ = added(confirm(wheat[..2]))
-    more = new_sample("One more", donor)
+    more = new_sample("One more", donor: donor)
     expect suggested() == all_pairs(barley, :strong) + all_pairs(wheat + [more], :weak)[1..]
     expect suggested("crop=barley&strength=weak") == []
   })
@@ -194,7 +193,7 @@ test "what's common is counted within a crop, and grouped samples count" {
 
 test "grouping and ruling between pages makes the later ones skip and repeat nothing" {
   with_server(() => {
-    ids = alike("W", 30, from_site("Ethiopia"))
+    ids = alike("W", 30, site: "Ethiopia")
     first = admin().get("/suggestions")
     expect pairs(first).last() == some((ids[3], ids[19]))
 
@@ -214,13 +213,7 @@ type Collection = List<Drawn> where it.size <= 7
 type PageSize = Int where 1 <= it <= 4
 
 fn Drawn.record(self, number: Str) -> Int {
-  var members = List<Text>()
-  if @site is some(site) { members.push(from_site(site.name)) }
-  if @donor is some(donor) {
-    members.push(`"donor_numbers":[{"number":"7","institute":` + json.quote(donor.name) + "}]")
-  }
-
-  new_sample(number, members.join(","))
+  new_sample(number, @site?.name, @donor.map(donor => (donor.name, "7")))
 }
 
 fn Drawn.shares_donor_with(self, other: Drawn) -> Bool {

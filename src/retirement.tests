@@ -3,7 +3,8 @@ import tasks
 import server/scenarios
 import ./helpers {
   added, admin, ask_for, breaks_rule, confirm, is_refused, new_account, new_packet, new_sample,
-  new_site, new_trial, recount, retest, set_trait, ship, take_out_of, try_to_retire, with_server,
+  new_samples, new_site, new_trial, recount, retest, set_trait, ship, take_out_of, try_to_retire,
+  with_server,
 }
 
 with scenarios
@@ -311,8 +312,7 @@ test "a sample that a retirement relies on is only taken out once others stand i
 
 test "a retired sample's last seed isn't taken out, however little or weak it is" {
   with_server(() => {
-    [r, b, c, d] =
-      ["R", "B", "C", "D"].map(number => new_sample(number)) else panic("four were recorded")
+    [r, b, c, d] = new_samples(["R", "B", "C", "D"]) else panic("four were recorded")
     (lima, svalbard) = (new_site("Lima"), new_site("Svalbard"))
     terms: List<Str> = ["No commercial use"]
     _ = new_packet(r, lima, 50, conditions: terms)

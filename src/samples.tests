@@ -9,10 +9,7 @@ with Keys, keys.KeyChecks = helpers.test_keys()
 test "a sample is shown as it was recorded, and found by its number" {
   with_server(() => {
     _ = new_sample("W-1")
-    id = new_sample(
-      "W-2",
-      `"names":["Turkey Red"],"donor_numbers":[{"institute":"USDA","number":"PI 5"}]`,
-    )
+    id = new_sample("W-2", donor: ("USDA", "PI 5"), names: ["Turkey Red"])
     shown = admin().get("/samples/{id}")
     expect shown.text_at("number") == "W-2" and shown.text_at("names.0") == "Turkey Red"
     expect shown.json_at("donor_numbers") == `[{"institute":"USDA","number":"PI 5"}]`
@@ -33,7 +30,7 @@ test "a number is used once, and never changes" {
 
 test "a technician's correction keeps the fields that it leaves out" {
   with_server(() => {
-    id = new_sample("W-1", `"names":["Kanred"],"collection_site":"Krym"`)
+    id = new_sample("W-1", site: "Krym", names: ["Kanred"])
     change = `{"collection_site":"Crimea"}`
     expect new_account("bo", "breeder").patch("/samples/{id}", change).status() == 403
     expect new_account("tess", "technician").patch("/samples/{id}", change).status() == 204

@@ -295,8 +295,8 @@ test "samples that were saved with another kind of i are suggested, and found by
     expect listed.text_at("items.0.number") == "İZ-1" and listed.text_at("items.1.number") == "iz-1"
     expect is_refused(admin().post("/samples", `{"number":"IZ-1","crop":"wheat"}`), "number_taken")
 
-    c = new_sample("C", `"collection_site":"Şanlıurfa"`)
-    d = new_sample("D", `"collection_site":"ŞANLIURFA"`)
+    c = new_sample("C", site: "Şanlıurfa")
+    d = new_sample("D", site: "ŞANLIURFA")
     expect pairs(admin().get("/suggestions")) == [(a, b), (c, d)]
   })
 }

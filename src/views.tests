@@ -11,8 +11,8 @@ with Keys, keys.KeyChecks = helpers.test_keys()
 test "a group's view has all its names, trials, sites and conditions" {
   with_server(() => {
     (lima, svalbard, _) = (new_site("Lima"), new_site("Svalbard"), new_site("Unused"))
-    a = new_sample("W-1", `"names":["Turkey Red"]`)
-    b = new_sample("W-2", `"names":["turkey red","Crimean"]`)
+    a = new_sample("W-1", names: ["Turkey Red"])
+    b = new_sample("W-2", names: ["turkey red", "Crimean"])
     _ = new_packet(a, lima, 100, conditions: ["SMTA"])
     _ = new_packet(b, lima, 50, 20, ["smta", "Research only"])
     _ = new_packet(b, svalbard, 500, 20)

@@ -176,9 +176,7 @@ test "what an earlier build saved is the same text, however it was spelled" (
 
     expect is_taken("Sección 2-O'Higgins")
     expect admin().get("/samples?number=Criollo-1").int_at("items.0.id") == a
-    b = added(
-      admin().post("/samples", `{"number":"B","crop":"Maíz","collection_site":"Chichén Itzá"}`)
-    )
+    b = new_sample("B", site: "Chichén Itzá", crop: "Maíz")
     set_trait(b, "Tipo de l'épi", "Semi-cristalino")
     set_trait(b, "Ciclo", "Largo")
     found = admin().get("/suggestions?crop=Ma%C3%ADz")
