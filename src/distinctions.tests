@@ -3,8 +3,9 @@ import keys
 import tasks
 import server/scenarios
 import ./helpers {
-  added, admin, breaks_rule, confirm, is_refused, new_account, new_packet, new_sample, new_samples,
-  new_site, pairs, rule_apart, set_trait, try_to_retire, with_server, withdraw_distinction,
+  added, admin, breaks_rule, confirm, group_of, is_refused, new_account, new_packet, new_sample,
+  new_samples, new_site, pairs, rule_apart, set_trait, try_to_retire, with_server,
+  withdraw_distinction,
 }
 
 with scenarios
@@ -121,8 +122,6 @@ fn in_the_way(reply: scenarios.Reply) -> List<Int> {
   expect is_refused(reply, "ruled_distinct")
   json.decode<List<Int>>(reply.json_at("distinction_ids"))
 }
-
-fn group_of(sample: Int) -> Text { admin().get("/samples/{sample}").json_at("group_id") }
 
 fn suggested() -> List<(Int, Int)> { pairs(admin().get("/suggestions")) }
 

@@ -3,9 +3,9 @@ import keys
 import tasks
 import server/scenarios
 import ./helpers {
-  added, admin, ask_for, breaks_rule, confirm, is_refused, new_account, new_packet, new_sample,
-  new_samples, new_site, new_trial, pairs, recount, retest, rule_apart, set_trait, ship,
-  take_out_of, try_to_retire, with_server,
+  added, admin, ask_for, breaks_rule, confirm, group_of, is_refused, new_account, new_packet,
+  new_sample, new_samples, new_site, new_trial, pairs, plan_of, recount, retest, rule_apart,
+  served_by, set_trait, ship, take_out_of, try_to_retire, with_server,
 }
 
 with scenarios
@@ -17,7 +17,6 @@ fn colored(number: Str, color: Str) -> Int {
   id
 }
 
-fn group_of(sample: Int) -> Text { admin().get("/samples/{sample}").json_at("group_id") }
 fn primary() -> Int { admin().get("/groups").int_at("items.0.primary_id") }
 
 test "a curator groups two or more samples of one crop" {
@@ -162,13 +161,13 @@ test "fresh seed is the primary over more that was last tested in 1975" {
       (new_packet(a, vault, 1000, tested_on: "1975-05-01"), new_packet(b, vault, 800, 99))
     _ = added(confirm([a, b]))
     request = added(ask_for(admin(), a, 50))
-    expect primary() == b and admin().get("/requests/{request}").int_at("sample_id") == b
+    expect primary() == b and served_by(request) == b
     expect is_refused(ship(request, of_a), "wrong_sample")
     expect ship(request, of_b).status() == 204
     expect admin().get("/samples/{b}").int_at("packets.0.seeds") == 750
 
     expect retest(of_a, 90).status() == 204 and primary() == a
-    expect admin().get("/requests/{request}").int_at("sample_id") == b
+    expect served_by(request) == b
   })
 }
 
@@ -177,7 +176,7 @@ fn shown_primaries() -> List<Int> {
   [
     admin().get("/groups/1").int_at("primary_id"),
     primary(),
-    admin().get("/requests/1").int_at("sample_id"),
+    served_by(1),
     admin().get("/requests").int_at("items.0.sample_id"),
   ]
 }
@@ -192,8 +191,7 @@ test "the primary changes overnight when its test grows old, with nothing writte
 
     scenarios.move_clock(24h)
     expect shown_primaries() == [b, b, b, b]
-    expect admin().get("/groups/1/retirement-plan").body
-      == `{"retire":[1],"keep":[{"sample_id":2,"because":"is_primary"}]}`
+    expect plan_of(1).body == `{"retire":[1],"keep":[{"sample_id":2,"because":"is_primary"}]}`
     expect try_to_retire(a).status() == 204
   })
 }
@@ -235,7 +233,7 @@ test "a curator can dissolve a group, which ends its redirects and its reasons" 
     expect new_account("tess", "technician").delete("/groups/{group}").status() == 403
     expect admin().delete("/groups/{group}").status() == 204
     expect group_of(a) == "null" and admin().get("/groups/{group}").status() == 404
-    expect admin().get("/requests/{request}").int_at("sample_id") == b
+    expect served_by(request) == b
     expect is_refused(confirm([a, b]), "reason_needed")
   })
 }
@@ -260,8 +258,6 @@ fn shown_members(group: Int) -> List<Int> {
     .items()
     .map(sample => sample.at("id").int())
 }
-
-fn served_by(request: Int) -> Int { admin().get("/requests/{request}").int_at("sample_id") }
 
 test "when the primary is taken out, it serves its own requests and the others get a new one" {
   with_server(() => {

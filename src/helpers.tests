@@ -39,9 +39,14 @@ pub fn is_refused(reply: Reply, code: Str) -> Bool {
   reply.status() == 409 and reply.text_at("code") == code
 }
 
-pub fn new_site(name: Str) -> Int {
-  added(admin().post("/sites", json.object().put("name", name).finish()))
+fn add_site(name: Str) -> Reply {
+  admin().post("/sites", json.object().put("name", name).finish())
 }
+
+pub fn new_site(name: Str) -> Int { added(add_site(name)) }
+
+// Tries to add a site with this name.
+pub fn is_taken(name: Str) -> Bool { is_refused(add_site(name), "name_taken") }
 
 data Donor is Json { institute: Text, number: Text }
 
@@ -121,6 +126,9 @@ pub fn confirm(samples: [Int], reason: Str? = none) -> Reply {
   admin().post("/groups", body.finish())
 }
 
+// Returns the id of its group as JSON, which is "null" if it has none.
+pub fn group_of(sample: Int) -> Text { admin().get("/samples/{sample}").json_at("group_id") }
+
 pub fn take_out_of(group: Int, sample: Int) -> Reply {
   admin().delete("/groups/{group}/samples/{sample}")
 }
@@ -134,11 +142,15 @@ pub fn withdraw_distinction(id: Int, reason: Str = "The labels were swapped.") -
   admin().post("/distinctions/{id}/withdrawal", json.object().put("reason", reason).finish())
 }
 
+pub fn plan_of(group: Int) -> Reply { admin().get("/groups/{group}/retirement-plan") }
+
 pub fn try_to_retire(sample: Int) -> Reply { admin().post("/samples/{sample}/retirement", "") }
 
 pub fn ask_for(breeder: TestClient, sample: Int, seeds: Int = 10) -> Reply {
   breeder.post("/requests", json.object().put("sample_id", sample).put("seeds", seeds).finish())
 }
+
+pub fn served_by(request: Int) -> Int { admin().get("/requests/{request}").int_at("sample_id") }
 
 pub fn ship(request: Int, packet: Int) -> Reply {
   admin().post("/requests/{request}/shipment", json.object().put("packet_id", packet).finish())

@@ -4,13 +4,12 @@ import server/scenarios { TestClient }
 import server/two_worlds
 import ./helpers {
   added, admin, ask_for, breaks_rule, confirm, is_refused, new_account, new_packet, new_sample,
-  new_site, retest, ship, try_to_retire, with_server,
+  new_site, retest, served_by, ship, try_to_retire, with_server,
 }
 
 with scenarios
 with Keys, keys.KeyChecks = helpers.test_keys()
 
-fn served_by(request: Int) -> Int { admin().get("/requests/{request}").int_at("sample_id") }
 fn seeds_left(sample: Int) -> Int { admin().get("/samples/{sample}").int_at("packets.0.seeds") }
 
 test "open requests follow the primary, and closed ones stay where they were" {

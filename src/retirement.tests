@@ -3,8 +3,8 @@ import tasks
 import server/scenarios
 import ./helpers {
   added, admin, ask_for, breaks_rule, confirm, is_refused, new_account, new_packet, new_sample,
-  new_samples, new_site, new_trial, recount, retest, set_trait, ship, take_out_of, try_to_retire,
-  with_server,
+  new_samples, new_site, new_trial, plan_of, recount, retest, served_by, set_trait, ship,
+  take_out_of, try_to_retire, with_server,
 }
 
 with scenarios
@@ -23,7 +23,7 @@ fn group_of_three() -> Int {
 test "a curator retires duplicates until only two sites are left" {
   with_server(() => {
     group = group_of_three()
-    plan = admin().get("/groups/{group}/retirement-plan")
+    plan = plan_of(group)
     expect plan.json_at("retire") == "[3]"
     expect plan.json_at("keep.0") == `{"sample_id":2,"because":"too_few_sites"}`
 
@@ -32,7 +32,7 @@ test "a curator retires duplicates until only two sites are left" {
     expect is_refused(try_to_retire(new_sample("W-4")), "not_grouped")
     expect new_account("cy", "curator").post("/samples/3/retirement", "").status() == 204
     expect is_refused(try_to_retire(3), "retired") and is_refused(try_to_retire(2), "too_few_sites")
-    expect admin().get("/groups/{group}/retirement-plan").json_at("retire") == "[]"
+    expect plan_of(group).json_at("retire") == "[]"
 
     expect breaks_rule(
       "retirement_leaves_two_backups",
@@ -40,10 +40,6 @@ test "a curator retires duplicates until only two sites are left" {
     )
     expect breaks_rule("retirement_is_final", "update sample set retired_at = null")
   })
-}
-
-fn plan_for(group: Int, field: Str) -> Text {
-  admin().get("/groups/{group}/retirement-plan").json_at(field)
 }
 
 test "a site is only a backup once it holds 300 fresh seeds" {
@@ -57,7 +53,7 @@ test "a site is only a backup once it holds 300 fresh seeds" {
       expect recount(small, seeds).status() == 204
       refusal = try_to_retire(b)
       expect is_refused(refusal, "too_few_sites") and refusal.text_at("error").contains("300")
-      expect plan_for(group, "keep.0") == `{"sample_id":2,"because":"too_few_sites"}`
+      expect plan_of(group).json_at("keep.0") == `{"sample_id":2,"because":"too_few_sites"}`
     }
 
     last = new_packet(a, svalbard, 1)
@@ -81,8 +77,8 @@ test "a site's fresh seed is added up over the samples that would stay" {
     _ = new_packet(a, svalbard, 900, tested_on: "1975-05-01")
     _ = (new_packet(b, svalbard, 100), new_packet(c, svalbard, 3000))
     group = added(confirm([a, b, c]))
-    expect plan_for(group, "retire") == "[2]"
-    expect plan_for(group, "keep")
+    expect plan_of(group).json_at("retire") == "[2]"
+    expect plan_of(group).json_at("keep")
       == `[{"sample_id":3,"because":"too_few_sites"},{"sample_id":1,"because":"is_primary"}]`
     expect try_to_retire(c).status() == 204 and is_refused(try_to_retire(b), "too_few_sites")
   })
@@ -373,7 +369,7 @@ test "a merge of groups that each have a retired sample is final, and one's back
     expect take_out_of(first, b).status() == 204
 
     request = added(ask_for(admin(), q, 50))
-    expect admin().get("/requests/{request}").int_at("sample_id") == a
+    expect served_by(request) == a
     expect is_refused(ship(request, of_b[0]), "wrong_sample")
   })
 }

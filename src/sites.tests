@@ -1,8 +1,7 @@
-import json
 import keys
 import tasks
 import server/scenarios
-import ./helpers { new_account, new_site, admin, breaks_rule, is_refused, with_server }
+import ./helpers { admin, breaks_rule, is_refused, is_taken, new_account, new_site, with_server }
 
 with scenarios
 with Keys, keys.KeyChecks = helpers.test_keys()
@@ -10,7 +9,7 @@ with Keys, keys.KeyChecks = helpers.test_keys()
 test "a site can't be added twice under two spellings" {
   with_server(() => {
     _ = new_site("Main Vault")
-    expect is_refused(admin().post("/sites", `{"name":" main  vault"}`), "name_taken")
+    expect is_taken(" main  vault")
     expect admin().post("/sites", `{"name":" "}`).status() == 400
     expect admin().get("/sites").json_at("items") == `[{"id":1,"name":"Main Vault"}]`
   })
@@ -27,10 +26,7 @@ test "one site can't pass for two by its spacing, or by an invisible character" 
   name = each("Coldroom 1", "Cold room 1\u{200B}")
   with_server(() => {
     _ = new_site("Cold room 1")
-    expect is_refused(
-      admin().post("/sites", json.object().put("name", name).finish()),
-      "name_taken",
-    )
+    expect is_taken(name)
   })
 }
 

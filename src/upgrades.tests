@@ -5,8 +5,8 @@ import sql
 import server/scenarios
 import server/test_db
 import ./helpers {
-  added, admin, breaks_rule, confirm, is_refused, new_account, new_packet, new_sample, pairs,
-  recount, set_trait, take_out_of, try_to_retire,
+  added, admin, breaks_rule, confirm, is_refused, is_taken, new_account, new_packet, new_sample,
+  pairs, plan_of, recount, set_trait, take_out_of, try_to_retire,
 }
 import ./old_builds { Build, upgrade, upgrade_to_unspaced }
 
@@ -80,7 +80,7 @@ test "what was recorded under the earlier keys is matched by the present ones" {
     save_old_spellings()
     upgrade()
 
-    expect is_refused(admin().post("/sites", `{"name":"Main vault"}`), "name_taken")
+    expect is_taken("Main vault")
     expect admin().get("/samples?number=W-1").int_at("items.0.id") == 1
 
     // Where two spellings were both recorded, neither is lost.
@@ -199,8 +199,6 @@ test "a trait in two spellings counts once toward a sample's 50" {
 
 // ## Sites and numbers
 
-fn plan_of(group: Int) -> Text { admin().get("/groups/{group}/retirement-plan").body }
-
 test "saved sites whose names match are one backup, and their seeds add up" {
   (build, name, again) = each(
     (first, "Main vault", "Mainvault"),
@@ -226,7 +224,7 @@ test "saved sites whose names match are one backup, and their seeds add up" {
     upgrade()
 
     expect is_refused(try_to_retire(b), "too_few_sites")
-    expect plan_of(group)
+    expect plan_of(group).body
       == `{"retire":[],"keep":[{"sample_id":2,"because":"too_few_sites"},{"sample_id":1,"because":"is_primary"}]}`
     view = admin().get("/groups/{group}")
     expect view.int_at("sites.size") == 2 and view.json_at("sites.1.is_backup") == "true"
@@ -247,10 +245,7 @@ test "saved sites whose names match are one backup, and their seeds add up" {
     // Both are still listed, and still take packets.
     expect admin().get("/sites").text_at("items.1.name") == again
     for site in [one, two] { _ = new_packet(a, site, 1) }
-    expect is_refused(
-      admin().post("/sites", json.object().put("name", again).finish()),
-      "name_taken",
-    )
+    expect is_taken(again)
   })
 }
 
@@ -341,7 +336,7 @@ test "nothing is retired over a conflict until a curator has explained it" {
     expect is_refused(try_to_retire(1), "is_primary")
     refusal = try_to_retire(2)
     expect is_refused(refusal, "reason_needed") and refusal.json_at("traits") == json.encode([name])
-    expect plan_of(1)
+    expect plan_of(1).body
       == `{"retire":[],"keep":[{"sample_id":2,"because":"reason_needed"},{"sample_id":1,"because":"is_primary"}]}`
     expect breaks_rule(
       "retirement_waits_for_a_reason",
@@ -349,7 +344,7 @@ test "nothing is retired over a conflict until a curator has explained it" {
     )
 
     _ = added(confirm([1, 2], "Their DNA matches."))
-    expect plan_of(1) == `{"retire":[2],"keep":[{"sample_id":1,"because":"is_primary"}]}`
+    expect plan_of(1).body == `{"retire":[2],"keep":[{"sample_id":1,"because":"is_primary"}]}`
     expect try_to_retire(2).status() == 204
   })
 }

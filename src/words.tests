@@ -4,8 +4,8 @@ import json
 import keys
 import server/scenarios { Reply }
 import ./helpers {
-  added, admin, confirm, is_refused, new_packet, new_sample, new_site, set_trait, try_to_retire,
-  with_server,
+  added, admin, confirm, is_refused, is_taken, new_packet, new_sample, new_site, set_trait,
+  try_to_retire, with_server,
 }
 import ./old_builds { Build, upgrade }
 
@@ -110,8 +110,7 @@ test "a trait or a site is the same one, however it's spelled and spaced" (
   respelled = other.of(insert(name.replace(" ", ""), at, gap.text))
   with_server(() => {
     _ = new_site(name)
-    body = json.object().put("name", respelled).finish()
-    expect is_refused(admin().post("/sites", body), "name_taken")
+    expect is_taken(respelled)
 
     (a, b) = (new_sample("W-1"), new_sample("W-2"))
     set_trait(a, name, "red")
@@ -211,10 +210,6 @@ test "values and conditions that differ by a point, a space or an accent stay di
     _ = added(confirm([a, b], "Their DNA matches."))
     expect is_refused(try_to_retire(b), "loses_restriction")
   })
-}
-
-fn is_taken(site: Str) -> Bool {
-  is_refused(admin().post("/sites", json.object().put("name", site).finish()), "name_taken")
 }
 
 test "a site can't be added again with another kind of i" {
