@@ -3,8 +3,9 @@ import json { Json }
 import keys
 import server/scenarios { Reply, TestClient }
 import ./helpers {
-  admin, ask_for, breaks_rule, confirm, is_refused, new_account, new_sample, new_site, recount,
-  pairs, retest, rule_apart, ship, try_to_retire, with_server, withdraw_distinction,
+  admin, ask_for, broken_rule, confirm, is_refused, new_account, new_sample, new_site, pairs,
+  recount, retest, retirement_of, rule_apart, ship, try_to_retire, with_server,
+  withdraw_distinction,
 }
 import ./model {
   Amount, Breeder, Decision, Distinction, Filed, Model, Packet, Pick, Plan, Refusal, Request,
@@ -297,12 +298,20 @@ test "the server and the model agree on a group as its tests grow old" (packets:
   })
 }
 
+// A retirement may break several, and the database names just one.
+const retirement_rules: List<Text> = [
+  "retirement_spares_the_primary",
+  "retirement_waits_for_a_reason",
+  "retirement_leaves_two_backups_by_name",
+  "retirement_backs_up_restrictions",
+]
+
 // Returns whether the sample was retired. If it wasn't, the database has to refuse that too.
 fn Run.retire_in_database_too(edit self, sample: SampleId) -> Bool {
   if @take_step(:retire(sample)) is none { return true }
+  rule = broken_rule(retirement_of([sample])) else panic("the database allowed the retirement")
   is_last = @model.active_with(sample) == [sample]
-  rule: Str = if is_last { "group_has_an_active_member" } else { "retirement_" }
-  expect breaks_rule(rule, "update sample set retired_at = now() where id = {sample}")
+  expect if is_last { rule == "group_has_an_active_member" } else { retirement_rules.has(rule) }
   false
 }
 

@@ -47,7 +47,7 @@ test "conflicting traits take a written reason" {
     expect confirm([a, new_sample("W-3")]).status() == 201
     expect is_refused(confirm([a, colored("W-4", "red")]), "reason_needed")
     expect breaks_rule(
-      "conflicts_have_a_reason",
+      "conflicts_have_a_reason_on_grouping",
       "update sample set group_id = (select id from sample_group)",
     )
   })
@@ -116,14 +116,14 @@ test "a trait that conflicts after grouping takes a curator's reason too" {
     _ = added(confirm([a, b]))
     expect is_refused(tess.post(path, `{"name":"color","value":"white"}`), "reason_needed")
     expect breaks_rule(
-      "conflicts_have_a_reason",
+      "conflicts_have_a_reason_on_insert",
       "insert into trait values (2, 'color', 'color', 'white', 'white')",
     )
     expect tess.post(path, with_reason).status() == 403
     expect new_account("cy", "curator").post(path, with_reason).status() == 204
     expect tess.post(path, `{"name":"color","value":"White"}`).status() == 204
     expect is_refused(tess.post(path, `{"name":"color","value":"blue"}`), "reason_needed")
-    expect breaks_rule("conflicts_have_a_reason", "update trait set decision_id = null")
+    expect breaks_rule("conflicts_have_a_reason_on_update", "update trait set decision_id = null")
     expect tess.post(path, `{"name":"color","value":"red"}`).status() == 204
   })
 }

@@ -72,15 +72,23 @@ pub fn new_samples(numbers: [Str], site: Str? = none) -> List<Int> {
   numbers.map(number => new_sample(number, site))
 }
 
-// Sends a write that no route would, and returns whether the database's own rule stopped it.
-pub fn breaks_rule(rule: Str, statement: sql.Statement) -> Bool {
+// Sends a write straight to the database, and returns the name of the rule that stopped it, if any.
+pub fn broken_rule(statement: sql.Statement) -> Text? {
   with db.Pool = db.new_pool(), Db = test_db.of_scene() {
     db.transaction(tx => tx.execute(statement)) catch e {
-      return e.operator_message().contains(rule)
+      message = e.operator_message()
+      return message.strip_prefix("it broke the rule ") else panic("no rule stopped it: {message}")
     }
   }
 
-  false
+  none
+}
+
+pub fn breaks_rule(rule: Str, statement: sql.Statement) -> Bool { broken_rule(statement) == rule }
+
+// A write that retires these samples, with none of the route's checks.
+pub fn retirement_of(samples: [Int]) -> sql.Statement {
+  "update sample set retired_at = now() where id = any({samples})"
 }
 
 pub fn set_trait(sample: Int, name: Str, value: Str) {

@@ -7,6 +7,7 @@ import server/row
 import server/scenarios
 import server/test_db
 import ./database
+import ./helpers { added, broken_rule, retirement_of }
 import ./main
 
 // `unspaced` is the last build before saved text got its keys from the server.
@@ -154,9 +155,7 @@ pub fn Build.save_group(self, samples: [Int], traits: [Text] = [], reason: Str? 
     """)
 }
 
-pub fn save_retirement(sample: Int) {
-  _ = save("update sample set retired_at = now() where id = {sample} returning id")
-}
+pub fn save_retirement(sample: Int) { expect broken_rule(retirement_of([sample])) is none }
 
 // Saves an admin with a stored token, which the first release allowed even for account 1.
 pub fn save_admin(id: Int, name: Str) {

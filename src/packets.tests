@@ -58,9 +58,12 @@ test "a packet keeps its origin and conditions" {
   with_server(() => {
     (sample, _) = (new_sample("W-1"), new_sample("W-2"))
     _ = new_packet(sample, new_site("Lima"), 100, conditions: ["Research only"])
-    expect breaks_rule("packet_keeps_its_terms", "update packet set origin = 'Elsewhere'")
-    expect breaks_rule("packet_keeps_its_terms", "update packet set conditions = array['Any use']")
-    expect breaks_rule("packet_keeps_its_terms", "update packet set sample_id = 2")
+    expect breaks_rule("packet_keeps_its_terms_as_typed", "update packet set origin = 'Elsewhere'")
+    expect breaks_rule(
+      "packet_keeps_its_terms_as_typed",
+      "update packet set conditions = array['Any use']",
+    )
+    expect breaks_rule("packet_keeps_its_terms_as_typed", "update packet set sample_id = 2")
     expect breaks_rule("packet_is_kept", "delete from packet")
     expect admin().get("/samples/{sample}").json_at("packets.0.conditions") == `["Research only"]`
   })

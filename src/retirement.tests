@@ -3,8 +3,8 @@ import tasks
 import server/scenarios
 import ./helpers {
   added, admin, ask_for, breaks_rule, confirm, is_refused, new_account, new_packet, new_sample,
-  new_samples, new_site, new_trial, plan_of, recount, retest, served_by, set_trait, ship,
-  take_out_of, try_to_retire, with_server,
+  new_samples, new_site, new_trial, plan_of, recount, retest, retirement_of, served_by, set_trait,
+  ship, take_out_of, try_to_retire, with_server,
 }
 
 with scenarios
@@ -34,10 +34,7 @@ test "a curator retires duplicates until only two sites are left" {
     expect is_refused(try_to_retire(3), "retired") and is_refused(try_to_retire(2), "too_few_sites")
     expect plan_of(group).json_at("retire") == "[]"
 
-    expect breaks_rule(
-      "retirement_leaves_two_backups",
-      "update sample set retired_at = now() where id = 2",
-    )
+    expect breaks_rule("retirement_leaves_two_backups_by_name", retirement_of([2]))
     expect breaks_rule("retirement_is_final", "update sample set retired_at = null")
   })
 }
@@ -100,10 +97,7 @@ test "a restriction is only kept once it's on 300 fresh seeds" {
 }
 
 fn database_spares(sample: Int) -> Bool {
-  breaks_rule(
-    "retirement_spares_the_primary",
-    "update sample set retired_at = now() where id = {sample}",
-  )
+  breaks_rule("retirement_spares_the_primary", retirement_of([sample]))
 }
 
 test "the database refuses to retire the primary, whichever kind of seed decides" {
@@ -118,10 +112,7 @@ test "the database refuses to retire the primary, whichever kind of seed decides
     expect database_spares(1)
     _ = new_packet(2, 1, 1, 85, tested_on: "2017-02-28")
     expect database_spares(2) and try_to_retire(1).status() == 204
-    expect breaks_rule(
-      "group_has_an_active_member",
-      "update sample set retired_at = now() where id = 2",
-    )
+    expect breaks_rule("group_has_an_active_member", retirement_of([2]))
   })
 }
 
@@ -135,10 +126,7 @@ test "the database only counts a second site that has a backup" {
     )
     _ = (new_packet(2, 2, 299), new_packet(new_sample("W-4"), 2, 300))
     _ = added(confirm([4, new_sample("W-5")]))
-    expect breaks_rule(
-      "retirement_leaves_two_backups",
-      "update sample set retired_at = now() where id = 3",
-    )
+    expect breaks_rule("retirement_leaves_two_backups_by_name", retirement_of([3]))
 
     _ = new_packet(2, 2, 1, 85, tested_on: "2017-02-28")
     expect try_to_retire(3).status() == 204
@@ -170,10 +158,7 @@ test "a restriction keeps its sample until another backup has it" {
 }
 
 fn database_keeps_sample_3() -> Bool {
-  breaks_rule(
-    "retirement_backs_up_restrictions",
-    "update sample set retired_at = now() where id = 3",
-  )
+  breaks_rule("retirement_backs_up_restrictions", retirement_of([3]))
 }
 
 test "the database refuses a retirement that loses a restriction" {
@@ -218,10 +203,7 @@ fn twins_with_a_restriction() {
 test "the database doesn't count a retired sample's restriction as kept" {
   with_server(() => {
     twins_with_a_restriction()
-    expect breaks_rule(
-      "retirement_backs_up_restrictions",
-      "update sample set retired_at = now() where id in (2, 3)",
-    )
+    expect breaks_rule("retirement_backs_up_restrictions", retirement_of([2, 3]))
     expect try_to_retire(2).status() == 204 and database_keeps_sample_3()
   })
 }

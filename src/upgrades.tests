@@ -6,7 +6,7 @@ import server/scenarios
 import server/test_db
 import ./helpers {
   added, admin, breaks_rule, confirm, is_refused, is_taken, new_account, new_packet, new_sample,
-  pairs, plan_of, recount, set_trait, take_out_of, try_to_retire,
+  pairs, plan_of, recount, retirement_of, set_trait, take_out_of, try_to_retire,
 }
 import ./old_builds { Build, upgrade, upgrade_to_unspaced }
 
@@ -94,9 +94,12 @@ test "what was recorded under the earlier keys is matched by the present ones" {
     for site in [1, 3] { _ = new_packet(1, site, 300, conditions: ["SMTA"]) }
     expect try_to_retire(2).status() == 204
 
-    expect breaks_rule("packet_keeps_its_terms", "update packet set origin = 'Elsewhere'")
-    expect breaks_rule("packet_keeps_its_terms", "update packet set condition_keys = array['free']")
-    expect breaks_rule("conflicts_have_a_reason", "update trait set decision_id = null")
+    expect breaks_rule("packet_keeps_its_terms_as_typed", "update packet set origin = 'Elsewhere'")
+    expect breaks_rule(
+      "packet_keeps_its_terms_as_typed",
+      "update packet set condition_keys = array['free']",
+    )
+    expect breaks_rule("conflicts_have_a_reason_on_update", "update trait set decision_id = null")
     expect breaks_rule("site_key_is_unspaced", "insert into site values (9, 'a b', 'a b')")
     expect breaks_rule(
       "trait_key_is_unspaced",
@@ -178,7 +181,7 @@ test "a reason still covers a value that its sample also has under another spell
 
     expect added(confirm([a, b])) == group
     set_trait(a, "height(cm)", "120")
-    expect breaks_rule("conflicts_have_a_reason", "update trait set decision_id = null")
+    expect breaks_rule("conflicts_have_a_reason_on_update", "update trait set decision_id = null")
   })
 }
 
@@ -233,10 +236,7 @@ test "saved sites whose names match are one backup, and their seeds add up" {
         + json.quote(name)
         + `,"seeds":1000,"has_viable_seed":true,"is_backup":true}`
     expect view.int_at("packets.1.site_id") == two
-    expect breaks_rule(
-      "retirement_leaves_two",
-      "update sample set retired_at = now() where id = {b}",
-    )
+    expect breaks_rule("retirement_leaves_two_backups_by_name", retirement_of([b]))
 
     expect try_to_retire(d).status() == 204
     _ = new_packet(a, ankara, 300)
@@ -338,10 +338,7 @@ test "nothing is retired over a conflict until a curator has explained it" {
     expect is_refused(refusal, "reason_needed") and refusal.json_at("traits") == json.encode([name])
     expect plan_of(1).body
       == `{"retire":[],"keep":[{"sample_id":2,"because":"reason_needed"},{"sample_id":1,"because":"is_primary"}]}`
-    expect breaks_rule(
-      "retirement_waits_for_a_reason",
-      "update sample set retired_at = now() where id = 2",
-    )
+    expect breaks_rule("retirement_waits_for_a_reason", retirement_of([2]))
 
     _ = added(confirm([1, 2], "Their DNA matches."))
     expect plan_of(1).body == `{"retire":[2],"keep":[{"sample_id":1,"because":"is_primary"}]}`
