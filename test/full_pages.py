@@ -1,12 +1,8 @@
 #!/usr/bin/env python3
 """A page of groups or requests works out each primary, even for 100 groups of the largest size."""
-import os
-import shutil
-import subprocess
-import sys
 import time
 
-from service import PORTS, call, running
+from service import PORTS, call, run_sql, running, skip_without
 
 GROUPS, SAMPLES, PACKETS = 100, 50, 100
 MOST_SECONDS = 10  # A page should take a small fraction of this.
@@ -35,7 +31,7 @@ def check_page(path, field):
 
 def check():
     call("POST", "/sites", {"name": "Vault"})
-    subprocess.run(["psql", "-q", "-c", ROWS, os.environ["DATABASE_URL"]], check=True)
+    run_sql(ROWS)
     for n in range(GROUPS):
         call("POST", "/requests", {"sample_id": 1 + SAMPLES * n, "seeds": 1})
 
@@ -43,10 +39,7 @@ def check():
     check_page("/requests", "sample_id")
 
 
-if not shutil.which("psql"):
-    with open(os.environ["SKIP_FILE"], "w") as reason:
-        reason.write("psql isn't on the PATH")
-    sys.exit()
+skip_without("psql")
 
 with running(PORTS[:1]):
     check()

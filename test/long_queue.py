@@ -3,13 +3,9 @@
 
 The samples are saved as an upgrade leaves them, so two copies that start together have to index them.
 """
-import os
-import shutil
-import subprocess
-import sys
 import time
 
-from service import PORTS, call, running
+from service import PORTS, call, run_sql, running, skip_without
 
 SAMPLES, TWINS = 20_000, 300
 CROWD = range(5, SAMPLES + 1, 5)
@@ -35,10 +31,6 @@ RULINGS = """
     select 5 * a, 5 * b, 'Their DNA differs.', 1, 'admin'
     from generate_series(1, 80) a, generate_series(1, 80) b where a < b;
 """
-
-
-def save(rows):
-    subprocess.run(["psql", "-q", "-c", rows, os.environ["DATABASE_URL"]], check=True)
 
 
 def page(path):
@@ -74,19 +66,16 @@ def check():
     assert listed("/samples/5/suggestions?") == [strong[4], ("likely", 5, 10_005)] + weak[:98]
 
     # This is the slowest page, since it has to look at all eight million pairs.
-    save(RULINGS)
+    run_sql(RULINGS)
     assert listed("/suggestions?strength=weak") == []
     assert listed("/samples/5/suggestions?") == []
     assert len(page("/distinctions?sample_id=200")["items"]) == 79
 
 
-if not shutil.which("psql"):
-    with open(os.environ["SKIP_FILE"], "w") as reason:
-        reason.write("psql isn't on the PATH")
-    sys.exit()
+skip_without("psql")
 
 with running(PORTS[:1]):
-    save(ROWS)
+    run_sql(ROWS)
 
 with running(PORTS):
     check()

@@ -2,7 +2,9 @@
 import http.client
 import json
 import os
+import shutil
 import subprocess
+import sys
 import time
 from contextlib import contextmanager
 
@@ -23,6 +25,19 @@ def call(method, path, body=None, expect=(200, 201, 204), port=PORTS[0]):
     if (took := time.monotonic() - started) > 0.2:
         print(f"{method} {path}: {took:.1f} s, {len(text)} bytes", flush=True)
     return json.loads(text) if text else None
+
+
+def skip_without(program):
+    """Ends the script as skipped, unless that program is installed."""
+    if not shutil.which(program):
+        with open(os.environ["SKIP_FILE"], "w") as reason:
+            reason.write(f"{program} isn't on the PATH")
+        sys.exit()
+
+
+def run_sql(statements):
+    """Sends them straight to the database. Begin the script with skip_without("psql")."""
+    subprocess.run(["psql", "-q", "-c", statements, os.environ["DATABASE_URL"]], check=True)
 
 
 def wait_until_up(port):

@@ -4,12 +4,7 @@
 The rows are saved as the migrations leave them. The samples spell each trait in one of two ways,
 which hid their conflicts, and all their seed is at two sites whose names match.
 """
-import os
-import shutil
-import subprocess
-import sys
-
-from service import PORTS, call, running
+from service import PORTS, call, run_sql, running, skip_without
 
 SAMPLES, TRAITS, PACKETS = 50, 50, 100
 
@@ -59,13 +54,10 @@ def check():
     assert call("DELETE", f"/groups/1/samples/{extra}", expect=[409])["code"] == "too_few_sites"
 
 
-if not shutil.which("psql"):
-    with open(os.environ["SKIP_FILE"], "w") as reason:
-        reason.write("psql isn't on the PATH")
-    sys.exit()
+skip_without("psql")
 
 with running(PORTS[:1]):
-    subprocess.run(["psql", "-q", "-c", ROWS, os.environ["DATABASE_URL"]], check=True)
+    run_sql(ROWS)
 
 with running(PORTS):
     check()
