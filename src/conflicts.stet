@@ -19,7 +19,7 @@ fn Reading.shares_reason_with(self, other: Reading) -> Bool {
 }
 
 // Returns the keys of the traits on which these readings conflict with no reason written.
-pub fn unexplained(readings: [Reading]) -> Set<Text> {
+pub fn unexplained_keys(readings: [Reading]) -> Set<Text> {
   // No conflict is missed.
   claim every a in readings {
     every b in readings {

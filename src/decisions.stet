@@ -31,12 +31,12 @@ data NamedReading is Row { name: Text, reading: Reading }
 
 // Returns the traits on which these samples conflict with no reason written. Each one's key gives
 // its name, in lower case but otherwise as the earliest sample spells it.
-fn unexplained(edit tx: Tx, sample_ids: [Int]) -> Map<Text, Text> {
+fn unexplained_names_by_key(edit tx: Tx, sample_ids: [Int]) -> Map<Text, Text> {
   rows = tx.all<NamedReading>("""
     select sample_id, name, name_key, value_key, decision_id from trait
     where sample_id = any({sample_ids}) order by sample_id, name
     """)
-  keys = conflicts.unexplained(rows.map(named => named.reading))
+  keys = conflicts.unexplained_keys(rows.map(named => named.reading))
 
   var names = Map<Text, Text>()
   for named in rows {
@@ -47,21 +47,16 @@ fn unexplained(edit tx: Tx, sample_ids: [Int]) -> Map<Text, Text> {
   names
 }
 
-// Returns just their names.
-pub fn unexplained_traits(edit tx: Tx, sample_ids: [Int]) -> List<Text> {
-  unexplained(edit tx, sample_ids).values().sorted()
-}
-
-// A group's retired samples count too.
-pub fn unexplained_in(edit tx: Tx, group_id: Int) -> List<Text> {
-  unexplained_traits(edit tx, groups.members(edit tx, group_id).all)
+// Returns just those names, in order. For a group, pass its retired samples too.
+pub fn unexplained_names(edit tx: Tx, sample_ids: [Int]) -> List<Text> {
+  unexplained_names_by_key(edit tx, sample_ids).values().sorted()
 }
 
 // Records that a curator accepts the group as it now is. Their reason covers each conflict that had
 // none, and this fails if there's such a conflict and no reason.
 pub fn record(edit tx: Tx, curator: SignedIn<Text>, group_id: Int, reason: Paragraph?) {
   members = groups.members(edit tx, group_id).all
-  names = unexplained(edit tx, members)
+  names = unexplained_names_by_key(edit tx, members)
   traits = names.values().sorted()
   if reason is none and not traits.is_empty() { fail replies.reason_needed(traits) }
 

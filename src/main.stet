@@ -13,13 +13,13 @@ import ./accounts
 import ./database
 import ./distinctions
 import ./grouping
-import ./origins
 import ./packets
 import ./replies
 import ./requests
 import ./retirement
 import ./samples
 import ./sites
+import ./suggestions
 import ./traits
 import ./trials
 import ./upgrades
@@ -34,7 +34,7 @@ fn add_routes(edit router: http.Router<Text>) {
   trials.add_routes(edit router)
   packets.add_routes(edit router)
   grouping.add_routes(edit router)
-  origins.add_routes(edit router)
+  suggestions.add_routes(edit router)
   distinctions.add_routes(edit router)
   retirement.add_routes(edit router)
   requests.add_routes(edit router)

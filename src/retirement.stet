@@ -19,7 +19,7 @@ pub fn add_routes(edit router: http.Router<Text>) {
 
 fn holdings_of(edit tx: Tx, members: Members, today: Date) -> Holdings {
   // A retired sample's traits count, but its seed doesn't.
-  unexplained_traits = decisions.unexplained_traits(edit tx, members.all)
+  unexplained_traits = decisions.unexplained_names(edit tx, members.all)
   packets = groups.held_by(edit tx, members.active)
   primary_id = groups.primary_among(members.active, packets.map(packet => packet.stock), today)
   Holdings { primary_id, packets, unexplained_traits }

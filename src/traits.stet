@@ -9,6 +9,7 @@ import server/row
 import server/verbs { Verbs }
 import ./access { Technician }
 import ./decisions
+import ./groups
 import ./replies
 import ./samples
 import ./words { Name, Paragraph }
@@ -57,7 +58,7 @@ fn record_trait(technician: Technician, edit tx: Tx, id: Int, new: NewTrait) {
     group_id = sample.group_id else fail samples.not_grouped()
     decisions.record(edit tx, curator, group_id, new.reason)
   } else if sample.group_id is some(group_id) {
-    unexplained = decisions.unexplained_in(edit tx, group_id)
+    unexplained = decisions.unexplained_names(edit tx, groups.members(edit tx, group_id).all)
     if not unexplained.is_empty() { fail replies.reason_needed(unexplained) }
   }
 }

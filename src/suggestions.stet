@@ -48,7 +48,7 @@ fn explain(edit tx: Tx, place: Place, numbers: Map<Int, Text>) -> Suggestion {
     strength: place.strength,
     shared: shared.filter(clue => clue.kind != :name),
     shared_names: shared.filter(clue => clue.kind == :name).map(clue => copy clue.text),
-    conflicting_traits: decisions.unexplained_traits(edit tx, [sample_id, other_id]),
+    conflicting_traits: decisions.unexplained_names(edit tx, [sample_id, other_id]),
   }
 }
 
