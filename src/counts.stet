@@ -68,6 +68,11 @@ pub fn backups_without(packets: [Held], going: [Int], today: Date) -> Set<Locati
     sites.has(location) == (seeds_left_at(location, packets, going, today) >= 300)
   }
 
+  // Two backups are these two, and each is some packet's location.
+  prove if sites.size >= 2 {
+    sites.key_at(0) != sites.key_at(1) and sites.has(sites.key_at(0)) and sites.has(sites.key_at(1))
+  }
+
   proof seed_is_in_a_packet(packets, going, today)
   sites
 }
