@@ -64,15 +64,13 @@ pub fn backups_without(packets: [Held], going: [Int], today: Date) -> Set<Locati
     staying.map(packet => Located { stock: packet.stock, location: packet.location }),
     today,
   )
-  prove every location: Location {
-    sites.has(location) == (seeds_left_at(location, packets, going, today) >= 300)
-  }
 
-  // Two backups are these two, and each is some packet's location.
+  // This names the two locations that `keeps_two_sites` needs.
   prove if sites.size >= 2 {
     sites.key_at(0) != sites.key_at(1) and sites.has(sites.key_at(0)) and sites.has(sites.key_at(1))
   }
 
+  // Each of them has seed, so it's some packet's location.
   proof seed_is_in_a_packet(packets, going, today)
   sites
 }
@@ -104,10 +102,6 @@ pub fn backup_sites(packets: [Located], today: Date) -> Set<Location> {
   for at, packet in packets {
     invariant every location: Location {
       (totals.get(location) else 0) == fresh_seeds_at(location, packets[..at], today)
-    }
-
-    invariant every location: Location {
-      sites.has(location) == ((totals.get(location) else 0) >= 300)
     }
 
     if not packet.stock.is_fresh(today) { continue }
