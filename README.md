@@ -1,51 +1,91 @@
 # Duplicate Seed Collections
 
-An HTTP service on Postgres for a seed bank. It suggests duplicate samples from their shared origins, best first, lets a curator group them or rule them distinct, sends breeders' open requests to each group's healthiest sample, and decides which duplicates can be retired without losing a backup or a restriction. NOTES.md has the rules that the spec left open, such as what counts as viable or fresh seed.
+A seed bank often holds the same variety under several numbers, because different institutes donated it. This service helps the bank find those duplicates, and stop keeping the spare ones without losing a backup or a sharing condition. Technicians record what the bank holds, curators decide what belongs together, and breeders ask for seed. It's an HTTP service that keeps its data in Postgres.
 
-## Running it
-Postgres 14 or later has to be installed.
+## The words that it uses
+- A **sample** is one lot of a crop that the bank has received, under a number of its own. It has names, traits such as its seed color, and past trials. Its origins are its donors' numbers for it, and the site where it was collected.
+- A **packet** is some of a sample's seed at one storage site. It has a count, its own origin and its own sharing conditions, such as "No commercial use". It's **viable** if it isn't empty and its latest germination test gave at least 85%. It's **fresh** if that test is also at most 3,653 days old, which is ten years, by the date in UTC. Those figures are the same for every crop.
+- A **group** is two or more samples that a curator has confirmed as one variety. If they have different values for a trait, that's a **conflict**, and the curator has to write a reason. A curator can also record a **distinction**, which says that two samples aren't duplicates.
+- A group's **primary** is its healthiest sample, which is the one with the most seeds expected to germinate in its fresh packets. Breeders' open requests for any of the group's samples go to it. It can change just because a day has passed.
+- A **backup** is a storage site where the group has at least 300 fresh seeds.
+- To **retire** a sample is to stop counting and shipping its seed, for good. Its records stay. That's only allowed if the rest of its group has two backups, and has each of its sharing conditions on at least 300 fresh seeds.
 
-    export ADMIN_TOKEN=$(openssl rand -hex 16)
-    stet run        # serves http://127.0.0.1:8080, on a development database
-    stet release    # builds it into out/, to run on the Postgres that DATABASE_URL names
-
-HOST and PORT say where it listens, and HOSTS which names it answers to. Several copies can share a database. On an empty one, with the same ADMIN_TOKEN:
+## Finding and retiring a duplicate
+You need Stet, Postgres 14 or later, and curl 7.82 or later. These commands start the service at http://127.0.0.1:8080, on a development database, with its log in service.log.
 
 ```sh
-api() { curl -s "127.0.0.1:${PORT:-8080}$1" -H "Authorization: Bearer $ADMIN_TOKEN" ${2:+--json "$2"}; echo; }
-tested='"germination":{"percent":92,"tested_on":"2026-11-02"}'
-api /sites '{"name":"Main vault"}'
-api /sites '{"name":"Svalbard"}'
-api /samples '{"number":"W-1","crop":"wheat","names":["Turkey Red"],"donor_numbers":[{"institute":"USDA","number":"PI 1234"}]}'
-api /samples '{"number":"W-2","crop":"wheat","names":["Crimean"],"donor_numbers":[{"institute":"USDA","number":"pi-1234"}]}'
-api /samples/1/packets '{"site_id":1,"seeds":900,"origin":"USDA","conditions":["SMTA"],'$tested'}'
-api /samples/2/packets '{"site_id":2,"seeds":300,"origin":"VIR","conditions":["SMTA"],'$tested'}'
-api /requests '{"sample_id":2,"seeds":50}'
-api /suggestions                      # W-1 and W-2 share a donor number
-api /groups '{"sample_ids":[1,2]}'
-api /requests/1                       # now served by W-1
-api /samples/2/retirement '{}'        # refused, as W-2 is the only seed at a second site
-api /samples/1/packets '{"site_id":2,"seeds":500,"origin":"USDA","conditions":["SMTA"],'$tested'}'
-api /samples/2/retirement '{}'        # retired
-api /groups/1
+export ADMIN_TOKEN=$(openssl rand -hex 16)
+stet run 2> service.log &
 ```
 
-### Matching text
-Text is shown as it was typed, but compared without regard to case, invisible characters or extra spaces. Two more rules hold wherever it's compared, and each has limits.
-- **İ, I, ı and i are one letter,** in every language. So words that differ only in that match, as "kır" does "kir". As values they don't conflict, and two sites or sample numbers can't differ by just that. Other accents still count, so "Şanlıurfa" isn't "Sanliurfa", and "í" isn't "i".
-- **The apostrophes ' ’ ‘ are one character, and so are the hyphens and dashes - ‐ – —.** So a dash can't tell two sites, numbers or values apart from a hyphen. Marks that only look like these, such as ʼ, ´, the minus sign − and the non-breaking hyphen, are still different. So is leaving one out, so "Xian" and "Xi'an" can be two sites. Other punctuation counts too, as in "Vault 1.2" and "Vault 12", except that suggestions ignore it in origins and names.
+The first build takes a minute or two. Once it prints `ready`, run the example below in the same shell. It needs an empty database, as there is on the first run. Each `#>` line is the answer to the command above it, with its HTTP status, and … marks a part that's left out.
+
+```sh
+api() { curl -s -w ' %{http_code}\n' "127.0.0.1:${PORT:-8080}$1" -H "Authorization: Bearer $ADMIN_TOKEN" --request "${2:-GET}" --json "${3:-}"; }
+tested='"germination":{"percent":92,"tested_on":"'$(date -u +%F)'"}'
+
+# Record two storage sites and two samples, with a packet of each.
+api /sites POST '{"name":"Main vault"}'
+#> {"id":1} 201
+api /sites POST '{"name":"Svalbard"}'
+#> {"id":2} 201
+api /samples POST '{"number":"W-1","crop":"wheat","names":["Turkey Red"],"donor_numbers":[{"institute":"USDA","number":"PI 1234"}]}'
+#> {"id":1} 201
+api /samples POST '{"number":"W-2","crop":"wheat","names":["Crimean"],"donor_numbers":[{"institute":"USDA","number":"pi-1234"}]}'
+#> {"id":2} 201
+api /samples/1/packets POST '{"site_id":1,"seeds":900,"origin":"USDA","conditions":["SMTA"],'"$tested"'}'
+#> {"id":1} 201
+api /samples/2/packets POST '{"site_id":2,"seeds":300,"origin":"VIR","conditions":["SMTA"],'"$tested"'}'
+#> {"id":2} 201
+
+# Ask for 50 seeds of W-2.
+api /requests POST '{"sample_id":2,"seeds":50}'
+#> {"id":1} 201
+
+# The samples share a donor number, so they're suggested. Confirm them as a group.
+api /suggestions
+#> {"items":[{"sample_id":1,"sample_number":"W-1","other_id":2,"other_number":"W-2","strength":"strong","shared":[{"kind":"donor_number","text":"USDA PI 1234"}],…
+api /groups POST '{"sample_ids":[1,2]}'
+#> {"id":1} 201
+
+# W-1 is the primary, so it now serves the request.
+api /requests/1
+#> {"id":1,…"requested_number":"W-2","sample_id":1,"sample_number":"W-1",…} 200
+
+# W-2 can't be retired yet, since it's the only seed at a second site.
+api /samples/2/retirement POST
+#> {"error":"Its group would have fewer than two sites that each hold 300 fresh seeds.","code":"too_few_sites"} 409
+
+# Once W-1 is at both sites, the group's plan offers W-2, and it can be retired.
+api /samples/1/packets POST '{"site_id":2,"seeds":500,"origin":"USDA","conditions":["SMTA"],'"$tested"'}'
+#> {"id":3} 201
+api /groups/1/retirement-plan
+#> {"retire":[2],"keep":[{"sample_id":1,"because":"is_primary"}]} 200
+api /samples/2/retirement POST
+#> 204
+
+# The group still shows both names, and has two backups.
+api /groups/1
+#> {"id":1,"primary_id":1,"names":[{"text":"Turkey Red",…{"text":"Crimean",…"Main vault","seeds":900,…"is_backup":true},…"Svalbard","seeds":500,…"is_backup":true}],…} 200
+```
+
+To stop the service, run `kill %1`.
+
+## Running it for real
+`stet release` builds the service into out/. It runs on the Postgres that DATABASE_URL names, and needs an ADMIN_TOKEN of at least 16 bytes, which is how the first admin signs in. HOST and PORT say where it listens, and HOSTS lists the names that it answers to. Several copies can share a database.
 
 ### Upgrading
-After the migration `rekey_samples`, the server works out the keys of all saved text again, and the index for suggestions, before it first serves. That takes about 12 s for 50,000 samples with half a million traits, or three minutes if every key changes. If it's interrupted, the next start finishes it. Stop older copies first, since they can't record sites, samples or traits after it, or start again. Nothing that was recorded is changed or removed, and NOTES.md says how saved sites, numbers and traits count once they match. A group may turn out to have a conflict. It's then asked for a reason at its next trait, confirmation or retirement, and its plan says `reason_needed`. Past retirements stand, so look at `is_backup` in a group's view to see if one relied on a site that was saved twice.
+1. Stop every older copy. Once the database is upgraded, an older build may fail to serve it or refuse to start, so don't count on going back.
+2. Start the new build. It brings the database up to date from any earlier release before it serves, and if it's interrupted, the next start finishes the work. That took about 12 s for 50,000 samples with half a million traits, and three minutes when all of their text had to be matched anew. Allow a little more from the first release, or if samples have many names and donor numbers.
+3. Look over the groups. Nothing that was recorded is changed or removed, and past retirements stand, but today's rules now apply to it all:
+   - Two spellings of a trait may now match, and uncover a conflict. That group's plan says `reason_needed`, and its next trait, confirmation or retirement takes a curator's reason.
+   - Two spellings of a site may now be one backup, and an earlier build may have been content with less seed. `is_backup` in a group's view shows whether a past retirement left it short.
+   - A group whose primary was tested long ago may show another.
 
-The migration `replace_origins_with_clues` replaces the index of origins with one that has names too. The server fills it from the saved samples before it first serves, which takes about 4 s for 20,000, or half a minute if each has all the names and donor numbers that it may. Stop older copies first, since they can't record, correct or suggest samples after it, or start again. A `next` from an older build's suggestions gets 400.
-
-A group's primary is worked out at each request, and the migration `drop_stored_primary` removes the column that older builds kept it in. Stop older copies first, since they can't serve groups or requests after it, or start again. A saved group whose primary was tested long ago may show another at once. Past retirements stand, so look at `is_backup` in a group's view to see if one left it short.
-
-The migration `respell_keys` rewrites the keys that text is compared by, which takes about 6 s for half a million traits. Stop older copies first, since they can't record most traits after it, or start again.
+A `next` from an older build's suggestions may get 400, and the list then has to be started again. A token that was made for account 1 stops working, since its only token is ADMIN_TOKEN.
 
 ## Routes
-The roles are `breeder`, `technician`, `curator` and `admin`, and each may do all that those before it may. A field with `?` is optional.
+Each call needs an account's bearer token. The roles are `breeder`, `technician`, `curator` and `admin`, and each may do all that those before it may. A field with `?` is optional.
 
 | Route | From | Body, or what it does |
 |-|-|-|
@@ -77,10 +117,45 @@ The roles are `breeder`, `technician`, `curator` and `admin`, and each may do al
 
 A list has up to 100 `items`, and its `next` goes in `?after=`. A refusal by a rule is a 409 with an `error` and a `code`. `reason_needed` also lists the `traits`, and `ruled_distinct` the `distinction_ids`. A write that's repeated with the same `idempotency-key` header is done once, apart from making a token. `GET /healthz` needs no token, and doesn't check the database.
 
-## What's proved, and what's tested
-### Proved
-Seed is *viable* if its latest test gave at least 85%, and *fresh* if that test is also at most 3,653 days old.
+## Limits that could hurt you
+These are known, and are accepted as they are.
 
+**Some mistakes can't be undone.**
+- Merging two groups that each have a retired sample can't be undone, and there's no warning. One retired sample's real backup can then be taken out, and requests for it go to the other variety.
+- A sample that turns out to be another variety can't leave a group while a past retirement relies on its seed. It may be the primary meanwhile, and requests for the others then go to it. A retired sample can never leave.
+- A test's date can't be corrected to an earlier one. If 2006 is typed as 2026, the packet counts as fresh.
+- A trial, and a packet's site, origin and conditions, can't be corrected. To mend a packet or move it, count it as empty and record a new one.
+- Empty packets count toward a sample's 100, and none can be removed. Their conditions count too, so a mistyped "SMAT" for "SMTA" keeps its sample from being retired.
+
+**Backups are only guarded when a sample is retired, or is taken out after that.**
+- A shipment, a recount, a poor test or a test that grows old can leave a group with fewer than two backups, with no warning. One shipment can take the last seed that has a retired sample's condition.
+- In a group that's already short, taking a sample out may leave as little as one seed at each of two sites, even if it won't germinate.
+
+**A request may not get the seed that its breeder expects.**
+- A breeder isn't asked before their request goes to the primary. The seed that's sent has its own packet's conditions, so a restriction of the sample that they asked for may be missing.
+- A request reserves no seed, so a retirement can leave an open one with no packet that's large enough.
+- Any viable packet of an allowed sample can be shipped, even one that was last tested in 1975 while there's fresh seed.
+
+**A conflict can go unseen.**
+- A reason covers every conflict at that moment, even one that its curator didn't see.
+- A suggestion's `conflicting_traits` only compares its two samples. Confirming it may need a reason because of others in their groups.
+- Case is ignored, so "RR" is the same value as "rr". İ, I, ı and i are one letter, so "kır" is "kir". A dash is the same as a hyphen. Nor can two sites or sample numbers differ in only those ways.
+- Traits are free text, so "seed color" is compared with neither "seed colour" nor "seed_color". Recording a trait again replaces its value, and the old one isn't kept.
+
+**One place can pass for two backups.**
+- Sites are free text too, and none can be merged or removed. "Xian" and "Xi'an" can be two sites. So can names that differ by an accent, or by a mark that only looks like an apostrophe or a hyphen, such as ʼ, ´, the minus sign − or the non-breaking hyphen. Those also make two traits different.
+
+**Suggestions miss some duplicates, and overrate others.**
+- Accents and leading zeros count in origins, so nothing is suggested for "Cañete" and "Canete", or for "PI 1234" and "PI 001234". The same goes for "Ta'izz" and "Taʿizz".
+- "n/a" counts as a donor number, so two samples that have it from "unknown" are a `strong` suggestion. So are "IR8-12-3" and "IR81-2-3", since punctuation in an origin is ignored.
+- The whole queue of suggestions got 507 with 600,000 samples, though one crop's list worked. With 400,000, a page took 2.7 s.
+
+NOTES.md has the rules that must always hold, and the finer ones, such as how text is matched and the most that a sample or a group can have.
+
+## What's proved, and what's tested
+What's proved holds for every input. Some rules are checked by the database whenever it saves a change, and the rest is only tested, on chosen and generated cases.
+
+### Proved
 Each decision below is proved for any records that it's given, whenever the call returns. The work around it is only tested: loading the right records, leaving out retired samples' seed, reading today's date, and then refusing, saving and replying as was decided. So is matching spellings, which includes counting saved sites whose names match as one, and the proofs take two spellings that don't match as two different sites, traits, conditions or origins.
 - **A site is a backup** (src/counts.stet) exactly when its fresh packets add up to at least 300 seeds.
 - **A retirement** (src/safeguards.stet) from a group is allowed exactly when the sample isn't the primary, no conflict was found in the group that lacks a reason, two sites stay backups, and each of its sharing conditions stays on at least 300 fresh seeds. A refusal's reason is true, and a missing reason comes before all but being the primary. If the conditions of samples that were retired earlier are all still on 300 fresh seeds, they stay on that many too. This holds at the time of the retirement, and a later shipment, recount or aging test may leave less.
@@ -92,7 +167,7 @@ Each decision below is proved for any records that it's given, whenever the call
 - **A request may be filled** (src/health.stet) only from the primary if one of its fresh packets has enough seeds, and otherwise from any of the group's remaining samples. So if one of those has a viable packet with enough, some sample that's allowed has one too. Refusing a packet that's too small or isn't viable is only tested.
 
 ### Checked at each commit
-The database refuses a commit that breaks one of these, whichever route wrote it (src/rules.stet). They're checked at run time, and aren't proved. They trust the service to say which spellings are the same.
+The database refuses a commit that breaks one of these, whichever route wrote it (src/rules.stet). They're checked at run time, and aren't proved. They trust the service to say which spellings are the same. While an upgrade works on a sample, its traits aren't checked for conflicts.
 - A trait that's recorded, or a sample that's grouped, leaves no conflict of its own without a written reason. That's a curator's or an admin's, and is never altered. An upgrade may uncover a conflict, and no sample is retired from a group that has one with no reason.
 - A new site's name or sample's number matches no other, and a new trait is its sample's only one of that name.
 - Two samples with a standing distinction aren't in one group.
@@ -104,13 +179,13 @@ The database refuses a commit that breaks one of these, whichever route wrote it
 - A trial is recorded under its sample's number. Trials, sample numbers, and packets' origins and conditions never change, and no trial or packet is deleted.
 
 ### Only tested
-That covers the rest of suggestions, the refusals about distinctions, the rest of taking a sample out, views, redirects, that every reply agrees on the primary, the rest of a shipment, roles, keeping breeders apart, and that the routes accept what they should.
+Everything else is only tested. That covers the rest of suggestions, the refusals about distinctions, the rest of taking a sample out, views, redirects, that every reply agrees on the primary, the rest of a shipment, roles, keeping breeders apart, and that the routes accept what they should.
 - **A plain model** (src/model.tests) shares no code with the service. Generated steps group, dissolve, take samples out, rule distinct, withdraw, record traits, trials and packets, recount, retest, retire, ask, ship, cancel and let days pass. The server has to agree with it on each refusal, distinction, packet, request, listed primary, group's view and plan. Generated groups are also aged by a day, offered packet by packet for a request, and retired, when the database has to refuse what the model does. Each of their samples is also taken out after a retirement. Other runs start from the first release's database, with traits in several spellings, conflicts that have no reason, or sites whose names match. It has four samples, so it reaches none of the size limits, and it leaves out corrections to a sample. It says which pairs are still suggested, but doesn't rank them.
 - **Suggestions.** Every page of a generated collection is compared with a plain list of its pairs, and with a plain ranking on both sides of the limit for common.
 - **Spellings.** Generated respellings go to each route that compares text, and are also saved as earlier builds did and then upgraded. Every letter is tried in each case, and every punctuation mark.
-- **Upgrades** (src/upgrades.tests). That they keep what was recorded, and finish after a failure. The tests save rows as the earlier builds did, and don't run those builds.
+- **Upgrades** (src/upgrades.tests) are tested to keep what was recorded, and to finish after a failure. The tests save rows as the earlier builds did, and don't run those builds.
 - **Breeders' privacy.** An access test tries each route as another breeder. Two more run a scene with and without a breeder's request, or with two different ones, and compare all that another breeder is sent. Those leave out the two things that NOTES.md says a breeder can tell, and timing.
-- **Races** between retirements, shipments, distinctions, withdrawals, taking samples out, and changes to a group's traits, members and seed.
+- **Races** are tested between retirements, shipments, distinctions, withdrawals, taking samples out, and changes to a group's traits, members and seed.
 - **test/largest.py** runs the largest allowed group through two copies of the built program.
 - **test/crowded.py** times each list's pages when 4,000 samples share an origin.
 - **test/full_pages.py** checks and times a page of groups and one of requests, for 100 groups of the largest size. It needs psql.
@@ -118,3 +193,4 @@ That covers the rest of suggestions, the refusals about distinctions, the rest o
 - **test/most_distinctions.py** rules every two of 50 samples distinct, and withdraws all of that. It also races rulings and groupings through two copies.
 - **test/taking_out.py** has two copies race to take samples out of groups of 3 and of 50, until each is dissolved.
 - **test/upgrading.py** has two copies upgrade the largest group when all its keys are out of date, and then retires from it. It needs psql.
+- **test/readme.py** runs the example above, and compares its answers. It needs curl.
