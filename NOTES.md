@@ -14,21 +14,20 @@
 11. Two samples of a crop that share an origin are always suggested, unless they're in one group or a distinction keeps them apart. Grouping or ruling between pages never makes the later pages skip or repeat a pair that's still suggested.
 
 ## Other rules
+README.md explains the words, and has the routes and the limits that could hurt a user.
+
 ### Text
 - Text is shown as it was typed. New or saved, it's compared without regard to case, invisible characters or extra spaces. İ, I, ı and i are one letter, the apostrophes ' ’ ‘ are one character, and so are the hyphens and dashes - ‐ – —. The name of a trait or a site also ignores spaces altogether, so "Height(cm)" is "Height (cm)", and suggestions ignore both spaces and punctuation in origins and names. Nothing else is taken as the same, so 1 1/2 isn't 11/2, and a height of 100 conflicts with one of 101.
 - No new site or sample can take a name or a number that matches another's, but records that an earlier build saved all stay if they've come to match.
   - Such sites count as one in retirements, plans, taking samples out and a group's view, which lists them as the earliest that has one of the group's packets. Each is still in the list of sites, and each of their ids still takes packets and is shown on them.
   - A search by number finds all such samples.
   - Where a sample has one trait in several spellings, each value is shown, and is compared with the other samples' values but not with its own. They count as one of its 50 traits, and recording that trait again replaces them all.
-- Traits and sites are free text, so "seed colour" never conflicts with "seed color", and one place can be added as two sites under different names.
 
-### Packets and trials
-- A packet is *viable* if it isn't empty and its latest germination test gave at least 85%, so an untested one isn't. It's *fresh* if it's viable and that test is at most 3,653 days old today, by the date in UTC. The figures are the same for every crop.
+### Tests and trials
 - A germination test can't be in the future, or older than the packet's latest. One on the same day replaces it. A trial can't be in a future year.
-- Trials, and a packet's site, origin and conditions, can't be corrected. To move a packet or mend a slip, count it as empty and record a new one. An empty packet's conditions still count against retiring its sample.
 
 ### Suggestions and distinctions
-- Two samples are suggested if they're of one crop and share a collection site, or a donor's institute and number. A name alone suggests nothing. A vague origin such as "Ethiopia" or "unknown" is a shared one.
+- A donor number is only shared if its institute is too. A vague origin such as "Ethiopia" or "unknown" is a shared one, but a name alone suggests nothing.
 - A donor number, a collection site or a name is *common* if more than 20 samples of that crop have it now, counting grouped and retired ones. A suggestion is `strong` if the two share a donor number that isn't common, otherwise `likely` if they share a site or a name that isn't common, and otherwise `weak`. That's counted anew for each page, so recording or correcting a sample between pages may move a pair. A curator who is partway through may then see it twice, or not until they start again.
 - Suggestions of one strength go by `sample_id` and then `other_id`. `sample_id` is the earlier sample, or in a sample's own list that sample, and `shared_names` are as it spells and orders them.
 - A distinction belongs to its two samples until it's withdrawn, so it outlasts corrections, merges and retirements. Their former fellows are free of it once a group is dissolved or one of them is taken out.
@@ -38,30 +37,24 @@
 - A curator may group samples that weren't suggested, but not samples of different crops. A grouped sample's crop can't be changed.
 - A confirmation's refusals come in the order `different_crops`, `too_many`, `ruled_distinct`, `reason_needed`, so no reason overrides a distinction. Each one that's accepted adds a decision to its group's view, even if it changes nothing, and there's no limit to those.
 - When groups merge, the oldest keeps its id and the others' ids get 404.
-- The healthiest sample has the most seeds expected to germinate in its fresh packets. A tie goes by viable packets, then by all tested packets, and then to the sample that was recorded first. So the primary can change just because a day has passed.
 - A trait that only one sample has recorded is no conflict. A list of conflicting traits has each name in lower case, but otherwise as the earliest sample spells it.
 - A reason covers just the values that it was written for, so a further sample or a changed value that conflicts takes a new one. So does grouping again after a group is dissolved, or bringing back a sample that was taken out.
 - A trait that's recorded with no reason gets `reason_needed` if its group would still have any conflict that has none. So a technician can't end a group's uncovered conflicts one at a time. A curator has to give a reason, or take a sample out while it's corrected.
 
 ### Retiring
-- A retirement counts only the fresh packets of the group's samples that would stay. Their seeds are added up for each site, and for each condition over all sites. Conditions are never copied to other packets, so a sample with a condition of its own stays in the collection.
+- A condition's fresh seeds are added up over all sites. Conditions are never copied to other packets, so a sample with a condition of its own stays in the collection.
 - A retirement's refusals come in the order `is_primary`, `reason_needed`, `too_few_sites`, `loses_restriction`. A retired sample's traits count toward `reason_needed` too, until a curator gives a reason or the conflict is ended.
-- A plan tries the weakest sample first, by the order of health, and the earlier of two whose seed is tied. It keeps one only if that can't go along with the plan's others, so it needn't be the largest plan. While a reason is needed, it keeps each sample but the primary because of `reason_needed`.
-- Retirement is final. A retired sample's packets are frozen, but it can still be given traits and trials, and requests for it go to the primary.
-- Only retirement, and taking a sample out after one, are held to the two sites. A shipment, a recount or a poor test may leave a group with fewer, and so may a test that grows old.
+- A plan tries the weakest sample first, by the order of health, and the earlier of two whose seed is tied. While a reason is needed, it keeps each sample but the primary because of `reason_needed`.
+- A retired sample's packets are frozen and it takes no new one, but it can still be given traits and trials.
 
 ### Taking a sample out
 - A sample that's taken out of its group, which may be the primary, keeps its own records and serves its own open requests again. The others keep the group's id, its decisions and the cover of its reasons.
-- A retired sample can't be taken out, and nor can the last one that isn't retired. So a retired sample that turns out to be another variety stays in its group.
-- In a group with a retired sample, taking another out gets `too_few_sites` if that would cost the group a site with 300 fresh seeds and leave it fewer than two, or would take the group's last seed from a site and leave seed at fewer than two. It gets `loses_restriction` if it would take one of a retired sample's conditions from 300 fresh seeds or more to fewer, or would take the last seed with one. For the last seed, every packet that isn't empty counts, whatever its test, unless its sample is retired. So a sample of another variety stays, and may be the primary, until the others can stand in for it.
+- Of the four cases in README.md where a past retirement keeps a sample in its group, those about sites get `too_few_sites`, and those about conditions `loses_restriction`. For a site's or a condition's last seed, every packet that isn't empty counts, whatever its test, unless its sample is retired.
 - The refusals come in the order 404, `retired`, `too_few_sites`, `loses_restriction`, whichever of their rules is the cause.
 
 ### Requests
-- A request is filled whole, from one viable packet. That has to be the primary's if one of its fresh packets has enough seeds, and may otherwise be from any of the group's samples that isn't retired.
 - A request shows the primary while it's open, even if only another sample could fill it. Once filled, it shows the sample, origin and conditions of the packet that was sent. A canceled one shows the sample that was asked for.
 - A shipment's refusals come in the order `not_open`, `retired`, `wrong_sample`, `not_viable`, `too_few_seeds`. So a retired sample's packet gets `retired`, even from outside the group.
-- A request reserves no seed, so a retirement may leave an open one with no packet that can fill it. The packet that does fill it needn't be fresh.
-- A breeder isn't asked before a redirect, though the seed that's sent may have other conditions than the sample that they asked for.
 - A breeder may see requests' ids, which are numbered in one sequence, and packets' counts, which fall when a request is filled. So they can tell that others are asking for seed, but not who.
 
 ### Sizes

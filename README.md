@@ -8,7 +8,7 @@ A seed bank often holds the same variety under several numbers, because differen
 - A **group** is two or more samples that a curator has confirmed as one variety. If they have different values for a trait, that's a **conflict**, and the curator has to write a reason. A curator can also record a **distinction**, which says that two samples aren't duplicates.
 - A group's **primary** is its healthiest sample, which is the one with the most seeds expected to germinate in its fresh packets. Breeders' open requests for any of the group's samples go to it. It can change just because a day has passed.
 - A **backup** is a storage site where the group has at least 300 fresh seeds.
-- To **retire** a sample is to stop counting and shipping its seed, for good. Its records stay. That's only allowed if the rest of its group has two backups, and has each of its sharing conditions on at least 300 fresh seeds.
+- To **retire** a sample is to stop counting and shipping its seed, for good. Its records stay. The primary can't be retired. Another sample can only be if the rest of its group has two backups, and has each of its sharing conditions on at least 300 fresh seeds.
 
 ## Finding and retiring a duplicate
 You need Stet, Postgres 14 or later, and curl 7.82 or later. These commands start the service at http://127.0.0.1:8080, on a development database, with its log in service.log.
@@ -113,7 +113,7 @@ Each call needs an account's bearer token. The roles are `breeder`, `technician`
 | `POST /requests` | breeder | `sample_id`, `seeds` |
 | `GET /requests?status=`, `/requests/:id` | breeder | The sample that was asked for, and the one that serves it. A breeder sees only their own |
 | `POST /requests/:id/cancellation` | breeder | Cancels an open request |
-| `POST /requests/:id/shipment` | technician | `packet_id`. Fills the request, and takes its seeds from that packet. If no fresh packet of the primary has enough, it may be from another of the group's samples |
+| `POST /requests/:id/shipment` | technician | `packet_id`. Fills the whole request from that packet, which has to be viable and have enough seeds. If no fresh packet of the primary has enough, it may be from another of the group's samples |
 
 A list has up to 100 `items`, and its `next` goes in `?after=`. A refusal by a rule is a 409 with an `error` and a `code`. `reason_needed` also lists the `traits`, and `ruled_distinct` the `distinction_ids`. A write that's repeated with the same `idempotency-key` header is done once, apart from making a token. `GET /healthz` needs no token, and doesn't check the database.
 
@@ -125,7 +125,7 @@ These are known, and are accepted as they are.
 - A sample that turns out to be another variety can't leave a group while a past retirement relies on its seed. It may be the primary meanwhile, and requests for the others then go to it. A retired sample can never leave.
 - A test's date can't be corrected to an earlier one. If 2006 is typed as 2026, the packet counts as fresh.
 - A trial, and a packet's site, origin and conditions, can't be corrected. To mend a packet or move it, count it as empty and record a new one.
-- Empty packets count toward a sample's 100, and none can be removed. Their conditions count too, so a mistyped "SMAT" for "SMTA" keeps its sample from being retired.
+- Empty packets count toward the 100 that a sample may have, and none can be removed. Their conditions count too, so a mistyped "SMAT" for "SMTA" keeps its sample from being retired.
 
 **Backups are only guarded when a sample is retired, or is taken out after that.**
 - A shipment, a recount, a poor test or a test that grows old can leave a group with fewer than two backups, with no warning. One shipment can take the last seed that has a retired sample's condition.
